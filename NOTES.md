@@ -1,0 +1,25 @@
+# Notes
+
+## Open questions
+- **Does a protected, fully searched recording hold back the partly searched ones?** Not here. One
+  candidate that nobody has looked at would otherwise stop the telescope. So "go before" compares
+  only the recordings that may be released.
+- **What is a range of search settings?** Here it's a run of numbered trials, such as the steps of
+  a dispersion measure plan. The machines know what each number means.
+- **Does one recording hold every sky direction?** Here it does, so pulses are only compared within
+  a recording. A telescope that writes a file for each beam should register the set as one.
+- **Does "at once" also mean at the same setting?** Not here: only time is compared. So a real pulse
+  that arrives during a burst of interference is dismissed with it, until an astronomer says otherwise.
+- **Is a weak pulse promising?** Here every pulse that isn't dismissed protects its recording, so
+  the machines should apply their own threshold before they report.
+
+## What must always hold
+1. A recording is never released for deletion while a machine has a claim on it.
+2. A recording is never released for deletion while it holds an unresolved candidate.
+3. No search is given up while a fully searched recording could go instead.
+4. A recording's searched, pending and abandoned ranges cover the requested range exactly, without
+   overlap.
+5. Each deletion tells us exactly which searches were lost, and that record never changes.
+6. A pulse is dismissed as interference only if it was seen in many directions at once, and never
+   against an astronomer's verdict.
+7. What the service has acknowledged survives a crash.
