@@ -1,0 +1,55 @@
+// Who may do what. Everyone with a token may read everything, and each write is for one role.
+import error
+import server/auth
+import server/config
+import server/http { SignedIn }
+import server/verbs
+
+pub type Role = machine | recorder | astronomer
+
+pub data Tokens { machines: config.Tokens, recorders: config.Tokens, astronomers: config.Tokens }
+
+pub fn tokens_from_env() -> Tokens {
+  Tokens {
+    machines: config.tokens_from_env("MACHINE_TOKENS"),
+    recorders: config.tokens_from_env("RECORDER_TOKENS"),
+    astronomers: config.tokens_from_env("ASTRONOMER_TOKENS"),
+  }
+}
+
+// A caller's id begins with their role, so that one name in two lists is two callers.
+pub fn sign_in(tokens: Tokens, request: http.SignInRequest) -> auth.SignIn<Text> {
+  for role in Role.all {
+    listed = match role {
+      :machine => tokens.machines
+      :recorder => tokens.recorders
+      :astronomer => tokens.astronomers
+    }
+
+    proof = auth.verify_token(request.bearer(), listed) else continue
+    return auth.by_proof_lookup(proof, proved => :found("{role.name}:{proved.id}", Int(role)))
+  }
+
+  :unknown
+}
+
+// The roles aren't ranks: an astronomer can't do a machine's work, or the recorder's.
+fn require_role(caller: SignedIn<Text>, role: Role) {
+  claim succeeds == (caller.role == Int(role))
+
+  if caller.role != Int(role) {
+    fail error.forbidden("this needs the {role} role", "wrong_role")
+  }
+}
+
+// The telescope's own software, which writes recordings to the disk and erases them.
+pub check Recorder { pub caller: SignedIn<Text> }
+
+pub Recorder is verbs.Caller<Text> {
+  checks = ["recorder"]
+
+  fn admit(take by: SignedIn<Text>, _given: (), edit _tx: verbs.NoDatabase) -> Recorder {
+    require_role(by, :recorder)
+    Recorder { caller: by }
+  }
+}

@@ -1,0 +1,41 @@
+// A queue of signal searches that races a filling disk. NOTES.md lists what must always hold, and
+// `State.rules` in state.stet checks it at every change, whichever route or job made that.
+
+import cores
+import settings
+import system
+import server/config
+import server/http
+import server/saved_state
+import ./access
+import ./recording_routes
+import ./state { database }
+
+fn add_routes(edit router: http.Router<Text>) {
+  recording_routes.add_routes(edit router)
+  router.health("/healthz", () => true)
+}
+
+fn main() {
+  system.private_file_modes()
+  host = settings.host("HOST") else "127.0.0.1"
+  port = settings.port("PORT") else 8080
+  tokens = access.tokens_from_env()
+  http_config = http.Config { max_body: 65_536, logged_params: ["name", "id"] }
+
+  // Check the settings first, since opening the data may upgrade it, and that can't be undone.
+  http_config.validate(host)
+  with saved_state.Store = database.open() {
+    cores.each(config.core_count(port), _ => {
+      http.serve(
+        host,
+        port,
+        http_config,
+        request => access.sign_in(tokens, request),
+        http.coded_errors,
+        add_routes,
+        store: database.upkeep(),
+      )
+    })
+  }
+}
