@@ -1,4 +1,5 @@
 // One recording on the telescope's disk.
+import ./coverage { Coverage }
 
 // The recorder is likely to use this as a file's name, so it can't be a path or look like a flag.
 pub type Name = Text
@@ -17,4 +18,4 @@ pub const max_bytes = 1_000_000_000_000_000
 
 pub type ByteCount = Int where 1 <= it <= max_bytes
 
-pub data Recording { bytes: ByteCount, added_at: Moment }
+pub data Recording { bytes: ByteCount, added_at: Moment, coverage: Coverage }

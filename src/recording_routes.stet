@@ -1,21 +1,32 @@
 // The routes that add and show recordings.
 import error
 import json { Json }
-import server/http { Created, Reply, Request, Response }
+import server/http { Created, Reply, Request, Response, SignedIn }
 import server/verbs { Verbs }
 import ./access { Recorder }
+import ./coverage { Coverage, Range }
+import ./paging { Wanted }
 import ./recording { ByteCount, Name, Recording }
 import ./state { database }
 
-pub fn add_routes(edit router: http.Router<Text>) { router.write("POST /recordings", add) }
-
-data RecordingView is Json { name: Text, bytes: Int, added_at: Moment }
-
-fn view(name: Str, recording: Recording) -> RecordingView {
-  RecordingView { name, bytes: recording.bytes, added_at: recording.added_at }
+pub fn add_routes(edit router: http.Router<Text>) {
+  router.write("POST /recordings", add)
+  router.read("GET /recordings", list)
+  router.read("GET /recordings/:name", show)
 }
 
-data NewRecording is Json { name: Name, bytes: ByteCount }
+data RecordingView is Json { name: Text, bytes: Int, added_at: Moment, trials: coverage.Summary }
+
+fn view(name: Str, recording: Recording) -> RecordingView {
+  RecordingView {
+    name,
+    bytes: recording.bytes,
+    added_at: recording.added_at,
+    trials: recording.coverage.summary(),
+  }
+}
+
+data NewRecording is Json { name: Name, bytes: ByteCount, trials: Range }
 
 fn add(recorder: Recorder, request: Request, new: NewRecording) -> Response {
   database.write(request, recorder.caller, (state, tx) => {
@@ -23,8 +34,19 @@ fn add(recorder: Recorder, request: Request, new: NewRecording) -> Response {
       fail error.conflict("another recording has that name", "name_taken")
     }
 
-    recording = Recording { bytes: new.bytes, added_at: tx.now }
+    recording = Recording { bytes: new.bytes, added_at: tx.now, coverage: Coverage(new.trials) }
     state.recordings.insert(new.name, recording)
     Created(view(new.name, recording)).respond()
   })
+}
+
+fn list(_: SignedIn<Text>, request: Request, wanted: Wanted) -> paging.Page<RecordingView> {
+  database.read(request, state => {
+    rows = state.recordings.all()
+    paging.reply(rows.page(wanted.from, wanted.limit, (name, row) => some(view(name, row))))
+  })
+}
+
+fn show(_: SignedIn<Text>, request: Request, name: Str) -> RecordingView {
+  database.read(request, state => view(name, error.found(state.recordings.get(name))))
 }

@@ -1,5 +1,7 @@
 import server/scenarios { anonymous, kill, start }
-import ./scenes { astronomer, machine, refusal, try_recording, with_server }
+import ./scenes {
+  astronomer, machine, record, recorder, refusal, trials_of, try_recording, with_server,
+}
 
 with scenarios
 
@@ -28,5 +30,33 @@ test "only the recorder adds recordings" {
     expect anonymous().post("/recordings", "\{}").status() == 401
     expect refusal(machine().post("/recordings", "\{}")) == "403 wrong_role"
     expect refusal(astronomer().post("/recordings", "\{}")) == "403 wrong_role"
+  })
+}
+
+test "all of a new recording's trials are pending" {
+  with_server(() => {
+    record("a", trials: 500)
+    expect trials_of("a") == " | 0-500 | "
+    expect astronomer().get("/recordings/b").status() == 404
+    expect anonymous().get("/recordings/a").status() == 401
+  })
+}
+
+test "a range of trials can't be empty, backward or negative" {
+  with_server(() => {
+    for (from, to) in [(5, 5), (6, 5), (-1, 5)] {
+      body = `{"name":"a","bytes":1,"trials":{` + "\"from\":{from},\"to\":{to}" + "}}"
+      expect recorder().post("/recordings", body).status() == 400
+    }
+  })
+}
+
+test "recordings are listed in pages, by name" {
+  with_server(() => {
+    for name in ["c", "a", "b"] { record(name) }
+    first = machine().get("/recordings?limit=2")
+    expect first.text_at("items.0.name") == "a" and first.text_at("items.1.name") == "b"
+    second = machine().get("/recordings?limit=2&from={first.text_at("next")}")
+    expect second.text_at("items.0.name") == "c" and second.json_at("next") == "null"
   })
 }

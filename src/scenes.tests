@@ -28,6 +28,27 @@ pub fn astronomer() -> TestClient { client("ann") }
 // Returns the status and the code of an error, as in "409 name_taken".
 pub fn refusal(reply: Reply) -> Text { "{reply.status()} {reply.text_at("error")}" }
 
-pub fn try_recording(name: Str, bytes: Int = 100) -> Reply {
-  recorder().post("/recordings", json.object().put("name", name).put("bytes", bytes).finish())
+pub fn try_recording(name: Str, bytes: Int = 100, trials: Int = 100) -> Reply {
+  range = json.object().put("from", 0).put("to", trials)
+  body = json.object().put("name", name).put("bytes", bytes).object("trials", range)
+  recorder().post("/recordings", body.finish())
+}
+
+pub fn record(name: Str, bytes: Int = 100, trials: Int = 100) {
+  expect try_recording(name, bytes, trials).status() == 201
+}
+
+// Returns a list of ranges in a reply as text, such as "0-10 20-30".
+pub fn ranges_at(reply: Reply, path: Str) -> Text {
+  List.filled_by(reply.int_at("{path}.size"), i => range_at(reply, "{path}.{i}")).join(" ")
+}
+
+pub fn range_at(reply: Reply, path: Str) -> Text {
+  "{reply.int_at("{path}.from")}-{reply.int_at("{path}.to")}"
+}
+
+// Returns a recording's searched, pending and abandoned trials, as in "0-10 | 10-100 | ".
+pub fn trials_of(name: Str) -> Text {
+  shown = astronomer().get("/recordings/{name}")
+  ["searched", "pending", "abandoned"].map(list => ranges_at(shown, "trials.{list}")).join(" | ")
 }
