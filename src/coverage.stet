@@ -58,6 +58,97 @@ pub fn Coverage.new(requested: Range) -> Coverage {
   Coverage { requested, pieces: [Piece { range: requested, progress: :waiting }] }
 }
 
+pub fn Coverage.waiting_trials(self) -> Int {
+  @pieces.sum(piece => if piece.progress is :waiting { piece.range.size() } else { 0 })
+}
+
+pub fn Coverage.claim_count(self) -> Int { @pieces.count(piece => piece.progress is :claimed(_)) }
+
+// Gives `holder` the lowest run of waiting trials, or its first `limit`. Returns none if no trial
+// is waiting.
+pub fn Coverage.claim_next(edit self, take holder: Claim, limit: Int) -> Range? {
+  require limit > 0
+  claim @requested == old @requested
+  claim (result is none) == (old @pieces).all(piece => piece.progress is not :waiting)
+  claim every wanted: Outcome {
+    every trial: Int {
+      times_marked(@pieces, wanted, trial) == times_marked(old @pieces, wanted, trial)
+    }
+  }
+
+  // A machine is never given a trial that is searched, abandoned or another machine's.
+  claim if result is some(given) {
+    given.size() <= limit
+      and @pieces.has(Piece { range: given, progress: :claimed(holder) })
+      and any piece in old @pieces {
+        piece.progress is :waiting and piece.range.from <= given.from and given.to <= piece.range.to
+      }
+  }
+
+  at = try @pieces.find_where(piece => piece.progress is :waiting)
+  free = @pieces[at].range
+  given = Range { from: free.from, to: free.from + min(limit, free.size()) }
+  @pieces[at] = Piece { range: given, progress: :claimed(holder) }
+  if given.to < free.to {
+    @pieces.insert(at + 1, Piece {
+      range: Range { from: given.to, to: free.to },
+      progress: :waiting,
+    })
+  }
+
+  given
+}
+
+// A claim, with its trials and its position among the pieces.
+pub data Held { at: Size, range: Range, holder: Claim }
+
+pub fn Coverage.claims(self) -> List<Held> {
+  var found = List<Held>()
+  for at, piece in @pieces {
+    if piece.progress is :claimed(holder) { found.push(Held { at, range: piece.range, holder }) }
+  }
+
+  found
+}
+
+pub fn Coverage.find_claim(self, id: Str) -> Held? {
+  claim if result is some(held) { @holds(held) and held.holder.id == id }
+
+  at = try @pieces.find_where(piece => piece.progress is :claimed(holder) and holder.id == id)
+  :claimed(holder) = @pieces[at].progress else panic("the piece was found by its claim")
+  Held { at, range: @pieces[at].range, holder }
+}
+
+pub fn Coverage.holds(self, held: Held) -> Bool {
+  @pieces.get(held.at) == some(Piece { range: held.range, progress: :claimed(held.holder) })
+}
+
+// Ends a claim. Its trials become searched, or else they wait for another machine.
+pub fn Coverage.end_claim(edit self, held: Held, was_searched: Bool) {
+  require @holds(held)
+  claim @requested == old @requested
+  claim every trial: Int {
+    times_marked(@pieces, :searched, trial)
+      == times_marked(old @pieces, :searched, trial)
+        + if was_searched and held.range.has(trial) { 1 } else { 0 }
+  }
+
+  claim every trial: Int {
+    times_marked(@pieces, :abandoned, trial) == times_marked(old @pieces, :abandoned, trial)
+  }
+
+  @pieces[held.at].progress = if was_searched { :searched } else { :waiting }
+  join_to_next(edit @pieces, held.at)
+  if held.at > 0 { join_to_next(edit @pieces, held.at - 1) }
+}
+
+// Joining neighbors keeps the list short, and lets one claim span trials that several gave back.
+fn join_to_next(edit pieces: List<Piece>, at: Size) {
+  if at + 1 >= pieces.size or pieces[at].progress != pieces[at + 1].progress { return }
+  next = pieces.remove(at + 1)
+  pieces[at].range = Range { from: pieces[at].range.from, to: next.range.to }
+}
+
 // Returns the trials that have this outcome, in order, and in as few ranges as possible.
 pub fn Coverage.ranges(self, wanted: Outcome) -> List<Range> {
   claim every trial: Int {
