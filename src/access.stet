@@ -3,7 +3,9 @@ import error
 import server/auth
 import server/config
 import server/http { SignedIn }
+import server/saved_state { Tx }
 import server/verbs
+import ./coverage { Claim }
 
 pub type Role = machine | recorder | astronomer
 
@@ -52,4 +54,25 @@ pub Recorder is verbs.Caller<Text> {
     require_role(by, :recorder)
     Recorder { caller: by }
   }
+}
+
+// A computer that searches recordings.
+pub check Machine { pub caller: SignedIn<Text> }
+
+pub Machine is verbs.Caller<Text> {
+  checks = ["machine"]
+
+  fn admit(take by: SignedIn<Text>, _given: (), edit _tx: verbs.NoDatabase) -> Machine {
+    require_role(by, :machine)
+    Machine { caller: by }
+  }
+}
+
+pub fn require_holder(tx: Tx, holder: Claim) {
+  if tx.user_id != holder.machine { fail error.forbidden("that claim isn't yours", "not_holder") }
+}
+
+// An astronomer may end any claim, since a stuck machine could go on renewing one forever.
+pub fn require_holder_or_astronomer(tx: Tx, holder: Claim) {
+  if tx.role != Int(Role.astronomer) { require_holder(tx, holder) }
 }

@@ -123,6 +123,12 @@ pub fn Coverage.holds(self, held: Held) -> Bool {
   @pieces.get(held.at) == some(Piece { range: held.range, progress: :claimed(held.holder) })
 }
 
+pub fn Coverage.renew(edit self, held: Held, expires_at: Moment) {
+  require @holds(held)
+
+  @pieces[held.at].progress = :claimed(Claim { ..held.holder, expires_at })
+}
+
 // Ends a claim. Its trials become searched, or else they wait for another machine.
 pub fn Coverage.end_claim(edit self, held: Held, was_searched: Bool) {
   require @holds(held)

@@ -8,11 +8,14 @@ import server/config
 import server/http
 import server/saved_state
 import ./access
+import ./claim_routes
+import ./policy
 import ./recording_routes
 import ./state { database }
 
 fn add_routes(edit router: http.Router<Text>) {
   recording_routes.add_routes(edit router)
+  claim_routes.add_routes(edit router)
   router.health("/healthz", () => true)
 }
 
@@ -21,11 +24,12 @@ fn main() {
   host = settings.host("HOST") else "127.0.0.1"
   port = settings.port("PORT") else 8080
   tokens = access.tokens_from_env()
+  chosen_policy = policy.from_env()
   http_config = http.Config { max_body: 65_536, logged_params: ["name", "id"] }
 
   // Check the settings first, since opening the data may upgrade it, and that can't be undone.
   http_config.validate(host)
-  with saved_state.Store = database.open() {
+  with saved_state.Store = database.open(), settings.Given = settings.give(chosen_policy) {
     cores.each(config.core_count(port), _ => {
       http.serve(
         host,

@@ -1,5 +1,5 @@
 // One recording on the telescope's disk.
-import ./coverage { Coverage }
+import ./coverage { Claim, Coverage, Held, Range }
 
 // The recorder is likely to use this as a file's name, so it can't be a path or look like a flag.
 pub type Name = Text
@@ -18,4 +18,35 @@ pub const max_bytes = 1_000_000_000_000_000
 
 pub type ByteCount = Int where 1 <= it <= max_bytes
 
+// Each change saves a recording's whole row, so this keeps the row small.
+pub const max_claims = 256
+
 pub data Recording { bytes: ByteCount, added_at: Moment, coverage: Coverage }
+
+// A recording's place in the queue. The lowest goes first.
+//
+// A trial takes time in proportion to the recording's size, so the recording with the fewest trials
+// left frees the most space for the work. Among equals, a smaller one is finished sooner.
+pub data Priority { waiting_trials: Int, bytes: Int, added_at: Moment }
+pub Priority is Ordered
+
+// Returns none if the recording has no work to give out.
+pub fn Recording.priority(self) -> Priority? {
+  waiting_trials = @coverage.waiting_trials()
+  if waiting_trials == 0 or @coverage.claim_count() >= max_claims { return none }
+  Priority { waiting_trials, bytes: @bytes, added_at: @added_at }
+}
+
+pub fn Recording.claim_next(edit self, take holder: Claim, limit: Int) -> Range? {
+  require limit > 0
+
+  @coverage.claim_next(holder, limit)
+}
+
+pub fn Recording.renew(edit self, held: Held, expires_at: Moment) {
+  @coverage.renew(held, expires_at)
+}
+
+pub fn Recording.finish(edit self, held: Held) { @coverage.end_claim(held, was_searched: true) }
+
+pub fn Recording.give_back(edit self, held: Held) { @coverage.end_claim(held, was_searched: false) }

@@ -15,7 +15,15 @@ pub fn add_routes(edit router: http.Router<Text>) {
   router.read("GET /recordings/:name", show)
 }
 
-data RecordingView is Json { name: Text, bytes: Int, added_at: Moment, trials: coverage.Summary }
+data ClaimView { id: Text, machine: Text, trials: Range, expires_at: Moment }
+
+data RecordingView is Json {
+  name: Text,
+  bytes: Int,
+  added_at: Moment,
+  trials: coverage.Summary,
+  claims: List<ClaimView>,
+}
 
 fn view(name: Str, recording: Recording) -> RecordingView {
   RecordingView {
@@ -23,6 +31,12 @@ fn view(name: Str, recording: Recording) -> RecordingView {
     bytes: recording.bytes,
     added_at: recording.added_at,
     trials: recording.coverage.summary(),
+    claims: recording.coverage.claims().map(held => ClaimView {
+      id: held.holder.id,
+      machine: held.holder.machine,
+      trials: held.range,
+      expires_at: held.holder.expires_at,
+    }),
   }
 }
 

@@ -52,3 +52,25 @@ pub fn trials_of(name: Str) -> Text {
   shown = astronomer().get("/recordings/{name}")
   ["searched", "pending", "abandoned"].map(list => ranges_at(shown, "trials.{list}")).join(" | ")
 }
+
+pub data Job { recording: Text, trials: Text, path: Text, machine: TestClient }
+
+pub fn try_claim(max_trials: Int = 1000, by: TestClient = machine()) -> Reply {
+  by.post("/claims", json.object().put("max_trials", max_trials).finish())
+}
+
+pub fn take_job(max_trials: Int = 1000, by: TestClient = machine()) -> Job {
+  reply = try_claim(max_trials, by)
+  expect reply.status() == 201
+  recording = reply.text_at("recording")
+  path = "/recordings/{recording}/claims/{reply.text_at("id")}"
+  Job { recording, trials: range_at(reply, "trials"), path, machine: by }
+}
+
+pub fn Job.report(self, is_finished: Bool = true) -> Reply {
+  @machine.post("{@path}/report", json.object().put("is_finished", is_finished).finish())
+}
+
+pub fn Job.finish(self) { expect @report().status() == 200 }
+
+pub fn Job.give_back(self) { expect @machine.delete(@path).status() == 204 }

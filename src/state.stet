@@ -1,15 +1,23 @@
 // The stored data, and the rules that every change to it has to pass.
 import server/saved_state
 import server/store
-import ./recording { Recording }
+import ./recording { Priority, Recording }
 
 pub type State {
-  pub recordings: store.Table<Text, Recording> = store.Table(),  // by name
+  pub recordings: store.Table<Text, Recording, store.InMemory, RecordingIndexes> = store.Table(),
 }
 
 pub State is store.Tables
 
 pub const database = saved_state.Database<State>.new()
+
+pub data RecordingIndexes { queue: store.Index<Priority> }
+
+pub RecordingIndexes is store.Indexes<Text, Recording> {
+  fn add_keys(edit self, _name: Text, recording: Recording) {
+    if recording.priority() is some(priority) { @queue.add(priority) }
+  }
+}
 
 pub State is saved_state.Stored {
   fn rules(before: State, after: State, edit tx: saved_state.Tx) {

@@ -1,0 +1,63 @@
+// The routes by which machines take searches and report on them.
+import json { Json }
+import server/http { Created, Reply, Request, Response, SignedIn }
+import server/verbs { Verbs }
+import ./access { Machine }
+import ./coverage { Claim, Range, Trial }
+import ./policy
+import ./queue
+import ./state { database }
+
+pub fn add_routes(edit router: http.Router<Text>) {
+  router.write("POST /claims", hand_out)
+  router.write("POST /recordings/:name/claims/:id/report", report)
+  router.write("DELETE /recordings/:name/claims/:id", give_back)
+}
+
+type TrialCount = Trial where it > 0
+
+data JobWanted is Json { max_trials: TrialCount }
+data JobView is Json { id: Text, recording: Text, trials: Range, expires_at: Moment }
+
+fn hand_out(machine: Machine, request: Request, wanted: JobWanted) -> Response {
+  claim_time = policy.current().claim_time
+  database.write(request, machine.caller, (state, tx) => {
+    id = tx.new_id()
+    expires_at = tx.now + claim_time
+    holder = Claim { id, machine: tx.user_id, expires_at }
+    job = queue.claim_next(edit state, holder, wanted.max_trials) else return http.empty(204)
+    Created(JobView { id, recording: job.recording, trials: job.trials, expires_at }).respond()
+  })
+}
+
+data Report is Json { is_finished: Bool }
+
+// `expires_at` is left out once the claim has ended.
+data Receipt is Json { expires_at: Moment? }
+
+// A report that doesn't finish its claim renews it.
+fn report(machine: Machine, request: Request, name: Str, id: Str, sent: Report) -> Response {
+  claim_time = policy.current().claim_time
+  database.write(request, machine.caller, (state, tx) => {
+    (found, held) = queue.find_claim(state, name, id)
+    access.require_holder(tx, held.holder)
+
+    var recording = found
+    expires_at = if sent.is_finished { none } else { some(tx.now + claim_time) }
+    if expires_at is some(later) { recording.renew(held, later) } else { recording.finish(held) }
+    state.recordings.put(name, recording)
+    http.json_of(200, Receipt { expires_at })
+  })
+}
+
+fn give_back(caller: SignedIn<Text>, request: Request, name: Str, id: Str) -> Response {
+  database.write(request, caller, (state, tx) => {
+    (found, held) = queue.find_claim(state, name, id)
+    access.require_holder_or_astronomer(tx, held.holder)
+
+    var recording = found
+    recording.give_back(held)
+    state.recordings.put(name, recording)
+    http.empty(204)
+  })
+}
