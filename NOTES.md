@@ -23,3 +23,9 @@
 6. A pulse is dismissed as interference only if it was seen in many directions at once, and never
    against an astronomer's verdict.
 7. What the service has acknowledged survives a crash.
+
+## Other rules
+- A claim lapses within seconds of its `expires_at`. A report that arrives before then still counts.
+- Each three claims in a row that are given back or lapse move a recording behind those with fewer
+  failures, so that a damaged file can't keep every machine busy. A finished claim clears the count.
+- A recording has at most 256 claims at a time. Further machines are sent to the next recording.

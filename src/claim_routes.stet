@@ -1,6 +1,7 @@
 // The routes by which machines take searches and report on them.
 import json { Json }
 import server/http { Created, Reply, Request, Response, SignedIn }
+import server/jobs
 import server/verbs { Verbs }
 import ./access { Machine }
 import ./coverage { Claim, Range, Trial }
@@ -12,6 +13,13 @@ pub fn add_routes(edit router: http.Router<Text>) {
   router.write("POST /claims", hand_out)
   router.write("POST /recordings/:name/claims/:id/report", report)
   router.write("DELETE /recordings/:name/claims/:id", give_back)
+  router.background(() => {
+    jobs.when_due(
+      database,
+      state => state.recordings.times(it => it.next_expiry),
+      queue.lapse_claims,
+    )
+  })
 }
 
 type TrialCount = Trial where it > 0

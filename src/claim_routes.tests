@@ -1,5 +1,5 @@
 import tasks
-import server/scenarios
+import server/scenarios { kill, start, wait }
 import ./scenes {
   Job, astronomer, machine, range_at, record, recorder, refusal, take_job, trials_of, try_claim,
   with_server,
@@ -70,5 +70,43 @@ test "a recording with 256 claims gives out no more until one ends" {
     expect try_claim().status() == 204
     jobs[0].finish()
     expect take_job().trials == "256-300"
+  })
+}
+
+test "a silent machine's claim lapses, even across a restart, and a renewed one doesn't" {
+  with_server(() => {
+    record("a", trials: 30)
+    (silent, busy, also_silent) = (take_job(10), take_job(10), take_job(10))
+    wait(9m)
+    expect try_claim().status() == 204
+    expect busy.report(is_finished: false).status() == 200
+    kill()
+    wait(2m)
+    start([])
+    wait(5s)
+
+    expect refusal(silent.report()) == "409 no_claim"
+    expect refusal(also_silent.report()) == "409 no_claim"
+    expect take_job().trials == "0-10" and take_job().trials == "20-30"
+    busy.finish()
+    expect trials_of("a") == "10-20 | 0-10 20-30 | "
+  })
+}
+
+test "a recording whose claims keep failing waits for the others, until one is finished" {
+  with_server(() => {
+    record("damaged", trials: 10)
+    record("sound", trials: 100)
+    for _ in 0..3 {
+      job = take_job()
+      expect job.recording == "damaged"
+      job.give_back()
+    }
+
+    other = take_job()
+    expect other.recording == "sound"
+    take_job(5).finish()
+    other.give_back()
+    expect take_job().recording == "damaged"
   })
 }

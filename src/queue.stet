@@ -1,5 +1,6 @@
 // Handing out searches, and taking them back.
 import error
+import server/saved_state { Tx }
 import ./coverage { Claim, Held, Range }
 import ./recording { Recording }
 import ./state { State }
@@ -23,4 +24,10 @@ pub fn find_claim(state: State, name: Str, id: Str) -> (Recording, Held) {
   held = recording.coverage.find_claim(id)
     else fail error.conflict("that claim has ended, or never existed", "no_claim")
   (recording, held)
+}
+
+// A claim is good until this has run, so work that's reported a moment late isn't wasted.
+pub fn lapse_claims(edit state: State, edit tx: Tx, name: Str) {
+  tx.allow_when_full()  // A dead machine's claim would otherwise pin its recording to the disk.
+  _ = state.recordings.update(name, recording => recording.lapse_claims(tx.now))
 }

@@ -21,20 +21,29 @@ pub type ByteCount = Int where 1 <= it <= max_bytes
 // Each change saves a recording's whole row, so this keeps the row small.
 pub const max_claims = 256
 
-pub data Recording { bytes: ByteCount, added_at: Moment, coverage: Coverage }
+const failures_per_setback = 3
+
+pub data Recording {
+  bytes: ByteCount,
+  added_at: Moment,
+  coverage: Coverage,
+  failed_claims: Size = 0,  // given back or lapsed since the last one that was finished
+}
 
 // A recording's place in the queue. The lowest goes first.
 //
 // A trial takes time in proportion to the recording's size, so the recording with the fewest trials
-// left frees the most space for the work. Among equals, a smaller one is finished sooner.
-pub data Priority { waiting_trials: Int, bytes: Int, added_at: Moment }
+// left frees the most space for the work. Among equals, a smaller one is finished sooner. But one
+// whose claims keep failing is set back, or a damaged file would keep every machine busy.
+pub data Priority { setbacks: Int, waiting_trials: Int, bytes: Int, added_at: Moment }
 pub Priority is Ordered
 
 // Returns none if the recording has no work to give out.
 pub fn Recording.priority(self) -> Priority? {
   waiting_trials = @coverage.waiting_trials()
   if waiting_trials == 0 or @coverage.claim_count() >= max_claims { return none }
-  Priority { waiting_trials, bytes: @bytes, added_at: @added_at }
+  setbacks = @failed_claims / failures_per_setback
+  Priority { setbacks, waiting_trials, bytes: @bytes, added_at: @added_at }
 }
 
 pub fn Recording.claim_next(edit self, take holder: Claim, limit: Int) -> Range? {
@@ -47,6 +56,23 @@ pub fn Recording.renew(edit self, held: Held, expires_at: Moment) {
   @coverage.renew(held, expires_at)
 }
 
-pub fn Recording.finish(edit self, held: Held) { @coverage.end_claim(held, was_searched: true) }
+pub fn Recording.finish(edit self, held: Held) {
+  @coverage.end_claim(held, was_searched: true)
+  @failed_claims = 0
+}
 
-pub fn Recording.give_back(edit self, held: Held) { @coverage.end_claim(held, was_searched: false) }
+pub fn Recording.give_back(edit self, held: Held) {
+  @coverage.end_claim(held, was_searched: false)
+  @failed_claims += 1
+}
+
+pub fn Recording.next_expiry(self) -> Moment? {
+  @coverage.claims().map(held => held.holder.expires_at).min()
+}
+
+pub fn Recording.lapse_claims(edit self, now: Moment) {
+  // Ending one claim can move the others, so each is looked up afresh.
+  while @coverage.claims().first_where(held => held.holder.expires_at <= now) is some(held) {
+    @give_back(held)
+  }
+}

@@ -11,11 +11,12 @@ pub State is store.Tables
 
 pub const database = saved_state.Database<State>.new()
 
-pub data RecordingIndexes { queue: store.Index<Priority> }
+pub data RecordingIndexes { queue: store.Index<Priority>, next_expiry: store.Due }
 
 pub RecordingIndexes is store.Indexes<Text, Recording> {
   fn add_keys(edit self, _name: Text, recording: Recording) {
     if recording.priority() is some(priority) { @queue.add(priority) }
+    @next_expiry.add(recording.next_expiry())
   }
 }
 
