@@ -29,3 +29,6 @@
 - Each three claims in a row that are given back or lapse move a recording behind those with fewer
   failures, so that a damaged file can't keep every machine busy. A finished claim clears the count.
 - A recording has at most 256 claims at a time. Further machines are sent to the next recording.
+- A pulse with the same time, beam and trial as one that's already saved is ignored.
+- A report has at most 5,000 pulses, and a recording holds at most 50,000. A report that would go
+  over is refused whole, so its trials stay pending.

@@ -68,6 +68,17 @@ pub Machine is verbs.Caller<Text> {
   }
 }
 
+pub check Astronomer { pub caller: SignedIn<Text> }
+
+pub Astronomer is verbs.Caller<Text> {
+  checks = ["astronomer"]
+
+  fn admit(take by: SignedIn<Text>, _given: (), edit _tx: verbs.NoDatabase) -> Astronomer {
+    require_role(by, :astronomer)
+    Astronomer { caller: by }
+  }
+}
+
 pub fn require_holder(tx: Tx, holder: Claim) {
   if tx.user_id != holder.machine { fail error.forbidden("that claim isn't yours", "not_holder") }
 }

@@ -4,14 +4,19 @@ import server/http { Created, Reply, Request, Response, SignedIn }
 import server/jobs
 import server/verbs { Verbs }
 import ./access { Machine }
+import ./candidate { Pulse }
 import ./coverage { Claim, Range, Trial }
 import ./policy
 import ./queue
 import ./state { database }
+import ./vetting
 
 pub fn add_routes(edit router: http.Router<Text>) {
   router.write("POST /claims", hand_out)
-  router.write("POST /recordings/:name/claims/:id/report", report)
+  router.with(http.Options { max_body: 1 << 20, cpu: 2s }, group => {
+    group.write("POST /recordings/:name/claims/:id/report", report)
+  })
+
   router.write("DELETE /recordings/:name/claims/:id", give_back)
   router.background(() => {
     jobs.when_due(
@@ -38,7 +43,9 @@ fn hand_out(machine: Machine, request: Request, wanted: JobWanted) -> Response {
   })
 }
 
-data Report is Json { is_finished: Bool }
+type Pulses = List<Pulse> where it.size <= 5000, "can have at most 5,000 in one report"
+
+data Report is Json { pulses: Pulses, is_finished: Bool }
 
 // `expires_at` is left out once the claim has ended.
 data Receipt is Json { expires_at: Moment? }
@@ -54,6 +61,7 @@ fn report(machine: Machine, request: Request, name: Str, id: Str, sent: Report) 
     expires_at = if sent.is_finished { none } else { some(tx.now + claim_time) }
     if expires_at is some(later) { recording.renew(held, later) } else { recording.finish(held) }
     state.recordings.put(name, recording)
+    vetting.add_pulses(edit state, edit tx, name, held.range, sent.pulses)
     http.json_of(200, Receipt { expires_at })
   })
 }

@@ -8,6 +8,7 @@ import server/config
 import server/http
 import server/saved_state
 import ./access
+import ./candidate_routes
 import ./claim_routes
 import ./policy
 import ./recording_routes
@@ -16,6 +17,7 @@ import ./state { database }
 fn add_routes(edit router: http.Router<Text>) {
   recording_routes.add_routes(edit router)
   claim_routes.add_routes(edit router)
+  candidate_routes.add_routes(edit router)
   router.health("/healthz", () => true)
 }
 

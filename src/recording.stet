@@ -27,15 +27,24 @@ pub data Recording {
   bytes: ByteCount,
   added_at: Moment,
   coverage: Coverage,
-  failed_claims: Size = 0,  // given back or lapsed since the last one that was finished
+  failed_claims: Size = 0,     // given back or lapsed since the last one that was finished
+  is_protected: Bool = false,  // by a candidate; see `State.refresh_protection`
 }
 
 // A recording's place in the queue. The lowest goes first.
 //
 // A trial takes time in proportion to the recording's size, so the recording with the fewest trials
 // left frees the most space for the work. Among equals, a smaller one is finished sooner. But one
-// whose claims keep failing is set back, or a damaged file would keep every machine busy.
-pub data Priority { setbacks: Int, waiting_trials: Int, bytes: Int, added_at: Moment }
+// whose claims keep failing is set back, or a damaged file would keep every machine busy. So is a
+// protected one, since finishing it frees nothing.
+pub data Priority {
+  setbacks: Int,
+  is_protected: Bool,
+  waiting_trials: Int,
+  bytes: Int,
+  added_at: Moment,
+}
+
 pub Priority is Ordered
 
 // Returns none if the recording has no work to give out.
@@ -43,7 +52,13 @@ pub fn Recording.priority(self) -> Priority? {
   waiting_trials = @coverage.waiting_trials()
   if waiting_trials == 0 or @coverage.claim_count() >= max_claims { return none }
   setbacks = @failed_claims / failures_per_setback
-  Priority { setbacks, waiting_trials, bytes: @bytes, added_at: @added_at }
+  Priority {
+    setbacks,
+    is_protected: @is_protected,
+    waiting_trials,
+    bytes: @bytes,
+    added_at: @added_at,
+  }
 }
 
 pub fn Recording.claim_next(edit self, take holder: Claim, limit: Int) -> Range? {

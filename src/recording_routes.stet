@@ -7,7 +7,7 @@ import ./access { Recorder }
 import ./coverage { Coverage, Range }
 import ./paging { Wanted }
 import ./recording { ByteCount, Name, Recording }
-import ./state { database }
+import ./state { State, database }
 
 pub fn add_routes(edit router: http.Router<Text>) {
   router.write("POST /recordings", add)
@@ -21,15 +21,17 @@ data RecordingView is Json {
   name: Text,
   bytes: Int,
   added_at: Moment,
+  protecting_candidates: Int,
   trials: coverage.Summary,
   claims: List<ClaimView>,
 }
 
-fn view(name: Str, recording: Recording) -> RecordingView {
+fn view(state: State, name: Str, recording: Recording) -> RecordingView {
   RecordingView {
     name,
     bytes: recording.bytes,
     added_at: recording.added_at,
+    protecting_candidates: state.protecting_candidates(name),
     trials: recording.coverage.summary(),
     claims: recording.coverage.claims().map(held => ClaimView {
       id: held.holder.id,
@@ -50,17 +52,17 @@ fn add(recorder: Recorder, request: Request, new: NewRecording) -> Response {
 
     recording = Recording { bytes: new.bytes, added_at: tx.now, coverage: Coverage(new.trials) }
     state.recordings.insert(new.name, recording)
-    Created(view(new.name, recording)).respond()
+    Created(view(state, new.name, recording)).respond()
   })
 }
 
 fn list(_: SignedIn<Text>, request: Request, wanted: Wanted) -> paging.Page<RecordingView> {
   database.read(request, state => {
     rows = state.recordings.all()
-    paging.reply(rows.page(wanted.from, wanted.limit, (name, row) => some(view(name, row))))
+    paging.reply(rows.page(wanted.from, wanted.limit, (name, row) => some(view(state, name, row))))
   })
 }
 
 fn show(_: SignedIn<Text>, request: Request, name: Str) -> RecordingView {
-  database.read(request, state => view(name, error.found(state.recordings.get(name))))
+  database.read(request, state => view(state, name, error.found(state.recordings.get(name))))
 }

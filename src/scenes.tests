@@ -1,6 +1,7 @@
 // What the tests that run the whole server have in common.
 import json
 import server/scenarios { Reply, TestClient, as_user }
+import ./candidate { Pulse }
 import ./main
 
 fn token(name: Str) -> Text { "the-long-test-token-of-{name}" }
@@ -67,10 +68,31 @@ pub fn take_job(max_trials: Int = 1000, by: TestClient = machine()) -> Job {
   Job { recording, trials: range_at(reply, "trials"), path, machine: by }
 }
 
-pub fn Job.report(self, is_finished: Bool = true) -> Reply {
-  @machine.post("{@path}/report", json.object().put("is_finished", is_finished).finish())
+pub fn Job.report(self, pulses: [Pulse] = [], is_finished: Bool = true) -> Reply {
+  body = json.object().put("pulses", pulses).put("is_finished", is_finished)
+  @machine.post("{@path}/report", body.finish())
 }
 
-pub fn Job.finish(self) { expect @report().status() == 200 }
+pub fn Job.finish(self, pulses: [Pulse] = []) { expect @report(pulses).status() == 200 }
 
 pub fn Job.give_back(self) { expect @machine.delete(@path).status() == 204 }
+
+pub fn sighting(time_ms: Int, beam: Int = 0, trial: Int = 0, snr: F64 = 9.5) -> Pulse {
+  Pulse { time_ms, beam, trial, snr }
+}
+
+// Returns one field of each item on a list's first page.
+pub fn column(path: Str, field: Str) -> List<Text> {
+  page = astronomer().get(path)
+  List.filled_by(page.int_at("items.size"), i => page.text_at("items.{i}.{field}"))
+}
+
+pub fn candidate_ids(name: Str) -> List<Text> { column("/recordings/{name}/candidates", "id") }
+
+pub fn statuses(name: Str) -> List<Text> { column("/recordings/{name}/candidates", "status") }
+
+pub fn try_verdict(id: Str, verdict: Str, by: TestClient = astronomer()) -> Reply {
+  by.put("/candidates/{id}/verdict", json.object().put("verdict", verdict).finish())
+}
+
+pub fn decide(id: Str, verdict: Str) { expect try_verdict(id, verdict).status() == 200 }

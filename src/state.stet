@@ -1,10 +1,12 @@
 // The stored data, and the rules that every change to it has to pass.
 import server/saved_state
 import server/store
+import ./candidate { Candidate }
 import ./recording { Priority, Recording }
 
 pub type State {
   pub recordings: store.Table<Text, Recording, store.InMemory, RecordingIndexes> = store.Table(),
+  pub candidates: store.Table<Text, Candidate, store.InMemory, CandidateIndexes> = store.Table(),
 }
 
 pub State is store.Tables
@@ -20,12 +22,56 @@ pub RecordingIndexes is store.Indexes<Text, Recording> {
   }
 }
 
+pub data CandidateIndexes {
+  recording: store.Index<Text>,
+  protecting: store.Index<Text>,              // the recording, while the candidate protects it
+  pulse: store.Index<(Text, Int, Int, Int)>,  // recording, time, beam and trial
+  strength: store.Index<(Text, u64)>,         // status and signal-to-noise ratio
+}
+
+pub CandidateIndexes is store.Indexes<Text, Candidate> {
+  fn add_keys(edit self, _id: Text, candidate: Candidate) {
+    Candidate { recording, pulse, status, .. } = candidate
+    @recording.add(recording)
+    if status.protects { @protecting.add(recording) }
+    @pulse.add_unique((recording, pulse.time_ms, pulse.beam, pulse.trial))
+    @strength.add((status.name, pulse.snr.bits()))  // A positive float's bits sort as it does.
+  }
+}
+
+pub fn State.protecting_candidates(self, name: Str) -> Int {
+  @candidates.count_by(it => it.protecting, name)
+}
+
+// An index sees only its own row, so a recording has a copy of whether any candidate protects it.
+// Call this after changing its candidates.
+pub fn State.refresh_protection(edit self, name: Str) {
+  is_protected = @protecting_candidates(name) > 0
+  _ = @recordings.update(name, recording => { recording.is_protected = is_protected })
+}
+
 pub State is saved_state.Stored {
   fn rules(before: State, after: State, edit tx: saved_state.Tx) {
-    State { recordings } = after  // A new table won't compile until it's listed here.
+    State { recordings, candidates } = after  // A new table won't compile until it's listed here.
 
     none_forgotten = recordings.all_changes(before.recordings, (_, _, new) => new is not none)
     kept_recordings = tx.keeps_rule("a recording is never forgotten", none_forgotten)
     proved require kept_recordings
+
+    in_step = recordings.all_changes(
+      before.recordings,
+      (name, _, _) => after.knows_protection(name),
+    )
+      and candidates.all_changes(before.candidates, (_, was, now) => {
+        (was is not some(earlier) or after.knows_protection(earlier.recording))
+          and (now is not some(later) or after.knows_protection(later.recording))
+      })
+
+    tx.guard_rule("a recording knows whether a candidate protects it", in_step)
   }
+}
+
+fn State.knows_protection(self, name: Str) -> Bool {
+  @recordings.read(name, recording => recording.is_protected)
+    == some(@protecting_candidates(name) > 0)
 }
