@@ -15,6 +15,7 @@ pub data Pulse is Json { time_ms: Offset, beam: Beam, trial: Trial, snr: SignalT
 // `protects` says whether such a candidate keeps its recording on the disk.
 pub table Status | protects: Bool {
   unresolved     | true
+  interference   | false  // The service saw it in many beams at once.
   follow_up      | true   // An astronomer wants a second look.
   rejected       | false  // An astronomer found nothing in it.
   archived       | false  // An astronomer has copied what they need from the recording.

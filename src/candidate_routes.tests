@@ -1,7 +1,8 @@
-import server/scenarios
+import tasks
+import server/scenarios { kill, start }
 import ./scenes {
-  astronomer, candidate_ids, column, decide, machine, record, refusal, sighting, statuses, take_job,
-  trials_of, try_verdict, with_server,
+  astronomer, burst, candidate_ids, column, decide, machine, record, refusal, sighting, statuses,
+  take_job, trials_of, try_verdict, with_server,
 }
 
 with scenarios
@@ -70,5 +71,62 @@ test "a protected recording is searched after those that could free space" {
     expect take_job(10).recording == "quiet"
     decide(candidate_ids("promising")[0], "rejected")
     expect take_job(10).recording == "promising"
+  })
+}
+
+test "a pulse in eight beams is dismissed, but not one in seven, or one a moment later" {
+  with_server(() => {
+    record("a")
+    take_job().finish(burst(1000) + [sighting(1050), sighting(1051)] + burst(5000, beams: 7))
+    expect statuses("a")
+      == List<Text>.filled(9, "interference") + List<Text>.filled(8, "unresolved")
+    expect protectors("a") == 8
+  })
+}
+
+test "a burst is dismissed even if two machines each report half of it at once" {
+  with_server(() => {
+    record("a")
+    jobs = [take_job(50), take_job(50, machine(2))]
+    _ = simulate(only: [], () => {
+      tasks.map_index(
+        2,
+        i => jobs[i].finish(burst(1000, from_beam: 4 * i, beams: 4, trial: 50 * i)),
+      )
+    })
+
+    expect statuses("a") == List<Text>.filled(8, "interference") and protectors("a") == 0
+  })
+}
+
+test "pulses in different recordings aren't compared" {
+  with_server(() => {
+    for name in ["a", "ab"] { record(name) }
+    (first, second) = (take_job(), take_job())
+    second.finish(burst(1000, from_beam: 4, beams: 4))
+    first.finish(burst(1000, beams: 4))
+    expect protectors("a") == 4 and protectors("ab") == 4
+  })
+}
+
+test "an astronomer's verdict stands, whether it comes before or after the dismissal" {
+  with_server(() => {
+    record("a")
+    take_job(10).finish([sighting(1000)])
+    decide(candidate_ids("a")[0], "follow_up")
+    take_job(10).finish(burst(1001, trial: 10))
+    decide(candidate_ids("a")[1], "follow_up")
+    take_job(10).finish([sighting(1002, trial: 20)])
+    expect statuses("a") == List<Text>.filled(2, "follow_up") + List<Text>.filled(8, "interference")
+  })
+}
+
+test "the operator sets how many beams and how close in time" {
+  with_server(() => {
+    kill()
+    start(["INTERFERENCE_BEAMS=2", "INTERFERENCE_WINDOW_MS=0"])
+    record("a")
+    take_job().finish(burst(7, beams: 2) + [sighting(8)])
+    expect statuses("a") == ["interference", "interference", "unresolved"]
   })
 }

@@ -52,16 +52,16 @@ data Receipt is Json { expires_at: Moment? }
 
 // A report that doesn't finish its claim renews it.
 fn report(machine: Machine, request: Request, name: Str, id: Str, sent: Report) -> Response {
-  claim_time = policy.current().claim_time
+  chosen = policy.current()
   database.write(request, machine.caller, (state, tx) => {
     (found, held) = queue.find_claim(state, name, id)
     access.require_holder(tx, held.holder)
 
     var recording = found
-    expires_at = if sent.is_finished { none } else { some(tx.now + claim_time) }
+    expires_at = if sent.is_finished { none } else { some(tx.now + chosen.claim_time) }
     if expires_at is some(later) { recording.renew(held, later) } else { recording.finish(held) }
     state.recordings.put(name, recording)
-    vetting.add_pulses(edit state, edit tx, name, held.range, sent.pulses)
+    vetting.add_pulses(edit state, edit tx, name, held.range, sent.pulses, chosen.interference)
     http.json_of(200, Receipt { expires_at })
   })
 }

@@ -81,6 +81,10 @@ pub fn sighting(time_ms: Int, beam: Int = 0, trial: Int = 0, snr: F64 = 9.5) -> 
   Pulse { time_ms, beam, trial, snr }
 }
 
+pub fn burst(time_ms: Int, from_beam: Int = 0, beams: Int = 8, trial: Int = 0) -> List<Pulse> {
+  List.filled_by(beams, i => sighting(time_ms, from_beam + i, trial))
+}
+
 // Returns one field of each item on a list's first page.
 pub fn column(path: Str, field: Str) -> List<Text> {
   page = astronomer().get(path)
