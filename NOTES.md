@@ -32,3 +32,4 @@
 - A pulse with the same time, beam and trial as one that's already saved is ignored.
 - A report has at most 5,000 pulses, and a recording holds at most 50,000. A report that would go
   over is refused whole, so its trials stay pending.
+- A recording that would overfill the disk is refused, and a name is never used twice.

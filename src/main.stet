@@ -10,6 +10,7 @@ import server/saved_state
 import ./access
 import ./candidate_routes
 import ./claim_routes
+import ./disk_routes
 import ./policy
 import ./recording_routes
 import ./state { database }
@@ -18,6 +19,7 @@ fn add_routes(edit router: http.Router<Text>) {
   recording_routes.add_routes(edit router)
   claim_routes.add_routes(edit router)
   candidate_routes.add_routes(edit router)
+  disk_routes.add_routes(edit router)
   router.health("/healthz", () => true)
 }
 

@@ -31,6 +31,15 @@ pub data Recording {
   is_protected: Bool = false,  // by a candidate; see `State.refresh_protection`
 }
 
+// Where a recording stands in the race with the disk. If several apply, it's the first of them.
+pub type Standing = claimed | protected | partly_searched | fully_searched
+
+pub fn Recording.standing(self) -> Standing {
+  if @coverage.claim_count() > 0 { return :claimed }
+  if @is_protected { return :protected }
+  if @coverage.waiting_trials() > 0 { :partly_searched } else { :fully_searched }
+}
+
 // A recording's place in the queue. The lowest goes first.
 //
 // A trial takes time in proportion to the recording's size, so the recording with the fewest trials

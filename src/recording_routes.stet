@@ -5,8 +5,10 @@ import server/http { Created, Reply, Request, Response, SignedIn }
 import server/verbs { Verbs }
 import ./access { Recorder }
 import ./coverage { Coverage, Range }
-import ./paging { Wanted }
-import ./recording { ByteCount, Name, Recording }
+import ./disk
+import ./paging { Page }
+import ./policy
+import ./recording { ByteCount, Name, Recording, Standing }
 import ./state { State, database }
 
 pub fn add_routes(edit router: http.Router<Text>) {
@@ -21,6 +23,7 @@ data RecordingView is Json {
   name: Text,
   bytes: Int,
   added_at: Moment,
+  standing: Standing,
   protecting_candidates: Int,
   trials: coverage.Summary,
   claims: List<ClaimView>,
@@ -31,6 +34,7 @@ fn view(state: State, name: Str, recording: Recording) -> RecordingView {
     name,
     bytes: recording.bytes,
     added_at: recording.added_at,
+    standing: recording.standing(),
     protecting_candidates: state.protecting_candidates(name),
     trials: recording.coverage.summary(),
     claims: recording.coverage.claims().map(held => ClaimView {
@@ -45,9 +49,15 @@ fn view(state: State, name: Str, recording: Recording) -> RecordingView {
 data NewRecording is Json { name: Name, bytes: ByteCount, trials: Range }
 
 fn add(recorder: Recorder, request: Request, new: NewRecording) -> Response {
+  capacity = policy.current().disk_bytes
   database.write(request, recorder.caller, (state, tx) => {
     if state.recordings.has(new.name) {
       fail error.conflict("another recording has that name", "name_taken")
+    }
+
+    free = disk.usage(state, capacity).free
+    if new.bytes > free {
+      fail error.conflict("the disk has {free} bytes free", "disk_full")
     }
 
     recording = Recording { bytes: new.bytes, added_at: tx.now, coverage: Coverage(new.trials) }
@@ -56,10 +66,21 @@ fn add(recorder: Recorder, request: Request, new: NewRecording) -> Response {
   })
 }
 
-fn list(_: SignedIn<Text>, request: Request, wanted: Wanted) -> paging.Page<RecordingView> {
+data Wanted is http.Query { standing: Standing?, from: Text = "", limit: paging.PageSize = 50 }
+
+fn list(_: SignedIn<Text>, request: Request, wanted: Wanted) -> Page<RecordingView> {
   database.read(request, state => {
-    rows = state.recordings.all()
-    paging.reply(rows.page(wanted.from, wanted.limit, (name, row) => some(view(state, name, row))))
+    if wanted.standing is some(standing) {
+      rows = state.recordings.all_with_key(it => it.standing, standing.name)
+      paging.reply(
+        rows.page(wanted.from, wanted.limit, (name, row) => some(view(state, name, row)))
+      )
+    } else {
+      rows = state.recordings.all()
+      paging.reply(
+        rows.page(wanted.from, wanted.limit, (name, row) => some(view(state, name, row)))
+      )
+    }
   })
 }
 

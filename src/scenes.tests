@@ -10,6 +10,7 @@ pub fn with_server(scene: fn()) {
   scenarios.run(
     main.main,
     settings: [
+      "DISK_BYTES=1000",
       "MACHINE_TOKENS=gpu1:{token("gpu1")},gpu2:{token("gpu2")}",
       "RECORDER_TOKENS=dish:{token("dish")}",
       "ASTRONOMER_TOKENS=ann:{token("ann")}",

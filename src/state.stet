@@ -13,10 +13,15 @@ pub State is store.Tables
 
 pub const database = saved_state.Database<State>.new()
 
-pub data RecordingIndexes { queue: store.Index<Priority>, next_expiry: store.Due }
+pub data RecordingIndexes {
+  standing: store.Index<Text>,  // which also adds up their bytes
+  queue: store.Index<Priority>,
+  next_expiry: store.Due,
+}
 
 pub RecordingIndexes is store.Indexes<Text, Recording> {
   fn add_keys(edit self, _name: Text, recording: Recording) {
+    @standing.add_amount(recording.standing().name, recording.bytes)
     if recording.priority() is some(priority) { @queue.add(priority) }
     @next_expiry.add(recording.next_expiry())
   }
