@@ -148,6 +148,22 @@ pub fn Coverage.end_claim(edit self, held: Held, was_searched: Bool) {
   if held.at > 0 { join_to_next(edit @pieces, held.at - 1) }
 }
 
+// Gives up every trial that's still pending.
+pub fn Coverage.abandon_rest(edit self) {
+  require @claim_count() == 0
+  claim @requested == old @requested
+  claim every piece in @pieces { piece.progress is :searched | :abandoned }
+  claim every trial: Int {
+    times_marked(@pieces, :searched, trial) == times_marked(old @pieces, :searched, trial)
+      and times_marked(@pieces, :abandoned, trial)
+        == times_marked(old @pieces, :abandoned, trial) + times_marked(old @pieces, :pending, trial)
+  }
+
+  @pieces = @pieces.map(piece => {
+    if piece.progress is :waiting { Piece { ..piece, progress: :abandoned } } else { piece }
+  })
+}
+
 // Joining neighbors keeps the list short, and lets one claim span trials that several gave back.
 fn join_to_next(edit pieces: List<Piece>, at: Size) {
   if at + 1 >= pieces.size or pieces[at].progress != pieces[at + 1].progress { return }

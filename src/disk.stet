@@ -1,12 +1,14 @@
-// How the telescope's disk is used.
+// How the telescope's disk is used, and making room on it.
 import json { Json }
 import ./recording { ByteCount, Standing }
 import ./state { State }
+import ./triage { Offer }
 
 // Every number is in bytes. `free` is negative if the capacity was lowered below what's in use.
 pub data Usage is Json {
   capacity: Int,
   free: Int,
+  released: Int,
   claimed: Int,
   protected: Int,
   partly_searched: Int,
@@ -18,6 +20,7 @@ pub fn usage(state: State, capacity: ByteCount) -> Usage {
   Usage {
     capacity,
     free: capacity - used,
+    released: bytes_with(state, :released),
     claimed: bytes_with(state, :claimed),
     protected: bytes_with(state, :protected),
     partly_searched: bytes_with(state, :partly_searched),
@@ -27,4 +30,29 @@ pub fn usage(state: State, capacity: ByteCount) -> Usage {
 
 fn bytes_with(state: State, standing: Standing) -> Int {
   state.recordings.sum_by(it => it.standing, standing.name)
+}
+
+pub fn names_with(state: State, standing: Standing) -> List<Text> {
+  state.recordings.all_with_key(it => it.standing, standing.name).keys()
+}
+
+// Returns how many more bytes would have to be released for `wanted` to be free. What's released
+// already counts, so that asking again doesn't give up more.
+pub fn Usage.short_of(self, wanted: ByteCount) -> Int { max(wanted - @free - @released, 0) }
+
+pub fn make_room(edit state: State, capacity: ByteCount, wanted: ByteCount, now: Moment) {
+  needed = usage(state, capacity).short_of(wanted)
+  for offer in triage.choose(offers(state), needed) {
+    _ = state.recordings.update(offer.name, recording => recording.release(now))
+  }
+}
+
+fn offers(state: State) -> List<Offer> {
+  names = names_with(state, :fully_searched) + names_with(state, :partly_searched)
+  state.recordings.get_all(names).map(((name, recording)) => Offer {
+    name,
+    bytes: recording.bytes,
+    pending_trials: recording.coverage.waiting_trials(),
+    added_at: recording.added_at,
+  })
 }

@@ -1,6 +1,8 @@
-import server/scenarios
+import tasks
+import server/scenarios { wait }
 import ./scenes {
-  astronomer, column, record, refusal, sighting, take_job, try_recording, with_server,
+  astronomer, burst, candidate_ids, decide, to_erase, trials_of, try_claim, try_room, try_verdict,
+  column, record, refusal, sighting, take_job, try_recording, with_server,
 }
 
 with scenarios
@@ -38,5 +40,64 @@ test "a recording that doesn't fit is refused" {
     record("a", bytes: 600)
     expect refusal(try_recording("b", bytes: 401)) == "409 disk_full"
     record("b", bytes: 400)
+  })
+}
+
+test "a fully searched recording goes before a partly searched one, and asking again loses no more" {
+  with_server(() => {
+    fill_disk()
+    for _ in 0..2 { expect to_erase(300) == ["fully_searched"] }
+    expect to_erase(301) == ["fully_searched", "partly_searched"]
+    expect trials_of("fully_searched") == "0-100 |  | "
+    expect trials_of("partly_searched") == "0-30 |  | 30-100"
+    expect disk_bytes(["released", "free"]) == [700, 0]
+    expect try_claim().status() == 204
+  })
+}
+
+test "if the room can't be made, no search is given up" {
+  with_server(() => {
+    fill_disk()
+    expect try_room(701).int_at("short_bytes") == 401
+    expect to_erase(1000) == ["fully_searched"]
+    expect refusal(try_room(1001)) == "400 over_capacity"
+    expect refusal(try_room(1, by: astronomer())) == "403 wrong_role"
+  })
+}
+
+test "a recording can go once its claim has lapsed and its candidates are resolved" {
+  with_server(() => {
+    record("a", bytes: 1000)
+    take_job(10).finish(burst(0) + [sighting(500)])
+    id = candidate_ids("a")[8]
+    expect to_erase(1).is_empty()
+    decide(id, "follow_up")
+    expect to_erase(1).is_empty()
+
+    _ = take_job(10)
+    decide(id, "archived")
+    expect to_erase(1).is_empty()
+    wait(11m, jumps: 5)
+    expect to_erase(1) == ["a"]
+    expect refusal(try_verdict(id, "follow_up")) == "409 released"
+  })
+}
+
+test "when a claim races a release, exactly one of them gets the recording" {
+  with_server(() => {
+    record("a", bytes: 1000)
+    (claimed, erased) = simulate(only: [], () => tasks.all(() => try_claim(), () => to_erase(1)))
+    expect (claimed.status() == 201) == erased.is_empty()
+  })
+}
+
+test "when a second look races a release, exactly one of them gets the recording" {
+  with_server(() => {
+    record("a", bytes: 1000)
+    take_job().finish(burst(0))
+    id = candidate_ids("a")[0]
+    (kept, erased) =
+      simulate(only: [], () => tasks.all(() => try_verdict(id, "follow_up"), () => to_erase(1)))
+    expect (kept.status() == 200) == erased.is_empty()
   })
 }

@@ -23,18 +23,23 @@ pub const max_claims = 256
 
 const failures_per_setback = 3
 
+// Release is final, since the recorder may begin to erase the files at once.
+pub data Deletion { released_at: Moment }
+
 pub data Recording {
   bytes: ByteCount,
   added_at: Moment,
   coverage: Coverage,
   failed_claims: Size = 0,     // given back or lapsed since the last one that was finished
   is_protected: Bool = false,  // by a candidate; see `State.refresh_protection`
+  deletion: Deletion? = none,
 }
 
 // Where a recording stands in the race with the disk. If several apply, it's the first of them.
-pub type Standing = claimed | protected | partly_searched | fully_searched
+pub type Standing = released | claimed | protected | partly_searched | fully_searched
 
 pub fn Recording.standing(self) -> Standing {
+  if @deletion is not none { return :released }
   if @coverage.claim_count() > 0 { return :claimed }
   if @is_protected { return :protected }
   if @coverage.waiting_trials() > 0 { :partly_searched } else { :fully_searched }
@@ -99,4 +104,11 @@ pub fn Recording.lapse_claims(edit self, now: Moment) {
   while @coverage.claims().first_where(held => held.holder.expires_at <= now) is some(held) {
     @give_back(held)
   }
+}
+
+pub fn Recording.release(edit self, now: Moment) {
+  require @standing() is :fully_searched | :partly_searched
+
+  @coverage.abandon_rest()
+  @deletion = Deletion { released_at: now }
 }

@@ -101,3 +101,13 @@ pub fn try_verdict(id: Str, verdict: Str, by: TestClient = astronomer()) -> Repl
 }
 
 pub fn decide(id: Str, verdict: Str) { expect try_verdict(id, verdict).status() == 200 }
+
+pub fn try_room(bytes: Int, by: TestClient = recorder()) -> Reply {
+  by.post("/disk/room", json.object().put("bytes", bytes).finish())
+}
+
+// Asks for room, and returns the names of the recordings to erase.
+pub fn to_erase(bytes: Int) -> List<Text> {
+  reply = try_room(bytes)
+  List.filled_by(reply.int_at("erase.size"), i => reply.text_at("erase.{i}"))
+}

@@ -48,6 +48,10 @@ pub fn State.protecting_candidates(self, name: Str) -> Int {
   @candidates.count_by(it => it.protecting, name)
 }
 
+pub fn State.is_released(self, name: Str) -> Bool {
+  @recordings.read(name, recording => recording.deletion is not none) == some(true)
+}
+
 // An index sees only its own row, so a recording has a copy of whether any candidate protects it.
 // Call this after changing its candidates.
 pub fn State.refresh_protection(edit self, name: Str) {

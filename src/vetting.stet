@@ -58,6 +58,10 @@ fn dismiss_interference(edit state: State, name: Str, rule: interference.Rule) {
 
 pub fn judge(edit state: State, tx: Tx, id: Str, status: Status) -> Candidate {
   judged = Candidate { ..error.found(state.candidates.get(id)), status, judged_by: tx.user_id }
+  if status.protects and state.is_released(judged.recording) {
+    fail error.conflict("its recording has been released for deletion", "released")
+  }
+
   state.candidates.put(id, judged)
   state.refresh_protection(judged.recording)
   judged
