@@ -33,3 +33,6 @@
 - A report has at most 5,000 pulses, and a recording holds at most 50,000. A report that would go
   over is refused whole, so its trials stay pending.
 - A recording that would overfill the disk is refused, and a name is never used twice.
+- Release is final. After it, a verdict can no longer be `follow_up`.
+- When a recording is erased, the pulses that were dismissed as interference are forgotten. Its
+  verdicts and its deletion record are kept for good.

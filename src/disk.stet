@@ -1,6 +1,7 @@
 // How the telescope's disk is used, and making room on it.
+import error
 import json { Json }
-import ./recording { ByteCount, Standing }
+import ./recording { ByteCount, Deletion, Standing }
 import ./state { State }
 import ./triage { Offer }
 
@@ -16,7 +17,7 @@ pub data Usage is Json {
 }
 
 pub fn usage(state: State, capacity: ByteCount) -> Usage {
-  used = Standing.all.sum(standing => bytes_with(state, standing))
+  used = Standing.all.filter(each => each != :erased).sum(each => bytes_with(state, each))
   Usage {
     capacity,
     free: capacity - used,
@@ -55,4 +56,18 @@ fn offers(state: State) -> List<Offer> {
     pending_trials: recording.coverage.waiting_trials(),
     added_at: recording.added_at,
   })
+}
+
+// Records that a released recording's files are gone. Saying so again changes nothing.
+pub fn confirm_erased(edit state: State, name: Str, now: Moment) {
+  var recording = error.found(state.recordings.get(name))
+  deletion = recording.deletion else fail error.conflict("it hasn't been released", "not_released")
+  if deletion.erased_at is not none { return }
+  recording.deletion = Deletion { ..deletion, erased_at: now }
+  state.recordings.put(name, recording)
+
+  // Interference is most of what's reported, and would fill the memory if it were kept for good.
+  for id in state.candidates.all_with_key(it => it.recording, name).keys() {
+    if state.candidates.get(id)?.status == :interference { state.candidates.remove(id) }
+  }
 }

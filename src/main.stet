@@ -10,6 +10,7 @@ import server/saved_state
 import ./access
 import ./candidate_routes
 import ./claim_routes
+import ./deletion_routes
 import ./disk_routes
 import ./policy
 import ./recording_routes
@@ -20,6 +21,7 @@ fn add_routes(edit router: http.Router<Text>) {
   claim_routes.add_routes(edit router)
   candidate_routes.add_routes(edit router)
   disk_routes.add_routes(edit router)
+  deletion_routes.add_routes(edit router)
   router.health("/healthz", () => true)
 }
 

@@ -24,7 +24,7 @@ pub const max_claims = 256
 const failures_per_setback = 3
 
 // Release is final, since the recorder may begin to erase the files at once.
-pub data Deletion { released_at: Moment }
+pub data Deletion { released_at: Moment, erased_at: Moment? = none }
 
 pub data Recording {
   bytes: ByteCount,
@@ -36,9 +36,10 @@ pub data Recording {
 }
 
 // Where a recording stands in the race with the disk. If several apply, it's the first of them.
-pub type Standing = released | claimed | protected | partly_searched | fully_searched
+pub type Standing = erased | released | claimed | protected | partly_searched | fully_searched
 
 pub fn Recording.standing(self) -> Standing {
+  if @deletion?.erased_at is not none { return :erased }
   if @deletion is not none { return :released }
   if @coverage.claim_count() > 0 { return :claimed }
   if @is_protected { return :protected }

@@ -111,3 +111,7 @@ pub fn to_erase(bytes: Int) -> List<Text> {
   reply = try_room(bytes)
   List.filled_by(reply.int_at("erase.size"), i => reply.text_at("erase.{i}"))
 }
+
+pub fn try_erased(name: Str, by: TestClient = recorder()) -> Reply {
+  by.put("/deletions/{name}/erased", "")
+}

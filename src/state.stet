@@ -17,6 +17,7 @@ pub data RecordingIndexes {
   standing: store.Index<Text>,  // which also adds up their bytes
   queue: store.Index<Priority>,
   next_expiry: store.Due,
+  released_at: store.Index<Moment>,
 }
 
 pub RecordingIndexes is store.Indexes<Text, Recording> {
@@ -24,6 +25,7 @@ pub RecordingIndexes is store.Indexes<Text, Recording> {
     @standing.add_amount(recording.standing().name, recording.bytes)
     if recording.priority() is some(priority) { @queue.add(priority) }
     @next_expiry.add(recording.next_expiry())
+    if recording.deletion is some(deletion) { @released_at.add(deletion.released_at) }
   }
 }
 

@@ -1,0 +1,63 @@
+// The routes that say what each deletion lost, and record that its files are gone.
+import error
+import json { Json }
+import server/http { Request, Response, SignedIn }
+import server/verbs { Verbs }
+import ./access { Recorder }
+import ./coverage { Range }
+import ./disk
+import ./paging { Page, Wanted }
+import ./recording { Recording }
+import ./state { database }
+
+pub fn add_routes(edit router: http.Router<Text>) {
+  router.read("GET /deletions", list)
+  router.read("GET /deletions/:name", show)
+  router.with(
+    http.Options { cpu: 2s },
+    group => group.write("PUT /deletions/:name/erased", confirm),
+  )
+}
+
+data DeletionView is Json {
+  recording: Text,
+  bytes: Int,
+  released_at: Moment,
+  erased_at: Moment?,
+  requested: Range,
+  searched: List<Range>,
+  lost: List<Range>,
+}
+
+// Returns none unless the recording has been released.
+fn view(name: Str, recording: Recording) -> DeletionView? {
+  deletion = try recording.deletion
+  trials = recording.coverage.summary()
+  DeletionView {
+    recording: name,
+    bytes: recording.bytes,
+    released_at: deletion.released_at,
+    erased_at: deletion.erased_at,
+    requested: trials.requested,
+    searched: trials.searched,
+    lost: trials.abandoned,
+  }
+}
+
+fn list(_: SignedIn<Text>, request: Request, wanted: Wanted) -> Page<DeletionView> {
+  database.read(request, state => {
+    newest_first = state.recordings.all_by(it => it.released_at).reversed()
+    paging.reply(newest_first.page(wanted.from, wanted.limit, view))
+  })
+}
+
+fn show(_: SignedIn<Text>, request: Request, name: Str) -> DeletionView {
+  database.read(request, state => error.found(view(name, error.found(state.recordings.get(name)))))
+}
+
+fn confirm(recorder: Recorder, request: Request, name: Str) -> Response {
+  database.write(request, recorder.caller, (state, tx) => {
+    disk.confirm_erased(edit state, name, tx.now)
+    http.empty(204)
+  })
+}

@@ -1,0 +1,78 @@
+import server/scenarios { kill, start, wait }
+import ./scenes {
+  astronomer, burst, candidate_ids, column, decide, machine, range_at, ranges_at, record, recorder,
+  refusal, sighting, statuses, take_job, to_erase, try_erased, try_recording, with_server,
+}
+
+with scenarios
+
+test "a deletion lists exactly the trials that were never searched" {
+  with_server(() => {
+    record("a", bytes: 1000)
+    jobs = List.filled_by(4, _ => take_job(10))
+    jobs[0].finish()
+    jobs[1].give_back()
+    jobs[2].finish()
+    expect jobs[3].report(is_finished: false).status() == 200
+    expect astronomer().delete(jobs[3].path).status() == 204
+    expect astronomer().get("/deletions/a").status() == 404
+    expect to_erase(1) == ["a"]
+
+    // A report that comes too late doesn't rewrite the record.
+    expect refusal(jobs[3].report()) == "409 no_claim"
+    kill()
+    start([])
+    deletion = astronomer().get("/deletions/a")
+    expect range_at(deletion, "requested") == "0-100"
+    expect ranges_at(deletion, "searched") == "0-10 20-30"
+    expect ranges_at(deletion, "lost") == "10-20 30-100"
+  })
+}
+
+test "deletions are listed newest first" {
+  with_server(() => {
+    record("b", bytes: 500, trials: 10)
+    record("a", bytes: 500, trials: 20)
+    take_job().finish()
+    expect to_erase(500) == ["b"]
+    wait(1s)
+    expect to_erase(1000) == ["a", "b"]
+    expect column("/deletions", "recording") == ["a", "b"]
+    expect column("/deletions", "lost.size") == ["1", "0"]
+  })
+}
+
+test "space is free only once the recorder has erased what was released" {
+  with_server(() => {
+    record("a", bytes: 1000)
+    expect refusal(try_erased("a")) == "409 not_released"
+    expect try_erased("b").status() == 404
+    expect to_erase(1) == ["a"]
+    expect refusal(try_recording("b")) == "409 disk_full"
+    expect refusal(try_erased("a", by: machine())) == "403 wrong_role"
+
+    expect try_erased("a").status() == 204
+    erased_at = recorder().get("/deletions/a").text_at("erased_at")
+    wait(1s)
+    expect try_erased("a").status() == 204
+    expect recorder().get("/deletions/a").text_at("erased_at") == erased_at
+
+    expect to_erase(1000).is_empty()
+    expect refusal(try_recording("a")) == "409 name_taken"
+    record("b", bytes: 1000)
+  })
+}
+
+test "an erased recording's interference is forgotten, but not its verdicts" {
+  with_server(() => {
+    record("a", bytes: 500)
+    take_job().finish(burst(0) + [sighting(500)])
+    decide(candidate_ids("a")[8], "archived")
+    expect to_erase(1000) == ["a"]
+    record("ab", bytes: 500)
+    take_job().finish(burst(0))
+
+    expect try_erased("a").status() == 204
+    expect statuses("a") == ["archived"] and statuses("ab").size == 8
+  })
+}
