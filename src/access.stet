@@ -79,11 +79,13 @@ pub Astronomer is verbs.Caller<Text> {
   }
 }
 
+pub fn is_by_astronomer(tx: Tx) -> Bool { tx.role == Int(Role.astronomer) }
+
 pub fn require_holder(tx: Tx, holder: Claim) {
   if tx.user_id != holder.machine { fail error.forbidden("that claim isn't yours", "not_holder") }
 }
 
 // An astronomer may end any claim, since a stuck machine could go on renewing one forever.
 pub fn require_holder_or_astronomer(tx: Tx, holder: Claim) {
-  if tx.role != Int(Role.astronomer) { require_holder(tx, holder) }
+  if not is_by_astronomer(tx) { require_holder(tx, holder) }
 }

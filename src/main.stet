@@ -1,5 +1,5 @@
 // A queue of signal searches that races a filling disk. NOTES.md lists what must always hold, and
-// `State.rules` in state.stet checks it at every change, whichever route or job made that.
+// rules.stet checks it at every change, whichever route or job made that.
 
 import cores
 import settings

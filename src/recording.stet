@@ -39,6 +39,17 @@ pub data Recording {
 pub type Standing = erased | released | claimed | protected | partly_searched | fully_searched
 
 pub fn Recording.standing(self) -> Standing {
+  // These are the two standings from which a recording is released.
+  claim (result is :fully_searched | :partly_searched)
+    == (@deletion is none
+      and not @is_protected
+      and @coverage.pieces.all(piece => piece.progress is not :claimed(_)))
+  claim if result is :fully_searched {
+    @coverage.pieces.all(piece => piece.progress is not :waiting)
+  }
+
+  claim if result is :partly_searched { @coverage.pieces.any(piece => piece.progress is :waiting) }
+
   if @deletion?.erased_at is not none { return :erased }
   if @deletion is not none { return :released }
   if @coverage.claim_count() > 0 { return :claimed }

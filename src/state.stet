@@ -1,8 +1,10 @@
-// The stored data, and the rules that every change to it has to pass.
+// The stored data. rules.stet has what every change to it has to pass.
 import server/saved_state
 import server/store
+import ./access
 import ./candidate { Candidate }
 import ./recording { Priority, Recording }
+import ./rules
 
 pub type State {
   pub recordings: store.Table<Text, Recording, store.InMemory, RecordingIndexes> = store.Table(),
@@ -63,26 +65,29 @@ pub fn State.refresh_protection(edit self, name: Str) {
 
 pub State is saved_state.Stored {
   fn rules(before: State, after: State, edit tx: saved_state.Tx) {
-    State { recordings, candidates } = after  // A new table won't compile until it's listed here.
+    State { recordings: _, candidates: _ } = after  // A new table won't compile until it's listed.
 
-    none_forgotten = recordings.all_changes(before.recordings, (_, _, new) => new is not none)
-    kept_recordings = tx.keeps_rule("a recording is never forgotten", none_forgotten)
-    proved require kept_recordings
+    kept_requests =
+      tx.keeps_rule("a requested search is never forgotten", rules.keeps_requests(before, after))
+    proved require kept_requests
 
-    in_step = recordings.all_changes(
-      before.recordings,
-      (name, _, _) => after.knows_protection(name),
+    tx.guard_rule("a claimed recording is never released", rules.spares_claimed(before, after))
+    tx.guard_rule(
+      "a recording with an unresolved candidate is never released",
+      rules.spares_candidates(before, after),
     )
-      and candidates.all_changes(before.candidates, (_, was, now) => {
-        (was is not some(earlier) or after.knows_protection(earlier.recording))
-          and (now is not some(later) or after.knows_protection(later.recording))
-      })
-
-    tx.guard_rule("a recording knows whether a candidate protects it", in_step)
+    tx.guard_rule("fully searched recordings go first", rules.releases_in_order(before, after))
+    tx.guard_rule(
+      "a deletion loses exactly what was pending, and is final",
+      rules.records_losses(before, after),
+    )
+    tx.guard_rule(
+      "only an astronomer gives or changes a verdict",
+      access.is_by_astronomer(tx) or rules.leaves_verdicts(before, after),
+    )
+    tx.guard_rule(
+      "a recording knows whether a candidate protects it",
+      rules.tracks_protection(before, after),
+    )
   }
-}
-
-fn State.knows_protection(self, name: Str) -> Bool {
-  @recordings.read(name, recording => recording.is_protected)
-    == some(@protecting_candidates(name) > 0)
 }

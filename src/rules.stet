@@ -1,0 +1,97 @@
+// The rules that every change has to pass, whichever route or job made it. Each compares the State
+// before the change with the State after it, and `State.rules` applies them all.
+import ./candidate { Candidate }
+import ./recording { Recording }
+import ./state { State }
+
+pub fn keeps_requests(before: State, after: State) -> Bool {
+  after.recordings.all_changes(before.recordings, (_, was, now) => {
+    earlier = was else return true
+    now?.coverage.requested == earlier.coverage.requested
+  })
+}
+
+pub fn spares_claimed(before: State, after: State) -> Bool {
+  after.recordings.all_changes(before.recordings, (_, was, now) => {
+    not is_release(was, now) or not (is_claimed(was) or is_claimed(now))
+  })
+}
+
+pub fn spares_candidates(before: State, after: State) -> Bool {
+  none_released = after.recordings.all_changes(before.recordings, (name, was, now) => {
+    if not is_release(was, now) { return true }
+    before.protecting_candidates(name) == 0 and after.protecting_candidates(name) == 0
+  })
+
+  none_added_later = after.candidates.all_changes(before.candidates, (_, _, now) => {
+    candidate = now else return true
+    not (candidate.status.protects and after.is_released(candidate.recording))
+  })
+
+  none_released and none_added_later
+}
+
+pub fn releases_in_order(before: State, after: State) -> Bool {
+  after.recordings.count_by(it => it.standing, "fully_searched") == 0
+    or after.recordings.all_changes(before.recordings, (_, was, now) => {
+      not (is_release(was, now) and has_lost_trials(now))
+    })
+}
+
+pub fn records_losses(before: State, after: State) -> Bool {
+  after.recordings.all_changes(before.recordings, (_, was, now) => has_exact_losses(was, now))
+}
+
+pub fn leaves_verdicts(before: State, after: State) -> Bool {
+  after.candidates.all_changes(before.candidates, (_, was, now) => respects_verdicts(was, now))
+}
+
+pub fn tracks_protection(before: State, after: State) -> Bool {
+  after.recordings.all_changes(before.recordings, (name, _, _) => knows_protection(after, name))
+    and after.candidates.all_changes(before.candidates, (_, was, now) => {
+      (was is not some(earlier) or knows_protection(after, earlier.recording))
+        and (now is not some(later) or knows_protection(after, later.recording))
+    })
+}
+
+fn is_release(was: Recording?, now: Recording?) -> Bool {
+  was?.deletion is none and now?.deletion is not none
+}
+
+fn is_claimed(row: Recording?) -> Bool {
+  row is some(recording) and recording.coverage.pieces.any(piece => piece.progress is :claimed(_))
+}
+
+fn has_lost_trials(row: Recording?) -> Bool {
+  row is some(recording) and recording.coverage.pieces.any(piece => piece.progress is :abandoned)
+}
+
+fn has_exact_losses(was: Recording?, now: Recording?) -> Bool {
+  later = now else return false
+  earlier = was else return later.deletion is none and not has_lost_trials(later)
+  if earlier.deletion is some(deletion) {
+    return later.deletion?.released_at == deletion.released_at
+      and later.coverage == earlier.coverage
+  }
+
+  if later.deletion is none { return not has_lost_trials(later) }
+  later.coverage.ranges(:abandoned) == earlier.coverage.ranges(:pending)
+    and later.coverage.ranges(:searched) == earlier.coverage.ranges(:searched)
+}
+
+// By itself, the service may only add a candidate, dismiss an unresolved one, or forget one that it
+// dismissed.
+fn respects_verdicts(was: Candidate?, now: Candidate?) -> Bool {
+  match (was?.status, now?.status) {
+    (none, some(:unresolved))
+      | (none, some(:interference))
+      | (some(:unresolved), some(:interference))
+      | (some(:interference), none) => true
+    (earlier, later) => earlier == later
+  }
+}
+
+fn knows_protection(state: State, name: Str) -> Bool {
+  state.recordings.read(name, recording => recording.is_protected)
+    == some(state.protecting_candidates(name) > 0)
+}
