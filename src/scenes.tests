@@ -92,7 +92,9 @@ pub fn column(path: Str, field: Str) -> List<Text> {
   List.filled_by(page.int_at("items.size"), i => page.text_at("items.{i}.{field}"))
 }
 
-pub fn candidate_ids(name: Str) -> List<Text> { column("/recordings/{name}/candidates", "id") }
+pub fn candidate_ids(name: Str) -> List<Text> {
+  column("/recordings/{name}/candidates?limit=200", "id")
+}
 
 pub fn statuses(name: Str) -> List<Text> { column("/recordings/{name}/candidates", "status") }
 

@@ -1,0 +1,77 @@
+// Tests of the whole server: access, faults and generated requests.
+import tasks
+import server/access_test { Customer }
+import server/request_search
+import server/scenarios { Reply, TestClient, kill, set_disk_fault, start }
+import ./scenes {
+  Job, astronomer, burst, candidate_ids, column, decide, machine, ranges_at, record, recorder,
+  sighting, statuses, take_job, to_erase, trials_of, try_erased, try_room, with_server,
+}
+
+with scenarios
+
+test "whatever fails, trials are never searched without their pulses, and a retry is safe" {
+  with_server(() => {
+    record("a")
+    job = Job { ..take_job(), machine: machine().with_header("idempotency-key", "report") }
+    first = simulate(() => job.report([sighting(0)]))
+
+    is_saved = trials_of("a") == "0-100 |  | "
+    expect statuses("a").size == if is_saved { 1 } else { 0 }
+    if first.end is :status(200) { expect is_saved }
+
+    job.finish([sighting(0)])
+    expect trials_of("a") == "0-100 |  | " and statuses("a") == ["unresolved"]
+  })
+}
+
+test "whatever fails, what the recorder was told to erase has its losses on record" {
+  with_server(() => {
+    for name in ["a", "b"] { record(name, bytes: 500) }
+    take_job(40).finish()
+    first = simulate(() => try_room(500))
+
+    if first.end is :status(200) { expect column("/deletions", "recording") == ["a"] }
+    expect to_erase(500) == ["a"]
+    expect ranges_at(astronomer().get("/deletions/a"), "lost") == "40-100"
+  })
+}
+
+// Passes through every standing, so that generated requests have something to act on.
+fn set_up_team(name: Str) -> Customer {
+  record("{name}-erased", bytes: 10, trials: 4)
+  take_job().finish(burst(0))
+  _ = try_room(1000)
+  expect try_erased("{name}-erased").status() == 204
+
+  record("{name}-kept", bytes: 10, trials: 8)
+  take_job(2).finish([sighting(0), sighting(900)])
+  decide(candidate_ids("{name}-kept")[0], "follow_up")
+  take_job(2).give_back()
+  take_job().finish()
+  record("{name}-open", bytes: 10, trials: 8)
+  expect take_job().report(is_finished: false).status() == 200
+
+  Customer {
+    people: [astronomer(), recorder(), machine()],
+    refused: [
+      (machine(), "POST /recordings"),
+      (machine(), "POST PUT /disk/*"),
+      (machine(), "PUT /candidates/*"),
+      (machine(), "PUT /deletions/*"),
+      (recorder(), "POST /claims"),
+      (recorder(), "PUT /candidates/*"),
+      (astronomer(), "POST /*"),
+      (astronomer(), "PUT /deletions/*"),
+    ],
+  }
+}
+
+test "each route refuses strangers, and each write refuses the other roles" {
+  set_time_limit(5m)
+  access_test.run(with_server, set_up_team, [:shared("/*")])
+}
+
+test "no sequence of requests breaks a rule" (seed: request_search.Seed) {
+  request_search.run(with_server, seed, set_up_team)
+}
