@@ -13,7 +13,7 @@ import ./vetting
 
 pub fn add_routes(edit router: http.Router<Text>) {
   router.write("POST /claims", hand_out)
-  router.with(http.Options { max_body: 1 << 20, cpu: 2s }, group => {
+  router.with(http.Options { max_body: 1 << 20, cpu: 10s }, group => {
     group.write("POST /recordings/:name/claims/:id/report", report)
   })
 

@@ -150,7 +150,7 @@ pub fn Coverage.end_claim(edit self, held: Held, was_searched: Bool) {
 
 // Gives up every trial that's still pending.
 pub fn Coverage.abandon_rest(edit self) {
-  require @claim_count() == 0
+  proved require every piece in @pieces { piece.progress is not :claimed(_) }
   claim @requested == old @requested
   claim every piece in @pieces { piece.progress is :searched | :abandoned }
   claim every trial: Int {

@@ -14,7 +14,7 @@ pub fn add_routes(edit router: http.Router<Text>) {
   router.read("GET /deletions", list)
   router.read("GET /deletions/:name", show)
   router.with(
-    http.Options { cpu: 2s },
+    http.Options { cpu: 10s },
     group => group.write("PUT /deletions/:name/erased", confirm),
   )
 }

@@ -44,6 +44,7 @@ pub fn Usage.short_of(self, wanted: ByteCount) -> Int { max(wanted - @free - @re
 pub fn make_room(edit state: State, capacity: ByteCount, wanted: ByteCount, now: Moment) {
   needed = usage(state, capacity).short_of(wanted)
   for offer in triage.choose(offers(state), needed) {
+    // allow(slow-guard): a last look at the recording costs little beside a wrong deletion.
     _ = state.recordings.update(offer.name, recording => recording.release(now))
   }
 }

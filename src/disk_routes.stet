@@ -11,7 +11,7 @@ import ./state { database }
 
 pub fn add_routes(edit router: http.Router<Text>) {
   router.read("GET /disk", show)
-  router.with(http.Options { cpu: 2s }, group => group.write("POST /disk/room", make_room))
+  router.with(http.Options { cpu: 10s }, group => group.write("POST /disk/room", make_room))
 }
 
 fn show(_: SignedIn<Text>, request: Request) -> Usage {

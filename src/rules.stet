@@ -23,12 +23,9 @@ pub fn spares_candidates(before: State, after: State) -> Bool {
     before.protecting_candidates(name) == 0 and after.protecting_candidates(name) == 0
   })
 
-  none_added_later = after.candidates.all_changes(before.candidates, (_, _, now) => {
-    candidate = now else return true
-    not (candidate.status.protects and after.is_released(candidate.recording))
+  none_released and touched_by_candidates(before, after).all(name => {
+    not after.is_released(name) or after.protecting_candidates(name) == 0
   })
-
-  none_released and none_added_later
 }
 
 pub fn releases_in_order(before: State, after: State) -> Bool {
@@ -48,10 +45,20 @@ pub fn leaves_verdicts(before: State, after: State) -> Bool {
 
 pub fn tracks_protection(before: State, after: State) -> Bool {
   after.recordings.all_changes(before.recordings, (name, _, _) => knows_protection(after, name))
-    and after.candidates.all_changes(before.candidates, (_, was, now) => {
-      (was is not some(earlier) or knows_protection(after, earlier.recording))
-        and (now is not some(later) or knows_protection(after, later.recording))
-    })
+    and touched_by_candidates(before, after).all(name => knows_protection(after, name))
+}
+
+// Returns the recordings whose candidates have changed. One report can change thousands of those,
+// and this lets a rule look at their recording just once.
+fn touched_by_candidates(before: State, after: State) -> Set<Text> {
+  var names = Set<Text>()
+  _ = after.candidates.all_changes(before.candidates, (_, was, now) => {
+    if was is some(earlier) { names.add(earlier.recording) }
+    if now is some(later) { names.add(later.recording) }
+    true
+  })
+
+  names
 }
 
 fn is_release(was: Recording?, now: Recording?) -> Bool {

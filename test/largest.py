@@ -1,0 +1,97 @@
+#!/usr/bin/env python3
+"""Sends the built server its largest requests, and checks that they survive a kill."""
+import concurrent.futures, http.client, json, os, subprocess, threading, time
+
+PORT = int(os.environ["PORT"])
+RECORDINGS = int(os.environ.get("RECORDINGS", 5000))
+TERABYTE = 10**12
+connections = threading.local()
+
+
+def token(role):
+    return f"the-long-test-token-of-a-{role}"
+
+
+def start():
+    tokens = {f"{r.upper()}_TOKENS": f"x:{token(r)}" for r in ("machine", "recorder", "astronomer")}
+    with open("server.log", "a") as log:
+        server = subprocess.Popen(
+            [os.environ["PROGRAM"]],
+            env={**os.environ, **tokens, "DISK_BYTES": "1PB"},
+            stdout=subprocess.PIPE,
+            stderr=log,
+        )
+    assert server.stdout.readline(), "the server didn't start"
+    connections.own = None
+    return server
+
+
+def call(role, method, path, body=None, status=200, label=None):
+    if getattr(connections, "own", None) is None:
+        connections.own = http.client.HTTPConnection("127.0.0.1", PORT, timeout=60)
+    headers = {"authorization": f"Bearer {token(role)}", "content-type": "application/json"}
+    began = time.monotonic()
+    connections.own.request(method, path, None if body is None else json.dumps(body), headers)
+    reply = connections.own.getresponse()
+    text = reply.read()
+    if label:
+        print(f"{label}: {time.monotonic() - began:.3f} s")
+    assert reply.status == status, (method, path, reply.status, text[:300])
+    return json.loads(text) if text else None
+
+
+def record(name, size):
+    body = {"name": name, "bytes": size, "trials": {"from": 0, "to": 10**9}}
+    call("recorder", "POST", "/recordings", body, 201)
+
+
+def report(job, pulses, is_finished=False, **expected):
+    path = f"/recordings/{job['recording']}/claims/{job['id']}/report"
+    call("machine", "POST", path, {"pulses": pulses, "is_finished": is_finished}, **expected)
+
+
+def pulses(first, count, beams):
+    return [
+        {"time_ms": 10**12, "beam": 65535 - n % beams, "trial": 10**9 - 1 - n, "snr": 100 / 7}
+        for n in range(first, first + count)
+    ]
+
+
+def storm(name):
+    """The most claims and pulses, where the last report turns all of them into interference."""
+    record(name, TERABYTE)
+    small = [call("machine", "POST", "/claims", {"max_trials": 1}, 201) for _ in range(255)]
+    job = call("machine", "POST", "/claims", {"max_trials": 10**9}, 201)
+    report(job, pulses(0, 5001, 7), status=400)
+    for first in range(0, 45000, 5000):
+        report(job, pulses(first, 5000, 7), label="a full report" if first == 40000 else None)
+    assert call("astronomer", "GET", f"/recordings/{name}")["protecting_candidates"] == 45000
+    assert len(call("astronomer", "GET", "/candidates?limit=200")["items"]) == 200
+
+    report(job, pulses(45000, 5000, 8), label="dismissing 50,000 pulses")
+    report(job, pulses(50000, 1, 8), status=409)
+    for each in small + [job]:
+        report(each, [], is_finished=True)
+    assert call("astronomer", "GET", f"/recordings/{name}")["standing"] == "fully_searched"
+
+
+server = start()
+try:
+    name = "s" * 100
+    storm(name)
+    with concurrent.futures.ThreadPoolExecutor(16) as pool:
+        list(pool.map(lambda n: record(f"{n:0100}", 10**9), range(RECORDINGS)))
+    room = call("recorder", "POST", "/disk/room", {"bytes": 1000 * TERABYTE}, label="releasing all")
+    assert len(room["erase"]) == RECORDINGS + 1 and room["short_bytes"] == 0
+    call("recorder", "PUT", f"/deletions/{name}/erased", status=204, label="forgetting the pulses")
+
+    server.kill()
+    server.wait()
+    server = start()
+    assert call("astronomer", "GET", f"/deletions/{0:0100}")["lost"] == [{"from": 0, "to": 10**9}]
+    assert call("astronomer", "GET", f"/recordings/{name}/candidates")["items"] == []
+    assert call("astronomer", "GET", "/disk")["released"] == RECORDINGS * 10**9
+    server.terminate()
+    assert server.wait(30) == 0
+finally:
+    server.kill()
