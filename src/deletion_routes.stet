@@ -57,6 +57,7 @@ fn show(_: SignedIn<Text>, request: Request, name: Str) -> DeletionView {
 
 fn confirm(recorder: Recorder, request: Request, name: Str) -> Response {
   database.write(request, recorder.caller, (state, tx) => {
+    tx.allow_when_full()
     disk.confirm_erased(edit state, name, tx.now)
     http.empty(204)
   })

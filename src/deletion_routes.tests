@@ -1,7 +1,7 @@
-import server/scenarios { kill, start, wait }
+import server/scenarios { kill, set_disk_fault, start, wait }
 import ./scenes {
   astronomer, burst, candidate_ids, column, decide, machine, range_at, ranges_at, record, recorder,
-  refusal, sighting, statuses, take_job, to_erase, try_erased, try_recording, with_server,
+  refusal, sighting, statuses, take_job, to_erase, try_erased, try_recording, try_room, with_server,
 }
 
 with scenarios
@@ -74,5 +74,17 @@ test "an erased recording's interference is forgotten, but not its verdicts" {
 
     expect try_erased("a").status() == 204
     expect statuses("a") == ["archived"] and statuses("ab").size == 8
+  })
+}
+
+test "nothing is released while the service can't save the record of it" {
+  with_server(() => {
+    record("a", bytes: 1000)
+    set_disk_fault(:full)
+    expect try_room(1).status() == 507
+    expect column("/deletions", "recording").is_empty()
+    set_disk_fault(:ok)
+    wait(5s)
+    expect to_erase(1) == ["a"]
   })
 }

@@ -28,6 +28,7 @@ fn make_room(recorder: Recorder, request: Request, wanted: RoomWanted) -> Respon
   capacity = policy.current().disk_bytes
   error.check(wanted.bytes <= capacity, "the disk holds only {capacity} bytes", "over_capacity")
   database.write(request, recorder.caller, (state, tx) => {
+    tx.allow_when_full()  // The telescope needs room even when the service is short of it.
     disk.make_room(edit state, capacity, wanted.bytes, tx.now)
     usage = disk.usage(state, capacity)
     erase = disk.names_with(state, :released)
