@@ -1,4 +1,102 @@
 # Search Before It's Erased
 
-An HTTP service that queues signal searches of a radio telescope's recordings, and chooses which
-recordings to give up when the disk fills. SPEC.md is the brief, and NOTES.md has the rules.
+An HTTP service for a radio telescope that records faster than its team can search. It hands out
+searches to machines, dismisses local interference, protects promising recordings, and chooses what
+to delete when the disk fills. It never touches the recordings: it tells the telescope's recorder
+which ones to erase, and tells astronomers which searches were lost. NOTES.md has the open questions.
+
+## Running it
+
+    stet build
+    DISK_BYTES=10TB RECORDER_TOKENS=dish:recorder-secret-0001 \
+      MACHINE_TOKENS=gpu1:machine-secret-00001 ASTRONOMER_TOKENS=ann:astronomer-secret-01 tmp/main
+
+| Setting | Default | Meaning |
+|-|-|-|
+| `DISK_BYTES` | required | The size of the recordings' disk, such as `10TB`, up to `1PB` |
+| `RECORDER_TOKENS`, `MACHINE_TOKENS`, `ASTRONOMER_TOKENS` | required | `name:token` pairs, separated by commas. Give each caller a token of its own |
+| `CLAIM_SECONDS` | 600 | How long a claim lasts without a report |
+| `INTERFERENCE_BEAMS`, `INTERFERENCE_WINDOW_MS` | 8, 50 | A pulse is interference if that many beams, counting its own, saw one within that time of it |
+| `HOST`, `PORT`, `HOSTS` | 127.0.0.1, 8080 | Where it listens, and the names that it answers to |
+| `DATA` | `data` | The folder for its own data. Keep that off the recordings' disk |
+
+## A night in seven calls
+
+A *trial* is one numbered search setting, such as a step of a dispersion measure plan. A range of
+trials includes `from` and leaves out `to`.
+
+    as() { token=$1 path=$2; shift 2; curl -s "127.0.0.1:8080$path" -H "Authorization: Bearer $token" "$@"; echo; }
+    dish=recorder-secret-0001 gpu=machine-secret-00001 ann=astronomer-secret-01
+
+    # The recorder adds a recording, and a machine searches part of it and finds a pulse.
+    as $dish /recordings --json '{"name":"scan1","bytes":8000000000000,"trials":{"from":0,"to":1000}}'
+    claim=$(as $gpu /claims --json '{"max_trials":400}' | cut -d'"' -f4)
+    as $gpu /recordings/scan1/claims/$claim/report \
+      --json '{"pulses":[{"time_ms":5120,"beam":17,"trial":312,"snr":11.4}],"is_finished":true}'
+
+    # The pulse protects the recording, until an astronomer rejects it.
+    candidate=$(as $ann /candidates | cut -d'"' -f6)
+    as $ann /candidates/$candidate/verdict -X PUT --json '{"verdict":"rejected"}'
+
+    # The recorder needs 5 TB. It's told to erase scan1, and trials 400 to 1000 are listed as lost.
+    as $dish /disk/room --json '{"bytes":5000000000000}'
+    as $ann /deletions
+
+## Routes
+
+| Route | Who | What it does |
+|-|-|-|
+| `POST /recordings` | recorder | Adds a recording that has been written, with the trials to search |
+| `POST /claims` | machine | Claims up to `max_trials` of the next recording, or answers 204 if there's no work |
+| `POST /recordings/:name/claims/:id/report` | its machine | Saves `pulses`, whose `time_ms` counts from the recording's start. With `is_finished` the claim's trials become searched, and otherwise the claim is renewed |
+| `DELETE /recordings/:name/claims/:id` | its machine, or an astronomer | Ends a claim, and leaves its trials pending |
+| `PUT /candidates/:id/verdict` | astronomer | `follow_up` keeps the recording for a second look, even if the pulse was dismissed. `rejected` lets it go, and so does `archived`, for a real pulse whose data has been copied |
+| `POST /disk/room` | recorder | Releases recordings until `bytes` would be free. `erase` lists all that await erasing, and `short_bytes` is what couldn't be found |
+| `PUT /deletions/:name/erased` | recorder | Says that a released recording's files are gone, which frees its space |
+| `GET /recordings`, `/recordings/:name` | any token | Searched, pending and abandoned trials, and claims. Filter by `?standing=`: `erased`, `released`, `claimed`, `protected`, `partly_searched` or `fully_searched` |
+| `GET /candidates` | any token | Unresolved candidates, strongest first. `?status=` takes `interference` or a verdict |
+| `GET /recordings/:name/candidates` | any token | One recording's candidates, by time |
+| `GET /deletions`, `/deletions/:name` | any token | What each deletion `lost`, newest first |
+| `GET /disk` | any token | Bytes free, and bytes by standing |
+| `GET /healthz` | anyone | Whether the service is ready |
+
+A list has `items` and `next`. Pass `next` as `?from=` for the following page, and `?limit=` for up
+to 200 items. An error has an `error` code and a `message`. A write that's retried with the same
+`Idempotency-Key` header gets its first answer.
+
+## How it chooses
+
+**What to search.** The recording with the fewest unclaimed trials goes first, since it frees the
+most space for the work. Ties go to the smaller, and then the older. Protected recordings come after
+the others, since finishing them frees nothing.
+
+**What to delete.** Claimed and protected recordings stay. Fully searched ones go first, oldest
+first. If that isn't enough, partly searched ones go (those not yet begun count as such), and the
+ones with the most trials to lose are spared. If even all of them wouldn't make the room, none of
+them goes. The recorder can then ask for less: the most that it can get is the sum of `free`,
+`released` and `partly_searched` in the reply's `disk`.
+
+## What's proved, checked and tested
+
+**Proved, for every input:**
+- The searched, pending and abandoned ranges that are worked out for a recording cover the requested
+  range exactly, without overlap. No route or job removes a recording or changes that range.
+- A new claim takes only trials that were waiting. Finishing one adds just its own trials to those
+  searched. Abandoning the rest abandons just those that were pending.
+- Given the recordings that may go, the choice takes every fully searched one before any that's
+  partly searched, and frees enough if that's possible. It gives up a search only if the room is
+  then made, and wouldn't be without that recording. Finding the recordings that may go, and the
+  order within each kind, are only tested.
+- Given a recording's pulses in order of time, exactly those that enough different beams saw within
+  the window are flagged as interference. Gathering the pulses and saving the flags are only tested.
+
+**Checked at every change,** which is refused whole if it breaks one (src/rules.stet):
+- No recording is released while it's claimed, or holds an unresolved or follow-up candidate.
+- No search is given up while a fully searched recording could go instead.
+- A deletion's losses are exactly what was pending, and never change afterward.
+- Only an astronomer gives or changes a verdict.
+
+**Only tested:** the order of the queue, lapsing claims, who may call what, the disk's arithmetic,
+the replies' JSON, races, and recovery from crashes and disk faults. Generated nights are compared
+with a plain model, and test/largest.py sends the built server its largest requests. The slowest, a
+report that dismisses 50,000 pulses, holds up other writes for about a second.
