@@ -8,10 +8,13 @@ fn Offer.is_fully_searched(self) -> Bool { @pending_trials == 0 }
 
 spec fn total(offers: [Offer]) -> Int { offers.sum(offer => offer.bytes) }
 
+spec fn times_in(offers: [Offer], wanted: Offer) -> Int { offers.count(offer => offer == wanted) }
+
 // Returns the offers to release in order to free `needed` bytes, which may be none. If all of them
 // wouldn't be enough, it returns just the fully searched ones.
 pub fn choose(offers: [Offer], needed: Int) -> List<Offer> {
   claim every chosen in result { offers.has(chosen) }
+  claim every offer: Offer { times_in(result, offer) <= times_in(offers, offer) }
   claim if needed <= 0 { result.is_empty() }
   claim if total(offers) >= needed { total(result) >= needed }
 
@@ -28,8 +31,15 @@ pub fn choose(offers: [Offer], needed: Int) -> List<Offer> {
   }
 
   finished = offers.filter(offer => offer.is_fully_searched()).sorted_by(offer => offer.added_at)
+  prove every each: Offer {
+    times_in(finished, each) <= if each.pending_trials == 0 { times_in(offers, each) } else { 0 }
+  }
+
   var chosen = List<Offer>(), short = needed
-  for offer in finished {
+  for at, offer in finished {
+    invariant chosen == finished[..at] and short == needed - total(chosen)
+
+    prove every each: Offer { times_in(chosen, each) <= times_in(finished, each) }
     if short <= 0 { return chosen }
     chosen.push(offer)
     short -= offer.bytes
@@ -38,6 +48,10 @@ pub fn choose(offers: [Offer], needed: Int) -> List<Offer> {
   if short <= 0 { return chosen }
 
   unfinished = offers.filter(offer => not offer.is_fully_searched())
+  prove every each: Offer {
+    times_in(unfinished, each) <= if each.pending_trials > 0 { times_in(offers, each) } else { 0 }
+  }
+
   surplus = unfinished.sum(offer => offer.bytes) - short
   if surplus < 0 { return chosen }
   chosen + all_but_spared(unfinished, surplus)
@@ -48,6 +62,7 @@ pub fn choose(offers: [Offer], needed: Int) -> List<Offer> {
 fn all_but_spared(offers: [Offer], surplus: Int) -> List<Offer> {
   require surplus >= 0
   claim every lost in result { offers.has(lost) }
+  claim every offer: Offer { times_in(result, offer) <= times_in(offers, offer) }
   claim total(result) >= total(offers) - surplus
   claim every lost in result { total(result) - lost.bytes < total(offers) - surplus }
 
@@ -55,6 +70,7 @@ fn all_but_spared(offers: [Offer], surplus: Int) -> List<Offer> {
   var lost = List<Offer>(), left = surplus
   for at, offer in reverse ranked {
     invariant total(lost) == total(ranked[at..]) - (surplus - left) and left >= 0
+    invariant every each: Offer { times_in(lost, each) <= times_in(ranked[at..], each) }
     invariant every each in lost { each.bytes > left and offers.has(each) }
 
     if offer.bytes <= left { left -= offer.bytes } else { lost.push(offer) }
