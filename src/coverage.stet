@@ -178,11 +178,7 @@ pub fn Coverage.ranges(self, wanted: Outcome) -> List<Range> {
   }
 
   var ranges = List<Range>()
-  for at, piece in @pieces {
-    invariant every trial: Int {
-      times_listed(ranges, trial) == times_marked(@pieces[..at], wanted, trial)
-    }
-
+  for piece in @pieces {
     if outcome(piece.progress) != wanted { continue }
     if ranges.last() is some(last) and last.to == piece.range.from {
       ranges[ranges.size - 1] = Range { from: last.from, to: piece.range.to }

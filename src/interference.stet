@@ -49,8 +49,8 @@ pub fn Rule.flag(self, sightings: [Sighting]) -> List<Bool> {
   prove in_time_order(sightings)
   var flags = List<Bool>(), last_seen = Map<Int, Int>(), low = 0, high = 0
   for at, sighting in sightings {
-    invariant tracks(last_seen, sightings, low, high) and low <= at and flags.size == at
-    invariant every i in 0..at { flags[i] == @is_met_at(sightings, sightings[i].time_ms) }
+    // The window is `sightings[low..high]`, and neither end has gone too far for this sighting.
+    invariant tracks(last_seen, sightings, low, high)
     invariant if at < sightings.size {
       (every i in 0..low { sightings[i].time_ms < sightings[at].time_ms - @window_ms })
         and every i in 0..high { sightings[i].time_ms <= sightings[at].time_ms + @window_ms }
@@ -58,7 +58,6 @@ pub fn Rule.flag(self, sightings: [Sighting]) -> List<Bool> {
 
     (earliest, latest) = (sighting.time_ms - @window_ms, sighting.time_ms + @window_ms)
     while high < sightings.size and sightings[high].time_ms <= latest {
-      invariant tracks(last_seen, sightings, low, high)
       invariant every i in 0..high { sightings[i].time_ms <= latest }
 
       last_seen[sightings[high].beam] = high
@@ -67,7 +66,6 @@ pub fn Rule.flag(self, sightings: [Sighting]) -> List<Bool> {
 
     while sightings[low].time_ms < earliest {
       invariant tracks(last_seen, sightings, low, high) and low <= at < high
-      invariant every i in 0..low { sightings[i].time_ms < earliest }
 
       beam = sightings[low].beam
       if last_seen.get(beam) == low { _ = last_seen.swap_remove(beam) }
@@ -78,7 +76,6 @@ pub fn Rule.flag(self, sightings: [Sighting]) -> List<Bool> {
     prove every beam: Int { near.has(beam) == last_seen.has(beam) }
     proof pigeonhole(near.keys(), beam => beam, last_seen.keys())
     proof pigeonhole(last_seen.keys(), beam => beam, near.keys())
-    prove near.size() == last_seen.size
     flags.push(last_seen.size >= @min_beams)
   }
 

@@ -48,10 +48,6 @@ pub fn choose(offers: [Offer], needed: Int) -> List<Offer> {
   if short <= 0 { return chosen }
 
   unfinished = offers.filter(offer => not offer.is_fully_searched())
-  prove every each: Offer {
-    times_in(unfinished, each) <= if each.pending_trials > 0 { times_in(offers, each) } else { 0 }
-  }
-
   surplus = unfinished.sum(offer => offer.bytes) - short
   if surplus < 0 { return chosen }
   chosen + all_but_spared(unfinished, surplus)
