@@ -12,6 +12,8 @@
   that arrives during a burst of interference is dismissed with it, until an astronomer says otherwise.
 - **Is a weak pulse promising?** Here every pulse that isn't dismissed protects its recording, so
   the machines should apply their own threshold before they report.
+- **Which job frees space "soonest"?** Here it's the one that frees the most bytes for its work, so
+  a large recording with few trials left goes before a small one that would be finished earlier.
 
 ## What must always hold
 1. A recording is never released for deletion while a machine has a claim on it.
