@@ -85,8 +85,9 @@ them goes. The recorder can then ask for less: the most that it can get is the s
   searched. Abandoning the rest abandons just those that were pending.
 - Given the recordings that may go, the choice takes every fully searched one before any that's
   partly searched, and frees enough if that's possible. It gives up a search only if the room is
-  then made, and wouldn't be without that recording. Finding the recordings that may go, and the
-  order within each kind, are only tested.
+  then made, and wouldn't be without that recording. It takes fully searched ones oldest first, and
+  stops once there's room. Finding the recordings that may go, and the order of the partly searched
+  ones, are only tested.
 - Given a recording's pulses in order of time, exactly those that enough different beams saw within
   the window are flagged as interference. Gathering the pulses and saving the flags are only tested.
 

@@ -88,13 +88,13 @@ fn Night.finish(edit self, job: Job, find: Find) {
 fn Night.ask_room(edit self, bytes: Int) {
   needed = bytes - 1000 + @files.filter(file => not file.is_released).sum(file => file.bytes)
   could_free = @files.filter(file => file.may_go()).sum(file => file.bytes)
-  var freed = 0, given_up = List<Int>()
+  var freed = 0, given_up = List<Int>(), finished = List<Int>()
   for name in to_erase(bytes) {
     edit file = @files[number(name)]
     expect not file.is_erased
     if file.is_released { continue }
     expect file.may_go() and needed > 0
-    if file.marks.has(:waiting) { given_up.push(file.bytes) }
+    if file.marks.has(:waiting) { given_up.push(file.bytes) } else { finished.push(number(name)) }
     expect ranges_at(astronomer().get("/deletions/{name}"), "lost") == file.runs([:waiting])
     file.marks = file.marks.map(mark => if mark is :waiting { Mark.lost } else { mark })
     file.is_released = true
@@ -102,6 +102,13 @@ fn Night.ask_room(edit self, bytes: Int) {
   }
 
   if could_free >= needed { expect freed >= needed }
+
+  // Of the fully searched, no older file stays, and the room wouldn't be made without the newest.
+  if finished.max() is some(newest) {
+    expect freed - given_up.sum() - @files[newest].bytes < needed
+    expect not @files[..newest].any(file => file.may_go() and not file.marks.has(:waiting))
+  }
+
   for size in given_up {
     expect freed - size < needed and needed <= freed
     expect not @files.any(file => file.may_go() and not file.marks.has(:waiting))

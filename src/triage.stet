@@ -30,6 +30,17 @@ pub fn choose(offers: [Offer], needed: Int) -> List<Offer> {
     if chosen.pending_trials > 0 { total(result) - chosen.bytes < needed <= total(result) }
   }
 
+  // Fully searched ones go oldest first, and each only if those before it didn't make the room.
+  claim every at, chosen in result {
+    if chosen.pending_trials == 0 { total(result[..at]) < needed }
+  }
+
+  claim every at, chosen in result {
+    every offer in offers {
+      if offer.pending_trials == 0 and offer.added_at < chosen.added_at { result[..at].has(offer) }
+    }
+  }
+
   finished = offers.filter(offer => offer.is_fully_searched()).sorted_by(offer => offer.added_at)
   prove every each: Offer {
     times_in(finished, each) <= if each.pending_trials == 0 { times_in(offers, each) } else { 0 }
@@ -38,6 +49,7 @@ pub fn choose(offers: [Offer], needed: Int) -> List<Offer> {
   var chosen = List<Offer>(), short = needed
   for at, offer in finished {
     invariant chosen == finished[..at] and short == needed - total(chosen)
+    invariant every i in 0..at { total(finished[..i]) < needed }
 
     prove every each: Offer { times_in(chosen, each) <= times_in(finished, each) }
     if short <= 0 { return chosen }
