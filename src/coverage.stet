@@ -51,6 +51,27 @@ pub spec fn times_listed(ranges: [Range], trial: Int) -> Int {
   ranges.count(range => range.has(trial))
 }
 
+// What has become of one trial, or none if it wasn't requested. Unlike an outcome, this tells a
+// waiting trial from a claimed one, and one machine's claim from another's.
+pub spec fn Coverage.progress(self, trial: Int) -> Progress? {
+  opaque
+
+  claim (result is not none) == @requested.has(trial)
+  claim every piece in @pieces {
+    if piece.range.has(trial) { result == piece.progress }
+  }
+
+  claim if result is some(progress) { is_marked(@pieces, progress, trial) }
+
+  proof in_order(@pieces, @requested.from, @requested.to)
+
+  @pieces.first_where(piece => piece.range.has(trial))?.progress
+}
+
+pub spec fn is_marked(pieces: [Piece], progress: Progress, trial: Int) -> Bool {
+  any piece in pieces { piece.progress == progress and piece.range.has(trial) }
+}
+
 pub fn Coverage.new(requested: Range) -> Coverage {
   claim result.requested == requested
   claim result.pieces == [Piece { range: requested, progress: :waiting }]
@@ -85,6 +106,14 @@ pub fn Coverage.claim_next(edit self, take holder: Claim, limit: Int) -> Range? 
       }
   }
 
+  claim every trial: Int {
+    if result is some(given) and given.has(trial) {
+      (old self).progress(trial) == :waiting and @progress(trial) == :claimed(holder)
+    } else {
+      @progress(trial) == (old self).progress(trial)
+    }
+  }
+
   at = try @pieces.find_where(piece => piece.progress is :waiting)
   free = @pieces[at].range
   given = Range { from: free.from, to: free.from + min(limit, free.size()) }
@@ -103,6 +132,8 @@ pub fn Coverage.claim_next(edit self, take holder: Claim, limit: Int) -> Range? 
 pub data Held { at: Size, range: Range, holder: Claim }
 
 pub fn Coverage.claims(self) -> List<Held> {
+  claim every held in result { @holds(held) }
+
   var found = List<Held>()
   for at, piece in @pieces {
     if piece.progress is :claimed(holder) { found.push(Held { at, range: piece.range, holder }) }
@@ -125,6 +156,15 @@ pub fn Coverage.holds(self, held: Held) -> Bool {
 
 pub fn Coverage.renew(edit self, held: Held, expires_at: Moment) {
   require @holds(held)
+  claim @requested == old @requested
+  claim every trial: Int {
+    if held.range.has(trial) {
+      (old self).progress(trial) == :claimed(held.holder)
+        and @progress(trial) == :claimed(Claim { ..held.holder, expires_at })
+    } else {
+      @progress(trial) == (old self).progress(trial)
+    }
+  }
 
   @pieces[held.at].progress = :claimed(Claim { ..held.holder, expires_at })
 }
@@ -143,6 +183,15 @@ pub fn Coverage.end_claim(edit self, held: Held, was_searched: Bool) {
     times_marked(@pieces, :abandoned, trial) == times_marked(old @pieces, :abandoned, trial)
   }
 
+  claim every trial: Int {
+    if held.range.has(trial) {
+      (old self).progress(trial) == :claimed(held.holder)
+        and @progress(trial) == if was_searched { Progress.searched } else { :waiting }
+    } else {
+      @progress(trial) == (old self).progress(trial)
+    }
+  }
+
   @pieces[held.at].progress = if was_searched { :searched } else { :waiting }
   join_to_next(edit @pieces, held.at)
   if held.at > 0 { join_to_next(edit @pieces, held.at - 1) }
@@ -157,6 +206,14 @@ pub fn Coverage.abandon_rest(edit self) {
     times_marked(@pieces, :searched, trial) == times_marked(old @pieces, :searched, trial)
       and times_marked(@pieces, :abandoned, trial)
         == times_marked(old @pieces, :abandoned, trial) + times_marked(old @pieces, :pending, trial)
+  }
+
+  claim every trial: Int {
+    if (old self).progress(trial) == :waiting {
+      @progress(trial) == :abandoned
+    } else {
+      @progress(trial) == (old self).progress(trial)
+    }
   }
 
   @pieces = @pieces.map(piece => {
@@ -229,4 +286,19 @@ proof fn marked_once(pieces: [Piece], from: Int, to: Int) {
 
   last = pieces.size - 1
   if last > 0 { marked_once(pieces[..last], from, pieces[last].range.from) }
+}
+
+proof fn in_order(pieces: [Piece], from: Int, to: Int) {
+  require tiles(pieces, from, to)
+  claim every piece in pieces { from <= piece.range.from and piece.range.to <= to }
+  claim every i in 0..pieces.size {
+    every j in i + 1..pieces.size { pieces[i].range.to <= pieces[j].range.from }
+  }
+
+  claim every trial in from..to {
+    any piece in pieces { piece.range.has(trial) }
+  }
+
+  last = pieces.size - 1
+  if last > 0 { in_order(pieces[..last], from, pieces[last].range.from) }
 }
