@@ -25,6 +25,9 @@
 6. A pulse is dismissed as interference only if it was seen in many directions at once, and never
    against an astronomer's verdict.
 7. What the service has acknowledged survives a crash.
+8. A claim lasts until its holder or an astronomer ends it, or it goes a whole `CLAIM_SECONDS`
+   without a report.
+9. A trial becomes searched only when the machine that holds it finishes it, and then stays searched.
 
 ## Other rules
 - A claim lapses within seconds of its `expires_at`. A report that arrives before then still counts.

@@ -33,10 +33,9 @@ data JobWanted is Json { max_trials: TrialCount }
 data JobView is Json { id: Text, recording: Text, trials: Range, expires_at: Moment }
 
 fn hand_out(machine: Machine, request: Request, wanted: JobWanted) -> Response {
-  claim_time = policy.current().claim_time
   database.write(request, machine.caller, (state, tx) => {
     id = tx.new_id()
-    expires_at = tx.now + claim_time
+    expires_at = tx.now + policy.current().claim_time
     holder = Claim { id, machine: tx.user_id, expires_at }
     job = queue.claim_next(edit state, holder, wanted.max_trials) else return http.empty(204)
     Created(JobView { id, recording: job.recording, trials: job.trials, expires_at }).respond()
@@ -52,12 +51,12 @@ data Receipt is Json { expires_at: Moment? }
 
 // A report that doesn't finish its claim renews it.
 fn report(machine: Machine, request: Request, name: Str, id: Str, sent: Report) -> Response {
-  chosen = policy.current()
   database.write(request, machine.caller, (state, tx) => {
     (found, held) = queue.find_claim(state, name, id)
     access.require_holder(tx, held.holder)
 
     var recording = found
+    chosen = policy.current()
     expires_at = if sent.is_finished { none } else { some(tx.now + chosen.claim_time) }
     if expires_at is some(later) { recording.renew(held, later) } else { recording.finish(held) }
     state.recordings.put(name, recording)

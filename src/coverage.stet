@@ -12,6 +12,8 @@ pub fn Range.has(self, trial: Int) -> Bool { @from <= trial < @to }
 
 pub fn Range.size(self) -> Int { @to - @from }
 
+fn Range.overlaps(self, other: Range) -> Bool { @from < other.to and other.from < @to }
+
 // A machine's hold on one piece of the search.
 pub data Claim { id: Text, machine: Text, expires_at: Moment }
 
@@ -226,6 +228,32 @@ fn join_to_next(edit pieces: List<Piece>, at: Size) {
   if at + 1 >= pieces.size or pieces[at].progress != pieces[at + 1].progress { return }
   next = pieces.remove(at + 1)
   pieces[at].range = Range { from: pieces[at].range.from, to: next.range.to }
+}
+
+// Returns whether `may_move` allows each trial to go from its progress here to that in `later`.
+pub fn Coverage.all_moves(
+  self,
+  later: Coverage,
+  may_move: pure fn(Progress, Progress) -> Bool,
+) -> Bool {
+  claim result == every trial: Int {
+    if @progress(trial) is some(was) and later.progress(trial) is some(now) { may_move(was, now) }
+  }
+
+  prove every was in @pieces {
+    every now in later.pieces {
+      if was.range.overlaps(now.range) {
+        @progress(max(was.range.from, now.range.from)) == was.progress
+          and later.progress(max(was.range.from, now.range.from)) == now.progress
+      }
+    }
+  }
+
+  @pieces.all(was => {
+    later.pieces.all(now => {
+      not was.range.overlaps(now.range) or may_move(was.progress, now.progress)
+    })
+  })
 }
 
 // Returns the trials that have this outcome, in order, and in as few ranges as possible.

@@ -42,11 +42,22 @@ pub fn names_with(state: State, standing: Standing) -> List<Text> {
 pub fn Usage.short_of(self, wanted: ByteCount) -> Int { max(wanted - @free - @released, 0) }
 
 pub fn make_room(edit state: State, capacity: ByteCount, wanted: ByteCount, now: Moment) {
+  claim every name: Text { is_kept_or_released(old state, state, name) }
+
   needed = usage(state, capacity).short_of(wanted)
   for offer in triage.choose(offers(state), needed) {
+    invariant every name: Text { is_kept_or_released(old state, state, name) }
+
     // allow(slow-guard): a last look at the recording costs little beside a wrong deletion.
     _ = state.recordings.update(offer.name, recording => recording.release(now))
   }
+}
+
+spec fn is_kept_or_released(before: State, after: State, name: Str) -> Bool {
+  after.recordings.row(name) == before.recordings.row(name)
+    or (before.recordings.row(name) is some(was)
+      and after.recordings.row(name) is some(now)
+      and now.is_release_of(was))
 }
 
 fn offers(state: State) -> List<Offer> {

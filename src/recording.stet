@@ -40,10 +40,7 @@ pub type Standing = erased | released | claimed | protected | partly_searched | 
 
 pub fn Recording.standing(self) -> Standing {
   // These are the two standings from which a recording is released.
-  claim (result is :fully_searched | :partly_searched)
-    == (@deletion is none
-      and not @is_protected
-      and @coverage.pieces.all(piece => piece.progress is not :claimed(_)))
+  claim (result is :fully_searched | :partly_searched) == @may_go()
   claim if result is :fully_searched {
     @coverage.pieces.all(piece => piece.progress is not :waiting)
   }
@@ -112,15 +109,48 @@ pub fn Recording.next_expiry(self) -> Moment? {
 }
 
 pub fn Recording.lapse_claims(edit self, now: Moment) {
+  claim every trial: Int { is_kept_or_lapsed(old @coverage, @coverage, trial, now) }
+
   // Ending one claim can move the others, so each is looked up afresh.
   while @coverage.claims().first_where(held => held.holder.expires_at <= now) is some(held) {
+    invariant every trial: Int { is_kept_or_lapsed(old @coverage, @coverage, trial, now) }
+
     @give_back(held)
   }
 }
 
+spec fn is_kept_or_lapsed(before: Coverage, after: Coverage, trial: Int, now: Moment) -> Bool {
+  after.progress(trial) == before.progress(trial)
+    or (before.progress(trial) is some(:claimed(holder))
+      and holder.expires_at <= now
+      and after.progress(trial) == :waiting)
+}
+
 pub fn Recording.release(edit self, now: Moment) {
   require @standing() is :fully_searched | :partly_searched
+  claim @is_release_of(old self)
 
   @coverage.abandon_rest()
   @deletion = Deletion { released_at: now }
+}
+
+pub spec fn Recording.may_go(self) -> Bool {
+  @deletion is none
+    and not @is_protected
+    and @coverage.pieces.all(piece => piece.progress is not :claimed(_))
+}
+
+// This is `earlier` once it has been released: just its waiting trials have been given up.
+pub spec fn Recording.is_release_of(self, earlier: Recording) -> Bool {
+  earlier.may_go()
+    and @deletion is not none
+    and not @is_protected
+    and @coverage.requested == earlier.coverage.requested
+    and every trial: Int {
+      if earlier.coverage.progress(trial) == :waiting {
+        @coverage.progress(trial) == :abandoned
+      } else {
+        @coverage.progress(trial) == earlier.coverage.progress(trial)
+      }
+    }
 }

@@ -1,6 +1,9 @@
 // The rules that every change has to pass, whichever route or job made it. Each compares the State
 // before the change with the State after it, and `State.rules` applies them all.
+import server/saved_state { Tx }
+import ./access
 import ./candidate { Candidate }
+import ./coverage { Coverage, Progress }
 import ./recording { Recording }
 import ./state { State }
 
@@ -8,6 +11,31 @@ pub fn keeps_requests(before: State, after: State) -> Bool {
   after.recordings.all_changes(before.recordings, (_, was, now) => {
     earlier = was else return true
     now?.coverage.requested == earlier.coverage.requested
+  })
+}
+
+pub fn keeps_claims(before: State, after: State, tx: Tx) -> Bool {
+  all_trials(before, after, (was, now) => {
+    :claimed(holder) = was else return true
+    now == was
+      or tx.user_id == holder.machine
+      or access.is_by_astronomer(tx)
+      or holder.expires_at <= tx.now
+  })
+}
+
+pub fn grants_claims_in_full(before: State, after: State, tx: Tx, claim_time: Duration) -> Bool {
+  all_trials(before, after, (was, now) => {
+    :claimed(holder) = now else return true
+    now == was or (holder.machine == tx.user_id and holder.expires_at == tx.now + claim_time)
+  })
+}
+
+pub fn records_searches(before: State, after: State, tx: Tx) -> Bool {
+  all_trials(before, after, (was, now) => match was {
+    :searched => now is :searched
+    :claimed(holder) => now is not :searched or tx.user_id == holder.machine
+    :waiting | :abandoned => now is not :searched
   })
 }
 
@@ -46,6 +74,20 @@ pub fn leaves_verdicts(before: State, after: State) -> Bool {
 pub fn tracks_protection(before: State, after: State) -> Bool {
   after.recordings.all_changes(before.recordings, (name, _, _) => knows_protection(after, name))
     and touched_by_candidates(before, after).all(name => knows_protection(after, name))
+}
+
+// Tests how each trial of each changed recording has moved. A new recording's count as having
+// waited.
+inline fn all_trials(
+  before: State,
+  after: State,
+  may_move: pure fn(Progress, Progress) -> Bool,
+) -> Bool {
+  after.recordings.all_changes(before.recordings, (_, was, now) => {
+    later = now else return true
+    earlier = was else return later.coverage.pieces.all(piece => may_move(:waiting, piece.progress))
+    earlier.coverage.all_moves(later.coverage, may_move)
+  })
 }
 
 // Returns the recordings whose candidates have changed. One report can change thousands of those,

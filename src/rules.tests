@@ -1,23 +1,41 @@
 // The routes never break a rule, so these tests do, or nothing would notice if one were weakened.
+import settings
 import server/saved_state
 import ./candidate { Pulse, Status }
 import ./coverage { Claim, Coverage, Range }
+import ./interference
+import ./policy { Policy }
 import ./recording { Deletion }
+
+const claim_time = 10m
+
+with settings.Given = settings.give(Policy {
+  disk_bytes: 1000,
+  claim_time,
+  interference: interference.Rule { min_beams: 2, window_ms: 10 },
+})
 
 fn fresh() -> Recording {
   Recording { bytes: 1, added_at: Moment.epoch(), coverage: Coverage(Range { from: 0, to: 10 }) }
 }
 
-fn claimed() -> Recording {
-  var recording = fresh()
-  _ = recording.claim_next(Claim { id: "c", machine: "gpu", expires_at: Moment.epoch() }, 10)
-  recording
+// Adds a claim on the next trials, which ends that long after the epoch.
+fn claimed(
+  take recording: Recording = fresh(),
+  machine: Str = "machine:gpu",
+  trials: Int = 10,
+  lasts: Duration = claim_time,
+) -> Recording {
+  var changed = recording
+  _ = changed.claim_next(Claim { id: machine, machine, expires_at: Moment.epoch() + lasts }, trials)
+  changed
 }
 
-fn searched() -> Recording {
-  var recording = claimed()
-  recording.finish(recording.coverage.claims()[0])
-  recording
+// Finishes the first claim.
+fn searched(take recording: Recording = claimed()) -> Recording {
+  var changed = recording
+  changed.finish(changed.coverage.claims()[0])
+  changed
 }
 
 fn released(take recording: Recording) -> Recording {
@@ -45,9 +63,11 @@ fn state_of(recordings: [Recording], status: Status? = none) -> State {
   state
 }
 
-// Returns the name of the first rule that a machine's change would break, or "".
-fn broken(before: State, after: State) -> Text {
-  var tx = saved_state.fake_tx("machine:gpu", Moment.epoch())
+// Returns the name of the first rule that a change would break, or "". It's made `at` that long
+// after the epoch.
+fn broken(before: State, after: State, by: Str = "machine:gpu", at: Duration = 0s) -> Text {
+  role = access.Role.from_name(by.cut(':').0) else :machine
+  var tx = saved_state.fake_tx(by, Moment.epoch() + at, Int(role))
   saved_state.run_rules(before, after, edit tx)
   tx.broken_rule.map(error => "{error.text()}") else ""
 }
@@ -57,6 +77,45 @@ test "a requested search is never forgotten" {
   expect broken(state_of([]), state_of([fresh()])) == ""
   expect broken(state_of([fresh()]), state_of([])).contains("never forgotten")
   expect broken(state_of([fresh()]), state_of([shorter])).contains("never forgotten")
+}
+
+test "a claim lasts until it expires, or its holder or an astronomer ends it" {
+  (held, free) = (state_of([claimed()]), state_of([fresh()]))
+  for by in ["machine:gpu", "astronomer:ann"] { expect broken(held, free, by) == "" }
+  expect broken(held, free, by: "", at: claim_time) == ""
+  expect broken(held, free, by: "", at: claim_time - 1ms).contains("a claim lasts")
+
+  changed = each(fresh(), claimed(trials: 9), claimed(lasts: 1s), claimed(machine: "machine:other"))
+  by = each("machine:other", "recorder:dish")
+  expect broken(held, state_of([changed]), by).contains("a claim lasts")
+}
+
+test "a machine that finishes its own claim can't drop its neighbor's" {
+  alone = claimed(trials: 5)
+  both = claimed(alone, "machine:other")
+  expect broken(state_of([both]), state_of([searched(both)])) == ""
+  expect broken(state_of([both]), state_of([searched(alone)])).contains("a claim lasts")
+}
+
+test "a claim is given or renewed for its caller, and for the full time" {
+  before = state_of([each(fresh(), claimed(lasts: 1s))])
+  expect broken(before, state_of([claimed()])) == ""
+  changed = each(claimed(lasts: claim_time - 1ms), claimed(machine: "machine:other"))
+  expect broken(before, state_of([changed])).contains("for the full time")
+}
+
+test "only its holder makes a trial searched, and then it stays so" {
+  (held, done) = (state_of([claimed()]), state_of([searched()]))
+  expect broken(held, done) == ""
+  expect broken(held, done, by: "astronomer:ann").contains("makes a trial searched")
+  expect broken(held, done, by: "", at: claim_time).contains("makes a trial searched")
+  for before in [state_of([]), state_of([fresh()]), state_of([claimed(trials: 9)])] {
+    expect broken(before, done).contains("makes a trial searched")
+  }
+
+  for undone in [fresh(), claimed(), searched(claimed(trials: 9))] {
+    expect broken(done, state_of([undone])).contains("stays so")
+  }
 }
 
 test "a claimed recording is never released" {

@@ -3,6 +3,7 @@ import server/saved_state
 import server/store
 import ./access
 import ./candidate { Candidate }
+import ./policy
 import ./recording { Priority, Recording }
 import ./rules
 
@@ -81,6 +82,25 @@ pub State is saved_state.Stored {
       "a deletion loses exactly what was pending, and is final",
       rules.records_losses(before, after),
     )
+
+    kept_claims = tx.keeps_rule(
+      "a claim lasts until it expires, or its holder or an astronomer ends it",
+      rules.keeps_claims(before, after, tx),
+    )
+    proved require kept_claims
+
+    kept_grants = tx.keeps_rule(
+      "a claim is given or renewed for its caller, and for the full time",
+      rules.grants_claims_in_full(before, after, tx, policy.current().claim_time),
+    )
+    proved require kept_grants
+
+    kept_searches = tx.keeps_rule(
+      "only its holder makes a trial searched, and then it stays so",
+      rules.records_searches(before, after, tx),
+    )
+    proved require kept_searches
+
     tx.guard_rule(
       "only an astronomer gives or changes a verdict",
       access.is_by_astronomer(tx) or rules.leaves_verdicts(before, after),
