@@ -146,6 +146,7 @@ pub fn Coverage.claims(self) -> List<Held> {
 
 pub fn Coverage.find_claim(self, id: Str) -> Held? {
   claim if result is some(held) { @holds(held) and held.holder.id == id }
+  claim if result is some(held) { @progress(held.range.from) == :claimed(held.holder) }
 
   at = try @pieces.find_where(piece => piece.progress is :claimed(holder) and holder.id == id)
   :claimed(holder) = @pieces[at].progress else panic("the piece was found by its claim")

@@ -35,6 +35,17 @@ pub data Recording {
   deletion: Deletion? = none,
 }
 
+// Only a released recording has abandoned trials, and it has none pending and nothing to protect.
+pub spec fn Recording.is_valid(self) -> Bool {
+  if @deletion is none {
+    every trial: Int { @coverage.progress(trial) != :abandoned }
+  } else {
+    not @is_protected and every trial: Int {
+      @coverage.progress(trial) is none | some(:searched | :abandoned)
+    }
+  }
+}
+
 // Where a recording stands in the race with the disk. If several apply, it's the first of them.
 pub type Standing = erased | released | claimed | protected | partly_searched | fully_searched
 

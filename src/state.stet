@@ -4,6 +4,7 @@ import server/store
 import ./access
 import ./candidate { Candidate }
 import ./policy
+import ./promises
 import ./recording { Priority, Recording }
 import ./rules
 
@@ -50,6 +51,8 @@ pub CandidateIndexes is store.Indexes<Text, Candidate> {
 }
 
 pub fn State.protecting_candidates(self, name: Str) -> Int {
+  claim (result > 0) == promises.holds_candidate(self, name)
+
   @candidates.count_by(it => it.protecting, name)
 }
 
@@ -72,7 +75,10 @@ pub State is saved_state.Stored {
       tx.keeps_rule("a requested search is never forgotten", rules.keeps_requests(before, after))
     proved require kept_requests
 
-    tx.guard_rule("a claimed recording is never released", rules.spares_claimed(before, after))
+    kept_claimed =
+      tx.keeps_rule("a claimed recording is never released", rules.spares_claimed(before, after))
+    proved require kept_claimed
+
     tx.guard_rule(
       "a recording with an unresolved candidate is never released",
       rules.spares_candidates(before, after),
@@ -109,5 +115,11 @@ pub State is saved_state.Stored {
       "a recording knows whether a candidate protects it",
       rules.tracks_protection(before, after),
     )
+
+    // Only the tests that break a rule on purpose may skip these (package.stet).
+    if not tx.skips_proof {
+      proved require if promises.is_valid(before) { promises.is_valid(after) }
+      proved require if promises.is_valid(before) { promises.spares_candidates(before, after) }
+    }
   }
 }

@@ -4,6 +4,7 @@ import server/saved_state { Tx }
 import ./candidate { Candidate, Pulse, Status }
 import ./coverage { Range }
 import ./interference { Sighting }
+import ./promises
 import ./state { State }
 
 // This bounds the work of one report, which other writers wait for.
@@ -19,8 +20,22 @@ pub fn add_pulses(
   pulses: [Pulse],
   rule: interference.Rule,
 ) {
+  claim if succeeds {
+    every id: Text {
+      is_vetted((old state).candidates.row(id), state.candidates.row(id), name)
+    }
+  }
+
+  claim if succeeds and promises.is_valid(old state) and promises.is_kept(old state, name) {
+    promises.is_valid(state)
+  }
+
   if pulses.is_empty() { return }
   for pulse in pulses {
+    invariant every id: Text {
+      is_vetted((old state).candidates.row(id), state.candidates.row(id), name)
+    }
+
     error.check(claimed.has(pulse.trial), "trial {pulse.trial} isn't in this claim", "not_claimed")
     key = (name, pulse.time_ms, pulse.beam, pulse.trial)
     if state.candidates.count_by(it => it.pulse, key) > 0 { continue }
@@ -39,18 +54,36 @@ pub fn add_pulses(
   state.refresh_protection(name)
 }
 
+// All that a report on `name` may do to a candidate: add it, dismiss it, or both.
+spec fn is_vetted(was: Candidate?, now: Candidate?, name: Str) -> Bool {
+  later = now else return was is none
+  earlier = was else return later.recording == name and later.status is :unresolved | :interference
+  identical(later, earlier)
+    or (earlier.recording == name
+      and earlier.status is :unresolved
+      and identical(later, Candidate { ..earlier, status: :interference }))
+}
+
 // This looks at all of a recording's pulses, since one burst may be reported by several machines.
 fn dismiss_interference(edit state: State, name: Str, rule: interference.Rule) {
-  var sightings = List<Sighting>(), unresolved = List<(Size, Text)>()
-  for row in state.candidates.all_by(it => it.pulse).under(name) {
-    Candidate { pulse, status, .. } = row.value()
-    if status is :unresolved { unresolved.push((sightings.size, row.key())) }
-    sightings.push(Sighting { time_ms: pulse.time_ms, beam: pulse.beam })
+  claim identical(state.recordings, (old state).recordings)
+  claim every id: Text {
+    is_vetted((old state).candidates.row(id), state.candidates.row(id), name)
   }
 
+  rows = state.candidates.all_by(it => it.pulse).under(name).to_list()
+  prove every (id, row) in rows {
+    identical(state.candidates.row(id), some(row)) and row.recording == name
+  }
+
+  sightings = rows.map(((_, row)) => Sighting { time_ms: row.pulse.time_ms, beam: row.pulse.beam })
   is_interference = rule.flag(sightings)
-  for (at, id) in unresolved {
-    if is_interference[at] {
+  for at, (id, row) in rows {
+    invariant every each: Text {
+      is_vetted((old state).candidates.row(each), state.candidates.row(each), name)
+    }
+
+    if row.status is :unresolved and is_interference[at] {
       _ = state.candidates.update(id, candidate => { candidate.status = :interference })
     }
   }

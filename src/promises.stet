@@ -1,0 +1,46 @@
+// The brief's rules, in terms of every stored row. `State.rules` has them proved for each route and
+// job. They never run, so unlike rules.stet they needn't trust an index or a recording's
+// `is_protected`.
+import ./state { State }
+
+// Whether the recording has a candidate that's unresolved, or kept for a second look.
+pub spec fn holds_candidate(state: State, name: Str) -> Bool {
+  any id: Text {
+    state.candidates.row(id) is some(candidate)
+      and candidate.recording == name
+      and candidate.status is :unresolved | :follow_up
+  }
+}
+
+pub spec fn is_kept(state: State, name: Str) -> Bool {
+  state.recordings.row(name) is some(recording) and recording.deletion is none
+}
+
+spec fn is_released(state: State, name: Str) -> Bool {
+  state.recordings.row(name)?.deletion is not none
+}
+
+// What a new store starts with, and every change keeps true. The other promises rest on it.
+pub spec fn is_valid(state: State) -> Bool {
+  (every id: Text {
+    if state.candidates.row(id) is some(candidate) {
+      state.recordings.row(candidate.recording) is not none
+    }
+  })
+    and every name: Text {
+      if state.recordings.row(name) is some(recording) {
+        recording.is_protected == holds_candidate(state, name) and recording.is_valid()
+      }
+    }
+}
+
+pub proof fn new_state_is_valid() { claim is_valid(State {}) }
+
+// A released recording holds no such candidate, and held none just before its release.
+pub spec fn spares_candidates(before: State, after: State) -> Bool {
+  every name: Text {
+    if is_released(after, name) {
+      not holds_candidate(before, name) and not holds_candidate(after, name)
+    }
+  }
+}
