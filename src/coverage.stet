@@ -81,7 +81,22 @@ pub fn Coverage.new(requested: Range) -> Coverage {
   Coverage { requested, pieces: [Piece { range: requested, progress: :waiting }] }
 }
 
+pub spec fn Coverage.has_waiting(self) -> Bool {
+  any trial: Int { @progress(trial) == :waiting }
+}
+
+pub spec fn Coverage.has_claim(self) -> Bool {
+  claim result == @pieces.any(piece => piece.progress is :claimed(_))
+
+  prove every piece in @pieces { @progress(piece.range.from) == piece.progress }
+
+  any trial: Int { @progress(trial) is some(:claimed(_)) }
+}
+
 pub fn Coverage.waiting_trials(self) -> Int {
+  claim (result > 0) == @has_waiting()
+
+  prove every piece in @pieces { @progress(piece.range.from) == piece.progress }
   @pieces.sum(piece => if piece.progress is :waiting { piece.range.size() } else { 0 })
 }
 

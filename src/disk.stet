@@ -1,6 +1,7 @@
 // How the telescope's disk is used, and making room on it.
 import error
 import json { Json }
+import ./promises
 import ./recording { ByteCount, Deletion, Standing }
 import ./state { State }
 import ./triage { Offer }
@@ -34,6 +35,11 @@ fn bytes_with(state: State, standing: Standing) -> Int {
 }
 
 pub fn names_with(state: State, standing: Standing) -> List<Text> {
+  claim result.all_distinct(name => name)
+  claim every name: Text {
+    result.has(name) == (state.recordings.row(name)?.standing() == standing)
+  }
+
   state.recordings.all_with_key(it => it.standing, standing.name).keys()
 }
 
@@ -44,9 +50,25 @@ pub fn Usage.short_of(self, wanted: ByteCount) -> Int { max(wanted - @free - @re
 pub fn make_room(edit state: State, capacity: ByteCount, wanted: ByteCount, now: Moment) {
   claim every name: Text { is_kept_or_released(old state, state, name) }
 
+  // If it gives up a search, every fully searched recording that may go has gone.
+  claim every name: Text {
+    if is_taken(old state, state, name) and has_waiting(old state, name) {
+      every other: Text {
+        if may_go(old state, other) and not has_waiting(old state, other) {
+          is_taken(old state, state, other)
+        }
+      }
+    }
+  }
+
   needed = usage(state, capacity).short_of(wanted)
-  for offer in triage.choose(offers(state), needed) {
+  chosen = triage.choose(offers(state), needed)
+  prove chosen.all_distinct(offer => offer.name)
+  for at, offer in chosen {
     invariant every name: Text { is_kept_or_released(old state, state, name) }
+    invariant every name: Text {
+      is_taken(old state, state, name) == any i in 0..at { chosen[i].name == name }
+    }
 
     // allow(slow-guard): a last look at the recording costs little beside a wrong deletion.
     _ = state.recordings.update(offer.name, recording => recording.release(now))
@@ -60,13 +82,38 @@ spec fn is_kept_or_released(before: State, after: State, name: Str) -> Bool {
       and now.is_release_of(was))
 }
 
+spec fn is_taken(before: State, after: State, name: Str) -> Bool {
+  promises.is_kept(before, name) and not promises.is_kept(after, name)
+}
+
+spec fn may_go(state: State, name: Str) -> Bool {
+  state.recordings.row(name) is some(recording) and recording.may_go()
+}
+
+spec fn has_waiting(state: State, name: Str) -> Bool {
+  state.recordings.row(name) is some(recording) and recording.coverage.has_waiting()
+}
+
+// Returns each recording that may go, once.
 fn offers(state: State) -> List<Offer> {
+  claim result.all_distinct(offer => offer.name)
+  claim every name: Text {
+    may_go(state, name) == any offer in result { offer.name == name }
+  }
+
+  claim every offer in result { (offer.pending_trials > 0) == has_waiting(state, offer.name) }
+
   names = names_with(state, :fully_searched) + names_with(state, :partly_searched)
-  state.recordings.get_all(names).map(((name, recording)) => Offer {
-    name,
-    bytes: recording.bytes,
-    pending_trials: recording.coverage.waiting_trials(),
-    added_at: recording.added_at,
+  prove names.all_distinct(name => name)
+  prove every name: Text { may_go(state, name) == names.has(name) }
+  names.map(name => {
+    recording = state.recordings.get(name) else panic("an indexed row is there")
+    Offer {
+      name,
+      bytes: recording.bytes,
+      pending_trials: recording.coverage.waiting_trials(),
+      added_at: recording.added_at,
+    }
   })
 }
 

@@ -44,3 +44,21 @@ pub spec fn spares_candidates(before: State, after: State) -> Bool {
     }
   }
 }
+
+// If a change gives up any search, it leaves no fully searched recording that could have gone.
+pub spec fn releases_in_order(before: State, after: State) -> Bool {
+  every name: Text {
+    if is_kept(before, name) and is_released(after, name) and not is_fully_searched(before, name) {
+      every other: Text {
+        if is_kept(after, other) and is_fully_searched(after, other) {
+          holds_candidate(after, other)
+        }
+      }
+    }
+  }
+}
+
+spec fn is_fully_searched(state: State, name: Str) -> Bool {
+  state.recordings.row(name) is some(recording)
+    and every trial: Int { recording.coverage.progress(trial) is none | some(:searched) }
+}

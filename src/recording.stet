@@ -139,6 +139,7 @@ spec fn is_kept_or_lapsed(before: Coverage, after: Coverage, trial: Int, now: Mo
 
 pub fn Recording.release(edit self, now: Moment) {
   require @standing() is :fully_searched | :partly_searched
+  proved require @may_go()
   claim @is_release_of(old self)
 
   @coverage.abandon_rest()
@@ -146,9 +147,7 @@ pub fn Recording.release(edit self, now: Moment) {
 }
 
 pub spec fn Recording.may_go(self) -> Bool {
-  @deletion is none
-    and not @is_protected
-    and @coverage.pieces.all(piece => piece.progress is not :claimed(_))
+  @deletion is none and not @is_protected and not @coverage.has_claim()
 }
 
 // This is `earlier` once it has been released: just its waiting trials have been given up.

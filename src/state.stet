@@ -120,6 +120,7 @@ pub State is saved_state.Stored {
     if not tx.skips_proof {
       proved require if promises.is_valid(before) { promises.is_valid(after) }
       proved require if promises.is_valid(before) { promises.spares_candidates(before, after) }
+      proved require if promises.is_valid(before) { promises.releases_in_order(before, after) }
     }
   }
 }
