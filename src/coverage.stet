@@ -309,6 +309,12 @@ pub fn Coverage.summary(self) -> Summary {
       == if @requested.has(trial) { 1 } else { 0 }
   }
 
+  // Each is in the list for what has become of it.
+  claim every trial: Int {
+    (times_listed(result.searched, trial) > 0) == (@progress(trial) == :searched)
+      and (times_listed(result.abandoned, trial) > 0) == (@progress(trial) == :abandoned)
+  }
+
   proof marked_once(@pieces, @requested.from, @requested.to)
   Summary {
     requested: @requested,

@@ -31,6 +31,15 @@ data DeletionView is Json {
 
 // Returns none unless the recording has been released.
 fn view(name: Str, recording: Recording) -> DeletionView? {
+  claim (result is none) == (recording.deletion is none)
+  claim if result is some(shown) and recording.is_valid() {
+    every trial: Int {
+      is_lost =
+        recording.coverage.requested.has(trial) and recording.coverage.progress(trial) != :searched
+      coverage.times_listed(shown.lost, trial) == if is_lost { 1 } else { 0 }
+    }
+  }
+
   deletion = try recording.deletion
   trials = recording.coverage.summary()
   DeletionView {

@@ -1,6 +1,7 @@
 // The brief's rules, in terms of every stored row. `State.rules` has them proved for each route and
 // job. They never run, so unlike rules.stet they needn't trust an index or a recording's
 // `is_protected`.
+import ./coverage { Progress }
 import ./state { State }
 
 // Whether the recording has a candidate that's unresolved, or kept for a second look.
@@ -61,4 +62,23 @@ pub spec fn releases_in_order(before: State, after: State) -> Bool {
 spec fn is_fully_searched(state: State, name: Str) -> Bool {
   state.recordings.row(name) is some(recording)
     and every trial: Int { recording.coverage.progress(trial) is none | some(:searched) }
+}
+
+// A release abandons just the trials that weren't searched, and no later change alters its record.
+pub spec fn records_losses(before: State, after: State) -> Bool {
+  every name: Text {
+    if after.recordings.row(name) is some(now) and now.deletion is some(deletion) {
+      before.recordings.row(name) is some(was)
+        and (was.deletion is none or was.deletion?.released_at == deletion.released_at)
+        and every trial: Int {
+          now.coverage.progress(trial) == match was.coverage.progress(trial) {
+            none => none
+            some(:searched) => some(Progress.searched)
+            else => some(Progress.abandoned)
+          }
+        }
+    } else {
+      not is_released(before, name)
+    }
+  }
 }

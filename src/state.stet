@@ -121,6 +121,7 @@ pub State is saved_state.Stored {
       proved require if promises.is_valid(before) { promises.is_valid(after) }
       proved require if promises.is_valid(before) { promises.spares_candidates(before, after) }
       proved require if promises.is_valid(before) { promises.releases_in_order(before, after) }
+      proved require if promises.is_valid(before) { promises.records_losses(before, after) }
     }
   }
 }
