@@ -81,6 +81,13 @@ pub Astronomer is verbs.Caller<Text> {
 
 pub fn is_by_astronomer(tx: Tx) -> Bool { tx.role == Int(Role.astronomer) }
 
+// A route's caller has been checked already, but the rules and their proofs only see the change.
+pub fn require_astronomer(tx: Tx) {
+  if not is_by_astronomer(tx) {
+    fail error.forbidden("this needs the astronomer role", "wrong_role")
+  }
+}
+
 pub fn require_holder(tx: Tx, holder: Claim) {
   if tx.user_id != holder.machine { fail error.forbidden("that claim isn't yours", "not_holder") }
 }

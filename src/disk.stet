@@ -119,6 +119,8 @@ fn offers(state: State) -> List<Offer> {
 
 // Records that a released recording's files are gone. Saying so again changes nothing.
 pub fn confirm_erased(edit state: State, name: Str, now: Moment) {
+  claim every id: Text { is_kept_or_forgotten(old state, state, id, name) }
+
   var recording = error.found(state.recordings.get(name))
   deletion = recording.deletion else fail error.conflict("it hasn't been released", "not_released")
   if deletion.erased_at is not none { return }
@@ -127,6 +129,16 @@ pub fn confirm_erased(edit state: State, name: Str, now: Moment) {
 
   // Interference is most of what's reported, and would fill the memory if it were kept for good.
   for id in state.candidates.all_with_key(it => it.recording, name).keys() {
+    invariant every each: Text { is_kept_or_forgotten(old state, state, each, name) }
+
     if state.candidates.get(id)?.status == :interference { state.candidates.remove(id) }
   }
+}
+
+spec fn is_kept_or_forgotten(before: State, after: State, id: Str, name: Str) -> Bool {
+  identical(after.candidates.row(id), before.candidates.row(id))
+    or (after.candidates.row(id) is none
+      and before.candidates.row(id) is some(was)
+      and was.recording == name
+      and was.status is :interference)
 }

@@ -82,3 +82,18 @@ pub spec fn records_losses(before: State, after: State) -> Bool {
     }
   }
 }
+
+// A candidate keeps its pulse and its recording. It's forgotten only if it was dismissed and its
+// recording has been erased, so an astronomer can overrule a dismissal for as long as that matters.
+pub spec fn keeps_candidates(before: State, after: State) -> Bool {
+  every id: Text {
+    if before.candidates.row(id) is some(was) {
+      if after.candidates.row(id) is some(now) {
+        now.recording == was.recording and identical(now.pulse, was.pulse)
+      } else {
+        was.status is :interference
+          and after.recordings.row(was.recording)?.deletion?.erased_at is not none
+      }
+    }
+  }
+}

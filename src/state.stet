@@ -107,10 +107,12 @@ pub State is saved_state.Stored {
     )
     proved require kept_searches
 
-    tx.guard_rule(
+    kept_verdicts = tx.keeps_rule(
       "only an astronomer gives or changes a verdict",
       access.is_by_astronomer(tx) or rules.leaves_verdicts(before, after),
     )
+    proved require kept_verdicts
+
     tx.guard_rule(
       "a recording knows whether a candidate protects it",
       rules.tracks_protection(before, after),
@@ -122,6 +124,7 @@ pub State is saved_state.Stored {
       proved require if promises.is_valid(before) { promises.spares_candidates(before, after) }
       proved require if promises.is_valid(before) { promises.releases_in_order(before, after) }
       proved require if promises.is_valid(before) { promises.records_losses(before, after) }
+      proved require promises.keeps_candidates(before, after)
     }
   }
 }

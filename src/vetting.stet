@@ -1,6 +1,7 @@
 // Saving the pulses that machines report, and the verdicts that astronomers give on them.
 import error
 import server/saved_state { Tx }
+import ./access
 import ./candidate { Candidate, Pulse, Status }
 import ./coverage { Range }
 import ./interference { Sighting }
@@ -26,12 +27,18 @@ pub fn add_pulses(
     }
   }
 
+  // No reported pulse is dropped.
+  claim if succeeds {
+    every pulse in pulses { has_pulse(state, name, pulse) }
+  }
+
   claim if succeeds and promises.is_valid(old state) and promises.is_kept(old state, name) {
     promises.is_valid(state)
   }
 
   if pulses.is_empty() { return }
-  for pulse in pulses {
+  for at, pulse in pulses {
+    invariant every i in 0..at { has_pulse(state, name, pulses[i]) }
     invariant every id: Text {
       is_vetted((old state).candidates.row(id), state.candidates.row(id), name)
     }
@@ -52,6 +59,16 @@ pub fn add_pulses(
 
   dismiss_interference(edit state, name, rule)
   state.refresh_protection(name)
+}
+
+spec fn has_pulse(state: State, name: Str, pulse: Pulse) -> Bool {
+  any id: Text {
+    state.candidates.row(id) is some(candidate)
+      and candidate.recording == name
+      and candidate.pulse.time_ms == pulse.time_ms
+      and candidate.pulse.beam == pulse.beam
+      and candidate.pulse.trial == pulse.trial
+  }
 }
 
 // All that a report on `name` may do to a candidate: add it, dismiss it, or both.
@@ -90,6 +107,7 @@ fn dismiss_interference(edit state: State, name: Str, rule: interference.Rule) {
 }
 
 pub fn judge(edit state: State, tx: Tx, id: Str, status: Status) -> Candidate {
+  access.require_astronomer(tx)
   judged = Candidate { ..error.found(state.candidates.get(id)), status, judged_by: tx.user_id }
   if status.protects and state.is_released(judged.recording) {
     fail error.conflict("its recording has been released for deletion", "released")
