@@ -11,7 +11,7 @@ pub data Rule { min_beams: Int, window_ms: Window }
 
 pub data Sighting { time_ms: Size, beam: Int }
 
-spec fn beams_between(sightings: [Sighting], earliest: Int, latest: Int) -> SpecSet<Int> {
+pub spec fn beams_between(sightings: [Sighting], earliest: Int, latest: Int) -> SpecSet<Int> {
   claim every beam: Int {
     result.has(beam) == any i in 0..sightings.size {
       sightings[i].beam == beam and earliest <= sightings[i].time_ms <= latest

@@ -1,7 +1,9 @@
 // The brief's rules, in terms of every stored row. `State.rules` has them proved for each route and
 // job. They never run, so unlike rules.stet they needn't trust an index or a recording's
 // `is_protected`.
+import ./candidate { Candidate }
 import ./coverage { Progress }
+import ./interference
 import ./state { State }
 
 // Whether the recording has a candidate that's unresolved, or kept for a second look.
@@ -96,4 +98,35 @@ pub spec fn keeps_candidates(before: State, after: State) -> Bool {
       }
     }
   }
+}
+
+// A pulse becomes interference only if enough beams saw one at that time in the same recording.
+pub spec fn dismisses_fairly(before: State, after: State, rule: interference.Rule) -> Bool {
+  every id: Text {
+    if after.candidates.row(id) is some(now) and now.status is :interference {
+      before.candidates.row(id)?.status == :interference
+        or beams_near(after, now.recording, now.pulse.time_ms, rule.window_ms).size()
+          >= rule.min_beams
+    }
+  }
+}
+
+// The beams that saw a pulse within `window_ms` of that time, whichever report it came in.
+pub spec fn beams_near(state: State, name: Str, time_ms: Int, window_ms: Int) -> SpecSet<Int> {
+  opaque
+
+  claim every beam: Int {
+    result.has(beam) == any id: Text {
+      state.candidates.row(id) is some(row)
+        and row.pulse.beam == beam
+        and is_near(row, name, time_ms, window_ms)
+    }
+  }
+
+  near = state.candidates.entries().filter(((_, row)) => is_near(row, name, time_ms, window_ms))
+  SpecSet.of(near.map(((_, row)) => Int(row.pulse.beam)))
+}
+
+spec fn is_near(candidate: Candidate, name: Str, time_ms: Int, window_ms: Int) -> Bool {
+  candidate.recording == name and -window_ms <= candidate.pulse.time_ms - time_ms <= window_ms
 }

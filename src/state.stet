@@ -70,6 +70,7 @@ pub fn State.refresh_protection(edit self, name: Str) {
 pub State is saved_state.Stored {
   fn rules(before: State, after: State, edit tx: saved_state.Tx) {
     State { recordings: _, candidates: _ } = after  // A new table won't compile until it's listed.
+    chosen = policy.current()
 
     kept_requests =
       tx.keeps_rule("a requested search is never forgotten", rules.keeps_requests(before, after))
@@ -97,7 +98,7 @@ pub State is saved_state.Stored {
 
     kept_grants = tx.keeps_rule(
       "a claim is given or renewed for its caller, and for the full time",
-      rules.grants_claims_in_full(before, after, tx, policy.current().claim_time),
+      rules.grants_claims_in_full(before, after, tx, chosen.claim_time),
     )
     proved require kept_grants
 
@@ -125,6 +126,7 @@ pub State is saved_state.Stored {
       proved require if promises.is_valid(before) { promises.releases_in_order(before, after) }
       proved require if promises.is_valid(before) { promises.records_losses(before, after) }
       proved require promises.keeps_candidates(before, after)
+      proved require promises.dismisses_fairly(before, after, chosen.interference)
     }
   }
 }

@@ -5,7 +5,7 @@ import ./access
 import ./candidate { Candidate, Pulse, Status }
 import ./coverage { Range }
 import ./interference { Sighting }
-import ./promises
+import ./promises { beams_near }
 import ./state { State }
 
 // This bounds the work of one report, which other writers wait for.
@@ -27,6 +27,8 @@ pub fn add_pulses(
     }
   }
 
+  claim if succeeds { promises.dismisses_fairly(old state, state, rule) }
+
   // No reported pulse is dropped.
   claim if succeeds {
     every pulse in pulses { has_pulse(state, name, pulse) }
@@ -38,6 +40,12 @@ pub fn add_pulses(
 
   if pulses.is_empty() { return }
   for at, pulse in pulses {
+    invariant every id: Text {
+      if state.candidates.row(id)?.status == :interference {
+        (old state).candidates.row(id)?.status == :interference
+      }
+    }
+
     invariant every i in 0..at { has_pulse(state, name, pulses[i]) }
     invariant every id: Text {
       is_vetted((old state).candidates.row(id), state.candidates.row(id), name)
@@ -88,22 +96,102 @@ fn dismiss_interference(edit state: State, name: Str, rule: interference.Rule) {
     is_vetted((old state).candidates.row(id), state.candidates.row(id), name)
   }
 
+  // Of its unresolved pulses, exactly those that enough beams saw are dismissed.
+  claim every id: Text {
+    if (old state).candidates.row(id) is some(was)
+        and was.recording == name
+        and was.status is :unresolved {
+      (state.candidates.row(id)?.status == :interference)
+        == (beams_near(state, name, was.pulse.time_ms, rule.window_ms).size() >= rule.min_beams)
+    }
+  }
+
   rows = state.candidates.all_by(it => it.pulse).under(name).to_list()
   prove every (id, row) in rows {
     identical(state.candidates.row(id), some(row)) and row.recording == name
   }
 
-  sightings = rows.map(((_, row)) => Sighting { time_ms: row.pulse.time_ms, beam: row.pulse.beam })
+  prove every id: Text {
+    if state.candidates.row(id)?.recording == name {
+      any i in 0..rows.size { rows[i].0 == id }
+    }
+  }
+
+  sightings = rows.map(((_, row)) => sighting_of(row))
   is_interference = rule.flag(sightings)
   for at, (id, row) in rows {
     invariant every each: Text {
       is_vetted((old state).candidates.row(each), state.candidates.row(each), name)
     }
 
+    invariant every each: Text {
+      if (old state).candidates.row(each)?.status == :unresolved {
+        (state.candidates.row(each)?.status == :interference)
+          == any i in 0..at { rows[i].0 == each and is_interference[i] }
+      }
+    }
+
     if row.status is :unresolved and is_interference[at] {
       _ = state.candidates.update(id, candidate => { candidate.status = :interference })
     }
   }
+
+  prove every i in 0..rows.size {
+    state.candidates.row(rows[i].0) is some(now)
+      and now.recording == name
+      and sighting_of(now) == sightings[i]
+  }
+
+  prove are_all_seen(state, name, sightings)
+  prove every (_, row) in rows {
+    beams_near(state, name, row.pulse.time_ms, rule.window_ms).size()
+      == interference.beams_between(
+        sightings,
+        row.pulse.time_ms - rule.window_ms,
+        row.pulse.time_ms + rule.window_ms,
+      ).size()
+  } by {
+    sees_same_beams(state, name, sightings, row.pulse.time_ms, rule.window_ms)
+  }
+}
+
+fn sighting_of(candidate: Candidate) -> Sighting {
+  Sighting { time_ms: candidate.pulse.time_ms, beam: candidate.pulse.beam }
+}
+
+// The sightings are those of the recording's candidates, with none added or left out.
+spec fn are_all_seen(state: State, name: Str, sightings: [Sighting]) -> Bool {
+  every sighting: Sighting {
+    sightings.has(sighting) == any id: Text {
+      state.candidates.row(id) is some(row)
+        and row.recording == name
+        and sighting_of(row) == sighting
+    }
+  }
+}
+
+proof fn sees_same_beams(
+  state: State,
+  name: Str,
+  sightings: [Sighting],
+  time_ms: Int,
+  window_ms: Int,
+) {
+  require are_all_seen(state, name, sightings)
+  claim beams_near(state, name, time_ms, window_ms).size()
+    == interference.beams_between(sightings, time_ms - window_ms, time_ms + window_ms).size()
+
+  seen = interference.beams_between(sightings, time_ms - window_ms, time_ms + window_ms)
+  near = beams_near(state, name, time_ms, window_ms)
+  prove every id: Text {
+    if state.candidates.row(id) is some(row) and row.recording == name {
+      sightings.has(sighting_of(row))
+    }
+  }
+
+  prove every beam: Int { seen.has(beam) == near.has(beam) }
+  pigeonhole(near.keys(), beam => beam, seen.keys())
+  pigeonhole(seen.keys(), beam => beam, near.keys())
 }
 
 pub fn judge(edit state: State, tx: Tx, id: Str, status: Status) -> Candidate {
