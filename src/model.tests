@@ -1,22 +1,29 @@
 // Runs generated nights against the server, and holds its replies to a plain model of the brief.
 // The model shares no code with the server.
 import server/scenarios { move_clock, wait }
+import ./candidate { Pulse }
 import ./scenes {
-  Job, astronomer, burst, candidate_ids, machine, ranges_at, sighting, statuses, take_job, to_erase,
+  Job, astronomer, burst, candidate_ids, column, machine, ranges_at, sighting, take_job, to_erase,
   trials_of, try_erased, try_recording, try_verdict, with_server,
 }
 
 with scenarios
 
 type Few = Int where 0 <= it <= 5
-type Find = nothing | sky_pulse | interference
+
+// Four beams, at a time and place that other reports may share, border on or just miss.
+data Glimpse { time: Few, place: Few }
+
+type Find = nothing | sky_pulse | interference | glimpse(Glimpse)
 
 type Step =
   | add(Few, Few)
   | start_job(Few)
   | search(Few, Find)
+  | report(Few, Glimpse)
   | finish(Few, Find)
   | give_back(Few)
+  | idle
   | lapse
   | judge(Few, Bool)
   | ask_room(Few)
@@ -24,16 +31,36 @@ type Step =
 
 type Mark = waiting | claimed | searched | lost
 
+data Seen { pulse: Pulse, status: Text }
+
 data File {
   bytes: Int,
-  marks: List<Mark>,         // one for each trial
-  holds: Set<Text> = Set(),  // the ids of the candidates that protect it
+  marks: List<Mark>,      // one for each trial
+  seen: List<Seen> = [],  // in the order that the server lists them
   is_released: Bool = false,
   is_erased: Bool = false,
 }
 
 fn File.may_go(self) -> Bool {
-  not @is_released and not @marks.has(:claimed) and @holds.is_empty()
+  not @is_released
+    and not @marks.has(:claimed)
+    and not @seen.any(each => each.status is "unresolved" | "follow_up")
+}
+
+fn File.see(edit self, pulses: [Pulse]) {
+  for pulse in pulses {
+    if not @seen.any(each => each.pulse == pulse) {
+      @seen.push(Seen { pulse, status: "unresolved" })
+    }
+  }
+
+  @seen.sort_by(each => (each.pulse.time_ms, each.pulse.beam, each.pulse.trial))
+  for at in 0..@seen.size {
+    near = @seen.filter(other => (other.pulse.time_ms - @seen[at].pulse.time_ms).abs() <= 50)
+    if @seen[at].status == "unresolved" and Set.of(near.map(other => other.pulse.beam)).size >= 8 {
+      @seen[at].status = "interference"
+    }
+  }
 }
 
 // Returns the runs of trials that have one of these marks, as in "0-2 4-5".
@@ -49,7 +76,12 @@ fn File.runs(self, wanted: [Mark]) -> Text {
 }
 
 // A file's name is its position.
-type Night { files: List<File> = [], jobs: List<Job> = [], reports: Int = 0 }
+type Night {
+  files: List<File> = [],
+  jobs: List<Job> = [],
+  quiet: Set<Text> = Set(),  // the paths of the jobs that have gone six minutes without a report
+  reports: Int = 0,
+}
 
 fn number(text: Str) -> Int { text.to_int() else panic("not a number") }
 
@@ -69,20 +101,43 @@ fn Night.start(edit self, size: Few) -> Bool {
   true
 }
 
-fn Night.finish(edit self, job: Job, find: Find) {
-  @reports += 1  // Each report has a later second to itself, so its pulses are listed last.
+fn Night.report(edit self, job: Job, find: Find, is_finished: Bool) {
+  @reports += 1  // A lone pulse or a whole burst has a second to itself.
   trial = number(job.trials.cut('-').0)
-  match find {
-    :nothing => job.finish()
-    :interference => job.finish(burst(@reports * 1000, trial: trial))
-    :sky_pulse => {
-      job.finish([sighting(@reports * 1000, trial: trial)])
-      id = candidate_ids(job.recording).last() else panic("the pulse is lost")
-      @files[number(job.recording)].holds.add(id)
-    }
+  pulses: List<Pulse> = match find {
+    :nothing => []
+    :interference => burst(@reports * 1000, trial: trial)
+    :sky_pulse => [sighting(@reports * 1000, trial: trial)]
+    :glimpse(Glimpse { time, place }) =>
+      burst([0, 0, 50, 51, 100, 101][time], [0, 4, 0, 4, 3, 8][place], beams: 4, trial: trial)
   }
 
-  @mark(job, :claimed, :searched)
+  expect job.report(pulses, is_finished).status() == 200
+  @files[number(job.recording)].see(pulses)
+  @compare_candidates(job.recording)
+  if is_finished { @mark(job, :claimed, :searched) } else { _ = @quiet.swap_remove(job.path) }
+}
+
+fn Night.finish(edit self, job: Job, find: Find) { @report(job, find, is_finished: true) }
+
+fn Night.compare_candidates(self, name: Str) {
+  expect column("/recordings/{name}/candidates?limit=200", "status")
+    == @files[number(name)].seen.map(each => each.status)
+}
+
+// A claim lasts ten minutes, so it survives one of these, but not two without a report between.
+fn Night.idle(edit self) {
+  move_clock(6m)
+  wait(5s)
+  for job in replace(edit @jobs, []) {
+    if @quiet.has(job.path) {
+      @mark(job, :claimed, :waiting)
+      expect job.report().status() == 409
+    } else {
+      @quiet.add(job.path)
+      @jobs.push(job)
+    }
+  }
 }
 
 fn Night.ask_room(edit self, bytes: Int) {
@@ -128,12 +183,16 @@ fn Night.step(edit self, step: Step) {
     }
     :start_job(size) => _ = @start(size)
     :search(size, find) => if @start(size) { @finish(@jobs.remove(@jobs.size - 1), find) }
+    :report(which, glimpse) => if @jobs.size > 0 {
+      @report(@jobs[which % @jobs.size], :glimpse(glimpse), is_finished: false)
+    }
     :finish(which, find) => if @jobs.size > 0 { @finish(@jobs.remove(which % @jobs.size), find) }
     :give_back(which) => if @jobs.size > 0 {
       job = @jobs.remove(which % @jobs.size)
       job.give_back()
       @mark(job, :claimed, :waiting)
     }
+    :idle => @idle()
     :lapse => {
       move_clock(11m)
       wait(5s)
@@ -143,32 +202,74 @@ fn Night.step(edit self, step: Step) {
       at = which % @files.size
       id = candidate_ids("{at}").last() else return
       is_too_late = keeps and @files[at].is_released
-      reply = try_verdict(id, if keeps { "follow_up" } else { "rejected" })
-      expect reply.status() == if is_too_late { 409 } else { 200 }
+      verdict = if keeps { "follow_up" } else { "rejected" }
+      expect try_verdict(id, verdict).status() == if is_too_late { 409 } else { 200 }
       if is_too_late { return }
-      if keeps { @files[at].holds.add(id) } else { _ = @files[at].holds.swap_remove(id) }
+      @files[at].seen[@files[at].seen.size - 1].status = verdict
     }
     :ask_room(amount) => @ask_room(250 + 150 * amount)
     :erase(which) => if @files.size > 0 {
       at = which % @files.size
       expect try_erased("{at}").status() == if @files[at].is_released { 204 } else { 409 }
       @files[at].is_erased = @files[at].is_released
+      if @files[at].is_erased {
+        @files[at].seen.retain(each => each.status != "interference")
+      }
     }
   }
+}
+
+fn run_night(steps: [Step]) {
+  with_server(() => {
+    var night = Night {}
+    for step in steps { night.step(step) }
+
+    for name, file in night.files {
+      lists = [file.runs([:searched]), file.runs([:waiting, :claimed]), file.runs([:lost])]
+      expect trials_of("{name}") == lists.join(" | ")
+      expect astronomer().get("/recordings/{name}").int_at("claims.size")
+        == night.jobs.count(job => job.recording == "{name}")
+      night.compare_candidates("{name}")
+    }
+  })
 }
 
 type Steps = List<Step> where it.size <= 30
 
 test "a night of searching and deleting agrees with the model" (steps: Steps) {
   set_time_limit(120s)
-  with_server(() => {
-    var night = Night {}
-    opening: List<Step> = [:add(0, 1), :add(3, 3), :add(1, 5), :add(4, 2)]
-    for step in opening + steps + [:ask_room(2)] { night.step(step) }
+  opening: List<Step> = [:add(0, 1), :add(3, 3), :add(1, 5), :add(4, 2)]
+  run_night(opening + steps + [:ask_room(2)])
+}
 
-    for name, file in night.files {
-      lists = [file.runs([:searched]), file.runs([:waiting, :claimed]), file.runs([:lost])]
-      expect trials_of("{name}") == lists.join(" | ")
-    }
-  })
+type Glimpses = List<(Few, Glimpse)> where 2 <= it.size <= 12
+
+// Few ordinary nights have two glimpses in one recording, so these nights have little else.
+test "bursts that arrive in parts agree with the model" (glimpses: Glimpses, is_kept: Bool) {
+  set_time_limit(120s)
+
+  // Two machines share the first recording, and one of them also has the second.
+  var steps: List<Step> = [:add(5, 1), :add(5, 2), :start_job(0), :start_job(0), :start_job(5)]
+  for at, (which, glimpse) in glimpses {
+    steps.push(:report(which, glimpse))
+    if at == 3 { steps.push(:judge(0, is_kept)) }
+  }
+
+  run_night(steps + List<Step>.filled(3, :finish(0, :nothing)) + [:ask_room(5)])
+}
+
+test "only the claims that have gone quiet lapse, and only their recordings can go" {
+  run_night([
+    :add(5, 1),
+    :add(5, 2),
+    :start_job(0),
+    :start_job(0),
+    :start_job(5),
+    :idle,
+    :ask_room(5),
+    :report(1, Glimpse { time: 0, place: 0 }),
+    :report(1, Glimpse { time: 2, place: 1 }),
+    :idle,
+    :ask_room(3),
+  ])
 }
