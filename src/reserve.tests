@@ -1,0 +1,50 @@
+// When the service's own disk is full, the store's reserve still lets the telescope's be emptied.
+import server/scenarios { main_host, power_loss, start, wait }
+import ./scenes {
+  astronomer, burst, candidate_ids, decide, ranges_at, record, refusal, sighting, statuses,
+  take_job, to_erase, trials_of, try_erased, try_recording, with_server,
+}
+
+with scenarios
+
+// Unlike `set_disk_fault(:full)`, this lets a write use space that a file already has.
+fn use_up_space() {
+  main_host().edit_disk(disk => disk.free_bytes = 0)
+  expect_full()
+}
+
+fn expect_full() {
+  expect refusal(try_recording("extra", bytes: 1)) == "507 full"
+}
+
+test "a release and an erasure are saved on a full disk, and outlast a power failure" {
+  with_server(() => {
+    record("a", bytes: 900)
+    take_job(40).finish(burst(0))
+    use_up_space()
+
+    expect to_erase(1000) == ["a"]
+    expect try_erased("a").status() == 204
+    expect_full()
+
+    power_loss()
+    start([])
+    expect ranges_at(astronomer().get("/deletions/a"), "lost") == "40-100"
+    expect astronomer().get("/disk").int_at("free") == 1000
+  })
+}
+
+test "a claim lapses on a full disk, and a report that can't be saved searches nothing" {
+  with_server(() => {
+    record("a", bytes: 900)
+    job = take_job()
+    use_up_space()
+
+    expect job.report([sighting(0)]).status() == 507
+    expect to_erase(1000).is_empty()
+    wait(11m, jumps: 5)
+    expect to_erase(1000) == ["a"]
+    expect trials_of("a") == " |  | 0-100"
+    expect_full()
+  })
+}
