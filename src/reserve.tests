@@ -1,8 +1,8 @@
 // When the service's own disk is full, the store's reserve still lets the telescope's be emptied.
 import server/scenarios { main_host, power_loss, start, wait }
 import ./scenes {
-  astronomer, burst, candidate_ids, decide, ranges_at, record, refusal, sighting, statuses,
-  take_job, to_erase, trials_of, try_erased, try_recording, with_server,
+  astronomer, burst, candidate_ids, decide, ranges_at, record, refusal, sighting, take_job,
+  to_erase, trials_of, try_erased, try_recording, try_verdict, with_server,
 }
 
 with scenarios
@@ -46,5 +46,18 @@ test "a claim lapses on a full disk, and a report that can't be saved searches n
     expect to_erase(1000) == ["a"]
     expect trials_of("a") == " |  | 0-100"
     expect_full()
+  })
+}
+
+test "while a full disk lets a recording go, it lets an astronomer keep it" {
+  with_server(() => {
+    record("a", bytes: 900)
+    take_job().finish(burst(0))
+    ids = candidate_ids("a")
+    use_up_space()
+
+    decide(ids[0], "follow_up")
+    expect to_erase(1000).is_empty()
+    expect refusal(try_verdict(ids[1], "rejected")) == "507 full"
   })
 }
