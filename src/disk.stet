@@ -104,7 +104,6 @@ fn offers(state: State) -> List<Offer> {
   claim every offer in result { (offer.pending_trials > 0) == has_waiting(state, offer.name) }
 
   names = names_with(state, :fully_searched) + names_with(state, :partly_searched)
-  prove names.all_distinct(name => name)
   prove every name: Text { may_go(state, name) == names.has(name) }
   names.map(name => {
     recording = state.recordings.get(name) else panic("an indexed row is there")

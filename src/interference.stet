@@ -65,6 +65,7 @@ pub fn Rule.flag(self, sightings: [Sighting]) -> List<Bool> {
     }
 
     while sightings[low].time_ms < earliest {
+      // The window never drops this sighting itself.
       invariant tracks(last_seen, sightings, low, high) and low <= at < high
 
       beam = sightings[low].beam

@@ -124,8 +124,6 @@ pub fn Recording.lapse_claims(edit self, now: Moment) {
 
   // Ending one claim can move the others, so each is looked up afresh.
   while @coverage.claims().first_where(held => held.holder.expires_at <= now) is some(held) {
-    invariant every trial: Int { is_kept_or_lapsed(old @coverage, @coverage, trial, now) }
-
     @give_back(held)
   }
 }

@@ -191,7 +191,7 @@ proof fn sees_same_beams(
 
   prove every beam: Int { seen.has(beam) == near.has(beam) }
   pigeonhole(near.keys(), beam => beam, seen.keys())
-  pigeonhole(seen.keys(), beam => beam, near.keys())
+  pigeonhole(seen.keys(), beam => beam, near.keys())  // So neither set is the larger.
 }
 
 pub fn judge(edit state: State, tx: Tx, id: Str, status: Status) -> Candidate {
