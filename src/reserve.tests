@@ -1,5 +1,6 @@
 // When the service's own disk is full, the store's reserve still lets the telescope's be emptied.
 import server/scenarios { main_host, power_loss, start, wait }
+import ./candidate { Pulse }
 import ./scenes {
   astronomer, burst, candidate_ids, decide, ranges_at, record, refusal, sighting, take_job,
   to_erase, trials_of, try_erased, try_recording, try_verdict, with_server,
@@ -20,7 +21,9 @@ fn expect_full() {
 test "a release and an erasure are saved on a full disk, and outlast a power failure" {
   with_server(() => {
     record("a", bytes: 900)
-    take_job(40).finish(burst(0))
+
+    // An erasure that forgets no pulses removes no rows, so it has to ask for the reserve.
+    take_job(40).finish(each(List<Pulse>(), burst(0)))
     use_up_space()
 
     expect to_erase(1000) == ["a"]
