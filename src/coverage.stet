@@ -174,6 +174,7 @@ pub fn Coverage.holds(self, held: Held) -> Bool {
 
 pub fn Coverage.renew(edit self, held: Held, expires_at: Moment) {
   require @holds(held)
+  proved require @holds(held)
   claim @requested == old @requested
   claim every trial: Int {
     if held.range.has(trial) {
@@ -190,6 +191,7 @@ pub fn Coverage.renew(edit self, held: Held, expires_at: Moment) {
 // Ends a claim. Its trials become searched, or else they wait for another machine.
 pub fn Coverage.end_claim(edit self, held: Held, was_searched: Bool) {
   require @holds(held)
+  proved require @holds(held)
   claim @requested == old @requested
   claim every trial: Int {
     times_marked(@pieces, :searched, trial)

@@ -102,15 +102,21 @@ pub fn Recording.claim_next(edit self, take holder: Claim, limit: Int) -> Range?
 }
 
 pub fn Recording.renew(edit self, held: Held, expires_at: Moment) {
+  proved require @coverage.holds(held)
+
   @coverage.renew(held, expires_at)
 }
 
 pub fn Recording.finish(edit self, held: Held) {
+  proved require @coverage.holds(held)
+
   @coverage.end_claim(held, was_searched: true)
   @failed_claims = 0
 }
 
 pub fn Recording.give_back(edit self, held: Held) {
+  proved require @coverage.holds(held)
+
   @coverage.end_claim(held, was_searched: false)
   @failed_claims += 1
 }

@@ -118,6 +118,9 @@ fn dismiss_interference(edit state: State, name: Str, rule: interference.Rule) {
   }
 
   sightings = rows.map(((_, row)) => sighting_of(row))
+
+  // The index gives them in order of time.
+  prove sightings.is_sorted_by(sighting => sighting.time_ms)
   is_interference = rule.flag(sightings)
   for at, (id, row) in rows {
     invariant every each: Text {
@@ -136,6 +139,7 @@ fn dismiss_interference(edit state: State, name: Str, rule: interference.Rule) {
     }
   }
 
+  // Dismissing moved no pulse, so the beams that `flag` counted are the ones in the table.
   prove every i in 0..rows.size {
     state.candidates.row(rows[i].0) is some(now)
       and now.recording == name
