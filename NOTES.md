@@ -14,6 +14,8 @@
   the machines should apply their own threshold before they report.
 - **Which job frees space "soonest"?** Here it's the one that frees the most bytes for its work, so
   a large recording with few trials left goes before a small one that would be finished earlier.
+- **May a fully searched recording go when the room could be made without it?** Here it may. They go
+  oldest first, so a small old one goes even if the large one after it would have been enough.
 
 ## What must always hold
 1. A recording is never released for deletion while a machine has a claim on it.

@@ -71,33 +71,51 @@ most space for the work. Ties go to the smaller, and then the older. Protected r
 the others, since finishing them frees nothing.
 
 **What to delete.** Claimed and protected recordings stay. Fully searched ones go first, oldest
-first. If that isn't enough, partly searched ones go (those not yet begun count as such), and the
-ones with the most trials to lose are spared. If even all of them wouldn't make the room, none of
-them goes. The recorder can then ask for less: the most that it can get is the sum of `free`,
-`released` and `partly_searched` in the reply's `disk`.
+first, until there's room. If that isn't enough, partly searched ones go (those not yet begun count
+as such), and the ones with the most trials to lose are spared. If even all of them wouldn't make
+the room, none of them goes. The recorder can then ask for less: the most that it can get is the sum
+of `free`, `released` and `partly_searched` in the reply's `disk`.
 
 ## What's proved, checked and tested
 
-**Proved, for every input:**
+**Proved for every route and job** (src/promises.stet, and each `keeps_rule` in src/state.stet):
+- No recording is released while it's claimed, or holds an unresolved or follow-up candidate, and a
+  released one never gains either.
+- No search is given up while a fully searched recording without such a candidate stays.
+- A release abandons exactly the trials that weren't searched, and that record never changes. No
+  recording is removed, and none has its requested range changed.
+- A claim is given or renewed only for its own machine, and for the whole of `CLAIM_SECONDS`. Until
+  that's over, only that machine or an astronomer can end or alter it.
+- A trial becomes searched only by a request from the machine that holds it, and then stays searched.
+  That the request has to be a report with `is_finished` is only tested.
+- A pulse is dismissed only if `INTERFERENCE_BEAMS` different beams saw one within the window in the
+  same recording. Only an astronomer gives or changes a verdict. A saved pulse never changes, and is
+  forgotten only if it was dismissed and its recording has been erased.
+
+These proofs start from an empty store, and take the store's own code on trust. They're about what's
+saved, so a server that refused every request would meet them too. Tests show that this one doesn't.
+
+**Proved of single functions, for every input:**
 - The searched, pending and abandoned ranges that are worked out for a recording cover the requested
-  range exactly, without overlap. No route or job removes a recording or changes that range.
-- A new claim takes only trials that were waiting. Finishing one adds just its own trials to those
-  searched. Abandoning the rest abandons just those that were pending.
-- Given the recordings that may go, the choice takes every fully searched one before any that's
-  partly searched, and frees enough if that's possible. It gives up a search only if the room is
-  then made, and wouldn't be without that recording. It takes fully searched ones oldest first, and
-  stops once there's room. Finding the recordings that may go, and the order of the partly searched
-  ones, are only tested.
-- Given a recording's pulses in order of time, exactly those that enough different beams saw within
-  the window are flagged as interference. Gathering the pulses and saving the flags are only tested.
+  range exactly, without overlap. A deletion's `lost` has just the trials that weren't searched.
+- A new claim takes only trials that were waiting. Renewing, finishing or giving back a claim leaves
+  every other trial and claim as it was.
+- The recordings that are offered for deletion are exactly those that may go. The choice among them
+  frees the bytes that it's asked for, if that's possible. It takes fully searched ones oldest first,
+  and stops once there's room. It gives up a search only if the room is then made, and wouldn't be
+  without that recording. Working out how many bytes to ask for, passing on each recording's size and
+  age, and the order of the partly searched ones, are only tested.
+- Saving a report's pulses drops none but repeats. Dismissal takes every unresolved pulse of that
+  recording that enough beams saw, whichever reports they came in.
 
-**Checked at every change,** which is refused whole if it breaks one (src/rules.stet):
-- No recording is released while it's claimed, or holds an unresolved or follow-up candidate.
-- No search is given up while a fully searched recording could go instead.
-- A deletion's losses are exactly what was pending, and never change afterward.
-- Only an astronomer gives or changes a verdict.
+**Also checked at every change,** which is refused whole if it breaks one (src/rules.stet): the rules
+above about releases, losses, claims, searched trials and verdicts. That would stop a change to rows
+that the proofs don't expect. Dismissing and forgetting pulses have their proofs and no such check.
 
-**Only tested:** the order of the queue, lapsing claims, who may call what, the disk's arithmetic,
-the replies' JSON, races, and recovery from crashes and disk faults. Generated nights are compared
-with a plain model, and test/largest.py sends the built server its largest requests. The slowest, a
-report that dismisses 50,000 pulses, holds up other writes for about a second.
+**Only tested:** the order of the queue, that a report renews its claim and a silent one does lapse,
+signing in and who may call what, reading the settings, the disk's arithmetic, the requests' and
+replies' JSON, races, and recovery from crashes and disk faults. So is the use of the store's reserve
+when the service's own disk is full. Its use when memory is full isn't tested. Generated nights,
+including bursts that arrive in parts, are compared with a plain model, and test/largest.py sends the
+built server its largest requests. The slowest, a report that dismisses 50,000 pulses, holds up other
+writes for about a second.
