@@ -1,8 +1,8 @@
 import tasks
 import server/scenarios { kill, start }
 import ./scenes {
-  astronomer, burst, candidate_ids, column, decide, machine, record, refusal, sighting, statuses,
-  take_job, trials_of, try_verdict, with_server,
+  Job, to_erase, astronomer, burst, candidate_ids, column, decide, machine, record, refusal,
+  sighting, statuses, take_job, trials_of, try_verdict, with_server,
 }
 
 with scenarios
@@ -128,5 +128,26 @@ test "the operator sets how many beams and how close in time" {
     record("a")
     take_job().finish(burst(7, beams: 2) + [sighting(8)])
     expect statuses("a") == ["interference", "interference", "unresolved"]
+  })
+}
+
+// Reports that many thousands of pulses, in bursts of 40 beams that are a second apart.
+fn report_storm(job: Job, thousands: Int) {
+  for from in 0..thousands * 25 by 125 {
+    bursts = List.filled_by(125, i => burst((from + i) * 1000, beams: 40))
+    expect job.report(bursts.flat_map(each_burst => each_burst), is_finished: false).status() == 200
+  }
+}
+
+test "a pulse that follows a storm of interference still protects its recording" {
+  set_time_limit(120s)
+  with_server(() => {
+    record("a", bytes: 1000)
+    job = take_job()
+    report_storm(job, thousands: 50)
+
+    job.finish(burst(8_000_000) + [sighting(9_000_000, snr: 80.0)])
+    expect column("/candidates", "pulse.snr") == ["80"]
+    expect to_erase(1).is_empty()
   })
 }
