@@ -29,6 +29,11 @@ pub fn add_pulses(
 
   claim if succeeds { promises.dismisses_fairly(old state, state, rule) }
 
+  // A sound report is never refused while nothing would keep its recording on the disk.
+  claim if fails and pulses.all(pulse => claimed.has(pulse.trial)) {
+    promises.holds_candidate(old state, name)
+  }
+
   // No reported pulse is dropped.
   claim if succeeds {
     every pulse in pulses { has_pulse(state, name, pulse) }
