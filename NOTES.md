@@ -30,6 +30,7 @@
 8. A claim lasts until its holder or an astronomer ends it, or it goes a whole `CLAIM_SECONDS`
    without a report.
 9. A trial becomes searched only when the machine that holds it finishes it, and then stays searched.
+10. No amount of interference stops a promising pulse from protecting its recording.
 
 ## Other rules
 - A claim lapses within seconds of its `expires_at`. A report that arrives before then still counts.
@@ -37,8 +38,10 @@
   failures, so that a damaged file can't keep every machine busy. A finished claim clears the count.
 - A recording has at most 256 claims at a time. Further machines are sent to the next recording.
 - A pulse with the same time, beam and trial as one that's already saved is ignored.
-- A report has at most 5,000 pulses, and a recording holds at most 50,000. A report that would go
-  over is refused whole, so its trials stay pending.
+- A report has at most 5,000 pulses. While 50,000 candidates protect a recording, a report with a
+  new pulse is refused whole, so its trials stay pending.
+- A recording keeps its 50,000 strongest dismissed pulses, and those that its latest report dismissed.
+  The rest are forgotten, so they can't be overruled, and no longer count against other pulses.
 - A recording that would overfill the disk is refused, and a name is never used twice.
 - Release is final. After it, a verdict can no longer be `follow_up`.
 - When a recording is erased, the pulses that were dismissed as interference are forgotten. Its

@@ -90,7 +90,8 @@ of `free`, `released` and `partly_searched` in the reply's `disk`.
   That the request has to be a report with `is_finished` is only tested.
 - A pulse is dismissed only if `INTERFERENCE_BEAMS` different beams saw one within the window in the
   same recording. Only an astronomer gives or changes a verdict. A saved pulse never changes, and is
-  forgotten only if it was dismissed and its recording has been erased.
+  forgotten only if it was dismissed, and its recording has been erased or has over 50,000 such pulses.
+  That the weakest are the ones to go then is only tested.
 
 These proofs start from an empty store, and take the store's own code on trust. They're about what's
 saved, so a server that refused every request would meet them too. Tests show that this one doesn't.
@@ -106,7 +107,8 @@ saved, so a server that refused every request would meet them too. Tests show th
   without that recording. Working out how many bytes to ask for, passing on each recording's size and
   age, and the order of the partly searched ones, are only tested.
 - Saving a report's pulses drops none but repeats. Dismissal takes every unresolved pulse of that
-  recording that enough beams saw, whichever reports they came in.
+  recording that enough beams saw, whichever reports they came in. No limit on pulses refuses a
+  report unless a candidate already protects its recording.
 
 **Also checked at every change,** which is refused whole if it breaks one (src/rules.stet): the rules
 above about releases, losses, claims, searched trials and verdicts. That would stop a change to rows
@@ -117,5 +119,5 @@ signing in and who may call what, reading the settings, the disk's arithmetic, t
 replies' JSON, races, and recovery from crashes and disk faults. So is the use of the store's reserve
 when the service's own disk is full. Its use when memory is full isn't tested. Generated nights,
 including bursts that arrive in parts, are compared with a plain model, and test/largest.py sends the
-built server its largest requests. The slowest, a report that dismisses 50,000 pulses, holds up other
-writes for about a second.
+built server its largest requests. The slowest, a report that dismisses 55,000 pulses, holds up other
+writes for about a second and a half.

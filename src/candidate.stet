@@ -21,6 +21,11 @@ pub table Status | protects: Bool {
   archived       | false  // An astronomer has copied what they need from the recording.
 }
 
+// A recording's two limits bound the work of one report, which other writers wait for. They're
+// counted apart, so that interference can't crowd out a promising pulse.
+pub const max_protecting = 50_000
+pub const max_dismissed = 50_000
+
 pub data Candidate {
   recording: Text,
   pulse: Pulse,

@@ -1,5 +1,6 @@
 import tasks
 import server/scenarios { kill, start }
+import ./candidate { Pulse }
 import ./scenes {
   Job, to_erase, astronomer, burst, candidate_ids, column, decide, machine, record, refusal,
   sighting, statuses, take_job, trials_of, try_verdict, with_server,
@@ -144,10 +145,44 @@ test "a pulse that follows a storm of interference still protects its recording"
   with_server(() => {
     record("a", bytes: 1000)
     job = take_job()
-    report_storm(job, thousands: 50)
+    report_storm(job, thousands: each(50, 55))
 
     job.finish(burst(8_000_000) + [sighting(9_000_000, snr: 80.0)])
     expect column("/candidates", "pulse.snr") == ["80"]
     expect to_erase(1).is_empty()
+  })
+}
+
+test "past 50,000 dismissed pulses the weakest are forgotten, and no longer count against others" {
+  set_time_limit(120s)
+  with_server(() => {
+    record("a")
+    job = take_job()
+    report_storm(job, thousands: 50)
+    weak = burst(8_000_000).map(pulse => Pulse { ..pulse, snr: 6.0 })
+    expect job.report(weak, is_finished: false).status() == 200
+    expect protectors("a") == 0
+
+    job.finish([sighting(0, beam: 40), sighting(8_000_000, beam: 40)])
+    expect column("/candidates", "pulse.time_ms") == ["8000000"]
+  })
+}
+
+test "a recording that 50,000 candidates protect takes no new pulse until one is resolved" {
+  set_time_limit(120s)
+  with_server(() => {
+    record("a")
+    job = take_job()
+    for from in 0..50_000 by 5000 {
+      expect job.report(List.filled_by(5000, i => sighting(from + i)), false).status() == 200
+    }
+
+    expect refusal(job.report([sighting(50_000)])) == "409 too_many_pulses"
+    expect trials_of("a") == " | 0-100 | "
+    expect job.report([sighting(0)], is_finished: false).status() == 200
+
+    decide(candidate_ids("a")[0], "rejected")
+    job.finish([sighting(50_000)])
+    expect protectors("a") == 50_000
   })
 }

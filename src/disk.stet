@@ -127,10 +127,10 @@ pub fn confirm_erased(edit state: State, name: Str, now: Moment) {
   state.recordings.put(name, recording)
 
   // Interference is most of what's reported, and would fill the memory if it were kept for good.
-  for id in state.candidates.all_with_key(it => it.recording, name).keys() {
+  for id in state.candidates.all_with_key(it => it.dismissed, name).keys() {
     invariant every each: Text { is_kept_or_forgotten(old state, state, each, name) }
 
-    if state.candidates.get(id)?.status == :interference { state.candidates.remove(id) }
+    state.candidates.remove(id)
   }
 }
 

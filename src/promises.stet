@@ -1,7 +1,7 @@
 // The brief's rules, in terms of every stored row. `State.rules` has them proved for each route and
 // job. They never run, so unlike rules.stet they needn't trust an index or a recording's
 // `is_protected`.
-import ./candidate { Candidate }
+import ./candidate { Candidate, max_dismissed }
 import ./coverage { Progress }
 import ./interference
 import ./state { State }
@@ -85,8 +85,8 @@ pub spec fn records_losses(before: State, after: State) -> Bool {
   }
 }
 
-// A candidate keeps its pulse and its recording. It's forgotten only if it was dismissed and its
-// recording has been erased, so an astronomer can overrule a dismissal for as long as that matters.
+// A candidate keeps its pulse and its recording. It's forgotten only if it was dismissed, and its
+// recording has been erased or had more dismissed pulses than it keeps.
 pub spec fn keeps_candidates(before: State, after: State) -> Bool {
   every id: Text {
     if before.candidates.row(id) is some(was) {
@@ -94,7 +94,8 @@ pub spec fn keeps_candidates(before: State, after: State) -> Bool {
         now.recording == was.recording and identical(now.pulse, was.pulse)
       } else {
         was.status is :interference
-          and after.recordings.row(was.recording)?.deletion?.erased_at is not none
+          and (after.recordings.row(was.recording)?.deletion?.erased_at is not none
+            or before.dismissed_pulses(was.recording) > max_dismissed)
       }
     }
   }

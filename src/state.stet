@@ -34,8 +34,8 @@ pub RecordingIndexes is store.Indexes<Text, Recording> {
 }
 
 pub data CandidateIndexes {
-  recording: store.Index<Text>,
   protecting: store.Index<Text>,              // the recording, while the candidate protects it
+  dismissed: store.Index<Text>,               // the recording, while it counts as interference
   pulse: store.Index<(Text, Int, Int, Int)>,  // recording, time, beam and trial
   strength: store.Index<(Text, u64)>,         // status and signal-to-noise ratio
 }
@@ -43,8 +43,8 @@ pub data CandidateIndexes {
 pub CandidateIndexes is store.Indexes<Text, Candidate> {
   fn add_keys(edit self, _id: Text, candidate: Candidate) {
     Candidate { recording, pulse, status, .. } = candidate
-    @recording.add(recording)
     if status.protects { @protecting.add(recording) }
+    if status is :interference { @dismissed.add(recording) }
     @pulse.add_unique((recording, pulse.time_ms, pulse.beam, pulse.trial))
     @strength.add((status.name, pulse.snr.bits()))  // A positive float's bits sort as it does.
   }
@@ -54,6 +54,10 @@ pub fn State.protecting_candidates(self, name: Str) -> Int {
   claim (result > 0) == promises.holds_candidate(self, name)
 
   @candidates.count_by(it => it.protecting, name)
+}
+
+pub fn State.dismissed_pulses(self, name: Str) -> Int {
+  @candidates.count_by(it => it.dismissed, name)
 }
 
 pub fn State.is_released(self, name: Str) -> Bool {

@@ -2,14 +2,11 @@
 import error
 import server/saved_state { Tx }
 import ./access
-import ./candidate { Candidate, Pulse, Status }
+import ./candidate { Candidate, Pulse, Status, max_dismissed, max_protecting }
 import ./coverage { Range }
 import ./interference { Sighting }
 import ./promises { beams_near }
 import ./state { State }
-
-// This bounds the work of one report, which other writers wait for.
-const max_per_recording = 50_000
 
 // Saves the pulses that were found in `claimed`. One that's already known is left as it is, since
 // a range is searched again when its claim lapses.
@@ -24,6 +21,8 @@ pub fn add_pulses(
   claim if succeeds {
     every id: Text {
       is_vetted((old state).candidates.row(id), state.candidates.row(id), name)
+        or (is_forgotten(old state, state, id, name)
+          and (old state).dismissed_pulses(name) > max_dismissed)
     }
   }
 
@@ -34,9 +33,11 @@ pub fn add_pulses(
     promises.holds_candidate(old state, name)
   }
 
-  // No reported pulse is dropped.
+  // No reported pulse is dropped, unless it's a repeat.
   claim if succeeds {
-    every pulse in pulses { has_pulse(state, name, pulse) }
+    every pulse in pulses {
+      has_pulse(state, name, pulse) or has_pulse(old state, name, pulse)
+    }
   }
 
   claim if succeeds and promises.is_valid(old state) and promises.is_kept(old state, name) {
@@ -44,6 +45,8 @@ pub fn add_pulses(
   }
 
   if pulses.is_empty() { return }
+  is_full = state.protecting_candidates(name) >= max_protecting
+  surplus = state.dismissed_pulses(name) - max_dismissed
   for at, pulse in pulses {
     invariant every id: Text {
       if state.candidates.row(id)?.status == :interference {
@@ -59,6 +62,10 @@ pub fn add_pulses(
     error.check(claimed.has(pulse.trial), "trial {pulse.trial} isn't in this claim", "not_claimed")
     key = (name, pulse.time_ms, pulse.beam, pulse.trial)
     if state.candidates.count_by(it => it.pulse, key) > 0 { continue }
+    if is_full {
+      fail error.conflict("{max_protecting} candidates already protect it", "too_many_pulses")
+    }
+
     state.candidates.insert(tx.new_id(), Candidate {
       recording: name,
       pulse,
@@ -66,10 +73,8 @@ pub fn add_pulses(
     })
   }
 
-  if state.candidates.count_by(it => it.recording, name) > max_per_recording {
-    fail error.conflict("a recording holds at most {max_per_recording} pulses", "too_many_pulses")
-  }
-
+  // Forgetting comes first, so that the pulses behind each new dismissal are there to be seen.
+  if surplus > 0 { forget_weakest(edit state, name, surplus) }
   dismiss_interference(edit state, name, rule)
   state.refresh_protection(name)
 }
@@ -84,7 +89,7 @@ spec fn has_pulse(state: State, name: Str, pulse: Pulse) -> Bool {
   }
 }
 
-// All that a report on `name` may do to a candidate: add it, dismiss it, or both.
+// All that a report on `name` may do to a candidate that it keeps: add it, dismiss it, or both.
 spec fn is_vetted(was: Candidate?, now: Candidate?, name: Str) -> Bool {
   later = now else return was is none
   earlier = was else return later.recording == name and later.status is :unresolved | :interference
@@ -94,11 +99,36 @@ spec fn is_vetted(was: Candidate?, now: Candidate?, name: Str) -> Bool {
       and identical(later, Candidate { ..earlier, status: :interference }))
 }
 
+spec fn is_forgotten(before: State, after: State, id: Str, name: Str) -> Bool {
+  after.candidates.row(id) is none
+    and before.candidates.row(id) is some(was)
+    and was.recording == name
+    and was.status is :interference
+}
+
+// Forgets that many of a recording's dismissed pulses. It keeps the strongest, whose dismissal an
+// astronomer is likeliest to overrule.
+fn forget_weakest(edit state: State, name: Str, count: Size) {
+  claim identical(state.recordings, (old state).recordings)
+  claim every id: Text {
+    identical(state.candidates.row(id), (old state).candidates.row(id))
+      or is_forgotten(old state, state, id, name)
+  }
+
+  dismissed = state.candidates.all_with_key(it => it.dismissed, name).to_list()
+  weakest_first = dismissed.sorted_by(((_, row)) => row.pulse.snr)
+  for (id, _) in weakest_first[..count] { state.candidates.remove(id) }
+}
+
 // This looks at all of a recording's pulses, since one burst may be reported by several machines.
 fn dismiss_interference(edit state: State, name: Str, rule: interference.Rule) {
   claim identical(state.recordings, (old state).recordings)
   claim every id: Text {
     is_vetted((old state).candidates.row(id), state.candidates.row(id), name)
+  }
+
+  claim every id: Text {
+    (state.candidates.row(id) is none) == ((old state).candidates.row(id) is none)
   }
 
   // Of its unresolved pulses, exactly those that enough beams saw are dismissed.

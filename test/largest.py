@@ -50,26 +50,29 @@ def report(job, pulses, is_finished=False, **expected):
     call("machine", "POST", path, {"pulses": pulses, "is_finished": is_finished}, **expected)
 
 
-def pulses(first, count, beams):
+def pulses(first, count, beams, time_ms=10**12):
     return [
-        {"time_ms": 10**12, "beam": 65535 - n % beams, "trial": 10**9 - 1 - n, "snr": 100 / 7}
+        {"time_ms": time_ms, "beam": 65535 - n % beams, "trial": 10**9 - 1 - n, "snr": 100 / 7}
         for n in range(first, first + count)
     ]
 
 
-def storm(name):
-    """The most claims and pulses, where the last report turns all of them into interference."""
+def storm(name, is_trimmed):
+    """The most claims and pulses, where one report turns all of them into interference, twice."""
     record(name, TERABYTE)
     small = [call("machine", "POST", "/claims", {"max_trials": 1}, 201) for _ in range(255)]
     job = call("machine", "POST", "/claims", {"max_trials": 10**9}, 201)
     report(job, pulses(0, 5001, 7), status=400)
-    for first in range(0, 45000, 5000):
-        report(job, pulses(first, 5000, 7), label="a full report" if first == 40000 else None)
-    assert call("astronomer", "GET", f"/recordings/{name}")["protecting_candidates"] == 45000
-    assert len(call("astronomer", "GET", "/candidates?limit=200")["items"]) == 200
+    for time_ms in (10**12, 10**12 - 1000):
+        for first in range(0, 49999, 5000):
+            label = "a full report" if first == 40000 else None
+            report(job, pulses(first, min(5000, 49999 - first), 7, time_ms), label=label)
+        assert call("astronomer", "GET", f"/recordings/{name}")["protecting_candidates"] == 49999
+        assert len(call("astronomer", "GET", "/candidates?limit=200")["items"]) == 200
+        report(job, pulses(49999, 5000, 8, time_ms), label="dismissing 54,999 pulses")
 
-    report(job, pulses(45000, 5000, 8), label="dismissing 50,000 pulses")
-    report(job, pulses(50000, 1, 8), status=409)
+    if is_trimmed:
+        report(job, pulses(54999, 1, 8, time_ms), label="forgetting the weakest")
     for each in small + [job]:
         report(each, [], is_finished=True)
     assert call("astronomer", "GET", f"/recordings/{name}")["standing"] == "fully_searched"
@@ -78,11 +81,12 @@ def storm(name):
 server = start()
 try:
     name = "s" * 100
-    storm(name)
+    storm(name, is_trimmed=False)
+    storm("t" * 100, is_trimmed=True)
     with concurrent.futures.ThreadPoolExecutor(16) as pool:
         list(pool.map(lambda n: record(f"{n:0100}", 10**9), range(RECORDINGS)))
     room = call("recorder", "POST", "/disk/room", {"bytes": 1000 * TERABYTE}, label="releasing all")
-    assert len(room["erase"]) == RECORDINGS + 1 and room["short_bytes"] == 0
+    assert len(room["erase"]) == RECORDINGS + 2 and room["short_bytes"] == 0
     call("recorder", "PUT", f"/deletions/{name}/erased", status=204, label="forgetting the pulses")
 
     server.kill()
@@ -90,7 +94,7 @@ try:
     server = start()
     assert call("astronomer", "GET", f"/deletions/{0:0100}")["lost"] == [{"from": 0, "to": 10**9}]
     assert call("astronomer", "GET", f"/recordings/{name}/candidates")["items"] == []
-    assert call("astronomer", "GET", "/disk")["released"] == RECORDINGS * 10**9
+    assert call("astronomer", "GET", "/disk")["released"] == RECORDINGS * 10**9 + TERABYTE
     server.terminate()
     assert server.wait(30) == 0
 finally:
