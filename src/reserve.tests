@@ -2,8 +2,8 @@
 import server/scenarios { main_host, power_loss, start, wait }
 import ./candidate { Pulse }
 import ./scenes {
-  astronomer, burst, candidate_ids, decide, ranges_at, record, refusal, sighting, take_job,
-  to_erase, trials_of, try_erased, try_recording, try_verdict, with_server,
+  astronomer, burst, candidate_ids, decide, ranges_at, record, refusal, sighting, statuses,
+  take_job, to_erase, trials_of, try_erased, try_recording, try_verdict, with_server,
 }
 
 with scenarios
@@ -62,5 +62,25 @@ test "while a full disk lets a recording go, it lets an astronomer keep it" {
     decide(ids[0], "follow_up")
     expect to_erase(1000).is_empty()
     expect refusal(try_verdict(ids[1], "rejected")) == "507 full"
+  })
+}
+
+test "a machine that renews its claim on a full disk keeps the recording, and its pulse" {
+  with_server(() => {
+    record("a", bytes: 900)
+    job = take_job()
+    use_up_space()
+    expect job.report([sighting(0)]).status() == 507
+
+    for _ in 0..3 {
+      wait(4m, jumps: 5)
+      _ = job.report(is_finished: false)
+    }
+
+    expect to_erase(1000).is_empty()
+    main_host().edit_disk(disk => disk.free_bytes = 1 << 30)
+    wait(5s)
+    job.finish([sighting(0)])
+    expect statuses("a") == ["unresolved"]
   })
 }
