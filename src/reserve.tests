@@ -84,3 +84,35 @@ test "a machine that renews its claim on a full disk keeps the recording, and it
     expect statuses("a") == ["unresolved"]
   })
 }
+
+type Act = nothing | renew | follow_up
+
+// Returns whether the recording has been released after each act. They're six minutes apart, so a
+// claim survives one gap, but not two.
+fn releases(acts: [Act], is_full: Bool) -> List<Bool> {
+  var released = List<Bool>()
+  with_server(() => {
+    record("a", bytes: 900)
+    take_job(10).finish(burst(0))
+    (id, job) = (candidate_ids("a")[0], take_job())
+    if is_full { use_up_space() }
+    for act in acts {
+      wait(6m, jumps: 5)
+      match act {
+        :nothing => {}
+        :renew => _ = job.report(is_finished: false)
+        :follow_up => _ = try_verdict(id, "follow_up")
+      }
+
+      released.push(to_erase(1000) == ["a"])
+    }
+  })
+
+  released
+}
+
+test "a full disk changes neither what keeps a recording, nor when it can go" {
+  set_time_limit(120s)
+  acts = [each(Act.all), each(Act.all), each(Act.all)]
+  expect releases(acts, is_full: true) == releases(acts, is_full: false)
+}
