@@ -46,5 +46,5 @@
 - Release is final. After it, a verdict can no longer be `follow_up`.
 - When a recording is erased, the pulses that were dismissed as interference are forgotten. Its
   verdicts and its deletion record are kept for good.
-- When the service's own disk or memory is full, writes get 507. Releases, erasures, lapses and
-  `follow_up` verdicts go on for as long as the store's small reserve lasts.
+- When the service's own disk or memory is full, writes get 507. Releases, erasures, lapses,
+  renewals with no pulses and `follow_up` verdicts go on for as long as the store's small reserve lasts.

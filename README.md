@@ -64,6 +64,9 @@ A list has `items` and `next`. Pass `next` as `?from=` for the following page, a
 to 200 items. An error has an `error` code and a `message`. A write that's retried with the same
 `Idempotency-Key` header gets its first answer.
 
+A report that's refused doesn't renew its claim. So if one gets 507, because the service's own disk
+or memory is full, keep the claim by reports with no pulses, and send it again later.
+
 ## How it chooses
 
 **What to search.** The recording with the fewest unclaimed trials goes first, since it frees the

@@ -55,6 +55,10 @@ fn report(machine: Machine, request: Request, name: Str, id: Str, sent: Report) 
     (found, held) = queue.find_claim(state, name, id)
     access.require_holder(tx, held.holder)
 
+    // Lapses and releases go on when the service is full, so keeping a claim has to work too.
+    // Pulses can wait meanwhile, and thousands of them would use up the reserve.
+    if sent.pulses.is_empty() and not sent.is_finished { tx.allow_when_full() }
+
     var recording = found
     chosen = policy.current()
     expires_at = if sent.is_finished { none } else { some(tx.now + chosen.claim_time) }

@@ -116,3 +116,17 @@ test "a full disk changes neither what keeps a recording, nor when it can go" {
   acts = [each(Act.all), each(Act.all), each(Act.all)]
   expect releases(acts, is_full: true) == releases(acts, is_full: false)
 }
+
+test "once renewals have used up the reserve, their recording isn't released" {
+  set_time_limit(120s)
+  with_server(() => {
+    record("a", bytes: 900)
+    jobs = List.filled_by(20, _ => take_job(1))
+    use_up_space()
+    while jobs[0].report(is_finished: false).status() == 200 {}
+
+    wait(11m, jumps: 5)
+    expect to_erase(1000).is_empty()
+    expect astronomer().get("/recordings/a").text_at("standing") == "claimed"
+  })
+}
