@@ -14,7 +14,7 @@ which ones to erase, and tells astronomers which searches were lost. NOTES.md ha
 | Setting | Default | Meaning |
 |-|-|-|
 | `DISK_BYTES` | required | The size of the recordings' disk, such as `10TB`, up to `1PB` |
-| `RECORDER_TOKENS`, `MACHINE_TOKENS`, `ASTRONOMER_TOKENS` | required | `name:token` pairs, separated by commas. Give each caller a token of its own |
+| `RECORDER_TOKENS`, `MACHINE_TOKENS`, `ASTRONOMER_TOKENS` | required | `name:token` pairs, separated by commas. Give each caller a token of its own, or it won't start |
 | `CLAIM_SECONDS` | 600 | How long a claim lasts without a report |
 | `INTERFERENCE_BEAMS`, `INTERFERENCE_WINDOW_MS` | 8, 50 | A pulse is interference if that many beams, counting its own, saw one within that time of it |
 | `HOST`, `PORT`, `HOSTS` | 127.0.0.1, 8080 | Where it listens, and the names that it answers to |

@@ -1,5 +1,6 @@
 // Who may do what. Everyone with a token may read everything, and each write is for one role.
 import error
+import settings
 import server/auth
 import server/config
 import server/http { SignedIn }
@@ -12,11 +13,18 @@ pub type Role = machine | recorder | astronomer
 pub data Tokens { machines: config.Tokens, recorders: config.Tokens, astronomers: config.Tokens }
 
 pub fn tokens_from_env() -> Tokens {
-  Tokens {
-    machines: config.tokens_from_env("MACHINE_TOKENS"),
-    recorders: config.tokens_from_env("RECORDER_TOKENS"),
-    astronomers: config.tokens_from_env("ASTRONOMER_TOKENS"),
+  machines = config.tokens_from_env("MACHINE_TOKENS")
+  recorders = config.tokens_from_env("RECORDER_TOKENS")
+  astronomers = config.tokens_from_env("ASTRONOMER_TOKENS")
+  if recorders.overlaps(machines) {
+    fail settings.invalid("RECORDER_TOKENS", "shares a token with a machine")
   }
+
+  if astronomers.overlaps(machines) or astronomers.overlaps(recorders) {
+    fail settings.invalid("ASTRONOMER_TOKENS", "shares a token with a machine or a recorder")
+  }
+
+  Tokens { machines, recorders, astronomers }
 }
 
 // A caller's id begins with their role, so that one name in two lists is two callers.
