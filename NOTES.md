@@ -1,6 +1,14 @@
 # Notes
 
 ## Open questions
+- **Should claims outlast an outage of the service?** Here they don't. After one that's longer than
+  `CLAIM_SECONDS`, every claim lapses at the restart, and counts as a failure of its recording. A
+  machine's late report is refused, pulses and all, and the recording may be released before they're
+  found again. The service could instead give each claim its full time again when it starts.
+- **May dismissed pulses be forgotten while their recording is on the disk?** Here the weakest are,
+  past 50,000 in one recording. Keeping them all would let interference fill the service's memory.
+- **What comes first when the service's own disk is full?** Here, keeping claims does. A few hundred
+  renewals can use up the store's reserve, and then releases and verdicts wait for room too.
 - **Does a protected, fully searched recording hold back the partly searched ones?** Not here. One
   candidate that nobody has looked at would otherwise stop the telescope. So "go before" compares
   only the recordings that may be released.
@@ -9,13 +17,20 @@
 - **Does one recording hold every sky direction?** Here it does, so pulses are only compared within
   a recording. A telescope that writes a file for each beam should register the set as one.
 - **Does "at once" also mean at the same setting?** Not here: only time is compared. So a real pulse
-  that arrives during a burst of interference is dismissed with it, until an astronomer says otherwise.
+  that arrives during a burst of interference is dismissed with it, however strong it is. Its
+  recording can be released at once, unless an astronomer says otherwise first.
 - **Is a weak pulse promising?** Here every pulse that isn't dismissed protects its recording, so
   the machines should apply their own threshold before they report.
 - **Which job frees space "soonest"?** Here it's the one that frees the most bytes for its work, so
   a large recording with few trials left goes before a small one that would be finished earlier.
 - **May a fully searched recording go when the room could be made without it?** Here it may. They go
   oldest first, so a small old one goes even if the large one after it would have been enough.
+- **Should a deletion lose the fewest trials in all?** Here each recording is judged by itself. So ten
+  small ones with 49 trials left go before one as large as all of them with 50.
+- **Should a range that keeps failing be skipped?** Here the lowest waiting trials always go first, so
+  a lone machine that can't search them never reaches the rest of that recording.
+- **May one astronomer undo another's `follow_up`?** Here the latest verdict stands, even if it was
+  given from a list that was out of date.
 
 ## What must always hold
 1. A recording is never released for deletion while a machine has a claim on it.
@@ -28,7 +43,7 @@
    against an astronomer's verdict.
 7. What the service has acknowledged survives a crash.
 8. A claim lasts until its holder or an astronomer ends it, or it goes a whole `CLAIM_SECONDS`
-   without a report.
+   without a report that the service could save.
 9. A trial becomes searched only when the machine that holds it finishes it, and then stays searched.
 10. No amount of interference stops a promising pulse from protecting its recording.
 
@@ -47,4 +62,4 @@
 - When a recording is erased, the pulses that were dismissed as interference are forgotten. Its
   verdicts and its deletion record are kept for good.
 - When the service's own disk or memory is full, writes get 507. Releases, erasures, lapses,
-  renewals with no pulses and `follow_up` verdicts go on for as long as the store's small reserve lasts.
+  renewals with no pulses and `follow_up` verdicts go on while the store's small reserve lasts.

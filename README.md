@@ -61,8 +61,8 @@ trials includes `from` and leaves out `to`.
 | `GET /healthz` | anyone | Whether the service is ready |
 
 A list has `items` and `next`. Pass `next` as `?from=` for the following page, and `?limit=` for up
-to 200 items. An error has an `error` code and a `message`. A write that's retried with the same
-`Idempotency-Key` header gets its first answer.
+to 200 items. An error has an `error` code and a `message`. A write that's retried within a day with
+the same `Idempotency-Key` header gets its first answer.
 
 A report that's refused doesn't renew its claim. So if one gets 507, because the service's own disk
 or memory is full, keep the claim by reports with no pulses, and send it again later.
@@ -85,7 +85,7 @@ of `free`, `released` and `partly_searched` in the reply's `disk`.
 - No recording is released while it's claimed, or holds an unresolved or follow-up candidate, and a
   released one never gains either.
 - No search is given up while a fully searched recording without such a candidate stays.
-- A release abandons exactly the trials that weren't searched, and that record never changes. No
+- A release abandons exactly the trials that weren't searched, and that list never changes. No
   recording is removed, and none has its requested range changed.
 - A claim is given or renewed only for its own machine, and for the whole of `CLAIM_SECONDS`. Until
   that's over, only that machine or an astronomer can end or alter it.
@@ -93,8 +93,8 @@ of `free`, `released` and `partly_searched` in the reply's `disk`.
   That the request has to be a report with `is_finished` is only tested.
 - A pulse is dismissed only if `INTERFERENCE_BEAMS` different beams saw one within the window in the
   same recording. Only an astronomer gives or changes a verdict. A saved pulse never changes, and is
-  forgotten only if it was dismissed, and its recording has been erased or has over 50,000 such pulses.
-  That the weakest are the ones to go then is only tested.
+  forgotten only if it was dismissed, and its recording has been erased or has over 50,000 dismissed
+  pulses. That the 50,000 strongest then stay is only tested.
 
 These proofs start from an empty store, and take the store's own code on trust. They're about what's
 saved, so a server that refused every request would meet them too. Tests show that this one doesn't.
@@ -108,10 +108,11 @@ saved, so a server that refused every request would meet them too. Tests show th
   frees the bytes that it's asked for, if that's possible. It takes fully searched ones oldest first,
   and stops once there's room. It gives up a search only if the room is then made, and wouldn't be
   without that recording. Working out how many bytes to ask for, passing on each recording's size and
-  age, and the order of the partly searched ones, are only tested.
-- Saving a report's pulses drops none but repeats. Dismissal takes every unresolved pulse of that
-  recording that enough beams saw, whichever reports they came in. No limit on pulses refuses a
-  report unless a candidate already protects its recording.
+  age, the order of the partly searched ones, and releasing what was chosen, are only tested.
+- Saving a report's pulses drops none but repeats. However many pulses a recording has, it's too full
+  for more only if a candidate already protects it.
+- Dismissal takes every unresolved pulse of a recording that enough beams saw, whichever reports they
+  came in. That each report leads to saving and dismissal is only tested.
 
 **Also checked at every change,** which is refused whole if it breaks one (src/rules.stet): the rules
 above about releases, losses, claims, searched trials and verdicts. That would stop a change to rows
@@ -120,7 +121,7 @@ that the proofs don't expect. Dismissing and forgetting pulses have their proofs
 **Only tested:** the order of the queue, that a report renews its claim and a silent one does lapse,
 signing in and who may call what, reading the settings, the disk's arithmetic, the requests' and
 replies' JSON, races, and recovery from crashes and disk faults. So is the use of the store's reserve
-when the service's own disk is full. Its use when memory is full isn't tested. Generated nights,
+when the service's own disk is full. Its use when memory is full has no test. Generated nights,
 including bursts that arrive in parts, are compared with a plain model, and test/largest.py sends the
 built server its largest requests. The slowest, a report that dismisses 55,000 pulses, holds up other
 writes for about a second and a half.
