@@ -12,7 +12,7 @@ import ./candidate_routes
 import ./claim_routes
 import ./deletion_routes
 import ./disk_routes
-import ./policy
+import ./policy { Policy }
 import ./recording_routes
 import ./state { database }
 
@@ -35,7 +35,9 @@ fn main() {
 
   // Check the settings first, since opening the data may upgrade it, and that can't be undone.
   http_config.validate(host)
-  with saved_state.Store = database.open(), settings.Given = settings.give(chosen_policy) {
+  opened = database.open()
+  started = Policy { ..chosen_policy, started_at: Clock.now().round_down(1ms) }
+  with saved_state.Store = take opened, settings.Given = settings.give(started) {
     cores.each(config.core_count(port), _ => {
       http.serve(
         host,

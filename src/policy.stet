@@ -7,7 +7,11 @@ pub data Policy {
   disk_bytes: recording.ByteCount,
   claim_time: Duration,  // how long a claim lasts without a report
   interference: interference.Rule,
+  started_at: Moment = Moment.epoch(),  // set by main, once the data has loaded
 }
+
+// No machine can report while the service is down, so each has a whole `claim_time` from its start.
+pub fn Policy.earliest_lapse(self) -> Moment { @started_at + @claim_time }
 
 pub fn from_env() -> Policy {
   disk_bytes = settings.size("DISK_BYTES", :decimal, 1, recording.max_bytes, unit: 1)

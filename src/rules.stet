@@ -4,6 +4,7 @@ import server/saved_state { Tx }
 import ./access
 import ./candidate { Candidate }
 import ./coverage { Coverage, Progress }
+import ./policy { Policy }
 import ./recording { Recording }
 import ./state { State }
 
@@ -14,13 +15,13 @@ pub fn keeps_requests(before: State, after: State) -> Bool {
   })
 }
 
-pub fn keeps_claims(before: State, after: State, tx: Tx) -> Bool {
+pub fn keeps_claims(before: State, after: State, tx: Tx, policy: Policy) -> Bool {
   all_trials(before, after, (was, now) => {
     :claimed(holder) = was else return true
     now == was
       or tx.user_id == holder.machine
       or access.is_by_astronomer(tx)
-      or holder.expires_at <= tx.now
+      or (holder.expires_at <= tx.now and policy.started_at + policy.claim_time <= tx.now)
   })
 }
 

@@ -4,7 +4,6 @@ import server/saved_state
 import ./candidate { Pulse, Status }
 import ./coverage { Claim, Coverage, Range }
 import ./interference
-import ./policy { Policy }
 import ./recording { Deletion }
 
 const claim_time = 10m
@@ -88,6 +87,12 @@ test "a claim lasts until it expires, or its holder or an astronomer ends it" {
   changed = each(fresh(), claimed(trials: 9), claimed(lasts: 1s), claimed(machine: "machine:other"))
   by = each("machine:other", "recorder:dish")
   expect broken(held, state_of([changed]), by).contains("a claim lasts")
+}
+
+test "a claim that expired before the start doesn't lapse until it has had its full time" {
+  (held, free) = (state_of([claimed(lasts: -1h)]), state_of([fresh()]))
+  expect broken(held, free, by: "", at: claim_time - 1ms).contains("a claim lasts")
+  expect broken(held, free, by: "", at: claim_time) == ""
 }
 
 test "a machine that finishes its own claim can't drop its neighbor's" {

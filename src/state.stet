@@ -96,7 +96,7 @@ pub State is saved_state.Stored {
 
     kept_claims = tx.keeps_rule(
       "a claim lasts until it expires, or its holder or an astronomer ends it",
-      rules.keeps_claims(before, after, tx),
+      rules.keeps_claims(before, after, tx, chosen),
     )
     proved require kept_claims
 
