@@ -1,10 +1,6 @@
 # Notes
 
 ## Open questions
-- **Should claims outlast an outage of the service?** Here they don't. After one that's longer than
-  `CLAIM_SECONDS`, every claim lapses at the restart, and counts as a failure of its recording. A
-  machine's late report is refused, pulses and all, and the recording may be released before they're
-  found again. The service could instead give each claim its full time again when it starts.
 - **May dismissed pulses be forgotten while their recording is on the disk?** Here the weakest are,
   past 50,000 in one recording. Keeping them all would let interference fill the service's memory.
 - **What comes first when the service's own disk is full?** Here, keeping claims does. A few hundred
@@ -46,9 +42,13 @@
    without a report that the service could save.
 9. A trial becomes searched only when the machine that holds it finishes it, and then stays searched.
 10. No amount of interference stops a promising pulse from protecting its recording.
+11. Time when the service is down never costs a machine its claim.
 
 ## Other rules
 - A claim lapses within seconds of its `expires_at`. A report that arrives before then still counts.
+- No claim lapses sooner than `CLAIM_SECONDS` after the latest start, even if the clock is set back.
+- A start never shortens a claim. If `CLAIM_SECONDS` has been lowered, the claim's next renewal gives
+  it the new time. Time that a start couldn't save, even in the reserve, holds until the next start.
 - Each three claims in a row that are given back or lapse move a recording behind those with fewer
   failures, so that a damaged file can't keep every machine busy. A finished claim clears the count.
 - A recording has at most 256 claims at a time. Further machines are sent to the next recording.

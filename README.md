@@ -67,6 +67,10 @@ the same `Idempotency-Key` header gets its first answer.
 A report that's refused doesn't renew its claim. So if one gets 507, because the service's own disk
 or memory is full, keep the claim by reports with no pulses, and send it again later.
 
+After each start, every claim that was still held lasts at least a whole `CLAIM_SECONDS`, even if the
+service's own disk is full, and its recording shows that `expires_at`. So a machine can search on
+through an outage, and report when it's over.
+
 ## How it chooses
 
 **What to search.** The recording with the fewest unclaimed trials goes first, since it frees the
@@ -88,7 +92,9 @@ of `free`, `released` and `partly_searched` in the reply's `disk`.
 - A release abandons exactly the trials that weren't searched, and that list never changes. No
   recording is removed, and none has its requested range changed.
 - A claim is given or renewed only for its own machine, and for the whole of `CLAIM_SECONDS`. Until
-  that's over, only that machine or an astronomer can end or alter it.
+  that's over, and `CLAIM_SECONDS` has also passed since the service started, only that machine or an
+  astronomer can end or shorten it. Noting the time of the start, and saving and showing the later
+  `expires_at`, are only tested.
 - A trial becomes searched only by a request from the machine that holds it, and then stays searched.
   That the request has to be a report with `is_finished` is only tested.
 - A pulse is dismissed only if `INTERFERENCE_BEAMS` different beams saw one within the window in the

@@ -77,13 +77,13 @@ test "a silent machine's claim lapses, even across a restart, and a renewed one 
   with_server(() => {
     record("a", trials: 30)
     (silent, busy, also_silent) = (take_job(10), take_job(10), take_job(10))
-    wait(9m)
-    expect try_claim().status() == 204
-    expect busy.report(is_finished: false).status() == 200
     kill()
     wait(2m)
     start([])
-    wait(5s)
+    wait(9m)
+    expect try_claim().status() == 204
+    expect busy.report(is_finished: false).status() == 200
+    wait(1m + 5s)
 
     expect refusal(silent.report()) == "409 no_claim"
     expect refusal(also_silent.report()) == "409 no_claim"

@@ -17,6 +17,11 @@ fn Range.overlaps(self, other: Range) -> Bool { @from < other.to and other.from 
 // A machine's hold on one piece of the search.
 pub data Claim { id: Text, machine: Text, expires_at: Moment }
 
+// The same claim, lasting until at least `earliest`.
+pub fn Claim.extended(self, earliest: Moment) -> Claim {
+  Claim { ..self, expires_at: max(@expires_at, earliest) }
+}
+
 pub type Progress = waiting | claimed(Claim) | searched | abandoned
 
 // What astronomers are told. A trial is pending whether or not a machine is working on it.
@@ -186,6 +191,26 @@ pub fn Coverage.renew(edit self, held: Held, expires_at: Moment) {
   }
 
   @pieces[held.at].progress = :claimed(Claim { ..held.holder, expires_at })
+}
+
+// Makes every claim last until at least `earliest`.
+pub fn Coverage.extend_claims(edit self, earliest: Moment) {
+  claim @is_extension_of(old self, earliest)
+
+  @pieces = @pieces.map(piece => {
+    :claimed(holder) = piece.progress else return piece
+    Piece { ..piece, progress: :claimed(holder.extended(earliest)) }
+  })
+}
+
+pub spec fn Coverage.is_extension_of(self, earlier: Coverage, earliest: Moment) -> Bool {
+  @requested == earlier.requested and every trial: Int {
+    if earlier.progress(trial) is some(:claimed(holder)) {
+      @progress(trial) == :claimed(holder.extended(earliest))
+    } else {
+      @progress(trial) == earlier.progress(trial)
+    }
+  }
 }
 
 // Ends a claim. Its trials become searched, or else they wait for another machine.

@@ -13,6 +13,7 @@ import ./claim_routes
 import ./deletion_routes
 import ./disk_routes
 import ./policy { Policy }
+import ./queue
 import ./recording_routes
 import ./state { database }
 
@@ -38,6 +39,7 @@ fn main() {
   opened = database.open()
   started = Policy { ..chosen_policy, started_at: Clock.now().round_down(1ms) }
   with saved_state.Store = take opened, settings.Given = settings.give(started) {
+    queue.save_extensions() catch e { Log.line("the claims' new times aren't saved yet: {e}") }
     cores.each(config.core_count(port), _ => {
       http.serve(
         host,

@@ -1,7 +1,9 @@
 // Time when the service is down never costs a machine its claim.
-import server/scenarios { kill, main_host, move_clock, start, wait }
+import tasks
+import server/scenarios { kill, main_host, move_clock, send_sigterm, set_disk_fault, start, wait }
 import ./scenes {
-  astronomer, ranges_at, record, refusal, sighting, take_job, to_erase, try_room, with_server,
+  astronomer, machine, ranges_at, record, refusal, sighting, take_job, to_erase, try_claim,
+  try_room, with_server,
 }
 
 with scenarios
@@ -42,6 +44,68 @@ test "a machine that stays silent after an outage loses its claim for good" {
     expect ranges_at(astronomer().get("/deletions/a"), "lost") == "0-100"
     outage(0s)
     expect refusal(job.report()) == "409 no_claim"
+  })
+}
+
+test "a claim outlasts an outage even if the service can save nothing" {
+  set_time_limit(120s)
+  with_server(() => {
+    record("a", bytes: 900)
+    jobs = List.filled_by(20, _ => take_job(1))
+    if each(true, false) {
+      set_disk_fault(:full)
+    } else {
+      main_host().edit_disk(disk => disk.free_bytes = 0)
+      while jobs[19].report(is_finished: false).status() == 200 {}  // This uses up the reserve.
+    }
+
+    outage(20m)
+    expect expires_in(10m)
+    wait(4m, jumps: 5)
+
+    // With room again, it could save a lapse.
+    set_disk_fault(:ok)
+    main_host().edit_disk(disk => disk.free_bytes = 1 << 30)
+    wait(5m, jumps: 5)
+    expect expires_in(1m) and to_erase(1000).is_empty()
+    jobs[0].finish([sighting(0)])
+
+    wait(1m + 5s)
+    expect astronomer().get("/recordings/a").int_at("claims.size") == 0
+  })
+}
+
+test "every recording keeps the time that a start gave it, even if CLAIM_SECONDS is then lowered" {
+  with_server(() => {
+    for number in 0..101 {
+      record("r{number}", bytes: 1)
+      _ = take_job()
+    }
+
+    outage(20m, ["CLAIM_SECONDS=3600"])
+    outage(1m, ["CLAIM_SECONDS=60"])
+    page = astronomer().get("/recordings?limit=200")
+    for at in 0..101 {
+      expect page.is_time_near("items.{at}.claims.0.expires_at", 59m)
+    }
+  })
+}
+
+test "a claim doesn't lapse during a shutdown, when its machine can no longer connect" {
+  with_server(() => {
+    record("a")
+    job = take_job()
+    wait(10m - 3s, jumps: 5)
+    _ = tasks.all(
+      () => try_claim(by: machine(2).with_slow_body(7s)),
+      () => {
+        wait(1s)
+        send_sigterm()
+      },
+    )
+
+    start([])
+    job.finish()
   })
 }
 

@@ -1,9 +1,14 @@
 // Handing out searches, and taking them back.
 import error
+import server/rules { no_caller }
 import server/saved_state { Tx }
 import ./coverage { Claim, Held, Range }
+import ./policy
 import ./recording { Recording }
-import ./state { State }
+import ./state { State, database }
+
+// This many rows, each with all the claims that it can have, fit well within one change.
+const recordings_per_change = 100
 
 pub data Job { recording: Text, trials: Range }
 
@@ -29,5 +34,40 @@ pub fn find_claim(state: State, name: Str, id: Str) -> (Recording, Held) {
 // A claim is good until this has run, so work that's reported a moment late isn't wasted.
 pub fn lapse_claims(edit state: State, edit tx: Tx, name: Str) {
   tx.allow_when_full()  // A dead machine's claim would otherwise pin its recording to the disk.
-  _ = state.recordings.update(name, recording => recording.lapse_claims(tx.now))
+  earliest = policy.current().earliest_lapse()
+  _ = state.recordings.update(name, recording => {
+    recording.coverage.extend_claims(earliest)
+    recording.lapse_claims(tx.now)
+  })
+}
+
+// Saves the time that this start gives each claim, so that a later start with a lower CLAIM_SECONDS
+// can't take it back. The claims have that time even if this fails, since whatever lapses or shows
+// one extends it first.
+pub fn save_extensions() {
+  claimed = database.state().recordings.all_with_key(it => it.standing, "claimed").keys()
+  for names in claimed.chunks(recordings_per_change) {
+    database.change(no_caller(), (state, tx) => {
+      tx.allow_when_full()
+      extend_claims(edit state, names, policy.current().earliest_lapse())
+    })
+  }
+}
+
+fn extend_claims(edit state: State, names: [Text], earliest: Moment) {
+  claim every name: Text { is_kept_or_extended(old state, state, name, earliest) }
+
+  for name in names {
+    invariant every each: Text { is_kept_or_extended(old state, state, each, earliest) }
+
+    _ = state.recordings.update(name, recording => recording.coverage.extend_claims(earliest))
+  }
+}
+
+spec fn is_kept_or_extended(before: State, after: State, name: Str, earliest: Moment) -> Bool {
+  after.recordings.row(name) == before.recordings.row(name)
+    or (before.recordings.row(name) is some(was)
+      and after.recordings.row(name) is some(now)
+      and now == Recording { ..was, coverage: now.coverage }
+      and now.coverage.is_extension_of(was.coverage, earliest))
 }

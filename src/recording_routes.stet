@@ -41,7 +41,7 @@ fn view(state: State, name: Str, recording: Recording) -> RecordingView {
       id: held.holder.id,
       machine: held.holder.machine,
       trials: held.range,
-      expires_at: held.holder.expires_at,
+      expires_at: held.holder.extended(policy.current().earliest_lapse()).expires_at,
     }),
   }
 }

@@ -3,7 +3,7 @@
 import server/saved_state { Tx }
 import ./access
 import ./candidate { Candidate }
-import ./coverage { Coverage, Progress }
+import ./coverage { Claim, Coverage, Progress }
 import ./policy { Policy }
 import ./recording { Recording }
 import ./state { State }
@@ -19,16 +19,19 @@ pub fn keeps_claims(before: State, after: State, tx: Tx, policy: Policy) -> Bool
   all_trials(before, after, (was, now) => {
     :claimed(holder) = was else return true
     now == was
+      or is_extension(was, now, policy)
       or tx.user_id == holder.machine
       or access.is_by_astronomer(tx)
       or (holder.expires_at <= tx.now and policy.started_at + policy.claim_time <= tx.now)
   })
 }
 
-pub fn grants_claims_in_full(before: State, after: State, tx: Tx, claim_time: Duration) -> Bool {
+pub fn grants_claims_in_full(before: State, after: State, tx: Tx, policy: Policy) -> Bool {
   all_trials(before, after, (was, now) => {
     :claimed(holder) = now else return true
-    now == was or (holder.machine == tx.user_id and holder.expires_at == tx.now + claim_time)
+    now == was
+      or is_extension(was, now, policy)
+      or (holder.machine == tx.user_id and holder.expires_at == tx.now + policy.claim_time)
   })
 }
 
@@ -102,6 +105,13 @@ fn touched_by_candidates(before: State, after: State) -> Set<Text> {
   })
 
   names
+}
+
+// The service itself may give a claim its whole time from the start, if it had less.
+fn is_extension(was: Progress, now: Progress, policy: Policy) -> Bool {
+  :claimed(holder) = was else return false
+  expires_at = policy.started_at + policy.claim_time
+  holder.expires_at < expires_at and now == :claimed(Claim { ..holder, expires_at })
 }
 
 fn is_release(was: Recording?, now: Recording?) -> Bool {

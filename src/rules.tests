@@ -95,6 +95,16 @@ test "a claim that expired before the start doesn't lapse until it has had its f
   expect broken(held, free, by: "", at: claim_time) == ""
 }
 
+test "the service may extend a claim to its full time from the start, but not shorten or revive it" {
+  (early, extended) = (state_of([claimed(lasts: 1s)]), state_of([claimed()]))
+  expect broken(early, extended, by: "") == ""
+  expect broken(state_of([claimed(lasts: 1h)]), extended, by: "").contains("a claim lasts")
+  expect broken(state_of([fresh()]), extended, by: "").contains("for its caller")
+
+  changed = each(claimed(lasts: 2s), claimed(lasts: 1h), claimed(machine: "machine:other"))
+  expect broken(early, state_of([changed]), by: "").contains("a claim lasts")
+}
+
 test "a machine that finishes its own claim can't drop its neighbor's" {
   alone = claimed(trials: 5)
   both = claimed(alone, "machine:other")

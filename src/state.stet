@@ -102,7 +102,7 @@ pub State is saved_state.Stored {
 
     kept_grants = tx.keeps_rule(
       "a claim is given or renewed for its caller, and for the full time",
-      rules.grants_claims_in_full(before, after, tx, chosen.claim_time),
+      rules.grants_claims_in_full(before, after, tx, chosen),
     )
     proved require kept_grants
 
