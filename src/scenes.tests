@@ -1,5 +1,5 @@
 // What the tests that run the whole server have in common.
-import json
+import json { Json }
 import server/scenarios { Reply, TestClient, as_user }
 import ./candidate { Pulse }
 import ./main
@@ -13,7 +13,7 @@ pub fn with_server(scene: fn()) {
       "DISK_BYTES=1000",
       "MACHINE_TOKENS=gpu1:{token("gpu1")},gpu2:{token("gpu2")}",
       "RECORDER_TOKENS=dish:{token("dish")}",
-      "ASTRONOMER_TOKENS=ann:{token("ann")}",
+      "ASTRONOMER_TOKENS=ann:{token("ann")},bob:{token("bob")}",
     ],
     scene,
   )
@@ -25,7 +25,7 @@ fn client(name: Str) -> TestClient {
 
 pub fn machine(number: Int = 1) -> TestClient { client("gpu{number}") }
 pub fn recorder() -> TestClient { client("dish") }
-pub fn astronomer() -> TestClient { client("ann") }
+pub fn astronomer(name: Str = "ann") -> TestClient { client(name) }
 
 // Returns the status and the code of an error, as in "409 name_taken".
 pub fn refusal(reply: Reply) -> Text { "{reply.status()} {reply.text_at("error")}" }
@@ -98,8 +98,15 @@ pub fn candidate_ids(name: Str) -> List<Text> {
 
 pub fn statuses(name: Str) -> List<Text> { column("/recordings/{name}/candidates", "status") }
 
-pub fn try_verdict(id: Str, verdict: Str, by: TestClient = astronomer()) -> Reply {
-  by.put("/candidates/{id}/verdict", json.object().put("verdict", verdict).finish())
+data Given is Json { verdict: Text, ends_follow_up: Bool? }
+
+pub fn try_verdict(
+  id: Str,
+  verdict: Str,
+  by: TestClient = astronomer(),
+  ends_follow_up: Bool? = none,
+) -> Reply {
+  by.put("/candidates/{id}/verdict", json.encode(Given { verdict, ends_follow_up }))
 }
 
 pub fn decide(id: Str, verdict: Str) { expect try_verdict(id, verdict).status() == 200 }
