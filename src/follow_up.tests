@@ -1,7 +1,9 @@
 // A second look ends only when an astronomer says that they mean to end it.
+import tasks
 import server/scenarios
+import ./candidate { Status }
 import ./scenes {
-  astronomer, candidate_ids, column, decide, record, refusal, sighting, statuses, take_job,
+  astronomer, burst, candidate_ids, column, decide, record, refusal, sighting, statuses, take_job,
   to_erase, try_verdict, with_server,
 }
 
@@ -41,5 +43,42 @@ test "ends_follow_up has no effect on any other verdict or candidate" {
     expect statuses("a") == ["rejected", "follow_up"]
     expect try_verdict(ids[1], "follow_up", astronomer("bob")).status() == 200
     expect statuses("a") == ["rejected", "follow_up"]
+  })
+}
+
+test "a verdict is refused just when it would end a second look without saying so" {
+  set_time_limit(120s)
+  (was, verdict) = (each(Status.all), each("follow_up", "rejected", "archived"))
+  (by, ends_follow_up) = (each("ann", "bob"), each(none, some(false), some(true)))
+  with_server(() => {
+    record("a", bytes: 1000)
+    take_job().finish(burst(0, beams: if was is :interference { 8 } else { 1 }))
+    id = candidate_ids("a")[0]
+    if was is not :unresolved | :interference { decide(id, was.name) }
+    before = astronomer().get("/recordings/a/candidates").json_at("items")
+
+    reply = try_verdict(id, verdict, astronomer(by), ends_follow_up)
+    if was is :follow_up and verdict != "follow_up" and ends_follow_up != true {
+      expect refusal(reply) == "409 kept_for_follow_up"
+      expect astronomer().get("/recordings/a/candidates").json_at("items") == before
+      expect to_erase(1000).is_empty()
+    } else {
+      expect reply.status() == 200 and reply.text_at("judged_by") == "astronomer:{by}"
+      expect statuses("a")[0] == verdict
+      expect to_erase(1000).is_empty() == (verdict == "follow_up")
+    }
+  })
+}
+
+test "if one astronomer keeps a candidate just as another rejects it, it's kept" {
+  with_server(() => {
+    record("a", bytes: 1000)
+    take_job().finish([sighting(0)])
+    id = candidate_ids("a")[0]
+    _ = simulate(only: [], () => {
+      tasks.all(() => decide(id, "follow_up"), () => try_verdict(id, "rejected", astronomer("bob")))
+    })
+
+    expect statuses("a") == ["follow_up"] and to_erase(1000).is_empty()
   })
 }

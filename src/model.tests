@@ -16,6 +16,8 @@ data Glimpse { time: Few, place: Few }
 
 type Find = nothing | sky_pulse | interference | glimpse(Glimpse)
 
+type Verdict = keep | reject | end_follow_up
+
 type Step =
   | add(Few, Few)
   | start_job(Few)
@@ -25,7 +27,7 @@ type Step =
   | give_back(Few)
   | idle
   | lapse
-  | judge(Few, Bool)
+  | judge(Few, Verdict)
   | ask_room(Few)
   | erase(Few)
 
@@ -140,6 +142,24 @@ fn Night.idle(edit self) {
   }
 }
 
+// Judges a file's last candidate.
+fn Night.judge(edit self, name: Int, verdict: Verdict) {
+  id = candidate_ids("{name}").last() else return
+  edit file = @files[name]
+  last = file.seen.size - 1
+  is_refused = match verdict {
+    :keep => file.is_released
+    :reject => file.seen[last].status == "follow_up"
+    :end_follow_up => false
+  }
+
+  status = if verdict is :keep { "follow_up" } else { "rejected" }
+  ends_follow_up = if verdict is :end_follow_up { some(true) } else { none }
+  expect try_verdict(id, status, astronomer(), ends_follow_up).status()
+    == if is_refused { 409 } else { 200 }
+  if not is_refused { file.seen[last].status = status }
+}
+
 fn Night.ask_room(edit self, bytes: Int) {
   needed = bytes - 1000 + @files.filter(file => not file.is_released).sum(file => file.bytes)
   could_free = @files.filter(file => file.may_go()).sum(file => file.bytes)
@@ -198,15 +218,7 @@ fn Night.step(edit self, step: Step) {
       wait(5s)
       while @jobs.pop() is some(job) { @mark(job, :claimed, :waiting) }
     }
-    :judge(which, keeps) => if @files.size > 0 {
-      at = which % @files.size
-      id = candidate_ids("{at}").last() else return
-      is_too_late = keeps and @files[at].is_released
-      verdict = if keeps { "follow_up" } else { "rejected" }
-      expect try_verdict(id, verdict).status() == if is_too_late { 409 } else { 200 }
-      if is_too_late { return }
-      @files[at].seen[@files[at].seen.size - 1].status = verdict
-    }
+    :judge(which, verdict) => if @files.size > 0 { @judge(which % @files.size, verdict) }
     :ask_room(amount) => @ask_room(250 + 150 * amount)
     :erase(which) => if @files.size > 0 {
       at = which % @files.size
@@ -245,14 +257,14 @@ test "a night of searching and deleting agrees with the model" (steps: Steps) {
 type Glimpses = List<(Few, Glimpse)> where 2 <= it.size <= 12
 
 // Few ordinary nights have two glimpses in one recording, so these nights have little else.
-test "bursts that arrive in parts agree with the model" (glimpses: Glimpses, is_kept: Bool) {
+test "bursts that arrive in parts agree with the model" (glimpses: Glimpses, verdict: Verdict) {
   set_time_limit(120s)
 
   // Two machines share the first recording, and one of them also has the second.
   var steps: List<Step> = [:add(5, 1), :add(5, 2), :start_job(0), :start_job(0), :start_job(5)]
   for at, (which, glimpse) in glimpses {
     steps.push(:report(which, glimpse))
-    if at == 3 { steps.push(:judge(0, is_kept)) }
+    if at == 3 { steps.push(:judge(0, verdict)) }
   }
 
   run_night(steps + List<Step>.filled(3, :finish(0, :nothing)) + [:ask_room(5)])
