@@ -25,8 +25,6 @@
   small ones with 49 trials left go before one as large as all of them with 50.
 - **Should a range that keeps failing be skipped?** Here the lowest waiting trials always go first, so
   a lone machine that can't search them never reaches the rest of that recording.
-- **May one astronomer undo another's `follow_up`?** Here the latest verdict stands, even if it was
-  given from a list that was out of date.
 
 ## What must always hold
 1. A recording is never released for deletion while a machine has a claim on it.
@@ -43,6 +41,7 @@
 9. A trial becomes searched only when the machine that holds it finishes it, and then stays searched.
 10. No amount of interference stops a promising pulse from protecting its recording.
 11. Time when the service is down never costs a machine its claim.
+12. A second look ends only when an astronomer says that they mean to end it.
 
 ## Other rules
 - A claim lapses within seconds of its `expires_at`. A report that arrives before then still counts.
@@ -58,6 +57,7 @@
 - A recording keeps its 50,000 strongest dismissed pulses, and those that its latest report dismissed.
   The rest are forgotten, so they can't be overruled, and no longer count against other pulses.
 - A recording that would overfill the disk is refused, and a name is never used twice.
+- A second `follow_up` takes over the first, so a refusal names the astronomer who gave the latest.
 - Release is final. After it, a verdict can no longer be `follow_up`.
 - When a recording is erased, the pulses that were dismissed as interference are forgotten. Its
   verdicts and its deletion record are kept for good.

@@ -50,7 +50,7 @@ trials includes `from` and leaves out `to`.
 | `POST /claims` | machine | Claims up to `max_trials` of the next recording, or answers 204 if there's no work |
 | `POST /recordings/:name/claims/:id/report` | its machine | Saves `pulses`, whose `time_ms` counts from the recording's start. With `is_finished` the claim's trials become searched, and otherwise the claim is renewed |
 | `DELETE /recordings/:name/claims/:id` | its machine, or an astronomer | Ends a claim, and leaves its trials pending |
-| `PUT /candidates/:id/verdict` | astronomer | `follow_up` keeps the recording for a second look, even if the pulse was dismissed. `rejected` lets it go, and so does `archived`, for a real pulse whose data has been copied |
+| `PUT /candidates/:id/verdict` | astronomer | `follow_up` keeps the recording for a second look, even if the pulse was dismissed. `rejected` lets it go, and so does `archived`, for a real pulse whose data has been copied. While a candidate is `follow_up`, those two also need `"ends_follow_up": true`, or they get 409 `kept_for_follow_up`, which names who kept it |
 | `POST /disk/room` | recorder | Releases recordings until `bytes` would be free. `erase` lists all that await erasing, and `short_bytes` is what couldn't be found |
 | `PUT /deletions/:name/erased` | recorder | Says that a released recording's files are gone, which frees its space |
 | `GET /recordings`, `/recordings/:name` | any token | Searched, pending and abandoned trials, and claims. Filter by `?standing=`: `erased`, `released`, `claimed`, `protected`, `partly_searched` or `fully_searched` |
@@ -119,6 +119,8 @@ saved, so a server that refused every request would meet them too. Tests show th
   for more only if a candidate already protects it.
 - Dismissal takes every unresolved pulse of a recording that enough beams saw, whichever reports they
   came in. That each report leads to saving and dismissal is only tested.
+- Giving a verdict ends a `follow_up` only for that candidate, and only if an astronomer passed
+  `ends_follow_up`. Reading that from the request, and the 409, are only tested.
 
 **Also checked at every change,** which is refused whole if it breaks one (src/rules.stet): the rules
 above about releases, losses, claims, searched trials and verdicts. That would stop a change to rows

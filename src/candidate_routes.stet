@@ -65,13 +65,14 @@ table Verdict | status: Status {
   archived    | :archived
 }
 
-data Given is Json { verdict: Verdict }
+data Given is Json { verdict: Verdict, ends_follow_up: Bool = false }
 
 fn give_verdict(astronomer: Astronomer, request: Request, id: Str, given: Given) -> Response {
   database.write(request, astronomer.caller, (state, tx) => {
     // Releases go on when the service is full, so stopping one has to work too. Other verdicts can
     // wait, and thousands of them would use up the reserve.
     if given.verdict is :follow_up { tx.allow_when_full() }
-    http.json_of(200, view(id, vetting.judge(edit state, tx, id, given.verdict.status)))
+    judged = vetting.judge(edit state, tx, id, given.verdict.status, given.ends_follow_up)
+    http.json_of(200, view(id, judged))
   })
 }

@@ -37,7 +37,7 @@ test "a candidate protects its recording until an astronomer rejects or archives
     expect try_verdict(id, "unresolved").status() == 400
     expect try_verdict("unknown", "rejected").status() == 404
     for (verdict, count) in [("rejected", 0), ("follow_up", 1), ("archived", 0)] {
-      decide(id, verdict)
+      expect try_verdict(id, verdict, ends_follow_up: verdict == "archived").status() == 200
       expect statuses("a") == [verdict] and protectors("a") == count
     }
   })

@@ -75,7 +75,7 @@ test "a recording can go once its claim has lapsed and its candidates are resolv
     expect to_erase(1).is_empty()
 
     _ = take_job(10)
-    decide(id, "archived")
+    expect try_verdict(id, "archived", ends_follow_up: true).status() == 200
     expect to_erase(1).is_empty()
     wait(11m, jumps: 5)
     expect to_erase(1) == ["a"]

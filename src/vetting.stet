@@ -233,9 +233,31 @@ proof fn sees_same_beams(
   pigeonhole(seen.keys(), beam => beam, near.keys())  // So neither set is the larger.
 }
 
-pub fn judge(edit state: State, tx: Tx, id: Str, status: Status) -> Candidate {
+pub fn judge(
+  edit state: State,
+  tx: Tx,
+  id: Str,
+  status: Status,
+  ends_follow_up: Bool,
+) -> Candidate {
+  // A second look ends only when an astronomer says that they mean to end it.
+  claim every each: Text {
+    if (old state).candidates.row(each)?.status == :follow_up {
+      state.candidates.row(each)?.status == :follow_up
+        or (each == id and ends_follow_up and access.is_by_astronomer(tx))
+    }
+  }
+
   access.require_astronomer(tx)
-  judged = Candidate { ..error.found(state.candidates.get(id)), status, judged_by: tx.user_id }
+  found = error.found(state.candidates.get(id))
+  if found.status is :follow_up and status is not :follow_up and not ends_follow_up {
+    // A caller's name comes from the settings, so it's safe to send and to log.
+    keeper = found.judged_by else panic("a verdict has its astronomer")
+    reason = error.any_text("{keeper} kept it for a second look; to end that, send ends_follow_up")
+    fail error.conflict(reason, "kept_for_follow_up")
+  }
+
+  judged = Candidate { ..found, status, judged_by: tx.user_id }
   if status.protects and state.is_released(judged.recording) {
     fail error.conflict("its recording has been released for deletion", "released")
   }
