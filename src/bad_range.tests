@@ -1,5 +1,5 @@
 // One claim's range that keeps failing never keeps a lone machine from the trials above it.
-import server/scenarios { kill, start }
+import server/scenarios { kill, move_clock, start, wait }
 import ./scenes { astronomer, machine, ranges_at, record, take_job, to_erase, with_server }
 
 with scenarios
@@ -28,5 +28,54 @@ test "new claims begin after the latest one that was given back, even across a r
     kill()
     start([])
     expect [take_job().trials, take_job().trials] == expected
+  })
+}
+
+test "of several claims that lapse together, the highest counts, whichever was given first" {
+  with_server(() => {
+    record("a", trials: 400)
+    (first, _) = (take_job(100), take_job(300, machine(2)))
+    first.give_back()
+    expect take_job().trials == "0-100"
+    move_clock(11m)
+    wait(5s)
+    expect take_job(100).trials == "0-100"
+
+    expect take_job(100).trials == "100-200"
+    move_clock(11m)
+    wait(5s)
+    expect [take_job().trials, take_job().trials] == ["200-400", "0-200"]
+  })
+}
+
+type Few = Int where 1 <= it <= 5
+type Ending = finished | given_back | taken_back | lapsed | given_back_then_restart
+type Attempts = List<(Few, Ending)> where it.size <= 8
+
+test "however its claims end, a lone machine is given every trial before it's given one again" (
+  attempts: Attempts,
+) {
+  set_time_limit(120s)
+  with_server(() => {
+    record("a", trials: 40)
+    var reached = 0
+    for (size, ending) in attempts {
+      job = take_job(size)
+      expect job.trials == "{reached}-{reached + size}"
+      reached += size
+      match ending {
+        :finished => job.finish()
+        :given_back => job.give_back()
+        :taken_back => expect astronomer().delete(job.path).status() == 204
+        :lapsed => {
+          move_clock(11m)
+          wait(5s)
+        }
+        :given_back_then_restart => {
+          job.give_back()
+          start([])
+        }
+      }
+    }
   })
 }

@@ -1,6 +1,6 @@
 // Runs generated nights against the server, and holds its replies to a plain model of the brief.
 // The model shares no code with the server.
-import server/scenarios { move_clock, wait }
+import server/scenarios { kill, move_clock, start, wait }
 import ./candidate { Pulse }
 import ./scenes {
   Job, astronomer, burst, candidate_ids, column, machine, ranges_at, sighting, take_job, to_erase,
@@ -27,6 +27,7 @@ type Step =
   | give_back(Few)
   | idle
   | lapse
+  | outage
   | judge(Few, Verdict)
   | ask_room(Few)
   | erase(Few)
@@ -39,6 +40,7 @@ data File {
   bytes: Int,
   marks: List<Mark>,      // one for each trial
   seen: List<Seen> = [],  // in the order that the server lists them
+  failed_to: Int = 0,     // the end of the latest claim that lapsed or was given back
   is_released: Bool = false,
   is_erased: Bool = false,
 }
@@ -77,6 +79,15 @@ fn File.runs(self, wanted: [Mark]) -> Text {
   runs.join(" ")
 }
 
+// Returns the trials of its next claim.
+fn File.next_claim(self, size: Int) -> Text {
+  waiting = List.filled_by(@marks.size, i => i).filter(trial => @marks[trial] is :waiting)
+  from = waiting.filter(trial => trial >= @failed_to).min() else waiting[0]
+  var to = from
+  while to < from + size and waiting.has(to) { to += 1 }
+  "{from}-{to}"
+}
+
 // A file's name is its position.
 type Night {
   files: List<File> = [],
@@ -95,9 +106,19 @@ fn Night.mark(edit self, job: Job, was: Mark, now: Mark) {
   }
 }
 
+// Ends claims that lapse together, or one that's given back.
+fn Night.take_back(edit self, jobs: [Job]) {
+  for job in jobs { @mark(job, :claimed, :waiting) }
+  for name, its_jobs in jobs.group_by(job => copy job.recording) {
+    ends = its_jobs.map(job => number(job.trials.split('-').list()[1]))
+    @files[number(name)].failed_to = ends.max() else panic("a group has a job")
+  }
+}
+
 fn Night.start(edit self, size: Few) -> Bool {
   if not @files.any(file => file.marks.has(:waiting)) { return false }
   job = take_job(size + 1, machine(1 + @jobs.size % 2))
+  expect job.trials == @files[number(job.recording)].next_claim(size + 1)
   @mark(job, :waiting, :claimed)
   @jobs.push(job)
   true
@@ -131,15 +152,11 @@ fn Night.compare_candidates(self, name: Str) {
 fn Night.idle(edit self) {
   move_clock(6m)
   wait(5s)
-  for job in replace(edit @jobs, []) {
-    if @quiet.has(job.path) {
-      @mark(job, :claimed, :waiting)
-      expect job.report().status() == 409
-    } else {
-      @quiet.add(job.path)
-      @jobs.push(job)
-    }
-  }
+  lapsed = @jobs.filter(job => @quiet.has(job.path))
+  for job in lapsed { expect job.report().status() == 409 }
+  @take_back(lapsed)
+  @jobs = @jobs.filter(job => not @quiet.has(job.path))
+  @quiet = Set.of(@jobs.map(job => copy job.path))
 }
 
 // Judges a file's last candidate.
@@ -210,13 +227,19 @@ fn Night.step(edit self, step: Step) {
     :give_back(which) => if @jobs.size > 0 {
       job = @jobs.remove(which % @jobs.size)
       job.give_back()
-      @mark(job, :claimed, :waiting)
+      @take_back([job])
     }
     :idle => @idle()
     :lapse => {
       move_clock(11m)
       wait(5s)
-      while @jobs.pop() is some(job) { @mark(job, :claimed, :waiting) }
+      @take_back(replace(edit @jobs, []))
+    }
+    :outage => {
+      kill()
+      move_clock(20m)
+      start([])
+      @quiet = Set()
     }
     :judge(which, verdict) => if @files.size > 0 { @judge(which % @files.size, verdict) }
     :ask_room(amount) => @ask_room(250 + 150 * amount)
@@ -268,6 +291,27 @@ test "bursts that arrive in parts agree with the model" (glimpses: Glimpses, ver
   }
 
   run_night(steps + List<Step>.filled(3, :finish(0, :nothing)) + [:ask_room(5)])
+}
+
+type Turn = finish | give_back | renew_and_idle | outage
+type Turns = List<(Few, Turn)> where 2 <= it.size <= 8
+
+// Few ordinary nights return to a recording whose claim has failed, so these have only one.
+test "claims that fail in any order agree with the model" (turns: Turns) {
+  set_time_limit(120s)
+  var steps: List<Step> = [:add(5, 5), :start_job(0), :start_job(1)]
+  for (which, turn) in turns {
+    match turn {
+      :finish => steps.push(:finish(which, :nothing))
+      :give_back => steps.push(:give_back(which))
+      :renew_and_idle => steps.append([:report(which, Glimpse { time: 0, place: 0 }), :idle])
+      :outage => steps.push(:outage)
+    }
+
+    steps.push(:start_job(which / 2))
+  }
+
+  run_night(steps)
 }
 
 test "only the claims that have gone quiet lapse, and only their recordings can go" {
