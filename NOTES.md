@@ -23,8 +23,6 @@
   oldest first, so a small old one goes even if the large one after it would have been enough.
 - **Should a deletion lose the fewest trials in all?** Here each recording is judged by itself. So ten
   small ones with 49 trials left go before one as large as all of them with 50.
-- **Should a range that keeps failing be skipped?** Here the lowest waiting trials always go first, so
-  a lone machine that can't search them never reaches the rest of that recording.
 
 ## What must always hold
 1. A recording is never released for deletion while a machine has a claim on it.
@@ -42,6 +40,7 @@
 10. No amount of interference stops a promising pulse from protecting its recording.
 11. Time when the service is down never costs a machine its claim.
 12. A second look ends only when an astronomer says that they mean to end it.
+13. One claim's range that keeps failing never keeps a lone machine from the trials above it.
 
 ## Other rules
 - A claim lapses within seconds of its `expires_at`. A report that arrives before then still counts.

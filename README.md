@@ -77,6 +77,10 @@ through an outage, and report when it's over.
 most space for the work. Ties go to the smaller, and then the older. Protected recordings come after
 the others, since finishing them frees nothing.
 
+A recording remembers the `to` of its latest claim that lapsed or was given back, or the highest of
+several that lapsed together. A new claim is one unbroken range, which begins at the lowest waiting
+trial at or above that number, or at the lowest of all if there's none.
+
 **What to delete.** Claimed and protected recordings stay. Fully searched ones go first, oldest
 first, until there's room. If that isn't enough, partly searched ones go (those not yet begun count
 as such), and the ones with the most trials to lose are spared. If even all of them wouldn't make
@@ -110,6 +114,8 @@ saved, so a server that refused every request would meet them too. Tests show th
   range exactly, without overlap. A deletion's `lost` has just the trials that weren't searched.
 - A new claim takes only trials that were waiting. Renewing, finishing or giving back a claim leaves
   every other trial and claim as it was.
+- Giving back a claim remembers its `to`, and a new claim begins where that number says. Which claim
+  counts when they lapse, and that nothing else changes the number, are only tested.
 - The recordings that are offered for deletion are exactly those that may go. The choice among them
   frees the bytes that it's asked for, if that's possible. It takes fully searched ones oldest first,
   and stops once there's room. It gives up a search only if the room is then made, and wouldn't be

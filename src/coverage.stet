@@ -107,9 +107,22 @@ pub fn Coverage.waiting_trials(self) -> Int {
 
 pub fn Coverage.claim_count(self) -> Int { @pieces.count(piece => piece.progress is :claimed(_)) }
 
-// Gives `holder` the lowest run of waiting trials, or its first `limit`. Returns none if no trial
-// is waiting.
-pub fn Coverage.claim_next(edit self, take holder: Claim, limit: Int) -> Range? {
+// Whether `first` is the lowest waiting trial at or above `resume_at`, or else the lowest of all.
+pub spec fn Coverage.is_next(self, first: Int, resume_at: Int) -> Bool {
+  @progress(first) == :waiting and every trial: Int {
+    if @progress(trial) == :waiting {
+      if trial >= resume_at {
+        resume_at <= first <= trial
+      } else {
+        first >= resume_at or first <= trial
+      }
+    }
+  }
+}
+
+// Gives `holder` up to `limit` waiting trials in a row, beginning at the lowest from `resume_at`
+// on, or else at the lowest of all. Returns none if no trial is waiting.
+pub fn Coverage.claim_next(edit self, take holder: Claim, limit: Int, resume_at: Trial) -> Range? {
   require limit > 0
   claim @requested == old @requested
   claim (result is none) == (old @pieces).all(piece => piece.progress is not :waiting)
@@ -136,13 +149,24 @@ pub fn Coverage.claim_next(edit self, take holder: Claim, limit: Int) -> Range? 
     }
   }
 
-  at = try @pieces.find_where(piece => piece.progress is :waiting)
+  claim if result is some(given) { (old self).is_next(given.from, resume_at) }
+
+  ahead = @pieces.find_where(piece => piece.progress is :waiting and resume_at < piece.range.to)
+  at = try (ahead else @pieces.find_where(piece => piece.progress is :waiting))
   free = @pieces[at].range
-  given = Range { from: free.from, to: free.from + min(limit, free.size()) }
+  from = if free.has(resume_at) { resume_at } else { free.from }
+  given = Range { from, to: from + min(limit, free.to - from) }
   @pieces[at] = Piece { range: given, progress: :claimed(holder) }
   if given.to < free.to {
     @pieces.insert(at + 1, Piece {
       range: Range { from: given.to, to: free.to },
+      progress: :waiting,
+    })
+  }
+
+  if free.from < given.from {
+    @pieces.insert(at, Piece {
+      range: Range { from: free.from, to: given.from },
       progress: :waiting,
     })
   }

@@ -1,5 +1,6 @@
 type Few = Int where 1 <= it <= 12
-type Step = take_trials(Few) | finish(Few) | give_back(Few)
+type Start = Int where 0 <= it <= 30
+type Step = take_trials(Few, Start) | finish(Few) | give_back(Few)
 
 fn holder(id: Str) -> Claim { Claim { id, machine: "gpu", expires_at: Moment.epoch() } }
 
@@ -20,11 +21,12 @@ test "claims agree with a model that has a word for each trial" (steps: List<Ste
   var coverage = Coverage(Range { from: 0, to: 30 }), model = List<Text>.filled(30, "waiting")
   for number, step in steps {
     match step {
-      :take_trials(limit) => {
-        expected = runs(model, word => word == "waiting")
-          .first()
+      :take_trials(limit, resume_at) => {
+        ahead = runs(model[resume_at..], word => word == "waiting")
+          .map(free => Range { from: resume_at + free.from, to: resume_at + free.to })
+        expected = (ahead + runs(model, word => word == "waiting")).first()
           .map(free => Range { from: free.from, to: min(free.to, free.from + limit) })
-        expect coverage.claim_next(holder("{number}"), limit) == expected
+        expect coverage.claim_next(holder("{number}"), limit, resume_at) == expected
         if expected is some(given) {
           for trial in given.from..given.to { model[trial] = "{number}" }
         }
@@ -54,7 +56,7 @@ test "claims agree with a model that has a word for each trial" (steps: List<Ste
 
 test "a range that's searched a trial at a time ends up as one piece" {
   var coverage = Coverage(Range { from: 5, to: 50 })
-  while coverage.claim_next(holder("a"), 1) is not none {
+  while coverage.claim_next(holder("a"), 1, resume_at: 20) is not none {
     coverage.end_claim(coverage.claims()[0], was_searched: true)
   }
 

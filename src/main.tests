@@ -46,7 +46,10 @@ fn set_up_team(name: Str) -> Customer {
 
   record("{name}-kept", bytes: 10, trials: 8)
   take_job(2).finish([sighting(0), sighting(900)])
-  decide(candidate_ids("{name}-kept")[0], "follow_up")
+  for verdict in ["rejected", "archived", "follow_up"] {
+    decide(candidate_ids("{name}-kept")[0], verdict)
+  }
+
   take_job(2).give_back()
   take_job().finish()
   record("{name}-open", bytes: 10, trials: 8)

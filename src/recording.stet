@@ -1,5 +1,5 @@
 // One recording on the telescope's disk.
-import ./coverage { Claim, Coverage, Held, Range }
+import ./coverage { Claim, Coverage, Held, Range, Trial }
 
 // The recorder is likely to use this as a file's name, so it can't be a path or look like a flag.
 pub type Name = Text
@@ -31,6 +31,7 @@ pub data Recording {
   added_at: Moment,
   coverage: Coverage,
   failed_claims: Size = 0,     // given back or lapsed since the last one that was finished
+  resume_at: Trial = 0,        // where the latest such claim ended, even if one was finished since
   is_protected: Bool = false,  // by a candidate; see `State.refresh_protection`
   deletion: Deletion? = none,
 }
@@ -95,10 +96,12 @@ pub fn Recording.priority(self) -> Priority? {
   }
 }
 
+// Claims go on from the last one that failed, or a bad range would be all that a machine ever got.
 pub fn Recording.claim_next(edit self, take holder: Claim, limit: Int) -> Range? {
   require limit > 0
+  claim if result is some(given) { (old @coverage).is_next(given.from, old @resume_at) }
 
-  @coverage.claim_next(holder, limit)
+  @coverage.claim_next(holder, limit, @resume_at)
 }
 
 pub fn Recording.renew(edit self, held: Held, expires_at: Moment) {
@@ -116,9 +119,11 @@ pub fn Recording.finish(edit self, held: Held) {
 
 pub fn Recording.give_back(edit self, held: Held) {
   proved require @coverage.holds(held)
+  claim @resume_at == held.range.to
 
   @coverage.end_claim(held, was_searched: false)
   @failed_claims += 1
+  @resume_at = held.range.to
 }
 
 pub fn Recording.next_expiry(self) -> Moment? {
@@ -128,7 +133,8 @@ pub fn Recording.next_expiry(self) -> Moment? {
 pub fn Recording.lapse_claims(edit self, now: Moment) {
   claim every trial: Int { is_kept_or_lapsed(old @coverage, @coverage, trial, now) }
 
-  // Ending one claim can move the others, so each is looked up afresh.
+  // Ending one claim can move the others, so each is looked up afresh. They go lowest first, so
+  // new claims resume after the highest.
   while @coverage.claims().first_where(held => held.holder.expires_at <= now) is some(held) {
     @give_back(held)
   }
