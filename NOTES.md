@@ -50,6 +50,7 @@
 - Each three claims in a row that are given back or lapse move a recording behind those with fewer
   failures, so that a damaged file can't keep every machine busy. A finished claim clears the count.
 - A recording has at most 256 claims at a time. Further machines are sent to the next recording.
+- Gaps that failed claims leave slow their recording's requests, by about 2 ms for each thousand.
 - A pulse with the same time, beam and trial as one that's already saved is ignored.
 - A report has at most 5,000 pulses. While 50,000 candidates protect a recording, a report with a
   new pulse is refused whole, so its trials stay pending.

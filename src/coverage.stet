@@ -316,11 +316,20 @@ pub fn Coverage.all_moves(
     }
   }
 
-  @pieces.all(was => {
-    later.pieces.all(now => {
-      not was.range.overlaps(now.range) or may_move(was.progress, now.progress)
-    })
-  })
+  @pieces.all(was => later.overlapping(was.range).all(now => may_move(was.progress, now.progress)))
+}
+
+// Each claim that fails can leave a piece behind, so there may be too many to look at them all.
+fn Coverage.overlapping(self, range: Range) -> [Piece] {
+  claim every piece in result { @pieces.has(piece) and range.overlaps(piece.range) }
+  claim every piece in @pieces {
+    if range.overlaps(piece.range) { result.has(piece) }
+  }
+
+  proof in_order(@pieces, @requested.from, @requested.to)
+  from = @pieces.partition_point(piece => piece.range.to <= range.from)
+  to = @pieces.partition_point(piece => piece.range.from < range.to)
+  @pieces[from..to]
 }
 
 // Returns the trials that have this outcome, in order, and in as few ranges as possible.

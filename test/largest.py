@@ -78,6 +78,21 @@ def storm(name, is_trimmed):
     assert call("astronomer", "GET", f"/recordings/{name}")["standing"] == "fully_searched"
 
 
+def patchwork(name, claims):
+    """A lone machine gives back every other claim, and each of those leaves a gap."""
+    record(name, 1)
+    for n in range(claims):
+        label = f"a claim after {n // 2:,} gaps" if n == claims - 2 else None
+        job = call("machine", "POST", "/claims", {"max_trials": 1}, 201, label)
+        assert job["trials"]["from"] == n
+        if n % 2:
+            report(job, [], is_finished=True)
+        else:
+            call("machine", "DELETE", f"/recordings/{name}/claims/{job['id']}", status=204)
+    shown = call("astronomer", "GET", f"/recordings/{name}")
+    assert len(shown["trials"]["searched"]) == claims // 2
+
+
 server = start()
 try:
     name = "s" * 100
@@ -95,6 +110,8 @@ try:
     assert call("astronomer", "GET", f"/deletions/{0:0100}")["lost"] == [{"from": 0, "to": 10**9}]
     assert call("astronomer", "GET", f"/recordings/{name}/candidates")["items"] == []
     assert call("astronomer", "GET", "/disk")["released"] == RECORDINGS * 10**9 + TERABYTE
+
+    patchwork("patchy", 2000)
     server.terminate()
     assert server.wait(30) == 0
 finally:
