@@ -104,7 +104,8 @@ of `free`, `released` and `partly_searched` in the reply's `disk`.
 - A pulse is dismissed only if `INTERFERENCE_BEAMS` different beams saw one within the window in the
   same recording. Only an astronomer gives or changes a verdict. A saved pulse never changes, and is
   forgotten only if it was dismissed, and its recording has been erased or has over 50,000 dismissed
-  pulses. That the 50,000 strongest then stay is only tested.
+  pulses. Until it's erased, no change forgets more than it has over that limit. That the weakest are
+  the ones to go, and that they do go, is only tested.
 
 These proofs start from an empty store, and take the store's own code on trust. They're about what's
 saved, so a server that refused every request would meet them too. Tests show that this one doesn't.

@@ -1,3 +1,4 @@
+import json
 import tasks
 import server/scenarios { kill, start }
 import ./candidate { Pulse }
@@ -136,7 +137,8 @@ test "the operator sets how many beams and how close in time" {
 fn report_storm(job: Job, thousands: Int) {
   for from in 0..thousands * 25 by 125 {
     bursts = List.filled_by(125, i => burst((from + i) * 1000, beams: 40))
-    expect job.report(bursts.flat_map(each_burst => each_burst), is_finished: false).status() == 200
+    pulses = bursts.flat_map(each_burst => each_burst).map(pulse => Pulse { ..pulse, snr: 9.0 })
+    expect job.report(pulses, is_finished: false).status() == 200
   }
 }
 
@@ -165,6 +167,34 @@ test "past 50,000 dismissed pulses the weakest are forgotten, and no longer coun
 
     job.finish([sighting(0, beam: 40), sighting(8_000_000, beam: 40)])
     expect column("/candidates", "pulse.time_ms") == ["8000000"]
+  })
+}
+
+// Returns how many dismissed pulses there are of each strength.
+fn dismissed_by_snr() -> Map<Text, Int> {
+  var counts = Map<Text, Int>(), from = ""
+  loop {
+    page =
+      json.parse(astronomer().get("/candidates?status=interference&limit=200&from={from}").body)
+    for item in page.at("items").items() {
+      counts.increment("{item.at("pulse").at("snr").float()}")
+    }
+
+    from = page.at("next").opt_text() else return counts
+  }
+}
+
+test "no more dismissed pulses are forgotten than need be" {
+  set_time_limit(120s)
+  with_server(() => {
+    record("a", bytes: 1000)
+    job = take_job()
+    report_storm(job, thousands: 50)
+    weak = burst(8_000_000).map(pulse => Pulse { ..pulse, snr: 6.0 })
+    expect job.report(weak, is_finished: false).status() == 200
+
+    job.finish(List.filled_by(100, i => sighting(9_000_000 + i * 1000)))
+    expect dismissed_by_snr() == Map.of_pairs([("9", 50_000)])
   })
 }
 

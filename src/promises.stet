@@ -101,6 +101,30 @@ pub spec fn keeps_candidates(before: State, after: State) -> Bool {
   }
 }
 
+// Until a recording is erased, it forgets no more pulses than it has over the limit.
+pub spec fn forgets_sparingly(before: State, after: State) -> Bool {
+  every name: Text {
+    forgotten(before, after, name).is_empty()
+      or after.recordings.row(name)?.deletion?.erased_at is not none
+      or forgotten(before, after, name).size() <= before.dismissed_pulses(name) - max_dismissed
+  }
+}
+
+// The ids of the recording's candidates that are gone.
+pub spec fn forgotten(before: State, after: State, name: Str) -> SpecSet<Text> {
+  opaque
+
+  claim every id: Text {
+    result.has(id)
+      == (before.candidates.row(id)?.recording == name and after.candidates.row(id) is none)
+  }
+
+  claim result.is_empty() or any id: Text { result.has(id) }
+
+  SpecSet.of(before.candidates.contents().keys())
+    .filter(id => before.candidates.row(id)?.recording == name and after.candidates.row(id) is none)
+}
+
 // A pulse becomes interference only if enough beams saw one at that time in the same recording.
 pub spec fn dismisses_fairly(before: State, after: State, rule: interference.Rule) -> Bool {
   every id: Text {

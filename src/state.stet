@@ -130,6 +130,7 @@ pub State is saved_state.Stored {
       proved require if promises.is_valid(before) { promises.releases_in_order(before, after) }
       proved require if promises.is_valid(before) { promises.records_losses(before, after) }
       proved require promises.keeps_candidates(before, after)
+      proved require promises.forgets_sparingly(before, after)
       proved require promises.dismisses_fairly(before, after, chosen.interference)
     }
   }

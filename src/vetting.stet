@@ -5,7 +5,7 @@ import ./access
 import ./candidate { Candidate, Pulse, Status, max_dismissed, max_protecting }
 import ./coverage { Range }
 import ./interference { Sighting }
-import ./promises { beams_near }
+import ./promises { beams_near, forgotten }
 import ./state { State }
 
 // Saves the pulses that were found in `claimed`. One that's already known is left as it is, since
@@ -24,6 +24,12 @@ pub fn add_pulses(
         or (is_forgotten(old state, state, id, name)
           and (old state).dismissed_pulses(name) > max_dismissed)
     }
+  }
+
+  // No more are forgotten than need be, however many this report goes on to dismiss.
+  claim if succeeds {
+    forgotten(old state, state, name).size()
+      <= max((old state).dismissed_pulses(name) - max_dismissed, 0)
   }
 
   claim if succeeds { promises.dismisses_fairly(old state, state, rule) }
@@ -74,9 +80,16 @@ pub fn add_pulses(
   }
 
   // Forgetting comes first, so that the pulses behind each new dismissal are there to be seen.
+  spec added = state
   if surplus > 0 { forget_weakest(edit state, name, surplus) }
+  spec trimmed = state
   dismiss_interference(edit state, name, rule)
   state.refresh_protection(name)
+  proof pigeonhole(
+    forgotten(old state, state, name).keys(),
+    id => id,
+    forgotten(added, trimmed, name).keys(),
+  )
 }
 
 spec fn has_pulse(state: State, name: Str, pulse: Pulse) -> Bool {
@@ -115,9 +128,21 @@ fn forget_weakest(edit state: State, name: Str, count: Size) {
       or is_forgotten(old state, state, id, name)
   }
 
+  claim forgotten(old state, state, name).size() <= count
+
   dismissed = state.candidates.all_with_key(it => it.dismissed, name).to_list()
   weakest_first = dismissed.sorted_by(((_, row)) => row.pulse.snr)
-  for (id, _) in weakest_first[..count] { state.candidates.remove(id) }
+  ids = weakest_first[..count].map(((id, _)) => copy id)
+  for id in ids {
+    invariant every each: Text {
+      identical(state.candidates.row(each), (old state).candidates.row(each))
+        or (is_forgotten(old state, state, each, name) and ids.has(each))
+    }
+
+    state.candidates.remove(id)
+  }
+
+  proof pigeonhole(forgotten(old state, state, name).keys(), id => id, ids)
 }
 
 // This looks at all of a recording's pulses, since one burst may be reported by several machines.
