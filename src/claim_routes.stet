@@ -2,6 +2,7 @@
 import json { Json }
 import server/http { Created, Reply, Request, Response, SignedIn }
 import server/jobs
+import server/saved_state { Tx }
 import server/verbs { Verbs }
 import ./access { Machine }
 import ./candidate { Pulse }
@@ -52,6 +53,8 @@ data Receipt is Json { expires_at: Moment? }
 // A report that doesn't finish its claim renews it.
 fn report(machine: Machine, request: Request, name: Str, id: Str, sent: Report) -> Response {
   database.write(request, machine.caller, (state, tx) => {
+    claim if not sent.pulses.is_empty() { Tx.allow_when_full never called }
+
     (found, held) = queue.find_claim(state, name, id)
     access.require_holder(tx, held.holder)
 

@@ -85,6 +85,18 @@ test "a machine that renews its claim on a full disk keeps the recording, and it
   })
 }
 
+test "a report with pulses doesn't use the reserve, whether or not it finishes its claim" {
+  with_server(() => {
+    record("a", bytes: 900)
+    job = take_job()
+    use_up_space()
+
+    pulses: List<Pulse> = each([sighting(0)], burst(0))
+    expect refusal(job.report(pulses, is_finished: each(false, true))) == "507 full"
+    expect statuses("a").is_empty() and trials_of("a") == " | 0-100 | "
+  })
+}
+
 type Act = nothing | renew | follow_up
 
 // Returns whether the recording has been released after each act. They're six minutes apart, so a
