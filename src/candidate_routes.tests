@@ -3,8 +3,8 @@ import tasks
 import server/scenarios { kill, start }
 import ./candidate { Pulse }
 import ./scenes {
-  Job, to_erase, astronomer, burst, candidate_ids, column, decide, machine, record, refusal,
-  sighting, statuses, take_job, trials_of, try_verdict, with_server,
+  Job, report_storm, to_erase, astronomer, burst, candidate_ids, column, decide, machine, record,
+  refusal, sighting, statuses, take_job, trials_of, try_verdict, with_server,
 }
 
 with scenarios
@@ -131,15 +131,6 @@ test "the operator sets how many beams and how close in time" {
     take_job().finish(burst(7, beams: 2) + [sighting(8)])
     expect statuses("a") == ["interference", "interference", "unresolved"]
   })
-}
-
-// Reports that many thousands of pulses, in bursts of 40 beams that are a second apart.
-fn report_storm(job: Job, thousands: Int) {
-  for from in 0..thousands * 25 by 125 {
-    bursts = List.filled_by(125, i => burst((from + i) * 1000, beams: 40))
-    pulses = bursts.flat_map(each_burst => each_burst).map(pulse => Pulse { ..pulse, snr: 9.0 })
-    expect job.report(pulses, is_finished: false).status() == 200
-  }
 }
 
 test "a pulse that follows a storm of interference still protects its recording" {

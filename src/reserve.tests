@@ -2,8 +2,9 @@
 import server/scenarios { main_host, power_loss, start, wait }
 import ./candidate { Pulse }
 import ./scenes {
-  astronomer, burst, candidate_ids, decide, ranges_at, record, refusal, sighting, statuses,
-  take_job, to_erase, trials_of, try_erased, try_recording, try_verdict, with_server,
+  Job, astronomer, burst, candidate_ids, column, decide, machine, ranges_at, record, refusal,
+  report_storm, sighting, statuses, take_job, to_erase, trials_of, try_claim, try_erased,
+  try_recording, try_verdict, with_server,
 }
 
 with scenarios
@@ -94,6 +95,32 @@ test "a report with pulses doesn't use the reserve, whether or not it finishes i
     pulses: List<Pulse> = each([sighting(0)], burst(0))
     expect refusal(job.report(pulses, is_finished: each(false, true))) == "507 full"
     expect statuses("a").is_empty() and trials_of("a") == " | 0-100 | "
+  })
+}
+
+test "pulses don't use the reserve even if their report forgets more than it adds" {
+  set_time_limit(120s)
+  with_server(() => {
+    record("a", bytes: 900, trials: 300)
+    job = take_job(10)
+    report_storm(job, thousands: 55)
+    repeated = Job { ..job, machine: machine().with_header("idempotency-key", "repeated") }
+    expect repeated.report(burst(8_000_000), is_finished: false).status() == 200
+
+    // After so large a write, the journal has some space of its own to use up.
+    main_host().edit_disk(disk => disk.free_bytes = 0)
+    while try_claim(1).status() == 201 {}
+    expect_full()
+
+    expect refusal(job.report([sighting(9_000_000)], is_finished: false)) == "507 full"
+    expect column("/candidates", "id").is_empty()
+    expect repeated.report(burst(8_000_000), is_finished: false).status() == 200
+    expect job.report(is_finished: false).status() == 200
+
+    main_host().edit_disk(disk => disk.free_bytes = 1 << 30)
+    wait(5s)
+    job.finish([sighting(9_000_000)])
+    expect column("/candidates", "pulse.time_ms") == ["9000000"]
   })
 }
 

@@ -86,6 +86,15 @@ pub fn burst(time_ms: Int, from_beam: Int = 0, beams: Int = 8, trial: Int = 0) -
   List.filled_by(beams, i => sighting(time_ms, from_beam + i, trial))
 }
 
+// Reports that many thousands of pulses, in bursts of 40 beams that are a second apart.
+pub fn report_storm(job: Job, thousands: Int) {
+  for from in 0..thousands * 25 by 125 {
+    bursts = List.filled_by(125, i => burst((from + i) * 1000, beams: 40))
+    pulses = bursts.flat_map(each_burst => each_burst).map(pulse => Pulse { ..pulse, snr: 9.0 })
+    expect job.report(pulses, is_finished: false).status() == 200
+  }
+}
+
 // Returns one field of each item on a list's first page.
 pub fn column(path: Str, field: Str) -> List<Text> {
   page = astronomer().get(path)
