@@ -112,7 +112,14 @@ test "pulses don't use the reserve even if their report forgets more than it add
     while try_claim(1).status() == 201 {}
     expect_full()
 
-    expect refusal(job.report([sighting(9_000_000)], is_finished: false)) == "507 full"
+    // Each would forget eight. The first is a repeat, and so adds nothing.
+    lone = List.filled_by(100, i => sighting(9_000_000 + i * 1000))
+    for pulses in [burst(0, beams: 1)] + [1, 7, 8, 9, 100].map(count => copy lone[..count]) {
+      for is_finished in [false, true] {
+        expect refusal(job.report(pulses, is_finished)) == "507 full"
+      }
+    }
+
     expect column("/candidates", "id").is_empty()
     expect repeated.report(burst(8_000_000), is_finished: false).status() == 200
     expect job.report(is_finished: false).status() == 200
