@@ -1,6 +1,10 @@
 # Notes
 
 ## Open questions
+- **May the report that fills the service's disk use the store's reserve?** Here it can, if it
+  forgets more dismissed pulses than it adds, since the store takes that for a removal. Later reports
+  get 507. To rule it out, a report would have to forget no more than it adds, and a recording could
+  then stay over 50,000.
 - **May dismissed pulses be forgotten while their recording is on the disk?** Here the weakest are,
   past 50,000 in one recording. Keeping them all would let interference fill the service's memory.
 - **What comes first when the service's own disk is full?** Here, keeping claims does. A few hundred

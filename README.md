@@ -128,7 +128,9 @@ saved, so a server that refused every request would meet them too. Tests show th
   came in. That each report leads to saving and dismissal is only tested.
 - Giving a verdict ends a `follow_up` only for that candidate, and only if an astronomer passed
   `ends_follow_up`. Reading that from the request, and the 409, are only tested.
-- A report with pulses never asks for the store's reserve.
+- A report with pulses never asks for the store's reserve. The store also lends that unasked to a
+  change that removes rows. That a report which would forget pulses is refused once the disk is full
+  is only tested, and NOTES.md has the one exception.
 
 **Also checked at every change,** which is refused whole if it breaks one (src/rules.stet): the rules
 above about releases, losses, claims, searched trials and verdicts. That would stop a change to rows

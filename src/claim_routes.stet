@@ -1,11 +1,12 @@
 // The routes by which machines take searches and report on them.
+import error
 import json { Json }
 import server/http { Created, Reply, Request, Response, SignedIn }
 import server/jobs
 import server/saved_state { Tx }
 import server/verbs { Verbs }
 import ./access { Machine }
-import ./candidate { Pulse }
+import ./candidate { Pulse, max_dismissed }
 import ./coverage { Claim, Range, Trial }
 import ./policy
 import ./queue
@@ -52,6 +53,7 @@ data Receipt is Json { expires_at: Moment? }
 
 // A report that doesn't finish its claim renews it.
 fn report(machine: Machine, request: Request, name: Str, id: Str, sent: Report) -> Response {
+  no_room = if sent.pulses.is_empty() { none } else { check_room(machine, name) }
   database.write(request, machine.caller, (state, tx) => {
     claim if not sent.pulses.is_empty() { Tx.allow_when_full never called }
 
@@ -68,8 +70,22 @@ fn report(machine: Machine, request: Request, name: Str, id: Str, sent: Report) 
     if expires_at is some(later) { recording.renew(held, later) } else { recording.finish(held) }
     state.recordings.put(name, recording)
     vetting.add_pulses(edit state, edit tx, name, held.range, sent.pulses, chosen.interference)
+    if no_room is some(refusal) { fail refusal }  // Only now, so that any other answer comes first.
     http.json_of(200, Receipt { expires_at })
   })
+}
+
+// The store lends its reserve unasked to a change that removes more rows than it adds, as a report
+// can if it forgets pulses. So this tries one that removes none, and returns any refusal.
+fn check_room(machine: Machine, name: Str) -> error.Error? {
+  if database.state().dismissed_pulses(name) <= max_dismissed { return none }
+  database.change(machine.caller, (state, _) => {
+    _ = state.recordings.update(name, _ => {})
+  }) catch refusal {
+    return refusal
+  }
+
+  none
 }
 
 fn give_back(caller: SignedIn<Text>, request: Request, name: Str, id: Str) -> Response {
