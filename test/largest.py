@@ -12,12 +12,12 @@ def token(role):
     return f"the-long-test-token-of-a-{role}"
 
 
-def start():
+def start(**settings):
     tokens = {f"{r.upper()}_TOKENS": f"x:{token(r)}" for r in ("machine", "recorder", "astronomer")}
     with open("server.log", "a") as log:
         server = subprocess.Popen(
             [os.environ["PROGRAM"]],
-            env={**os.environ, **tokens, "DISK_BYTES": "1PB"},
+            env={**os.environ, **tokens, **settings, "DISK_BYTES": "1PB"},
             stdout=subprocess.PIPE,
             stderr=log,
         )
@@ -78,6 +78,11 @@ def storm(name, is_trimmed):
     assert call("astronomer", "GET", f"/recordings/{name}")["standing"] == "fully_searched"
 
 
+def record_and_claim(name):
+    record(name, 1)
+    call("machine", "POST", "/claims", {"max_trials": 10**9}, 201)
+
+
 def patchwork(name, claims):
     """A lone machine gives back every other claim, and each of those leaves a gap."""
     record(name, 1)
@@ -111,7 +116,19 @@ try:
     assert call("astronomer", "GET", f"/recordings/{name}/candidates")["items"] == []
     assert call("astronomer", "GET", "/disk")["released"] == RECORDINGS * 10**9 + TERABYTE
 
-    patchwork("patchy", 2000)
+    # A start gives every one of these claims more time, and saves that.
+    with concurrent.futures.ThreadPoolExecutor(16) as pool:
+        list(pool.map(lambda n: record_and_claim(f"held{n}"), range(RECORDINGS // 5)))
+    expiries = []
+    for seconds in (3600, 600):
+        server.kill()
+        server.wait()
+        server = start(CLAIM_SECONDS=str(seconds))
+        shown = [call("astronomer", "GET", f"/recordings/held{n}") for n in range(RECORDINGS // 5)]
+        expiries += [each["claims"][0]["expires_at"] for each in shown]
+    assert len(set(expiries)) == 1
+
+    patchwork("patchy", 1000)
     server.terminate()
     assert server.wait(30) == 0
 finally:
