@@ -5,28 +5,11 @@
   forgets more dismissed pulses than it adds, since the store takes that for a removal. Later reports
   get 507. To rule it out, a report would have to forget no more than it adds, and a recording could
   then stay over 50,000.
-- **May dismissed pulses be forgotten while their recording is on the disk?** Here the weakest are,
-  past 50,000 in one recording. Keeping them all would let interference fill the service's memory.
-- **What comes first when the service's own disk is full?** Here, keeping claims does. A few hundred
-  renewals can use up the store's reserve, and then releases and verdicts wait for room too.
-- **Does a protected, fully searched recording hold back the partly searched ones?** Not here. One
-  candidate that nobody has looked at would otherwise stop the telescope. So "go before" compares
-  only the recordings that may be released.
-- **What is a range of search settings?** Here it's a run of numbered trials, such as the steps of
-  a dispersion measure plan. The machines know what each number means.
-- **Does one recording hold every sky direction?** Here it does, so pulses are only compared within
-  a recording. A telescope that writes a file for each beam should register the set as one.
 - **Does "at once" also mean at the same setting?** Not here: only time is compared. So a real pulse
   that arrives during a burst of interference is dismissed with it, however strong it is. Its
   recording can be released at once, unless an astronomer says otherwise first.
 - **Is a weak pulse promising?** Here every pulse that isn't dismissed protects its recording, so
   the machines should apply their own threshold before they report.
-- **Which job frees space "soonest"?** Here it's the one that frees the most bytes for its work, so
-  a large recording with few trials left goes before a small one that would be finished earlier.
-- **May a fully searched recording go when the room could be made without it?** Here it may. They go
-  oldest first, so a small old one goes even if the large one after it would have been enough.
-- **Should a deletion lose the fewest trials in all?** Here each recording is judged by itself. So ten
-  small ones with 49 trials left go before one as large as all of them with 50.
 
 ## What must always hold
 1. A recording is never released for deletion while a machine has a claim on it.
@@ -45,6 +28,8 @@
 11. Time when the service is down never costs a machine its claim.
 12. A second look ends only when an astronomer says that they mean to end it.
 13. One claim's range that keeps failing never keeps a lone machine from the trials above it.
+14. No more dismissed pulses are forgotten than need be.
+15. Pulses never use the store's reserve (but see the first question).
 
 ## Other rules
 - A claim lapses within seconds of its `expires_at`. A report that arrives before then still counts.
@@ -54,7 +39,8 @@
 - Each three claims in a row that are given back or lapse move a recording behind those with fewer
   failures, so that a damaged file can't keep every machine busy. A finished claim clears the count.
 - A recording has at most 256 claims at a time. Further machines are sent to the next recording.
-- Gaps that failed claims leave slow their recording's requests, by about 2 ms for each thousand.
+- A recording holds every sky direction, so pulses are only compared within one. A telescope that
+  writes a file for each beam should register the set as one recording.
 - A pulse with the same time, beam and trial as one that's already saved is ignored.
 - A report has at most 5,000 pulses. While 50,000 candidates protect a recording, a report with a
   new pulse is refused whole, so its trials stay pending.
@@ -62,8 +48,13 @@
   The rest are forgotten, so they can't be overruled, and no longer count against other pulses.
 - A recording that would overfill the disk is refused, and a name is never used twice.
 - A second `follow_up` takes over the first, so a refusal names the astronomer who gave the latest.
+- A protected, fully searched recording doesn't hold back the partly searched ones.
+- A fully searched recording goes in its turn, even if the next would have made the room by itself.
+- Each partly searched recording is judged by itself, so a release can lose more trials than it must.
 - Release is final. After it, a verdict can no longer be `follow_up`.
 - When a recording is erased, the pulses that were dismissed as interference are forgotten. Its
   verdicts and its deletion record are kept for good.
 - When the service's own disk or memory is full, writes get 507. Releases, erasures, lapses,
-  renewals with no pulses and `follow_up` verdicts go on while the store's small reserve lasts.
+  renewals with no pulses and `follow_up` verdicts go on while the store's small reserve lasts. So
+  does saving the time that a start gives claims. Keeping claims comes first: a few hundred renewals
+  can use the reserve up, and then releases and verdicts wait for room too.

@@ -140,6 +140,9 @@ that the proofs don't expect. Dismissing and forgetting pulses have their proofs
 signing in and who may call what, reading the settings, the disk's arithmetic, the requests' and
 replies' JSON, races, and recovery from crashes and disk faults. So is the use of the store's reserve
 when the service's own disk is full. Its use when memory is full has no test. Generated nights,
-including bursts that arrive in parts, are compared with a plain model, and test/largest.py sends the
-built server its largest requests. The slowest, a report that dismisses 55,000 pulses, holds up other
-writes for about a second and a half.
+with outages, failing claims and bursts that arrive in parts, are compared with a plain model, and
+test/largest.py sends the built server its largest requests.
+
+The slowest request, a report that dismisses 55,000 pulses, holds up other writes for about a second
+and a half. Each thousand gaps that failed claims have left in a recording add about 2 ms to its
+requests.
