@@ -58,8 +58,6 @@ fn extend_claims(edit state: State, names: [Text], earliest: Moment) {
   claim every name: Text { is_kept_or_extended(old state, state, name, earliest) }
 
   for name in names {
-    invariant every each: Text { is_kept_or_extended(old state, state, each, earliest) }
-
     _ = state.recordings.update(name, recording => recording.coverage.extend_claims(earliest))
   }
 }
