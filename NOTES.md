@@ -1,15 +1,7 @@
 # Notes
 
 ## Open questions
-- **May the report that fills the service's disk use the store's reserve?** Here it can, if it
-  forgets more dismissed pulses than it adds, since the store takes that for a removal. Later reports
-  get 507. To rule it out, a report would have to forget no more than it adds, and a recording could
-  then stay over 50,000.
-- **Does "at once" also mean at the same setting?** Not here: only time is compared. So a real pulse
-  that arrives during a burst of interference is dismissed with it, however strong it is. Its
-  recording can be released at once, unless an astronomer says otherwise first.
-- **Is a weak pulse promising?** Here every pulse that isn't dismissed protects its recording, so
-  the machines should apply their own threshold before they report.
+None.
 
 ## What must always hold
 1. A recording is never released for deletion while a machine has a claim on it.
@@ -18,8 +10,8 @@
 4. A recording's searched, pending and abandoned ranges cover the requested range exactly, without
    overlap.
 5. Each deletion tells us exactly which searches were lost, and that record never changes.
-6. A pulse is dismissed as interference only if it was seen in many directions at once, and never
-   against an astronomer's verdict.
+6. A pulse is dismissed as interference only if it and its own neighbors were seen in many
+   directions, and never against an astronomer's verdict.
 7. What the service has acknowledged survives a crash.
 8. A claim lasts until its holder or an astronomer ends it, or it goes a whole `CLAIM_SECONDS`
    without a report that the service could save.
@@ -29,7 +21,12 @@
 12. A second look ends only when an astronomer says that they mean to end it.
 13. One claim's range that keeps failing never keeps a lone machine from the trials above it.
 14. No more dismissed pulses are forgotten than need be.
-15. Pulses never use the store's reserve (but see the first question).
+15. Pulses never use the store's reserve, except that the one report which fills the service's disk
+    may, if it forgets more dismissed pulses than it adds.
+16. Interference that's more than `NEAR_TRIALS` from a pulse never gets that pulse dismissed.
+17. Every candidate is in exactly one event, whatever order the reports came in.
+18. A verdict on an event changes exactly the candidates that the event had when the astronomer was
+    shown it, or changes nothing.
 
 ## Other rules
 - A claim lapses within seconds of its `expires_at`. A report that arrives before then still counts.
@@ -41,6 +38,12 @@
 - A recording has at most 256 claims at a time. Further machines are sent to the next recording.
 - A recording holds every sky direction, so pulses are only compared within one. A telescope that
   writes a file for each beam should register the set as one recording.
+- An unresolved pulse protects its recording however weak it is, so the machines should apply their
+  own threshold before they report.
+- A start changes no status. Events follow new settings at once, but a recording's unresolved pulses
+  are only tested against them at its next report that has a pulse. What's dismissed stays so.
+- A pulse that's reported later never inherits a verdict.
+- An event's id is tested before `ends_follow_up`, the recording's release and the service's disk.
 - A pulse with the same time, beam and trial as one that's already saved is ignored.
 - A report has at most 5,000 pulses. While 50,000 candidates protect a recording, a report with a
   new pulse is refused whole, so its trials stay pending.
@@ -48,6 +51,7 @@
   The rest are forgotten, so they can't be overruled, and no longer count against other pulses.
 - A recording that would overfill the disk is refused, and a name is never used twice.
 - A second `follow_up` takes over the first, so a refusal names the astronomer who gave the latest.
+  For an event, it names the one who kept the peak.
 - A protected, fully searched recording doesn't hold back the partly searched ones.
 - A fully searched recording goes in its turn, even if the next would have made the room by itself.
 - Each partly searched recording is judged by itself, so a release can lose more trials than it must.
