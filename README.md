@@ -16,7 +16,8 @@ which ones to erase, and tells astronomers which searches were lost. NOTES.md ha
 | `DISK_BYTES` | required | The size of the recordings' disk, such as `10TB`, up to `1PB` |
 | `RECORDER_TOKENS`, `MACHINE_TOKENS`, `ASTRONOMER_TOKENS` | required | `name:token` pairs, separated by commas. Give each caller a token of its own, or it won't start |
 | `CLAIM_SECONDS` | 600 | How long a claim lasts without a report |
-| `INTERFERENCE_BEAMS`, `INTERFERENCE_WINDOW_MS` | 8, 50 | A pulse is interference if that many beams, counting its own, saw one within that time of it |
+| `INTERFERENCE_WINDOW_MS`, `NEAR_TRIALS` | 50, 50 | Two pulses of a recording are *neighbors* if their times and their trials differ by no more than these |
+| `INTERFERENCE_BEAMS` | 8 | A pulse is interference if it and its own neighbors are in that many beams |
 | `HOST`, `PORT`, `HOSTS` | 127.0.0.1, 8080 | Where it listens, and the names that it answers to |
 | `DATA` | `data` | The folder for its own data. Keep that off the recordings' disk |
 
@@ -80,6 +81,11 @@ the others, since finishing them frees nothing.
 A recording remembers the `to` of its latest claim that lapsed or was given back, or the highest of
 several that lapsed together. A new claim is one unbroken range, which begins at the lowest waiting
 trial at or above that number, or at the lowest of all if there's none.
+
+**What to dismiss.** An unresolved pulse is dismissed just when it and its own neighbors, of any
+status, are in at least `INTERFERENCE_BEAMS` different beams. So interference at other trials leaves
+a burst alone. But **a burst that's close to interference in both time and trial is still dismissed,**
+however strong it is, and its recording can then be released unless an astronomer keeps it.
 
 **What to delete.** Claimed and protected recordings stay. Fully searched ones go first, oldest
 first, until there's room. If that isn't enough, partly searched ones go (those not yet begun count

@@ -1,6 +1,7 @@
 // A pulse that a machine has found, and what has been decided about it.
 import json { Json }
 import ./coverage { Trial }
+import ./neighbors { Place }
 
 // Milliseconds from the start of the recording.
 pub type Offset = Int where 0 <= it <= 1_000_000_000_000
@@ -11,6 +12,8 @@ pub type Beam = Int where 0 <= it <= 65_535
 pub type SignalToNoise = F64 where 0.0 < it <= 1e12
 
 pub data Pulse is Json { time_ms: Offset, beam: Beam, trial: Trial, snr: SignalToNoise }
+
+pub fn Pulse.place(self) -> Place { Place { time_ms: @time_ms, trial: @trial } }
 
 // `protects` says whether such a candidate keeps its recording on the disk.
 pub table Status | protects: Bool {

@@ -133,6 +133,25 @@ test "the operator sets how many beams and how close in time" {
   })
 }
 
+test "interference dismisses a pulse only within NEAR_TRIALS of it, and stays dismissed" {
+  with_server(() => {
+    record("a", trials: 1000)
+    job = take_job()
+    beside = [sighting(1001, trial: 50), sighting(1002, trial: 51), sighting(1003, trial: 400)]
+    expect job.report(burst(1000) + beside, is_finished: false).status() == 200
+    expect statuses("a")[8..] == ["interference", "unresolved", "unresolved"]
+
+    // A start changes no status, but the next report goes by the new setting.
+    (near_trials, last) =
+      each((0, "unresolved"), (400, "interference"), (Int.max_value(), "interference"))
+    kill()
+    start(["NEAR_TRIALS={near_trials}"])
+    expect statuses("a")[8..] == ["interference", "unresolved", "unresolved"]
+    job.finish([sighting(9000)])
+    expect statuses("a")[8..] == ["interference", last, last, "unresolved"]
+  })
+}
+
 test "a pulse that follows a storm of interference still protects its recording" {
   set_time_limit(120s)
   with_server(() => {

@@ -1,84 +1,107 @@
 // Tells local interference from a pulse in the sky. A source in the sky lights up a few neighboring
 // beams, while a transmitter near the telescope reaches many of them at once.
+import sorted
+import ./neighbors { Place, Reach }
 
-pub const max_window_ms = 60_000
+// A pulse is interference if it and its own neighbors are in at least `min_beams` different beams.
+pub data Rule { min_beams: Int, reach: Reach }
 
-pub type Window = Int where 0 <= it <= max_window_ms
+pub data Sighting { place: Place, beam: Int }
 
-// A pulse is interference if at least `min_beams` different beams, counting its own, saw a pulse
-// within `window_ms` of it.
-pub data Rule { min_beams: Int, window_ms: Window }
+pub spec fn beams_around(sightings: [Sighting], place: Place, reach: Reach) -> SpecSet<Int> {
+  opaque
 
-pub data Sighting { time_ms: Size, beam: Int }
-
-pub spec fn beams_between(sightings: [Sighting], earliest: Int, latest: Int) -> SpecSet<Int> {
   claim every beam: Int {
-    result.has(beam) == any i in 0..sightings.size {
-      sightings[i].beam == beam and earliest <= sightings[i].time_ms <= latest
-    }
+    result.has(beam)
+      == any other in sightings { other.beam == beam and reach.joins(other.place, place) }
   }
 
-  SpecSet.of(
-    sightings.filter(other => earliest <= other.time_ms <= latest).map(other => other.beam)
-  )
+  SpecSet.of(sightings.filter(other => reach.joins(other.place, place)).map(other => other.beam))
 }
 
-spec fn Rule.is_met_at(self, sightings: [Sighting], time_ms: Int) -> Bool {
-  beams_between(sightings, time_ms - @window_ms, time_ms + @window_ms).size() >= @min_beams
-}
-
-spec fn in_time_order(sightings: [Sighting]) -> Bool {
-  every i in 0..sightings.size {
-    every j in i..sightings.size { sightings[i].time_ms <= sightings[j].time_ms }
-  }
-}
-
-// `last_seen` has just the beams of `sightings[low..high]`, each with its last position there.
-spec fn tracks(last_seen: Map<Int, Int>, sightings: [Sighting], low: Int, high: Int) -> Bool {
-  0 <= low <= high <= sightings.size
-    and (every beam, at in last_seen { low <= at < high and sightings[at].beam == beam })
-    and every i in low..high { last_seen.get(sightings[i].beam) is some(at) and i <= at }
-}
-
-// Returns whether each sighting is interference. It slides one window along them.
+// Returns whether each sighting is interference.
 pub fn Rule.flag(self, sightings: [Sighting]) -> List<Bool> {
-  require sightings.is_sorted_by(sighting => sighting.time_ms)
   claim result.size == sightings.size
-  claim every i in 0..sightings.size { result[i] == @is_met_at(sightings, sightings[i].time_ms) }
-
-  prove in_time_order(sightings)
-  var flags = List<Bool>(), last_seen = Map<Int, Int>(), low = 0, high = 0
-  for at, sighting in sightings {
-    // The window is `sightings[low..high]`, and neither end has gone too far for this sighting.
-    invariant tracks(last_seen, sightings, low, high)
-    invariant if at < sightings.size {
-      (every i in 0..low { sightings[i].time_ms < sightings[at].time_ms - @window_ms })
-        and every i in 0..high { sightings[i].time_ms <= sightings[at].time_ms + @window_ms }
-    }
-
-    (earliest, latest) = (sighting.time_ms - @window_ms, sighting.time_ms + @window_ms)
-    while high < sightings.size and sightings[high].time_ms <= latest {
-      invariant every i in 0..high { sightings[i].time_ms <= latest }
-
-      last_seen[sightings[high].beam] = high
-      high += 1
-    }
-
-    while sightings[low].time_ms < earliest {
-      // The window never drops this sighting itself.
-      invariant tracks(last_seen, sightings, low, high) and low <= at < high
-
-      beam = sightings[low].beam
-      if last_seen.get(beam) == low { _ = last_seen.swap_remove(beam) }
-      low += 1
-    }
-
-    spec near = beams_between(sightings, earliest, latest)
-    prove every beam: Int { near.has(beam) == last_seen.has(beam) }
-    proof pigeonhole(near.keys(), beam => beam, last_seen.keys())
-    proof pigeonhole(last_seen.keys(), beam => beam, near.keys())
-    flags.push(last_seen.size >= @min_beams)
+  claim every i in 0..sightings.size {
+    result[i] == (beams_around(sightings, sightings[i].place, @reach).size() >= @min_beams)
   }
 
-  flags
+  places = sightings.map(sighting => sighting.place)
+  flagged = Set.of(crowded(places, sightings, @reach, @min_beams, splits_time: true))
+  places.map(place => flagged.has(place))
+}
+
+// Returns the places that have sightings from `needed` beams within reach.
+//
+// Comparing every pair would take minutes. So this counts a beam just once if it reaches all of the
+// places, drops the sightings that reach none, and passes the rest to each half of the places. The
+// halves are by time and by trial in turn, which keeps the work within n√n for any settings.
+fn crowded(
+  take places: List<Place>,
+  sightings: [Sighting],
+  reach: Reach,
+  needed: Int,
+  splits_time: Bool,
+) -> List<Place> {
+  claim every place: Place {
+    result.has(place)
+      == ((old places).has(place) and beams_around(sightings, place, reach).size() >= needed)
+  }
+
+  if places.is_empty() or sightings.size < needed { return [] }
+  area = area_of(places)
+  counted =
+    Set.of(sightings.filter(seen => area.is_all_near(seen.place, reach)).map(seen => seen.beam))
+  if counted.size >= needed { return places }
+
+  rest =
+    sightings.filter(seen => area.is_partly_near(seen.place, reach) and not counted.has(seen.beam))
+  (lower, upper) = halves(places, splits_time)
+  crowded(lower, rest, reach, needed - counted.size, not splits_time)
+    + crowded(upper, rest, reach, needed - counted.size, not splits_time)
+}
+
+// The times and trials between two corners.
+data Area { low: Place, high: Place }
+
+spec fn Area.has(self, place: Place) -> Bool {
+  @low.time_ms <= place.time_ms <= @high.time_ms and @low.trial <= place.trial <= @high.trial
+}
+
+fn area_of(places: [Place]) -> Area {
+  require places.size > 0
+  claim every place in places { result.has(place) }
+
+  var low = places[0], high = places[0]
+  for place in places {
+    low = Place { time_ms: min(low.time_ms, place.time_ms), trial: min(low.trial, place.trial) }
+    high = Place { time_ms: max(high.time_ms, place.time_ms), trial: max(high.trial, place.trial) }
+  }
+
+  Area { low, high }
+}
+
+fn Area.is_all_near(self, place: Place, reach: Reach) -> Bool {
+  reach.joins(place, @low) and reach.joins(place, @high)
+}
+
+fn Area.is_partly_near(self, place: Place, reach: Reach) -> Bool {
+  time_ms = max(@low.time_ms, min(place.time_ms, @high.time_ms))
+  trial = max(@low.trial, min(place.trial, @high.trial))
+  reach.joins(place, Place { time_ms, trial })
+}
+
+fn halves(take places: List<Place>, by_time: Bool) -> (List<Place>, List<Place>) {
+  require places.size > 0
+  claim every place: Place {
+    (old places).has(place) == (result.0.has(place) or result.1.has(place))
+  }
+
+  middle = places.size / 2
+  sorted.select_nth(edit places, middle, (a, b) => {
+    if by_time { a.time_ms < b.time_ms } else { a.trial < b.trial }
+  })
+
+  upper = places.split_off(middle)
+  (places, upper)
 }

@@ -51,6 +51,10 @@ fn File.may_go(self) -> Bool {
     and not @seen.any(each => each.status is "unresolved" | "follow_up")
 }
 
+fn are_neighbors(a: Pulse, b: Pulse) -> Bool {
+  (a.time_ms - b.time_ms).abs() <= 50 and (a.trial - b.trial).abs() <= 50
+}
+
 fn File.see(edit self, pulses: [Pulse]) {
   for pulse in pulses {
     if not @seen.any(each => each.pulse == pulse) {
@@ -60,7 +64,7 @@ fn File.see(edit self, pulses: [Pulse]) {
 
   @seen.sort_by(each => (each.pulse.time_ms, each.pulse.beam, each.pulse.trial))
   for at in 0..@seen.size {
-    near = @seen.filter(other => (other.pulse.time_ms - @seen[at].pulse.time_ms).abs() <= 50)
+    near = @seen.filter(other => are_neighbors(other.pulse, @seen[at].pulse))
     if @seen[at].status == "unresolved" and Set.of(near.map(other => other.pulse.beam)).size >= 8 {
       @seen[at].status = "interference"
     }

@@ -1,6 +1,7 @@
 // The settings that the service's decisions depend on.
 import settings
 import ./interference
+import ./neighbors { Reach }
 import ./recording
 
 pub data Policy {
@@ -22,7 +23,10 @@ pub fn from_env() -> Policy {
     claim_time: Duration.from_seconds(settings.int("CLAIM_SECONDS", 1, 86_400) else 600),
     interference: interference.Rule {
       min_beams: settings.int("INTERFERENCE_BEAMS", 2) else 8,
-      window_ms: settings.int("INTERFERENCE_WINDOW_MS", 0, interference.max_window_ms) else 50,
+      reach: Reach {
+        window_ms: settings.int("INTERFERENCE_WINDOW_MS", 0, neighbors.max_window_ms) else 50,
+        trials: settings.int("NEAR_TRIALS", 0) else 50,
+      },
     },
   }
 }

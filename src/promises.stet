@@ -1,9 +1,10 @@
 // The brief's rules, in terms of every stored row. `State.rules` has them proved for each route and
 // job. They never run, so unlike rules.stet they needn't trust an index or a recording's
 // `is_protected`.
-import ./candidate { Candidate, max_dismissed }
+import ./candidate { Candidate, Pulse, max_dismissed }
 import ./coverage { Progress }
 import ./interference
+import ./neighbors { Reach }
 import ./state { State }
 
 // Whether the recording has a candidate that's unresolved, or kept for a second look.
@@ -125,33 +126,34 @@ pub spec fn forgotten(before: State, after: State, name: Str) -> SpecSet<Text> {
     .filter(id => before.candidates.row(id)?.recording == name and after.candidates.row(id) is none)
 }
 
-// A pulse becomes interference only if enough beams saw one at that time in the same recording.
+// A pulse becomes interference only if enough beams saw one near it in the same recording.
 pub spec fn dismisses_fairly(before: State, after: State, rule: interference.Rule) -> Bool {
   every id: Text {
     if after.candidates.row(id) is some(now) and now.status is :interference {
       before.candidates.row(id)?.status == :interference
-        or beams_near(after, now.recording, now.pulse.time_ms, rule.window_ms).size()
-          >= rule.min_beams
+        or beams_near(after, now.recording, now.pulse, rule.reach).size() >= rule.min_beams
     }
   }
 }
 
-// The beams that saw a pulse within `window_ms` of that time, whichever report it came in.
-pub spec fn beams_near(state: State, name: Str, time_ms: Int, window_ms: Int) -> SpecSet<Int> {
+// The beams that saw this pulse or one of its neighbors, whichever report it came in.
+pub spec fn beams_near(state: State, name: Str, pulse: Pulse, reach: Reach) -> SpecSet<Int> {
   opaque
 
   claim every beam: Int {
     result.has(beam) == any id: Text {
       state.candidates.row(id) is some(row)
         and row.pulse.beam == beam
-        and is_near(row, name, time_ms, window_ms)
+        and is_near(row, name, pulse, reach)
     }
   }
 
-  near = state.candidates.entries().filter(((_, row)) => is_near(row, name, time_ms, window_ms))
+  near = state.candidates.entries().filter(((_, row)) => is_near(row, name, pulse, reach))
   SpecSet.of(near.map(((_, row)) => Int(row.pulse.beam)))
 }
 
-spec fn is_near(candidate: Candidate, name: Str, time_ms: Int, window_ms: Int) -> Bool {
-  candidate.recording == name and -window_ms <= candidate.pulse.time_ms - time_ms <= window_ms
+spec fn is_near(candidate: Candidate, name: Str, pulse: Pulse, reach: Reach) -> Bool {
+  candidate.recording == name
+    and -reach.window_ms <= candidate.pulse.time_ms - pulse.time_ms <= reach.window_ms
+    and -reach.trials <= candidate.pulse.trial - pulse.trial <= reach.trials
 }

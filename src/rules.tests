@@ -4,6 +4,7 @@ import server/saved_state
 import ./candidate { Pulse, Status }
 import ./coverage { Claim, Coverage, Range }
 import ./interference
+import ./neighbors { Reach }
 import ./recording { Deletion }
 
 const claim_time = 10m
@@ -11,7 +12,7 @@ const claim_time = 10m
 with settings.Given = settings.give(Policy {
   disk_bytes: 1000,
   claim_time,
-  interference: interference.Rule { min_beams: 2, window_ms: 10 },
+  interference: interference.Rule { min_beams: 2, reach: Reach { window_ms: 10, trials: 10 } },
 })
 
 fn fresh() -> Recording {

@@ -5,6 +5,7 @@ import ./access
 import ./candidate { Candidate, Pulse, Status, max_dismissed, max_protecting }
 import ./coverage { Range }
 import ./interference { Sighting }
+import ./neighbors { Reach }
 import ./promises { beams_near, forgotten }
 import ./state { State }
 
@@ -162,7 +163,7 @@ fn dismiss_interference(edit state: State, name: Str, rule: interference.Rule) {
         and was.recording == name
         and was.status is :unresolved {
       (state.candidates.row(id)?.status == :interference)
-        == (beams_near(state, name, was.pulse.time_ms, rule.window_ms).size() >= rule.min_beams)
+        == (beams_near(state, name, was.pulse, rule.reach).size() >= rule.min_beams)
     }
   }
 
@@ -178,9 +179,6 @@ fn dismiss_interference(edit state: State, name: Str, rule: interference.Rule) {
   }
 
   sightings = rows.map(((_, row)) => sighting_of(row))
-
-  // The index gives them in order of time.
-  prove sightings.is_sorted_by(sighting => sighting.time_ms)
   is_interference = rule.flag(sightings)
   for at, (id, row) in rows {
     invariant every each: Text {
@@ -208,19 +206,15 @@ fn dismiss_interference(edit state: State, name: Str, rule: interference.Rule) {
 
   prove are_all_seen(state, name, sightings)
   prove every (_, row) in rows {
-    beams_near(state, name, row.pulse.time_ms, rule.window_ms).size()
-      == interference.beams_between(
-        sightings,
-        row.pulse.time_ms - rule.window_ms,
-        row.pulse.time_ms + rule.window_ms,
-      ).size()
+    beams_near(state, name, row.pulse, rule.reach).size()
+      == interference.beams_around(sightings, row.pulse.place(), rule.reach).size()
   } by {
-    sees_same_beams(state, name, sightings, row.pulse.time_ms, rule.window_ms)
+    sees_same_beams(state, name, sightings, row.pulse, rule.reach)
   }
 }
 
 fn sighting_of(candidate: Candidate) -> Sighting {
-  Sighting { time_ms: candidate.pulse.time_ms, beam: candidate.pulse.beam }
+  Sighting { place: candidate.pulse.place(), beam: candidate.pulse.beam }
 }
 
 // The sightings are those of the recording's candidates, with none added or left out.
@@ -238,15 +232,15 @@ proof fn sees_same_beams(
   state: State,
   name: Str,
   sightings: [Sighting],
-  time_ms: Int,
-  window_ms: Int,
+  pulse: Pulse,
+  reach: Reach,
 ) {
   require are_all_seen(state, name, sightings)
-  claim beams_near(state, name, time_ms, window_ms).size()
-    == interference.beams_between(sightings, time_ms - window_ms, time_ms + window_ms).size()
+  claim beams_near(state, name, pulse, reach).size()
+    == interference.beams_around(sightings, pulse.place(), reach).size()
 
-  seen = interference.beams_between(sightings, time_ms - window_ms, time_ms + window_ms)
-  near = beams_near(state, name, time_ms, window_ms)
+  seen = interference.beams_around(sightings, pulse.place(), reach)
+  near = beams_near(state, name, pulse, reach)
   prove every id: Text {
     if state.candidates.row(id) is some(row) and row.recording == name {
       sightings.has(sighting_of(row))

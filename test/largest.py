@@ -57,6 +57,14 @@ def pulses(first, count, beams, time_ms=10**12):
     ]
 
 
+def eighth_beam(count, time_ms):
+    """One more beam at every tenth trial, which makes interference of the other seven."""
+    return [
+        {"time_ms": time_ms, "beam": 65528, "trial": 10**9 - 1 - n * 10, "snr": 100 / 7}
+        for n in range(count)
+    ]
+
+
 def storm(name, is_trimmed):
     """The most claims and pulses, where one report turns all of them into interference, twice."""
     record(name, TERABYTE)
@@ -69,10 +77,10 @@ def storm(name, is_trimmed):
             report(job, pulses(first, min(5000, 49999 - first), 7, time_ms), label=label)
         assert call("astronomer", "GET", f"/recordings/{name}")["protecting_candidates"] == 49999
         assert len(call("astronomer", "GET", "/candidates?limit=200")["items"]) == 200
-        report(job, pulses(49999, 5000, 8, time_ms), label="dismissing 54,999 pulses")
+        report(job, eighth_beam(5000, time_ms), label="dismissing 54,999 pulses")
 
     if is_trimmed:
-        report(job, pulses(54999, 1, 8, time_ms), label="forgetting the weakest")
+        report(job, eighth_beam(5001, time_ms)[-1:], label="forgetting the weakest")
     for each in small + [job]:
         report(each, [], is_finished=True)
     assert call("astronomer", "GET", f"/recordings/{name}")["standing"] == "fully_searched"
