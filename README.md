@@ -57,6 +57,7 @@ trials includes `from` and leaves out `to`.
 | `GET /recordings`, `/recordings/:name` | any token | Searched, pending and abandoned trials, and claims. Filter by `?standing=`: `erased`, `released`, `claimed`, `protected`, `partly_searched` or `fully_searched` |
 | `GET /candidates` | any token | Unresolved candidates, strongest first. `?status=` takes `interference` or a verdict |
 | `GET /recordings/:name/candidates` | any token | One recording's candidates, by time |
+| `GET /recordings/:name/events` | any token | All of one recording's events, by their peak's time, beam and trial |
 | `GET /deletions`, `/deletions/:name` | any token | What each deletion `lost`, newest first |
 | `GET /disk` | any token | Bytes free, and bytes by standing |
 | `GET /healthz` | anyone | Whether the service is ready |
@@ -71,6 +72,17 @@ or memory is full, keep the claim by reports with no pulses, and send it again l
 After each start, every claim that was still held lasts at least a whole `CLAIM_SECONDS`, even if the
 service's own disk is full, and its recording shows that `expires_at`. So a machine can search on
 through an outage, and report when it's over.
+
+## Events
+
+A real burst is seen at many trials and in a few beams. An *event* is the candidates with one status
+that are neighbors, or are joined by a chain of neighbors with that status. So every candidate is in
+exactly one, perhaps alone. Events aren't saved: they grow, merge and split as pulses arrive, are
+judged or are forgotten, and they follow the current settings.
+
+An event shows its `id`, `recording` and `status`, its count of `pulses`, its `beams`, its `first_ms`
+and `last_ms`, and the smallest range that holds its `trials`. Its `peak` is its strongest candidate,
+with ties going to the earliest time, then the lowest beam, then the lowest trial.
 
 ## How it chooses
 

@@ -15,7 +15,7 @@ pub fn add_routes(edit router: http.Router<Text>) {
   router.write("PUT /candidates/:id/verdict", give_verdict)
 }
 
-data CandidateView is Json {
+pub data CandidateView is Json {
   id: Text,
   recording: Text,
   pulse: Pulse,
@@ -24,7 +24,7 @@ data CandidateView is Json {
   judged_by: Text?,
 }
 
-fn view(id: Str, candidate: Candidate) -> CandidateView {
+pub fn view(id: Str, candidate: Candidate) -> CandidateView {
   Candidate { recording, pulse, reported_by, status, judged_by } = candidate
   CandidateView { id, recording, pulse, reported_by, status, judged_by }
 }

@@ -12,6 +12,7 @@ import ./candidate_routes
 import ./claim_routes
 import ./deletion_routes
 import ./disk_routes
+import ./event_routes
 import ./policy { Policy }
 import ./queue
 import ./recording_routes
@@ -21,6 +22,7 @@ fn add_routes(edit router: http.Router<Text>) {
   recording_routes.add_routes(edit router)
   claim_routes.add_routes(edit router)
   candidate_routes.add_routes(edit router)
+  event_routes.add_routes(edit router)
   disk_routes.add_routes(edit router)
   deletion_routes.add_routes(edit router)
   router.health("/healthz", () => true)

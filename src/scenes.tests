@@ -69,6 +69,12 @@ pub fn take_job(max_trials: Int = 1000, by: TestClient = machine()) -> Job {
   Job { recording, trials: range_at(reply, "trials"), path, machine: by }
 }
 
+// Fills the disk with the recording "a", and claims all of its 20,000 trials.
+pub fn claim_all() -> Job {
+  record("a", bytes: 1000, trials: 20_000)
+  take_job(20_000)
+}
+
 pub fn Job.report(self, pulses: [Pulse] = [], is_finished: Bool = true) -> Reply {
   body = json.object().put("pulses", pulses).put("is_finished", is_finished)
   @machine.post("{@path}/report", body.finish())
@@ -99,6 +105,17 @@ pub fn report_storm(job: Job, thousands: Int) {
 pub fn column(path: Str, field: Str) -> List<Text> {
   page = astronomer().get(path)
   List.filled_by(page.int_at("items.size"), i => page.text_at("items.{i}.{field}"))
+}
+
+// Returns one field of each item on every page of a list. The path has to have a query.
+pub fn whole_column(path: Str, field: Str) -> List<Text> {
+  var values = List<Text>(), from = ""
+  loop {
+    page = astronomer().get("{path}&from={from}")
+    for i in 0..page.int_at("items.size") { values.push(page.text_at("items.{i}.{field}")) }
+    if page.json_at("next") == "null" { return values }
+    from = page.text_at("next")
+  }
 }
 
 pub fn candidate_ids(name: Str) -> List<Text> {

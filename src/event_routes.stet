@@ -1,0 +1,68 @@
+// The routes by which astronomers look through events and judge each as a whole.
+import error
+import json { Json }
+import server/http { Request, SignedIn }
+import server/verbs { Verbs }
+import ./candidate { Status }
+import ./candidate_routes { CandidateView }
+import ./coverage { Range }
+import ./events { Event }
+import ./paging { Page, Wanted }
+import ./policy
+import ./state { State, database }
+
+pub fn add_routes(edit router: http.Router<Text>) {
+  router.with(http.Options { cpu: 30s }, group => {
+    group.read("GET /recordings/:name/events", list_by_time)
+  })
+}
+
+data EventView is Json {
+  id: Text,
+  recording: Text,
+  status: Status,
+  pulses: Int,
+  beams: List<Int>,
+  first_ms: Int,
+  last_ms: Int,
+  trials: Range,
+  peak: CandidateView,
+}
+
+fn view(state: State, event: Event) -> EventView {
+  pulses = event.members.map(member => member.pulse)
+  var from = pulses[0].trial, last = from
+  for pulse in pulses {
+    (from, last) = (min(from, pulse.trial), max(last, pulse.trial))
+  }
+
+  peak_id = event.peak().id
+  peak = state.candidates.get(peak_id) else panic("an event's candidates are saved")
+  EventView {
+    id: event.id(),
+    recording: event.recording,
+    status: event.status,
+    pulses: pulses.size,
+    beams: Set.of(pulses.map(pulse => Int(pulse.beam))).keys().sorted(),
+    first_ms: pulses[0].time_ms,
+    last_ms: pulses[pulses.size - 1].time_ms,
+    trials: Range { from, to: last + 1 },
+    peak: candidate_routes.view(peak_id, peak),
+  }
+}
+
+fn list_by_time(_: SignedIn<Text>, request: Request, name: Str, wanted: Wanted) -> Page<EventView> {
+  reach = policy.current().interference.reach
+  database.read(request, state => {
+    if not state.recordings.has(name) { fail error.not_found() }
+    var by_peak = Map<Text, Event>()
+    for event in take events.in_recording(state, name, reach) {
+      by_peak[copy event.peak().id] = event
+    }
+
+    rows = state.candidates.all_by(it => it.pulse).under(name)
+    paging.reply(
+      rows.page(wanted.from, wanted.limit, (id, _) => some(view(state, try by_peak.get(id))))
+    )
+  })
+}

@@ -1,0 +1,73 @@
+import server/scenarios { kill, start }
+import ./scenes {
+  Job, astronomer, burst, candidate_ids, claim_all, column, decide, machine, record, sighting,
+  take_job, whole_column, with_server,
+}
+
+with scenarios
+
+fn shown(field: Str) -> List<Text> { column("/recordings/a/events", field) }
+
+test "an event shows its extent and its peak" {
+  with_server(() => {
+    claim_all().finish([
+      sighting(1000, 17, 400, 40.0),
+      sighting(1050, 18, 450, 12.0),
+      sighting(1100, 17, 500, 9.0),
+      sighting(1151, 17, 500, 8.0),
+      sighting(1000, 17, 349, 20.0),
+    ])
+
+    expect shown("peak.pulse.snr") == ["20", "40", "8"]
+    page = machine().get("/recordings/a/events")
+    expect page.text_at("items.1.recording") == "a"
+      and page.text_at("items.1.status") == "unresolved"
+    expect page.int_at("items.1.pulses") == 3 and page.json_at("items.1.beams") == "[17,18]"
+    expect page.int_at("items.1.first_ms") == 1000 and page.int_at("items.1.last_ms") == 1100
+    expect scenes.range_at(page, "items.1.trials") == "400-501"
+    expect page.json_at("items.1.peak")
+      == machine().get("/recordings/a/candidates").json_at("items.1")
+    expect astronomer().get("/recordings/b/events").status() == 404
+  })
+}
+
+test "a tie for the peak goes to the earliest time, then the lowest beam, then the lowest trial" {
+  with_server(() => {
+    claim_all().finish([
+      sighting(1001, 0, 0),
+      sighting(1000, 3, 1),
+      sighting(1000, 2, 9),
+      sighting(1000, 2, 8),
+      sighting(999, 1, 5, snr: 9.0),
+    ])
+
+    expect shown("peak.pulse.beam") == ["2"] and shown("peak.pulse.trial") == ["8"]
+  })
+}
+
+test "events follow the current settings, and split when a candidate is judged" {
+  with_server(() => {
+    claim_all().finish([1000, 1050, 1100].map(time_ms => sighting(time_ms, 5, 400, 9.0)))
+    expect shown("peak.pulse.time_ms") == ["1000"]
+    ids = shown("id")
+
+    kill()
+    start(["INTERFERENCE_WINDOW_MS=49"])
+    expect shown("pulses") == ["1", "1", "1"]
+    kill()
+    start(["INTERFERENCE_WINDOW_MS=50"])
+    expect shown("id") == ids
+
+    decide(candidate_ids("a")[1], "rejected")
+    expect shown("status") == ["unresolved", "rejected", "unresolved"]
+  })
+}
+
+test "a recording's events are paged, and leave out another recording's pulses" {
+  with_server(() => {
+    for name in ["a", "ab"] { record(name) }
+    take_job().finish(burst(0) + burst(1000, beams: 2) + burst(2000, beams: 3))
+    take_job().finish([sighting(1001)])
+    expect whole_column("/recordings/a/events?limit={each(1, 2, 3)}", "pulses") == ["8", "2", "3"]
+  })
+}
