@@ -58,6 +58,7 @@ trials includes `from` and leaves out `to`.
 | `GET /candidates` | any token | Unresolved candidates, strongest first. `?status=` takes `interference` or a verdict |
 | `GET /recordings/:name/candidates` | any token | One recording's candidates, by time |
 | `GET /recordings/:name/events` | any token | All of one recording's events, by their peak's time, beam and trial |
+| `GET /events/:id/candidates` | any token | One event's candidates, by time, beam and trial |
 | `GET /deletions`, `/deletions/:name` | any token | What each deletion `lost`, newest first |
 | `GET /disk` | any token | Bytes free, and bytes by standing |
 | `GET /healthz` | anyone | Whether the service is ready |
@@ -83,6 +84,9 @@ judged or are forgotten, and they follow the current settings.
 An event shows its `id`, `recording` and `status`, its count of `pulses`, its `beams`, its `first_ms`
 and `last_ms`, and the smallest range that holds its `trials`. Its `peak` is its strongest candidate,
 with ties going to the earliest time, then the lowest beam, then the lowest trial.
+
+The `id` stands for exactly those candidates in that status, and stays the same while they're an
+event, across restarts too. One that's out of date, or made up, gets 409 `event_changed`.
 
 ## How it chooses
 

@@ -14,6 +14,7 @@ import ./state { State, database }
 pub fn add_routes(edit router: http.Router<Text>) {
   router.with(http.Options { cpu: 30s }, group => {
     group.read("GET /recordings/:name/events", list_by_time)
+    group.read("GET /events/:id/candidates", list_candidates)
   })
 }
 
@@ -44,8 +45,8 @@ fn view(state: State, event: Event) -> EventView {
     status: event.status,
     pulses: pulses.size,
     beams: Set.of(pulses.map(pulse => Int(pulse.beam))).keys().sorted(),
-    first_ms: pulses[0].time_ms,
-    last_ms: pulses[pulses.size - 1].time_ms,
+    first_ms: event.first_ms(),
+    last_ms: event.last_ms(),
     trials: Range { from, to: last + 1 },
     peak: candidate_routes.view(peak_id, peak),
   }
@@ -64,5 +65,26 @@ fn list_by_time(_: SignedIn<Text>, request: Request, name: Str, wanted: Wanted) 
     paging.reply(
       rows.page(wanted.from, wanted.limit, (id, _) => some(view(state, try by_peak.get(id))))
     )
+  })
+}
+
+fn list_candidates(
+  _: SignedIn<Text>,
+  request: Request,
+  id: Str,
+  wanted: Wanted,
+) -> Page<CandidateView> {
+  reach = policy.current().interference.reach
+  database.read(request, state => {
+    event = events.find(state, id, reach)
+    ids = Set.of(event.members.map(member => copy member.id))
+    rows = state.candidates
+      .all_by(it => it.pulse)
+      .from((event.recording, event.first_ms()))
+      .through((event.recording, event.last_ms()))
+
+    paging.reply(rows.page(wanted.from, wanted.limit, (each, row) => {
+      if ids.has(each) { some(candidate_routes.view(each, row)) } else { none }
+    }))
   })
 }

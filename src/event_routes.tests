@@ -1,14 +1,14 @@
 import server/scenarios { kill, start }
 import ./scenes {
-  Job, astronomer, burst, candidate_ids, claim_all, column, decide, machine, record, sighting,
-  take_job, whole_column, with_server,
+  Job, astronomer, burst, candidate_ids, claim_all, column, decide, machine, record, refusal,
+  sighting, take_job, whole_column, with_server,
 }
 
 with scenarios
 
 fn shown(field: Str) -> List<Text> { column("/recordings/a/events", field) }
 
-test "an event shows its extent and its peak" {
+test "an event shows its extent, its peak and its candidates" {
   with_server(() => {
     claim_all().finish([
       sighting(1000, 17, 400, 40.0),
@@ -27,6 +27,8 @@ test "an event shows its extent and its peak" {
     expect scenes.range_at(page, "items.1.trials") == "400-501"
     expect page.json_at("items.1.peak")
       == machine().get("/recordings/a/candidates").json_at("items.1")
+    expect whole_column("/events/{shown("id")[1]}/candidates?limit={each(1, 50)}", "pulse.snr")
+      == ["40", "12", "9"]
     expect astronomer().get("/recordings/b/events").status() == 404
   })
 }
@@ -69,5 +71,31 @@ test "a recording's events are paged, and leave out another recording's pulses" 
     take_job().finish(burst(0) + burst(1000, beams: 2) + burst(2000, beams: 3))
     take_job().finish([sighting(1001)])
     expect whole_column("/recordings/a/events?limit={each(1, 2, 3)}", "pulses") == ["8", "2", "3"]
+  })
+}
+
+test "an event's candidates leave out the others at the same times" {
+  with_server(() => {
+    chain = [sighting(1000, snr: 9.0), sighting(1050, snr: 30.0), sighting(1100, snr: 8.0)]
+    claim_all().finish(chain + [sighting(1060, snr: 7.0), sighting(1050, trial: 51, snr: 6.0)])
+    decide(candidate_ids("a")[3], "rejected")
+    lists = shown("id").map(id => column("/events/{id}/candidates", "pulse.snr").join(" "))
+    expect lists == ["9 30 8", "6", "7"]
+  })
+}
+
+test "an id that's made up or out of date finds no candidates" {
+  with_server(() => {
+    job = claim_all()
+    expect job.report([sighting(1000), sighting(5000)], is_finished: false).status() == 200
+    (ids, peak) = (shown("id"), candidate_ids("a")[1])
+    job.finish([sighting(950, snr: 6.0)])
+
+    spliced = "{peak}-{ids[0].cut('-').1 else ""}"
+    for id in [ids[0], spliced, peak, "{peak}-", "{ids[1]}0", "-", "unknown", "x".repeat(4000)] {
+      expect refusal(astronomer().get("/events/{id}/candidates")) == "409 event_changed"
+    }
+
+    expect column("/events/{ids[1]}/candidates", "id") == [peak]
   })
 }
