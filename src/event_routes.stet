@@ -57,8 +57,10 @@ fn list_by_time(_: SignedIn<Text>, request: Request, name: Str, wanted: Wanted) 
   database.read(request, state => {
     if not state.recordings.has(name) { fail error.not_found() }
     var by_peak = Map<Text, Event>()
-    for event in take events.in_recording(state, name, reach) {
-      by_peak[copy event.peak().id] = event
+    for status in Status.all {
+      for event in take events.with_status(state, name, status, reach) {
+        by_peak[copy event.peak().id] = event
+      }
     }
 
     rows = state.candidates.all_by(it => it.pulse).under(name)

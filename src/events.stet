@@ -4,7 +4,7 @@
 import codec
 import error
 import sha256 { Sha256 }
-import ./candidate { Candidate, Pulse, Status }
+import ./candidate { Pulse, Status }
 import ./neighbors { Reach }
 import ./state { State }
 
@@ -35,16 +35,32 @@ pub fn Event.id(self) -> Text {
   "{@peak().id}-{codec.hex(hash.digest()[..16])}"
 }
 
-pub fn in_recording(state: State, name: Str, reach: Reach) -> List<Event> {
-  var by_status = Map<Status, List<Member>>()
-  for row in state.candidates.all_by(it => it.pulse).under(name) {
-    Candidate { status, pulse, .. } = row.value()
-    by_status.get_or_insert(status, []).push(Member { id: row.key(), pulse })
+// Returns a recording's events that have this status.
+pub fn with_status(state: State, name: Str, status: Status, reach: Reach) -> List<Event> {
+  members = members_of(state, name, status)
+  labels = reach.label_chains(members.map(member => member.pulse.place()))
+  var chains = Map<Size, List<Member>>()
+  for at, member in take members { chains.get_or_insert(labels[at], []).push(member) }
+  chains.map((_, chain) => Event { recording: name, status, members: chain })
+}
+
+fn members_of(state: State, name: Str, status: Status) -> List<Member> {
+  rows = match status {
+    :unresolved | :follow_up => state.candidates.all_with_key(it => it.protecting, name)
+    :interference => state.candidates.all_with_key(it => it.dismissed, name)
+    :rejected | :archived => state.candidates.all_with_key(it => it.closed, name)
   }
 
-  var found = List<Event>()
-  for status, members in by_status { found.append(group(name, status, members, reach)) }
-  found
+  var members = List<Member>()
+  for row in rows {
+    candidate = row.value()
+    if candidate.status == status {
+      members.push(Member { id: row.key(), pulse: candidate.pulse })
+    }
+  }
+
+  members.sort_by(member => (member.pulse.time_ms, member.pulse.beam, member.pulse.trial))
+  members
 }
 
 // Returns the event with this id, or fails with 409 if no event has it now.
@@ -56,40 +72,6 @@ pub fn find(state: State, id: Str, reach: Reach) -> Event {
 // Returns the event that a candidate is in, or none if there's no such candidate.
 pub fn holding(state: State, id: Str, reach: Reach) -> Event? {
   candidate = try state.candidates.get(id)
-  group(candidate.recording, candidate.status, stretch(state, candidate, reach), reach)
+  with_status(state, candidate.recording, candidate.status, reach)
     .first_where(event => event.members.any(member => member.id == id))
-}
-
-// Returns the candidates with this one's recording and status, as far to each side of it as their
-// times go on with no gap longer than the window. No chain crosses such a gap, so they make up
-// whole events, and the rest of the recording needn't be read.
-fn stretch(state: State, candidate: Candidate, reach: Reach) -> List<Member> {
-  var members = side_of(state, candidate, reach, is_earlier: true)
-  members.reverse()
-  members.append(side_of(state, candidate, reach, is_earlier: false))
-  members
-}
-
-// One side of a stretch, nearest first. The later side begins with the candidate itself.
-fn side_of(state: State, start: Candidate, reach: Reach, is_earlier: Bool) -> List<Member> {
-  key = (start.recording, start.pulse.time_ms, start.pulse.beam, start.pulse.trial)
-  rows = state.candidates.all_by(it => it.pulse).under(start.recording)
-  var members = List<Member>(), reached_ms = start.pulse.time_ms
-  for row in if is_earlier { rows.before(key).reversed() } else { rows.from(key) } {
-    Candidate { status, pulse, .. } = row.value()
-    if (pulse.time_ms - reached_ms).abs() > reach.window_ms { break }
-    if status != start.status { continue }
-    members.push(Member { id: row.key(), pulse })
-    reached_ms = pulse.time_ms
-  }
-
-  members
-}
-
-// The members have to be in order of time, beam and trial.
-fn group(recording: Str, status: Status, members: [Member], reach: Reach) -> List<Event> {
-  labels = reach.label_chains(members.map(member => member.pulse.place()))
-  var chains = Map<Size, List<Member>>()
-  for at, member in members { chains.get_or_insert(labels[at], []).push(member) }
-  chains.map((_, chain) => Event { recording, status, members: chain })
 }

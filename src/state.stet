@@ -36,6 +36,7 @@ pub RecordingIndexes is store.Indexes<Text, Recording> {
 pub data CandidateIndexes {
   protecting: store.Index<Text>,              // the recording, while the candidate protects it
   dismissed: store.Index<Text>,               // the recording, while it counts as interference
+  closed: store.Index<Text>,                  // the recording, while it's rejected or archived
   pulse: store.Index<(Text, Int, Int, Int)>,  // recording, time, beam and trial
   strength: store.Index<(Text, u64)>,         // status and signal-to-noise ratio
 }
@@ -45,6 +46,7 @@ pub CandidateIndexes is store.Indexes<Text, Candidate> {
     Candidate { recording, pulse, status, .. } = candidate
     if status.protects { @protecting.add(recording) }
     if status is :interference { @dismissed.add(recording) }
+    if status is :rejected | :archived { @closed.add(recording) }
     @pulse.add_unique((recording, pulse.time_ms, pulse.beam, pulse.trial))
     @strength.add((status.name, pulse.snr.bits()))  // A positive float's bits sort as it does.
   }
