@@ -48,15 +48,20 @@ fn crowded(
       == ((old places).has(place) and beams_around(sightings, place, reach).size() >= needed)
   }
 
+  decreases places.size
+
   if places.is_empty() or sightings.size < needed { return [] }
   area = area_of(places)
   counted =
     Set.of(sightings.filter(seen => area.is_all_near(seen.place, reach)).map(seen => seen.beam))
   if counted.size >= needed { return places }
+  if places.size == 1 { return [] }
 
   rest =
     sightings.filter(seen => area.is_partly_near(seen.place, reach) and not counted.has(seen.beam))
   (lower, upper) = halves(places, splits_time)
+
+  // allow(deep-input): each call has half as many places.
   crowded(lower, rest, reach, needed - counted.size, not splits_time)
     + crowded(upper, rest, reach, needed - counted.size, not splits_time)
 }
@@ -92,7 +97,8 @@ fn Area.is_partly_near(self, place: Place, reach: Reach) -> Bool {
 }
 
 fn halves(take places: List<Place>, by_time: Bool) -> (List<Place>, List<Place>) {
-  require places.size > 0
+  require places.size > 1
+  claim result.0.size < old places.size and result.1.size < old places.size
   claim every place: Place {
     (old places).has(place) == (result.0.has(place) or result.1.has(place))
   }
