@@ -57,6 +57,7 @@ trials includes `from` and leaves out `to`.
 | `GET /recordings`, `/recordings/:name` | any token | Searched, pending and abandoned trials, and claims. Filter by `?standing=`: `erased`, `released`, `claimed`, `protected`, `partly_searched` or `fully_searched` |
 | `GET /candidates` | any token | Unresolved candidates, strongest first. `?status=` takes `interference` or a verdict |
 | `GET /recordings/:name/candidates` | any token | One recording's candidates, by time |
+| `GET /events` | any token | Unresolved events, strongest peak first. `?status=` works as for candidates |
 | `GET /recordings/:name/events` | any token | All of one recording's events, by their peak's time, beam and trial |
 | `GET /events/:id/candidates` | any token | One event's candidates, by time, beam and trial |
 | `GET /deletions`, `/deletions/:name` | any token | What each deletion `lost`, newest first |

@@ -29,7 +29,7 @@ pub fn view(id: Str, candidate: Candidate) -> CandidateView {
   CandidateView { id, recording, pulse, reported_by, status, judged_by }
 }
 
-data WithStatus is http.Query {
+pub data WithStatus is http.Query {
   status: Status = :unresolved,
   from: Text = "",
   limit: paging.PageSize = 50,

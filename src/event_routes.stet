@@ -4,15 +4,17 @@ import json { Json }
 import server/http { Request, SignedIn }
 import server/verbs { Verbs }
 import ./candidate { Status }
-import ./candidate_routes { CandidateView }
+import ./candidate_routes { CandidateView, WithStatus }
 import ./coverage { Range }
 import ./events { Event }
 import ./paging { Page, Wanted }
 import ./policy
+import ./ranking
 import ./state { State, database }
 
 pub fn add_routes(edit router: http.Router<Text>) {
   router.with(http.Options { cpu: 30s }, group => {
+    group.read("GET /events", list_by_strength)
     group.read("GET /recordings/:name/events", list_by_time)
     group.read("GET /events/:id/candidates", list_candidates)
   })
@@ -50,6 +52,20 @@ fn view(state: State, event: Event) -> EventView {
     trials: Range { from, to: last + 1 },
     peak: candidate_routes.view(peak_id, peak),
   }
+}
+
+fn list_by_strength(_: SignedIn<Text>, request: Request, wanted: WithStatus) -> Page<EventView> {
+  reach = policy.current().interference.reach
+  database.read(request, state => {
+    ranking.page(
+      state,
+      wanted.status,
+      reach,
+      wanted.from,
+      wanted.limit,
+      event => view(state, event),
+    )
+  })
 }
 
 fn list_by_time(_: SignedIn<Text>, request: Request, name: Str, wanted: Wanted) -> Page<EventView> {

@@ -1,7 +1,8 @@
 import server/scenarios { kill, start }
+import ./candidate { Pulse }
 import ./scenes {
   Job, astronomer, burst, candidate_ids, claim_all, column, decide, machine, record, refusal,
-  sighting, take_job, whole_column, with_server,
+  sighting, take_job, to_erase, whole_column, with_server,
 }
 
 with scenarios
@@ -19,9 +20,11 @@ test "an event shows its extent, its peak and its candidates" {
     ])
 
     expect shown("peak.pulse.snr") == ["20", "40", "8"]
+    expect column("/events", "peak.pulse.snr") == ["40", "20", "8"]
     page = machine().get("/recordings/a/events")
     expect page.text_at("items.1.recording") == "a"
       and page.text_at("items.1.status") == "unresolved"
+    expect page.json_at("items.1") == machine().get("/events").json_at("items.0")
     expect page.int_at("items.1.pulses") == 3 and page.json_at("items.1.beams") == "[17,18]"
     expect page.int_at("items.1.first_ms") == 1000 and page.int_at("items.1.last_ms") == 1100
     expect scenes.range_at(page, "items.1.trials") == "400-501"
@@ -97,5 +100,50 @@ test "an id that's made up or out of date finds no candidates" {
     }
 
     expect column("/events/{ids[1]}/candidates", "id") == [peak]
+  })
+}
+
+test "a burst is told from the interference beside it, whichever is reported first" {
+  (near_trials, is_swapped) = (each(50, 400), each(false, true))
+  with_server(() => {
+    kill()
+    start(if near_trials == 50 { [] } else { ["NEAR_TRIALS=400"] })
+    noise = List.filled_by(8, i => sighting(1030, 20 + i, 0, 8.0))
+    sky: List<Pulse> = [
+      sighting(1000, 19, 50, 30.0),
+      sighting(1000, 18, 51, 25.0),
+      sighting(1000, 17, 400, 40.0),
+    ]
+    job = claim_all()
+    expect job.report(if is_swapped { sky } else { noise }, is_finished: false).status() == 200
+    job.finish(if is_swapped { noise } else { sky })
+
+    dismissed = ["pulses", "peak.pulse.snr"].map(
+      field => column("/events?status=interference", field).join(" ")
+    )
+    if near_trials == 50 {
+      expect dismissed == ["9", "30"] and column("/events", "peak.pulse.snr") == ["40", "25"]
+      expect to_erase(1000).is_empty()
+    } else {
+      expect dismissed == ["11", "40"] and column("/events", "id").is_empty()
+      expect to_erase(1000) == ["a"]
+    }
+  })
+}
+
+test "the events of all recordings are paged together, and ties keep their order across a restart" {
+  with_server(() => {
+    for name in ["a", "b"] { record(name) }
+    take_job()
+      .finish([sighting(0, snr: 8.0), sighting(1, snr: 30.0), sighting(900), sighting(2000)])
+    take_job().finish([sighting(0, snr: 20.0), sighting(900)])
+    expect column("/events", "peak.pulse.snr") == ["30", "20", "9.5", "9.5", "9.5"]
+    ids = column("/events", "id")
+    kill()
+    start([])
+    expect whole_column("/events?limit={each(1, 2, 5)}", "id") == ids
+    for query in ["limit=0", "limit=201", "status=lost"] {
+      expect astronomer().get("/events?{query}").status() == 400
+    }
   })
 }
