@@ -52,6 +52,7 @@ trials includes `from` and leaves out `to`.
 | `POST /recordings/:name/claims/:id/report` | its machine | Saves `pulses`, whose `time_ms` counts from the recording's start. With `is_finished` the claim's trials become searched, and otherwise the claim is renewed |
 | `DELETE /recordings/:name/claims/:id` | its machine, or an astronomer | Ends a claim, and leaves its trials pending |
 | `PUT /candidates/:id/verdict` | astronomer | `follow_up` keeps the recording for a second look, even if the pulse was dismissed. `rejected` lets it go, and so does `archived`, for a real pulse whose data has been copied. While a candidate is `follow_up`, those two also need `"ends_follow_up": true`, or they get 409 `kept_for_follow_up`, which names who kept it |
+| `PUT /events/:id/verdict` | astronomer | Gives the same verdict to every candidate in an event, or to none, by the same rules. It answers with the event that now holds them |
 | `POST /disk/room` | recorder | Releases recordings until `bytes` would be free. `erase` lists all that await erasing, and `short_bytes` is what couldn't be found |
 | `PUT /deletions/:name/erased` | recorder | Says that a released recording's files are gone, which frees its space |
 | `GET /recordings`, `/recordings/:name` | any token | Searched, pending and abandoned trials, and claims. Filter by `?standing=`: `erased`, `released`, `claimed`, `protected`, `partly_searched` or `fully_searched` |
@@ -87,7 +88,9 @@ and `last_ms`, and the smallest range that holds its `trials`. Its `peak` is its
 with ties going to the earliest time, then the lowest beam, then the lowest trial.
 
 The `id` stands for exactly those candidates in that status, and stays the same while they're an
-event, across restarts too. One that's out of date, or made up, gets 409 `event_changed`.
+event, across restarts too. One that's out of date, or made up, gets 409 `event_changed`. So a
+verdict never reaches a pulse that the astronomer wasn't shown. List the events again, and look at
+what has changed.
 
 ## How it chooses
 

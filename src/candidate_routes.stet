@@ -59,19 +59,21 @@ fn list_by_time(
   })
 }
 
-table Verdict | status: Status {
-  follow_up   | :follow_up
-  rejected    | :rejected
-  archived    | :archived
+pub table Verdict | status: Status {
+  follow_up       | :follow_up
+  rejected        | :rejected
+  archived        | :archived
 }
 
-data Given is Json { verdict: Verdict, ends_follow_up: Bool = false }
+pub data Given is Json { verdict: Verdict, ends_follow_up: Bool = false }
+
+// Releases go on when the service is full, so stopping one has to work too. Other verdicts can
+// wait, and thousands of them would use up the reserve.
+pub fn Given.may_use_reserve(self) -> Bool { @verdict is :follow_up }
 
 fn give_verdict(astronomer: Astronomer, request: Request, id: Str, given: Given) -> Response {
   database.write(request, astronomer.caller, (state, tx) => {
-    // Releases go on when the service is full, so stopping one has to work too. Other verdicts can
-    // wait, and thousands of them would use up the reserve.
-    if given.verdict is :follow_up { tx.allow_when_full() }
+    if given.may_use_reserve() { tx.allow_when_full() }
     judged = vetting.judge(edit state, tx, id, given.verdict.status, given.ends_follow_up)
     http.json_of(200, view(id, judged))
   })

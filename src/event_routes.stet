@@ -1,22 +1,25 @@
 // The routes by which astronomers look through events and judge each as a whole.
 import error
 import json { Json }
-import server/http { Request, SignedIn }
+import server/http { Request, Response, SignedIn }
 import server/verbs { Verbs }
+import ./access { Astronomer }
 import ./candidate { Status }
-import ./candidate_routes { CandidateView, WithStatus }
+import ./candidate_routes { CandidateView, Given, WithStatus }
 import ./coverage { Range }
 import ./events { Event }
 import ./paging { Page, Wanted }
 import ./policy
 import ./ranking
 import ./state { State, database }
+import ./vetting
 
 pub fn add_routes(edit router: http.Router<Text>) {
   router.with(http.Options { cpu: 30s }, group => {
     group.read("GET /events", list_by_strength)
     group.read("GET /recordings/:name/events", list_by_time)
     group.read("GET /events/:id/candidates", list_candidates)
+    group.write("PUT /events/:id/verdict", give_verdict)
   })
 }
 
@@ -39,8 +42,6 @@ fn view(state: State, event: Event) -> EventView {
     (from, last) = (min(from, pulse.trial), max(last, pulse.trial))
   }
 
-  peak_id = event.peak().id
-  peak = state.candidates.get(peak_id) else panic("an event's candidates are saved")
   EventView {
     id: event.id(),
     recording: event.recording,
@@ -50,7 +51,7 @@ fn view(state: State, event: Event) -> EventView {
     first_ms: event.first_ms(),
     last_ms: event.last_ms(),
     trials: Range { from, to: last + 1 },
-    peak: candidate_routes.view(peak_id, peak),
+    peak: candidate_routes.view(event.peak().id, event.peak_in(state)),
   }
 }
 
@@ -104,5 +105,15 @@ fn list_candidates(
     paging.reply(rows.page(wanted.from, wanted.limit, (each, row) => {
       if ids.has(each) { some(candidate_routes.view(each, row)) } else { none }
     }))
+  })
+}
+
+fn give_verdict(astronomer: Astronomer, request: Request, id: Str, given: Given) -> Response {
+  database.write(request, astronomer.caller, (state, tx) => {
+    if given.may_use_reserve() { tx.allow_when_full() }
+    reach = policy.current().interference.reach
+    judged =
+      vetting.judge_event(edit state, tx, id, given.verdict.status, given.ends_follow_up, reach)
+    http.json_of(200, view(state, judged))
   })
 }

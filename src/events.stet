@@ -4,7 +4,7 @@
 import codec
 import error
 import sha256 { Sha256 }
-import ./candidate { Pulse, Status }
+import ./candidate { Candidate, Pulse, Status }
 import ./neighbors { Reach }
 import ./state { State }
 
@@ -17,6 +17,10 @@ pub data Event { recording: Text, status: Status, members: List<Member> } where 
 // The strongest member, or the first of several.
 pub fn Event.peak(self) -> read Member {
   @members.max_by(member => member.pulse.snr) else panic("an event has a member")
+}
+
+pub fn Event.peak_in(self, state: State) -> Candidate {
+  state.candidates.get(@peak().id) else panic("an event's candidates are saved")
 }
 
 pub fn Event.first_ms(self) -> Int { @members[0].pulse.time_ms }

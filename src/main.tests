@@ -4,8 +4,9 @@ import server/access_test { Customer }
 import server/request_search
 import server/scenarios { Reply, TestClient, kill, set_disk_fault, start }
 import ./scenes {
-  Job, astronomer, burst, candidate_ids, column, decide, machine, ranges_at, record, recorder,
-  sighting, statuses, take_job, to_erase, trials_of, try_erased, try_room, with_server,
+  Job, astronomer, burst, candidate_ids, column, decide, decide_event, event_ids, machine,
+  ranges_at, record, recorder, sighting, statuses, take_job, to_erase, trials_of, try_erased,
+  try_room, with_server,
 }
 
 with scenarios
@@ -45,11 +46,12 @@ fn set_up_team(name: Str) -> Customer {
   expect try_erased("{name}-erased").status() == 204
 
   record("{name}-kept", bytes: 10, trials: 8)
-  take_job(2).finish([sighting(0), sighting(900)])
+  take_job(2).finish([sighting(0), sighting(900), sighting(901), sighting(2000)])
   for verdict in ["rejected", "archived", "follow_up"] {
     decide(candidate_ids("{name}-kept")[0], verdict)
   }
 
+  decide_event(event_ids("{name}-kept")[1], "archived")
   take_job(2).give_back()
   take_job().finish()
   record("{name}-open", bytes: 10, trials: 8)
@@ -61,9 +63,11 @@ fn set_up_team(name: Str) -> Customer {
       (machine(), "POST /recordings"),
       (machine(), "POST PUT /disk/*"),
       (machine(), "PUT /candidates/*"),
+      (machine(), "PUT /events/*"),
       (machine(), "PUT /deletions/*"),
       (recorder(), "POST /claims"),
       (recorder(), "PUT /candidates/*"),
+      (recorder(), "PUT /events/*"),
       (astronomer(), "POST /*"),
       (astronomer(), "PUT /deletions/*"),
     ],

@@ -2,9 +2,9 @@
 import server/scenarios { main_host, power_loss, start, wait }
 import ./candidate { Pulse }
 import ./scenes {
-  Job, astronomer, burst, candidate_ids, column, decide, machine, ranges_at, record, refusal,
-  report_storm, sighting, statuses, take_job, to_erase, trials_of, try_claim, try_erased,
-  try_recording, try_verdict, with_server,
+  Job, astronomer, burst, candidate_ids, column, decide, decide_event, event_ids, machine,
+  ranges_at, record, refusal, report_storm, sighting, statuses, take_job, to_erase, trials_of,
+  try_claim, try_erased, try_event_verdict, try_recording, try_verdict, with_server,
 }
 
 with scenarios
@@ -63,6 +63,21 @@ test "while a full disk lets a recording go, it lets an astronomer keep it" {
     decide(ids[0], "follow_up")
     expect to_erase(1000).is_empty()
     expect refusal(try_verdict(ids[1], "rejected")) == "507 full"
+  })
+}
+
+test "on a full disk an event can be kept but not rejected, and its id is tested first" {
+  with_server(() => {
+    record("a", bytes: 900)
+    take_job().finish(burst(0) + burst(1000))
+    ids = event_ids("a")
+    use_up_space()
+
+    decide_event(ids[0], "follow_up")
+    expect to_erase(1000).is_empty()
+    expect refusal(try_event_verdict(ids[0], "rejected")) == "409 event_changed"
+    expect refusal(try_event_verdict(ids[1], each("rejected", "archived"))) == "507 full"
+    expect statuses("a") == List<Text>.filled(8, "follow_up") + List<Text>.filled(8, "interference")
   })
 }
 

@@ -82,6 +82,10 @@ pub fn Job.report(self, pulses: [Pulse] = [], is_finished: Bool = true) -> Reply
 
 pub fn Job.finish(self, pulses: [Pulse] = []) { expect @report(pulses).status() == 200 }
 
+pub fn Job.send(self, pulses: [Pulse]) {
+  expect @report(pulses, is_finished: false).status() == 200
+}
+
 pub fn Job.give_back(self) { expect @machine.delete(@path).status() == 204 }
 
 pub fn sighting(time_ms: Int, beam: Int = 0, trial: Int = 0, snr: F64 = 9.5) -> Pulse {
@@ -136,6 +140,19 @@ pub fn try_verdict(
 }
 
 pub fn decide(id: Str, verdict: Str) { expect try_verdict(id, verdict).status() == 200 }
+
+pub fn event_ids(name: Str) -> List<Text> { column("/recordings/{name}/events?limit=200", "id") }
+
+pub fn try_event_verdict(
+  id: Str,
+  verdict: Str,
+  by: TestClient = astronomer(),
+  ends_follow_up: Bool? = none,
+) -> Reply {
+  by.put("/events/{id}/verdict", json.encode(Given { verdict, ends_follow_up }))
+}
+
+pub fn decide_event(id: Str, verdict: Str) { expect try_event_verdict(id, verdict).status() == 200 }
 
 pub fn try_room(bytes: Int, by: TestClient = recorder()) -> Reply {
   by.post("/disk/room", json.object().put("bytes", bytes).finish())

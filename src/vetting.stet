@@ -4,6 +4,7 @@ import server/saved_state { Tx }
 import ./access
 import ./candidate { Candidate, Pulse, Status, max_dismissed, max_protecting }
 import ./coverage { Range }
+import ./events { Event }
 import ./interference { Sighting }
 import ./neighbors { Reach }
 import ./promises { beams_near, forgotten }
@@ -269,6 +270,40 @@ pub fn judge(
 
   access.require_astronomer(tx)
   found = error.found(state.candidates.get(id))
+  check_verdict(state, found, status, ends_follow_up)
+  judged = Candidate { ..found, status, judged_by: tx.user_id }
+  state.candidates.put(id, judged)
+  state.refresh_protection(judged.recording)
+  judged
+}
+
+// Gives a verdict to all of an event's candidates, and returns the event that then holds them.
+pub fn judge_event(
+  edit state: State,
+  tx: Tx,
+  id: Str,
+  status: Status,
+  ends_follow_up: Bool,
+  reach: Reach,
+) -> Event {
+  access.require_astronomer(tx)
+  event = events.find(state, id, reach)
+
+  // They all have the peak's recording and status, so what's allowed for it is allowed for each.
+  check_verdict(state, event.peak_in(state), status, ends_follow_up)
+  for member in event.members {
+    _ = state.candidates.update(member.id, candidate => {
+      candidate.status = status
+      candidate.judged_by = tx.user_id
+    })
+  }
+
+  state.refresh_protection(event.recording)
+  events.holding(state, event.peak().id, reach) else panic("a judged candidate is saved")
+}
+
+// Fails if the candidate can't be given this status.
+fn check_verdict(state: State, found: Candidate, status: Status, ends_follow_up: Bool) {
   if found.status is :follow_up and status is not :follow_up and not ends_follow_up {
     // A caller's name comes from the settings, so it's safe to send and to log.
     keeper = found.judged_by else panic("a verdict has its astronomer")
@@ -276,12 +311,7 @@ pub fn judge(
     fail error.conflict(reason, "kept_for_follow_up")
   }
 
-  judged = Candidate { ..found, status, judged_by: tx.user_id }
-  if status.protects and state.is_released(judged.recording) {
+  if status.protects and state.is_released(found.recording) {
     fail error.conflict("its recording has been released for deletion", "released")
   }
-
-  state.candidates.put(id, judged)
-  state.refresh_protection(judged.recording)
-  judged
 }
