@@ -62,3 +62,5 @@ None.
   renewals with no pulses and `follow_up` verdicts go on while the store's small reserve lasts. So
   does saving the time that a start gives claims. Keeping claims comes first: a few hundred renewals
   can use the reserve up, and then releases and verdicts wait for room too.
+- A `follow_up` on an event of more than a hundred or so pulses may not fit in that reserve, and then
+  gets 507. One on a single candidate, such as its peak, keeps the recording just as well.

@@ -81,6 +81,20 @@ test "on a full disk an event can be kept but not rejected, and its id is tested
   })
 }
 
+test "an event that's too large for the reserve is left whole, and one of its candidates can be kept" {
+  with_server(() => {
+    record("a", bytes: 900)
+    take_job(1).finish(burst(0, beams: 1000))
+    main_host().edit_disk(disk => disk.free_bytes = 0)
+    while try_claim(1).status() == 201 {}
+
+    expect refusal(try_event_verdict(event_ids("a")[0], "follow_up")) == "507 full"
+    expect column("/recordings/a/events", "pulses") == ["1000"]
+    decide(candidate_ids("a")[0], "follow_up")
+    expect astronomer().get("/recordings/a").int_at("protecting_candidates") == 1
+  })
+}
+
 test "a machine that renews its claim on a full disk keeps the recording, and its pulse" {
   with_server(() => {
     record("a", bytes: 900)
