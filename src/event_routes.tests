@@ -2,7 +2,7 @@ import server/scenarios { kill, start }
 import ./candidate { Pulse }
 import ./scenes {
   Job, astronomer, burst, candidate_ids, claim_all, column, decide, machine, record, refusal,
-  sighting, take_job, to_erase, whole_column, with_server,
+  sighting, take_job, to_erase, try_erased, whole_column, with_server,
 }
 
 with scenarios
@@ -145,5 +145,16 @@ test "the events of all recordings are paged together, and ties keep their order
     for query in ["limit=0", "limit=201", "status=lost"] {
       expect astronomer().get("/events?{query}").status() == 400
     }
+  })
+}
+
+test "an event goes when its pulses are forgotten" {
+  with_server(() => {
+    claim_all().finish(burst(0))
+    decide(candidate_ids("a")[0], "archived")
+    ids = shown("id")
+    expect to_erase(1000) == ["a"] and try_erased("a").status() == 204
+    expect shown("id") == [ids[0]] and column("/events?status=interference", "id").is_empty()
+    expect refusal(astronomer().get("/events/{ids[1]}/candidates")) == "409 event_changed"
   })
 }
