@@ -34,8 +34,10 @@ def call(role, method, path, body=None, status=200, label=None):
     connections.own.request(method, path, None if body is None else json.dumps(body), headers)
     reply = connections.own.getresponse()
     text = reply.read()
+    took = time.monotonic() - began
     if label:
-        print(f"{label}: {time.monotonic() - began:.3f} s")
+        print(f"{label}: {took:.3f} s")
+    assert took < 10, (method, path, took)  # a few seconds, with room for a slow machine
     assert reply.status == status, (method, path, reply.status, text[:300])
     return json.loads(text) if text else None
 
@@ -79,11 +81,55 @@ def storm(name, is_trimmed):
         assert len(call("astronomer", "GET", "/candidates?limit=200")["items"]) == 200
         report(job, eighth_beam(5000, time_ms), label="dismissing 54,999 pulses")
 
+    events = call("astronomer", "GET", f"/recordings/{name}/events", label="listing two storms")
+    assert [event["pulses"] for event in events["items"]] == [54999, 50000]
     if is_trimmed:
         report(job, eighth_beam(5001, time_ms)[-1:], label="forgetting the weakest")
     for each in small + [job]:
         report(each, [], is_finished=True)
     assert call("astronomer", "GET", f"/recordings/{name}")["standing"] == "fully_searched"
+
+
+def fill(name, places, first=()):
+    """Searches a whole recording, and finds a pulse at each time, beam and trial."""
+    record(name, 1)
+    job = call("machine", "POST", "/claims", {"max_trials": 10**9}, 201)
+    report(job, list(first))
+    found = [{"time_ms": ms, "beam": beam, "trial": trial, "snr": 9} for ms, beam, trial in places]
+    for at in range(0, len(found), 5000):
+        report(job, found[at : at + 5000], is_finished=at + 5000 >= len(found))
+
+
+def judge(event, verdict, label):
+    body = {"verdict": verdict, "ends_follow_up": True}
+    return call("astronomer", "PUT", f"/events/{event['id']}/verdict", body, label=label)
+
+
+def one_large_event():
+    """50,000 pulses at one time are one event, beside interference, and take one verdict."""
+    noise = [{"time_ms": 1000, "beam": beam, "trial": 0, "snr": 8} for beam in range(20, 28)]
+    fill("large", [(1000, beam, trial) for beam in range(5) for trial in range(100, 10100)], noise)
+    [event] = call("astronomer", "GET", "/events", label="listing one large event")["items"]
+    peak = event["peak"]["pulse"]
+    assert (event["pulses"], peak["beam"], peak["trial"]) == (50000, 0, 100)
+    assert len(call("astronomer", "GET", f"/events/{event['id']}/candidates")["items"]) == 50
+    everything = {"bytes": 1000 * TERABYTE}
+    assert call("recorder", "POST", "/disk/room", everything)["erase"] == []
+    assert judge(event, "rejected", "rejecting 50,000 pulses")["pulses"] == 50000
+    assert call("recorder", "POST", "/disk/room", everything)["erase"] == ["large"]
+    call("recorder", "PUT", "/deletions/large/erased", status=204)
+
+
+def many_events():
+    """50,000 events at one time, and one that's in 50,000 beams."""
+    fill("lone", [(1000, n % 36, n * 51) for n in range(50000)])
+    fill("wide", [(n * 50, n, 0) for n in range(50000)])
+    page = call("astronomer", "GET", "/events?limit=200", label="listing 50,001 events")
+    assert [event["pulses"] for event in page["items"]] == [50000] + [1] * 199
+    assert len(page["items"][0]["beams"]) == 50000
+    assert len(call("astronomer", "GET", f"/events?from={page['next']}")["items"]) == 50
+    assert len(call("astronomer", "GET", "/recordings/lone/events?limit=200")["items"]) == 200
+    assert judge(page["items"][1], "rejected", "rejecting one of 50,000 events")["pulses"] == 1
 
 
 def record_and_claim(name):
@@ -108,6 +154,7 @@ def patchwork(name, claims):
 
 server = start()
 try:
+    one_large_event()
     name = "s" * 100
     storm(name, is_trimmed=False)
     storm("t" * 100, is_trimmed=True)
@@ -136,6 +183,7 @@ try:
         expiries += [each["claims"][0]["expires_at"] for each in shown]
     assert len(set(expiries)) == 1
 
+    many_events()
     patchwork("patchy", 1000)
     server.terminate()
     assert server.wait(30) == 0
