@@ -1,6 +1,5 @@
 // Tells local interference from a pulse in the sky. A source in the sky lights up a few neighboring
 // beams, while a transmitter near the telescope reaches many of them at once.
-import sorted
 import ./neighbors { Place, Reach }
 
 // A pulse is interference if it and its own neighbors are in at least `min_beams` different beams.
@@ -15,6 +14,8 @@ pub spec fn beams_around(sightings: [Sighting], place: Place, reach: Reach) -> S
     result.has(beam)
       == any other in sightings { other.beam == beam and reach.joins(other.place, place) }
   }
+
+  claim result.size() <= sightings.size
 
   SpecSet.of(sightings.filter(other => reach.joins(other.place, place)).map(other => other.beam))
 }
@@ -48,22 +49,18 @@ fn crowded(
       == ((old places).has(place) and beams_around(sightings, place, reach).size() >= needed)
   }
 
+  claim terminates
   decreases places.size
 
   if places.is_empty() or sightings.size < needed { return [] }
-  area = area_of(places)
-  counted =
-    Set.of(sightings.filter(seen => area.is_all_near(seen.place, reach)).map(seen => seen.beam))
-  if counted.size >= needed { return places }
+  (counted, rest) = area_of(places).sift(sightings, reach)
+  if counted >= needed { return places }
   if places.size == 1 { return [] }
-
-  rest =
-    sightings.filter(seen => area.is_partly_near(seen.place, reach) and not counted.has(seen.beam))
   (lower, upper) = halves(places, splits_time)
 
   // allow(deep-input): each call has half as many places.
-  crowded(lower, rest, reach, needed - counted.size, not splits_time)
-    + crowded(upper, rest, reach, needed - counted.size, not splits_time)
+  crowded(lower, rest, reach, needed - counted, not splits_time)
+    + crowded(upper, rest, reach, needed - counted, not splits_time)
 }
 
 // The times and trials between two corners.
@@ -76,6 +73,7 @@ spec fn Area.has(self, place: Place) -> Bool {
 fn area_of(places: [Place]) -> Area {
   require places.size > 0
   claim every place in places { result.has(place) }
+  claim if places.size == 1 { result.low == result.high }
 
   var low = places[0], high = places[0]
   for place in places {
@@ -84,6 +82,62 @@ fn area_of(places: [Place]) -> Area {
   }
 
   Area { low, high }
+}
+
+// Returns how many beams reach the whole area, and the other beams' sightings that reach some of
+// it.
+fn Area.sift(self, sightings: [Sighting], reach: Reach) -> (Size, List<Sighting>) {
+  claim every place: Place {
+    if @has(place) {
+      beams_around(sightings, place, reach).size()
+        == result.0 + beams_around(result.1, place, reach).size()
+    }
+  }
+
+  claim if @low == @high { result.1.is_empty() }
+
+  everywhere = sightings.filter(seen => @is_all_near(seen.place, reach))
+  counted = Set.of(everywhere.map(seen => seen.beam))
+  rest = sightings.filter(seen => @is_partly_near(seen.place, reach) and not counted.has(seen.beam))
+  prove every seen in sightings {
+    if @is_all_near(seen.place, reach) { counted.has(seen.beam) }
+  }
+
+  prove every beam in counted {
+    any seen in sightings { seen.beam == beam and @is_all_near(seen.place, reach) }
+  }
+
+  prove every place: Place {
+    if @has(place) {
+      beams_around(sightings, place, reach).size()
+        == counted.size + beams_around(rest, place, reach).size()
+    }
+  } by {
+    prove every seen in sightings {
+      if @is_all_near(seen.place, reach) { reach.joins(seen.place, place) }
+    }
+
+    prove every seen in sightings {
+      if reach.joins(seen.place, place) { @is_partly_near(seen.place, reach) }
+    }
+
+    prove every seen in sightings {
+      if reach.joins(seen.place, place) { counted.has(seen.beam) or rest.has(seen) }
+    }
+
+    sizes_add_up(beams_around(sightings, place, reach), counted, beams_around(rest, place, reach))
+  }
+
+  (counted.size, rest)
+}
+
+proof fn sizes_add_up(whole: SpecSet<Int>, first: Set<Int>, second: SpecSet<Int>) {
+  require every beam: Int { whole.has(beam) == (first.has(beam) or second.has(beam)) }
+  require every beam: Int { not (first.has(beam) and second.has(beam)) }
+  claim whole.size() == first.size + second.size()
+
+  pigeonhole(whole.keys(), beam => beam, first.keys() + second.keys())
+  pigeonhole(first.keys() + second.keys(), beam => beam, whole.keys())
 }
 
 fn Area.is_all_near(self, place: Place, reach: Reach) -> Bool {
@@ -103,11 +157,7 @@ fn halves(take places: List<Place>, by_time: Bool) -> (List<Place>, List<Place>)
     (old places).has(place) == (result.0.has(place) or result.1.has(place))
   }
 
-  middle = places.size / 2
-  sorted.select_nth(edit places, middle, (a, b) => {
-    if by_time { a.time_ms < b.time_ms } else { a.trial < b.trial }
-  })
-
-  upper = places.split_off(middle)
+  places.sort_by_int(place => if by_time { place.time_ms } else { place.trial })
+  upper = places.split_off(places.size / 2)
   (places, upper)
 }

@@ -286,12 +286,43 @@ pub fn judge_event(
   ends_follow_up: Bool,
   reach: Reach,
 ) -> Event {
+  claim if fails { identical(state, old state) }
+
+  // Exactly the candidates of the event with that id get the verdict.
+  claim if succeeds {
+    any events.find(_, _, _) returned event {
+      event.id() == id and event.is_in(old state) and every each: Text {
+        if event.has(each) {
+          is_judged(old state, state, each, status, tx)
+        } else {
+          identical(state.candidates.row(each), (old state).candidates.row(each))
+        }
+      }
+    }
+  }
+
+  // A second look ends only when an astronomer says that they mean to end it.
+  claim every each: Text {
+    if (old state).candidates.row(each)?.status == :follow_up {
+      state.candidates.row(each)?.status == :follow_up
+        or (ends_follow_up and access.is_by_astronomer(tx))
+    }
+  }
+
   access.require_astronomer(tx)
   event = events.find(state, id, reach)
 
   // They all have the peak's recording and status, so what's allowed for it is allowed for each.
   check_verdict(state, event.peak_in(state), status, ends_follow_up)
-  for member in event.members {
+  for at, member in event.members {
+    invariant every each: Text {
+      if any i in 0..at { event.members[i].id == each } {
+        is_judged(old state, state, each, status, tx)
+      } else {
+        identical(state.candidates.row(each), (old state).candidates.row(each))
+      }
+    }
+
     _ = state.candidates.update(member.id, candidate => {
       candidate.status = status
       candidate.judged_by = tx.user_id
@@ -300,6 +331,14 @@ pub fn judge_event(
 
   state.refresh_protection(event.recording)
   events.holding(state, event.peak().id, reach) else panic("a judged candidate is saved")
+}
+
+spec fn is_judged(before: State, after: State, id: Str, status: Status, tx: Tx) -> Bool {
+  before.candidates.row(id) is some(was)
+    and after.candidates.row(id) is some(now)
+    and now.status == status
+    and now.judged_by == tx.user_id
+    and identical(now, Candidate { ..was, status, judged_by: now.judged_by })
 }
 
 // Fails if the candidate can't be given this status.
