@@ -1,7 +1,11 @@
 # Notes
 
 ## Open questions
-None.
+- **Does "a few seconds" have to hold when hundreds of recordings are all at their limits?** The
+  limits are for one recording, but `GET /events` covers them all, and a page may have to group every
+  pulse with its status. That takes about 0.7 s a million: 1.4 s for 40 full recordings, and more than
+  a few seconds past 100 or so. Storing the events would mend that, but a trial of it made a start four
+  times as slow, and let a `rejected` use the store's reserve.
 
 ## What must always hold
 1. A recording is never released for deletion while a machine has a claim on it.
@@ -49,6 +53,9 @@ None.
   new pulse is refused whole, so its trials stay pending.
 - A recording keeps its 50,000 strongest dismissed pulses, and those that its latest report dismissed.
   The rest are forgotten, so they can't be overruled, and no longer count against other pulses.
+- A verdict on an event isn't held to those two limits, any more than one on a candidate is. Judged
+  events can go on merging, and changing the verdict on one of more than about 200,000 pulses may get
+  413, and then changes nothing.
 - A recording that would overfill the disk is refused, and a name is never used twice.
 - A second `follow_up` takes over the first, so a refusal names the astronomer who gave the latest.
   For an event, it names the one who kept the peak.

@@ -127,11 +127,12 @@ of `free`, `released` and `partly_searched` in the reply's `disk`.
   `expires_at`, are only tested.
 - A trial becomes searched only by a request from the machine that holds it, and then stays searched.
   That the request has to be a report with `is_finished` is only tested.
-- A pulse is dismissed only if `INTERFERENCE_BEAMS` different beams saw one within the window in the
-  same recording. Only an astronomer gives or changes a verdict. A saved pulse never changes, and is
-  forgotten only if it was dismissed, and its recording has been erased or has over 50,000 dismissed
-  pulses. Until it's erased, no change forgets more than it has over that limit. That the weakest are
-  the ones to go, and that they do go, is only tested.
+- A pulse is dismissed only if it and its own neighbors are in `INTERFERENCE_BEAMS` different beams.
+  So interference that's more than `NEAR_TRIALS` away never gets it dismissed.
+- Only an astronomer gives or changes a verdict. A saved pulse never changes, and is forgotten only
+  if it was dismissed, and its recording has been erased or has over 50,000 dismissed pulses. Until
+  it's erased, no change forgets more than it has over that limit. That the weakest are the ones to
+  go, and that they do go, is only tested.
 
 These proofs start from an empty store, and take the store's own code on trust. They're about what's
 saved, so a server that refused every request would meet them too. Tests show that this one doesn't.
@@ -150,10 +151,17 @@ saved, so a server that refused every request would meet them too. Tests show th
   age, the order of the partly searched ones, and releasing what was chosen, are only tested.
 - Saving a report's pulses drops none but repeats. However many pulses a recording has, it's too full
   for more only if a candidate already protects it.
-- Dismissal takes every unresolved pulse of a recording that enough beams saw, whichever reports they
-  came in. That each report leads to saving and dismissal is only tested.
-- Giving a verdict ends a `follow_up` only for that candidate, and only if an astronomer passed
-  `ends_follow_up`. Reading that from the request, and the 409, are only tested.
+- Dismissal takes every unresolved pulse of a recording that, with its neighbors, is in enough beams,
+  whichever reports they came in. That each report leads to saving and dismissal is only tested.
+- Grouping a recording's candidates of one status puts each of them in exactly one event, along with
+  its neighbors of that status. Two pulses get the same label only if a chain of neighbors joins them.
+  That each label makes an event of its own, what an event shows, and the lists' order and paging are
+  only tested.
+- A verdict on an event gives that verdict and astronomer to exactly the candidates of an event that
+  has that id now, or fails and changes nothing. That an id stands for only one set of candidates in
+  one status rests on SHA-256, and is only tested. So are that a current id is accepted, and the reply.
+- Giving a verdict ends a `follow_up` only for that candidate or event, and only if an astronomer
+  passed `ends_follow_up`. Reading that from the request, and the 409, are only tested.
 - A report with pulses never asks for the store's reserve. The store also lends that unasked to a
   change that removes rows. That a report which would forget pulses is refused once the disk is full
   is only tested, and NOTES.md has the one exception.
@@ -166,9 +174,11 @@ that the proofs don't expect. Dismissing and forgetting pulses have their proofs
 signing in and who may call what, reading the settings, the disk's arithmetic, the requests' and
 replies' JSON, races, and recovery from crashes and disk faults. So is the use of the store's reserve
 when the service's own disk is full. Its use when memory is full has no test. Generated nights,
-with outages, failing claims and bursts that arrive in parts, are compared with a plain model, and
-test/largest.py sends the built server its largest requests.
+with outages, failing claims and bursts that arrive in parts, are compared with a plain model. So are
+events and their ids, through reports, verdicts and changes of settings. test/largest.py sends the
+built server its largest requests.
 
-The slowest request, a report that dismisses 55,000 pulses, holds up other writes for about a second
-and a half. Each thousand gaps that failed claims have left in a recording add about 2 ms to its
-requests.
+A report that dismisses 55,000 pulses holds up other writes for about a second and a half, and a
+verdict on an event of that size for about as long. `GET /events` takes about 35 ms for each recording
+of 50,000 pulses that it has to group, and holds up nothing. Each thousand gaps that failed claims have
+left in a recording add about 2 ms to its requests.
