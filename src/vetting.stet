@@ -309,6 +309,8 @@ pub fn judge_event(
     }
   }
 
+  claim if succeeds and promises.is_valid(old state) { promises.is_valid(state) }
+
   access.require_astronomer(tx)
   event = events.find(state, id, reach)
 
@@ -327,6 +329,18 @@ pub fn judge_event(
       candidate.status = status
       candidate.judged_by = tx.user_id
     })
+  }
+
+  // No other recording gains or loses a protector.
+  prove every name: Text {
+    if name != event.recording {
+      promises.holds_candidate(state, name) == promises.holds_candidate(old state, name)
+    }
+  }
+
+  // A verdict that doesn't protect can't give this one a protector.
+  prove if not status.protects and promises.holds_candidate(state, event.recording) {
+    promises.holds_candidate(old state, event.recording)
   }
 
   state.refresh_protection(event.recording)
