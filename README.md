@@ -155,11 +155,12 @@ saved, so a server that refused every request would meet them too. Tests show th
   whichever reports they came in. That each report leads to saving and dismissal is only tested.
 - Grouping a recording's candidates of one status puts each of them in exactly one event, along with
   its neighbors of that status. Two pulses get the same label only if a chain of neighbors joins them.
-  That each label makes an event of its own, what an event shows, and the lists' order and paging are
-  only tested.
-- A verdict on an event gives that verdict and astronomer to exactly the candidates of an event that
-  has that id now, or fails and changes nothing. That an id stands for only one set of candidates in
-  one status rests on SHA-256, and is only tested. So are that a current id is accepted, and the reply.
+  That each label makes an event of its own, passing on the settings, what an event shows, and the
+  lists' order and paging are only tested.
+- A verdict on an event gives that verdict and astronomer to exactly the candidates that were found
+  for it, whose ids and status hash to the id that was sent, or else fails and changes nothing. That
+  those are a whole event, that no others give that id (which rests on SHA-256), that a current id is
+  accepted, and the reply, are only tested.
 - Giving a verdict ends a `follow_up` only for that candidate or event, and only if an astronomer
   passed `ends_follow_up`. Reading that from the request, and the 409, are only tested.
 - A report with pulses never asks for the store's reserve. The store also lends that unasked to a

@@ -99,28 +99,14 @@ fn Area.sift(self, sightings: [Sighting], reach: Reach) -> (Size, List<Sighting>
   everywhere = sightings.filter(seen => @is_all_near(seen.place, reach))
   counted = Set.of(everywhere.map(seen => seen.beam))
   rest = sightings.filter(seen => @is_partly_near(seen.place, reach) and not counted.has(seen.beam))
-  prove every seen in sightings {
-    if @is_all_near(seen.place, reach) { counted.has(seen.beam) }
-  }
 
-  prove every beam in counted {
-    any seen in sightings { seen.beam == beam and @is_all_near(seen.place, reach) }
-  }
-
+  // Each beam that reaches a place has been counted or is in the rest, and never both.
   prove every place: Place {
     if @has(place) {
       beams_around(sightings, place, reach).size()
         == counted.size + beams_around(rest, place, reach).size()
     }
   } by {
-    prove every seen in sightings {
-      if @is_all_near(seen.place, reach) { reach.joins(seen.place, place) }
-    }
-
-    prove every seen in sightings {
-      if reach.joins(seen.place, place) { @is_partly_near(seen.place, reach) }
-    }
-
     prove every seen in sightings {
       if reach.joins(seen.place, place) { counted.has(seen.beam) or rest.has(seen) }
     }

@@ -86,6 +86,8 @@ pub fn Reach.label_chains(self, places: [Place]) -> List<Size> {
     above = nearest_above(latest, place.trial)?.value
     if below is some(other) and @joins(place, places[other]) { _ = chains.union(at, other) }
     if above is some(other) and @joins(place, places[other]) { _ = chains.union(at, other) }
+
+    // An earlier neighbor is also a neighbor of the nearest place on its side, so it's joined too.
     prove every i in 0..at {
       if @joins(places[i], place) { chains.smallest_in_set(i) == chains.smallest_in_set(at) }
     } by {

@@ -248,8 +248,9 @@ proof fn sees_same_beams(
     }
   }
 
+  // The two sets have the same beams.
   prove every beam: Int { seen.has(beam) == near.has(beam) }
-  pigeonhole(near.keys(), beam => beam, seen.keys())
+  pigeonhole(near.keys(), beam => beam, seen.keys())  // So each fits in the other.
   pigeonhole(seen.keys(), beam => beam, near.keys())  // So neither set is the larger.
 }
 
