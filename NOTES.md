@@ -1,15 +1,16 @@
 # Notes
 
 ## Open questions
-- **Does "a few seconds" have to hold when hundreds of recordings are all at their limits?** The
-  limits are for one recording, but `GET /events` covers them all, and a page may have to group every
-  pulse with its status. That takes about 0.7 s a million: 1.4 s for 40 full recordings, and more than
-  a few seconds past 100 or so. Storing the events would mend that, but a trial of it made a start four
-  times as slow, and let a `rejected` use the store's reserve.
+- **Should a burst that's sent after its recording's release be kept somewhere?** Once a claim lapses,
+  its recording can be released before the machine sends its pulses. Saving them would break rule 2,
+  and release is final, so the request gets 409 `released` and no astronomer sees the burst. A status
+  that shows such a pulse but protects nothing would mend that, and so would holding a recording for a
+  while after a lapse.
 
 ## What must always hold
 1. A recording is never released for deletion while a machine has a claim on it.
-2. A recording is never released for deletion while it holds an unresolved candidate.
+2. A recording is never released for deletion while it holds an unresolved candidate, and a released
+   one never gains one.
 3. No search is given up while a fully searched recording could go instead.
 4. A recording's searched, pending and abandoned ranges cover the requested range exactly, without
    overlap.
@@ -31,6 +32,9 @@
 17. Every candidate is in exactly one event, whatever order the reports came in.
 18. A verdict on an event changes exactly the candidates that the event had when the astronomer was
     shown it, or changes nothing.
+19. A pulse that's sent without a claim counts exactly as one from a report does. So what these notes
+    say of a report's pulses holds for it too.
+20. Sending pulses without a claim never changes which trials are searched, or any machine's claim.
 
 ## Other rules
 - A claim lapses within seconds of its `expires_at`. A report that arrives before then still counts.
@@ -65,6 +69,9 @@
 - Release is final. After it, a verdict can no longer be `follow_up`.
 - When a recording is erased, the pulses that were dismissed as interference are forgotten. Its
   verdicts and its deletion record are kept for good.
+- Interference that's sent for an erased recording counts in `saved`, and is forgotten at once.
+- Pulses that are sent without a claim get `not_requested` before `too_many_pulses` or `released`, and
+  any of those before 507.
 - When the service's own disk or memory is full, writes get 507. Releases, erasures, lapses,
   renewals with no pulses and `follow_up` verdicts go on while the store's small reserve lasts. So
   does saving the time that a start gives claims. Keeping claims comes first: a few hundred renewals
