@@ -1,4 +1,4 @@
-// The routes by which machines take searches and report on them.
+// The routes by which machines take searches and hand in what they find.
 import error
 import json { Json }
 import server/http { Created, Reply, Request, Response, SignedIn }
@@ -17,6 +17,7 @@ pub fn add_routes(edit router: http.Router<Text>) {
   router.write("POST /claims", hand_out)
   router.with(http.Options { max_body: 1 << 20, cpu: 10s }, group => {
     group.write("POST /recordings/:name/claims/:id/report", report)
+    group.write("POST /recordings/:name/pulses", take_pulses)
   })
 
   router.write("DELETE /recordings/:name/claims/:id", give_back)
@@ -69,9 +70,23 @@ fn report(machine: Machine, request: Request, name: Str, id: Str, sent: Report) 
     expires_at = if sent.is_finished { none } else { some(tx.now + chosen.claim_time) }
     if expires_at is some(later) { recording.renew(held, later) } else { recording.finish(held) }
     state.recordings.put(name, recording)
-    vetting.add_pulses(edit state, edit tx, name, held.range, sent.pulses, chosen.interference)
+    _ = vetting.add_pulses(edit state, edit tx, name, held.range, sent.pulses, chosen.interference)
     if no_room is some(refusal) { fail refusal }  // Only now, so that any other answer comes first.
     http.json_of(200, Receipt { expires_at })
+  })
+}
+
+data Found is Json { pulses: Pulses }
+data Taken is Json { saved: Int }
+
+// This needs no claim, so a machine that has lost its own can still hand in what it found.
+fn take_pulses(machine: Machine, request: Request, name: Str, sent: Found) -> Response {
+  no_room = if sent.pulses.is_empty() { none } else { check_room(machine, name) }
+  database.write(request, machine.caller, (state, tx) => {
+    rule = policy.current().interference
+    saved = vetting.add_unclaimed_pulses(edit state, edit tx, name, sent.pulses, rule)
+    if no_room is some(refusal) { fail refusal }
+    http.json_of(200, Taken { saved })
   })
 }
 

@@ -4,7 +4,7 @@ import server/access_test { Customer }
 import server/request_search
 import server/scenarios { Reply, TestClient, kill, set_disk_fault, start }
 import ./scenes {
-  Job, astronomer, burst, candidate_ids, column, decide, decide_event, event_ids, machine,
+  Job, astronomer, burst, candidate_ids, column, decide, decide_event, event_ids, hand_in, machine,
   ranges_at, record, recorder, sighting, statuses, take_job, to_erase, trials_of, try_erased,
   try_room, with_server,
 }
@@ -56,6 +56,7 @@ fn set_up_team(name: Str) -> Customer {
   take_job().finish()
   record("{name}-open", bytes: 10, trials: 8)
   expect take_job().report(is_finished: false).status() == 200
+  expect hand_in("{name}-open", [sighting(0)]) == 1
 
   Customer {
     people: [astronomer(), recorder(), machine()],
@@ -66,6 +67,7 @@ fn set_up_team(name: Str) -> Customer {
       (machine(), "PUT /events/*"),
       (machine(), "PUT /deletions/*"),
       (recorder(), "POST /claims"),
+      (recorder(), "POST /recordings/:name/pulses"),
       (recorder(), "PUT /candidates/*"),
       (recorder(), "PUT /events/*"),
       (astronomer(), "POST /*"),

@@ -88,6 +88,18 @@ pub fn Job.send(self, pulses: [Pulse]) {
 
 pub fn Job.give_back(self) { expect @machine.delete(@path).status() == 204 }
 
+// Sends pulses by the route that needs no claim.
+pub fn try_pulses(name: Str, pulses: [Pulse], by: TestClient = machine()) -> Reply {
+  by.post("/recordings/{name}/pulses", json.object().put("pulses", pulses).finish())
+}
+
+// Returns how many of the pulses were saved.
+pub fn hand_in(name: Str, pulses: [Pulse], by: TestClient = machine()) -> Int {
+  reply = try_pulses(name, pulses, by)
+  expect reply.status() == 200
+  reply.int_at("saved")
+}
+
 pub fn sighting(time_ms: Int, beam: Int = 0, trial: Int = 0, snr: F64 = 9.5) -> Pulse {
   Pulse { time_ms, beam, trial, snr }
 }

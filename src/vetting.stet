@@ -10,8 +10,33 @@ import ./neighbors { Reach }
 import ./promises { beams_near, forgotten }
 import ./state { State }
 
-// Saves the pulses that were found in `claimed`. One that's already known is left as it is, since
-// a range is searched again when its claim lapses.
+// Saves pulses from any of the recording's requested trials, whoever has claimed or searched them.
+// Returns how many were new. If it fails, the caller has to discard the change.
+pub fn add_unclaimed_pulses(
+  edit state: State,
+  edit tx: Tx,
+  name: Str,
+  pulses: [Pulse],
+  rule: interference.Rule,
+) -> Int {
+  recording = error.found(state.recordings.get(name))
+  requested = recording.coverage.requested
+  for pulse in pulses {
+    error.check(requested.has(pulse.trial), "trial {pulse.trial} wasn't requested", "not_requested")
+  }
+
+  saved = add_pulses(edit state, edit tx, name, requested, pulses, rule)
+
+  // Release is final, so nothing could protect it now. Only dismissal shows whether a pulse would.
+  if recording.deletion is not none and state.protecting_candidates(name) > 0 {
+    fail error.conflict("it has been released for deletion", "released")
+  }
+
+  saved
+}
+
+// Saves the pulses that were found in `claimed`, and returns how many were new. One that's already
+// known is left as it is, since a range is searched again when its claim lapses.
 pub fn add_pulses(
   edit state: State,
   edit tx: Tx,
@@ -19,7 +44,7 @@ pub fn add_pulses(
   claimed: Range,
   pulses: [Pulse],
   rule: interference.Rule,
-) {
+) -> Int {
   claim if succeeds {
     every id: Text {
       is_vetted((old state).candidates.row(id), state.candidates.row(id), name)
@@ -52,9 +77,10 @@ pub fn add_pulses(
     promises.is_valid(state)
   }
 
-  if pulses.is_empty() { return }
+  if pulses.is_empty() { return 0 }
   is_full = state.protecting_candidates(name) >= max_protecting
   surplus = state.dismissed_pulses(name) - max_dismissed
+  var saved = 0
   for at, pulse in pulses {
     invariant every id: Text {
       if state.candidates.row(id)?.status == :interference {
@@ -79,6 +105,8 @@ pub fn add_pulses(
       pulse,
       reported_by: tx.user_id,
     })
+
+    saved += 1
   }
 
   // Forgetting comes first, so that the pulses behind each new dismissal are there to be seen.
@@ -92,6 +120,8 @@ pub fn add_pulses(
     id => id,
     forgotten(added, trimmed, name).keys(),
   )
+
+  saved
 }
 
 spec fn has_pulse(state: State, name: Str, pulse: Pulse) -> Bool {
