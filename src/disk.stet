@@ -125,8 +125,15 @@ pub fn confirm_erased(edit state: State, name: Str, now: Moment) {
   if deletion.erased_at is not none { return }
   recording.deletion = Deletion { ..deletion, erased_at: now }
   state.recordings.put(name, recording)
+  forget_interference(edit state, name)
+}
 
-  // Interference is most of what's reported, and would fill the memory if it were kept for good.
+// Interference is most of what's reported, and would fill the memory if it were kept for good. So
+// an erased recording keeps none.
+pub fn forget_interference(edit state: State, name: Str) {
+  claim identical(state.recordings, (old state).recordings)
+  claim every id: Text { is_kept_or_forgotten(old state, state, id, name) }
+
   for id in state.candidates.all_with_key(it => it.dismissed, name).keys() {
     invariant every each: Text { is_kept_or_forgotten(old state, state, each, name) }
 

@@ -158,3 +158,17 @@ test "a released recording takes pulses that are dismissed" {
     expect statuses("a") == List<Text>.filled(9, "interference") and standing() == "released"
   })
 }
+
+test "an erased recording keeps no interference, whether that's handed in before or after" {
+  with_recording(() => {
+    expect hand_in("a", [sighting(1000, 17, 400)]) == 1
+    decide(candidate_ids("a")[0], "archived")
+    expect to_erase(1000) == ["a"]
+
+    is_erased_first = each(false, true)
+    if is_erased_first { expect try_erased("a").status() == 204 }
+    expect hand_in("a", burst(1000, beams: 7, trial: 400)) == 7
+    if not is_erased_first { expect try_erased("a").status() == 204 }
+    expect statuses("a") == ["archived"]
+  })
+}

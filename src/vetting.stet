@@ -4,6 +4,7 @@ import server/saved_state { Tx }
 import ./access
 import ./candidate { Candidate, Pulse, Status, max_dismissed, max_protecting }
 import ./coverage { Range }
+import ./disk
 import ./events { Event }
 import ./interference { Sighting }
 import ./neighbors { Reach }
@@ -32,6 +33,7 @@ pub fn add_unclaimed_pulses(
     fail error.conflict("it has been released for deletion", "released")
   }
 
+  if recording.deletion?.erased_at is not none { disk.forget_interference(edit state, name) }
   saved
 }
 
