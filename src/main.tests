@@ -6,7 +6,7 @@ import server/scenarios { Reply, TestClient, kill, set_disk_fault, start }
 import ./scenes {
   Job, astronomer, burst, candidate_ids, column, decide, decide_event, event_ids, hand_in, machine,
   ranges_at, record, recorder, sighting, statuses, take_job, to_erase, trials_of, try_erased,
-  try_room, with_server,
+  try_pulses, try_room, with_server,
 }
 
 with scenarios
@@ -23,6 +23,20 @@ test "whatever fails, trials are never searched without their pulses, and a retr
 
     job.finish([sighting(0)])
     expect trials_of("a") == "0-100 |  | " and statuses("a") == ["unresolved"]
+  })
+}
+
+test "whatever fails, pulses that are handed in are saved together, and a retry counts them once" {
+  with_server(() => {
+    record("a")
+    sender = machine().with_header("idempotency-key", "pulses")
+    pulses = [sighting(0), sighting(900)]
+    first = simulate(() => try_pulses("a", pulses, sender))
+
+    saved = statuses("a").size
+    expect saved == 2 or (saved == 0 and first.end is not :status(200))
+    expect hand_in("a", pulses, sender) == 2
+    expect statuses("a") == ["unresolved", "unresolved"] and trials_of("a") == " | 0-100 | "
   })
 }
 

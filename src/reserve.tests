@@ -2,9 +2,9 @@
 import server/scenarios { main_host, power_loss, start, wait }
 import ./candidate { Pulse }
 import ./scenes {
-  Job, astronomer, burst, candidate_ids, column, decide, decide_event, event_ids, machine,
+  Job, astronomer, burst, candidate_ids, column, decide, decide_event, event_ids, hand_in, machine,
   ranges_at, record, refusal, report_storm, sighting, statuses, take_job, to_erase, trials_of,
-  try_claim, try_erased, try_event_verdict, try_recording, try_verdict, with_server,
+  try_claim, try_erased, try_event_verdict, try_pulses, try_recording, try_verdict, with_server,
 }
 
 with scenarios
@@ -127,6 +127,21 @@ test "a report with pulses doesn't use the reserve, whether or not it finishes i
   })
 }
 
+test "pulses that are handed in don't use the reserve, and any other refusal comes first" {
+  with_server(() => {
+    record("erased", bytes: 900)
+    expect to_erase(1000) == ["erased"] and try_erased("erased").status() == 204
+    record("a", bytes: 900)
+    use_up_space()
+
+    expect refusal(try_pulses("a", each([sighting(0)], burst(0)))) == "507 full"
+    expect refusal(try_pulses("erased", burst(0))) == "507 full"
+    expect refusal(try_pulses("erased", [sighting(0)])) == "409 released"
+    expect refusal(try_pulses("a", [sighting(0, trial: 100)])) == "400 not_requested"
+    expect hand_in("a", []) == 0 and statuses("a").is_empty()
+  })
+}
+
 test "pulses don't use the reserve even if their report forgets more than it adds" {
   set_time_limit(120s)
   with_server(() => {
@@ -147,6 +162,8 @@ test "pulses don't use the reserve even if their report forgets more than it add
       for is_finished in [false, true] {
         expect refusal(job.report(pulses, is_finished)) == "507 full"
       }
+
+      expect refusal(try_pulses("a", pulses)) == "507 full"
     }
 
     expect column("/candidates", "id").is_empty()

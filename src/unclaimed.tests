@@ -1,9 +1,10 @@
 // A machine can hand in pulses without a claim. They count as a report's do, and search nothing.
+import tasks
 import server/scenarios { kill, start, wait }
 import ./scenes {
   astronomer, burst, candidate_ids, column, decide, decide_event, event_ids, hand_in, machine,
   ranges_at, record, recorder, refusal, sighting, statuses, take_job, to_erase, trials_of,
-  try_erased, try_event_verdict, try_pulses, with_server,
+  try_erased, try_event_verdict, try_pulses, try_room, with_server,
 }
 
 with scenarios
@@ -170,5 +171,38 @@ test "an erased recording keeps no interference, whether that's handed in before
     expect hand_in("a", burst(1000, beams: 7, trial: 400)) == 7
     if not is_erased_first { expect try_erased("a").status() == 204 }
     expect statuses("a") == ["archived"]
+  })
+}
+
+test "machines that hand in parts of one burst at once have each pulse counted once" {
+  with_recording(() => {
+    saved = simulate(only: [], () => {
+      tasks.map_index(
+        2,
+        i => hand_in("a", burst(1000, 3 * i, beams: 5, trial: 400), machine(1 + i)),
+      )
+    })
+
+    expect saved.sorted() == [3, 5]
+    expect statuses("a") == List<Text>.filled(8, "interference")
+  })
+}
+
+test "a burst that races a release either keeps its recording or is refused" {
+  with_recording(() => {
+    replies = simulate(only: [], () => {
+      tasks.map_index(2, i => if i == 0 {
+        try_pulses("a", [sighting(0, 0, 400)])
+      } else {
+        try_room(1000)
+      })
+    })
+
+    if replies[0].status() == 200 {
+      expect standing() == "protected" and replies[1].int_at("erase.size") == 0
+    } else {
+      expect refusal(replies[0]) == "409 released"
+      expect standing() == "released" and statuses("a").is_empty()
+    }
   })
 }
