@@ -3,8 +3,8 @@
 import server/scenarios { kill, move_clock, start, wait }
 import ./candidate { Pulse }
 import ./scenes {
-  Job, astronomer, burst, candidate_ids, column, machine, ranges_at, sighting, take_job, to_erase,
-  trials_of, try_erased, try_recording, try_verdict, with_server,
+  Job, astronomer, burst, candidate_ids, column, machine, ranges_at, refusal, sighting, take_job,
+  to_erase, trials_of, try_erased, try_pulses, try_recording, try_verdict, with_server,
 }
 
 with scenarios
@@ -24,6 +24,7 @@ type Step =
   | search(Few, Find)
   | report(Few, Glimpse)
   | finish(Few, Find)
+  | hand_in(Few, Few, Find)
   | give_back(Few)
   | idle
   | lapse
@@ -128,17 +129,19 @@ fn Night.start(edit self, size: Few) -> Bool {
   true
 }
 
-fn Night.report(edit self, job: Job, find: Find, is_finished: Bool) {
+fn Night.pulses(edit self, find: Find, trial: Int) -> List<Pulse> {
   @reports += 1  // A lone pulse or a whole burst has a second to itself.
-  trial = number(job.trials.cut('-').0)
-  pulses: List<Pulse> = match find {
+  match find {
     :nothing => []
     :interference => burst(@reports * 1000, trial: trial)
     :sky_pulse => [sighting(@reports * 1000, trial: trial)]
     :glimpse(Glimpse { time, place }) =>
       burst([0, 0, 50, 51, 100, 101][time], [0, 4, 0, 4, 3, 8][place], beams: 4, trial: trial)
   }
+}
 
+fn Night.report(edit self, job: Job, find: Find, is_finished: Bool) {
+  pulses = @pulses(find, number(job.trials.cut('-').0))
   expect job.report(pulses, is_finished).status() == 200
   @files[number(job.recording)].see(pulses)
   @compare_candidates(job.recording)
@@ -146,6 +149,25 @@ fn Night.report(edit self, job: Job, find: Find, is_finished: Bool) {
 }
 
 fn Night.finish(edit self, job: Job, find: Find) { @report(job, find, is_finished: true) }
+
+// This changes no mark, job or `failed_to`, and a quiet job stays quiet.
+fn Night.hand_in(edit self, name: Int, trial: Int, find: Find) {
+  pulses = @pulses(find, trial)
+  reply = try_pulses("{name}", pulses, machine(1 + @reports % 2))
+  var file = copy @files[name]
+  file.see(pulses)
+  if pulses.any(pulse => pulse.trial >= file.marks.size) {
+    expect refusal(reply) == "400 not_requested"
+  } else if file.is_released and file.seen.any(each => each.status == "unresolved") {
+    expect refusal(reply) == "409 released"
+  } else {
+    expect reply.int_at("saved") == file.seen.size - @files[name].seen.size
+    if file.is_erased { file.seen.retain(each => each.status != "interference") }
+    @files[name] = file
+  }
+
+  @compare_candidates("{name}")
+}
 
 fn Night.compare_candidates(self, name: Str) {
   expect column("/recordings/{name}/candidates?limit=200", "status")
@@ -228,6 +250,9 @@ fn Night.step(edit self, step: Step) {
       @report(@jobs[which % @jobs.size], :glimpse(glimpse), is_finished: false)
     }
     :finish(which, find) => if @jobs.size > 0 { @finish(@jobs.remove(which % @jobs.size), find) }
+    :hand_in(which, trial, find) => if @files.size > 0 {
+      @hand_in(which % @files.size, trial, find)
+    }
     :give_back(which) => if @jobs.size > 0 {
       job = @jobs.remove(which % @jobs.size)
       job.give_back()
@@ -295,6 +320,24 @@ test "bursts that arrive in parts agree with the model" (glimpses: Glimpses, ver
   }
 
   run_night(steps + List<Step>.filled(3, :finish(0, :nothing)) + [:ask_room(5)])
+}
+
+type Finds = List<(Few, Find)> where 1 <= it.size <= 4
+
+// Few ordinary nights hand in pulses at each stage of one recording's life.
+test "pulses that are handed in at any stage agree with the model" (finds: Finds) {
+  set_time_limit(120s)
+  var steps: List<Step> = [:add(5, 4)]
+  stages: List<Step> = [:start_job(1), :idle, :idle, :judge(0, :reject), :ask_room(5), :erase(0)]
+  first = each(0..stages.size)
+  for at, stage in stages {
+    steps.push(stage)
+    if at >= first {
+      steps.extend(finds.map(((trial, find)) => Step.hand_in(0, trial, find)))
+    }
+  }
+
+  run_night(steps)
 }
 
 type Turn = finish | give_back | renew_and_idle | outage
