@@ -52,6 +52,10 @@ def report(job, pulses, is_finished=False, **expected):
     call("machine", "POST", path, {"pulses": pulses, "is_finished": is_finished}, **expected)
 
 
+def hand_in(name, pulses, **expected):
+    return call("machine", "POST", f"/recordings/{name}/pulses", {"pulses": pulses}, **expected)
+
+
 def pulses(first, count, beams, time_ms=10**12):
     return [
         {"time_ms": time_ms, "beam": 65535 - n % beams, "trial": 10**9 - 1 - n, "snr": 100 / 7}
@@ -88,6 +92,38 @@ def storm(name, is_trimmed):
     for each in small + [job]:
         report(each, [], is_finished=True)
     assert call("astronomer", "GET", f"/recordings/{name}")["standing"] == "fully_searched"
+
+
+def unclaimed_storm(name):
+    """The same storms with no claim, and then more pulses after the release and the erasure."""
+    record(name, 1)
+    hand_in(name, pulses(0, 5001, 7), status=400)
+    for time_ms in (10**12, 10**12 - 1000):
+        for first in range(0, 49999, 5000):
+            found = pulses(first, min(5000, 49999 - first), 7, time_ms)
+            label = "handing in a full list" if first == 40000 else None
+            assert hand_in(name, found, label=label)["saved"] == len(found)
+        label = "handing in what dismisses 54,999 pulses"
+        assert hand_in(name, eighth_beam(5000, time_ms), label=label)["saved"] == 5000
+
+    assert call("recorder", "POST", "/disk/room", {"bytes": 1000 * TERABYTE})["erase"] == [name]
+    late = hand_in(name, pulses(0, 5000, 7, 0), status=409, label="refusing a late list")
+    assert late["error"] == "released"
+    call("recorder", "PUT", f"/deletions/{name}/erased", status=204)
+    assert hand_in(name, pulses(0, 5000, 8, 0))["saved"] == 5000
+    assert call("astronomer", "GET", f"/recordings/{name}/candidates")["items"] == []
+
+
+def unclaimed_to_the_limit(name):
+    """50,000 pulses with no claim, after which only repeats are taken."""
+    record(name, 1)
+    found = [{"time_ms": 10 * n, "beam": 1, "trial": 500, "snr": 9} for n in range(50000)]
+    for at in range(0, len(found), 5000):
+        label = "handing in the last of 50,000" if at == 45000 else None
+        assert hand_in(name, found[at : at + 5000], label=label)["saved"] == 5000
+    extra = {"time_ms": 5, "beam": 2, "trial": 500, "snr": 9}
+    assert hand_in(name, [extra], status=409)["error"] == "too_many_pulses"
+    assert hand_in(name, found[:1])["saved"] == 0
 
 
 def fill(name, places, first=()):
@@ -155,6 +191,7 @@ def patchwork(name, claims):
 server = start()
 try:
     one_large_event()
+    unclaimed_storm("u" * 100)
     name = "s" * 100
     storm(name, is_trimmed=False)
     storm("t" * 100, is_trimmed=True)
@@ -185,6 +222,7 @@ try:
 
     many_events()
     patchwork("patchy", 1000)
+    unclaimed_to_the_limit("unclaimed")
     server.terminate()
     assert server.wait(30) == 0
 finally:
