@@ -83,6 +83,8 @@ data Taken is Json { saved: Int }
 fn take_pulses(machine: Machine, request: Request, name: Str, sent: Found) -> Response {
   no_room = if sent.pulses.is_empty() { none } else { check_room(machine, name) }
   database.write(request, machine.caller, (state, tx) => {
+    claim Tx.allow_when_full never called
+
     rule = policy.current().interference
     saved = vetting.add_unclaimed_pulses(edit state, edit tx, name, sent.pulses, rule)
     if no_room is some(refusal) { fail refusal }

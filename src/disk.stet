@@ -133,9 +133,16 @@ pub fn confirm_erased(edit state: State, name: Str, now: Moment) {
 pub fn forget_interference(edit state: State, name: Str) {
   claim identical(state.recordings, (old state).recordings)
   claim every id: Text { is_kept_or_forgotten(old state, state, id, name) }
+  claim every id: Text {
+    if state.candidates.row(id) is some(row) and row.recording == name {
+      row.status is not :interference
+    }
+  }
 
-  for id in state.candidates.all_with_key(it => it.dismissed, name).keys() {
+  ids = state.candidates.all_with_key(it => it.dismissed, name).keys()
+  for at, id in ids {
     invariant every each: Text { is_kept_or_forgotten(old state, state, each, name) }
+    invariant every i in 0..at { state.candidates.row(ids[i]) is none }
 
     state.candidates.remove(id)
   }

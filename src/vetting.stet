@@ -9,6 +9,7 @@ import ./events { Event }
 import ./interference { Sighting }
 import ./neighbors { Reach }
 import ./promises { beams_near, forgotten }
+import ./recording { Recording }
 import ./state { State }
 
 // Saves pulses from any of the recording's requested trials, whoever has claimed or searched them.
@@ -20,6 +21,42 @@ pub fn add_unclaimed_pulses(
   pulses: [Pulse],
   rule: interference.Rule,
 ) -> Int {
+  require not state.is_released(name) or state.protecting_candidates(name) == 0
+
+  // This isn't a search. Every trial, claim and count of failures stays as it was.
+  claim every each: Text { keeps_searches(old state, state, each) }
+
+  // A list is taken only if all of its trials were requested, and by the same code as a report's.
+  claim if succeeds { are_requested(old state, name, pulses) }
+  claim if succeeds {
+    add_pulses(name: name, pulses: pulses, rule: rule) returned result
+  }
+
+  // Such a list is never refused while its recording could still be kept, and nothing keeps it.
+  claim if fails and are_requested(old state, name, pulses) and promises.is_kept(old state, name) {
+    promises.holds_candidate(old state, name)
+  }
+
+  // Until the recording is erased, no pulse is dropped, unless it's a repeat.
+  claim if succeeds and not is_erased(old state, name) {
+    every pulse in pulses {
+      has_pulse(state, name, pulse) or has_pulse(old state, name, pulse)
+    }
+  }
+
+  // They do to the candidates only what a report's may, and an erased recording forgets its own.
+  claim if succeeds {
+    every id: Text {
+      is_vetted((old state).candidates.row(id), state.candidates.row(id), name)
+        or (is_forgotten(old state, state, id, name)
+          and ((old state).dismissed_pulses(name) > max_dismissed or is_erased(old state, name)))
+    }
+  }
+
+  claim if succeeds { promises.forgets_sparingly(old state, state) }
+  claim if succeeds { promises.dismisses_fairly(old state, state, rule) }
+  claim if succeeds and promises.is_valid(old state) { promises.is_valid(state) }
+
   recording = error.found(state.recordings.get(name))
   requested = recording.coverage.requested
   for pulse in pulses {
@@ -35,6 +72,22 @@ pub fn add_unclaimed_pulses(
 
   if recording.deletion?.erased_at is not none { disk.forget_interference(edit state, name) }
   saved
+}
+
+spec fn is_erased(state: State, name: Str) -> Bool {
+  state.recordings.row(name)?.deletion?.erased_at is not none
+}
+
+spec fn are_requested(state: State, name: Str, pulses: [Pulse]) -> Bool {
+  state.recordings.row(name) is some(recording)
+    and pulses.all(pulse => recording.coverage.requested.has(pulse.trial))
+}
+
+// Nothing about the recording has changed, except whether a candidate protects it.
+spec fn keeps_searches(before: State, after: State, name: Str) -> Bool {
+  was = before.recordings.row(name) else return after.recordings.row(name) is none
+  after.recordings.row(name) is some(now)
+    and now == Recording { ..was, is_protected: now.is_protected }
 }
 
 // Saves the pulses that were found in `claimed`, and returns how many were new. One that's already
@@ -75,8 +128,12 @@ pub fn add_pulses(
     }
   }
 
-  claim if succeeds and promises.is_valid(old state) and promises.is_kept(old state, name) {
+  claim every each: Text { keeps_searches(old state, state, each) }
+
+  // The store stays valid, unless a released recording has been given a candidate that protects it.
+  claim if succeeds and promises.is_valid(old state) and (old state).recordings.has(name) {
     promises.is_valid(state)
+      or (not promises.is_kept(old state, name) and promises.holds_candidate(state, name))
   }
 
   if pulses.is_empty() { return 0 }
