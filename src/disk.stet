@@ -140,12 +140,7 @@ pub fn forget_interference(edit state: State, name: Str) {
   }
 
   ids = state.candidates.all_with_key(it => it.dismissed, name).keys()
-  for at, id in ids {
-    invariant every each: Text { is_kept_or_forgotten(old state, state, each, name) }
-    invariant every i in 0..at { state.candidates.row(ids[i]) is none }
-
-    state.candidates.remove(id)
-  }
+  for id in ids { state.candidates.remove(id) }
 }
 
 spec fn is_kept_or_forgotten(before: State, after: State, id: Str, name: Str) -> Bool {

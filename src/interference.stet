@@ -107,6 +107,7 @@ fn Area.sift(self, sightings: [Sighting], reach: Reach) -> (Size, List<Sighting>
         == counted.size + beams_around(rest, place, reach).size()
     }
   } by {
+    // Each neighbor's beam has been counted already, or is left to be.
     prove every seen in sightings {
       if reach.joins(seen.place, place) { counted.has(seen.beam) or rest.has(seen) }
     }
