@@ -50,6 +50,7 @@ trials includes `from` and leaves out `to`.
 | `POST /recordings` | recorder | Adds a recording that has been written, with the trials to search |
 | `POST /claims` | machine | Claims up to `max_trials` of the next recording, or answers 204 if there's no work |
 | `POST /recordings/:name/claims/:id/report` | its machine | Saves `pulses`, whose `time_ms` counts from the recording's start. With `is_finished` the claim's trials become searched, and otherwise the claim is renewed |
+| `POST /recordings/:name/pulses` | machine | Saves `pulses` as a report does, with or without a claim. `saved` is how many were new, dismissed or not |
 | `DELETE /recordings/:name/claims/:id` | its machine, or an astronomer | Ends a claim, and leaves its trials pending |
 | `PUT /candidates/:id/verdict` | astronomer | `follow_up` keeps the recording for a second look, even if the pulse was dismissed. `rejected` lets it go, and so does `archived`, for a real pulse whose data has been copied. While a candidate is `follow_up`, those two also need `"ends_follow_up": true`, or they get 409 `kept_for_follow_up`, which names who kept it |
 | `PUT /events/:id/verdict` | astronomer | Gives the same verdict to every candidate in an event, or to none, by the same rules. It answers with the event that now holds them |
@@ -72,6 +73,15 @@ the same `Idempotency-Key` header gets its first answer.
 A report that's refused doesn't renew its claim. So if one gets 507, because the service's own disk
 or memory is full, keep the claim by reports with no pulses, and send it again later.
 
+**If a report gets 409 `no_claim`, send its pulses to `POST /recordings/:name/pulses`,** as
+`{"pulses": [...]}`. Do that at once, since a recording with no claim can be released. The pulses
+count exactly as a report's do, under the same limits, and may have any trial that was requested for
+the recording. Any other trial gets 400 `not_requested`. This isn't a search, so it changes no trial,
+claim or count of failures. A refused request saves nothing.
+
+Release is final. So once a recording is released, a list with a new pulse that wouldn't be dismissed
+gets 409 `released`, and no astronomer sees it. A machine should keep such pulses in its own log.
+
 After each start, every claim that was still held lasts at least a whole `CLAIM_SECONDS`, even if the
 service's own disk is full, and its recording shows that `expires_at`. So a machine can search on
 through an outage, and report when it's over.
@@ -91,6 +101,11 @@ The `id` stands for exactly those candidates in that status, and stays the same 
 event, across restarts too. One that's out of date, or made up, gets 409 `event_changed`. So a
 verdict never reaches a pulse that the astronomer wasn't shown. List the events again, and look at
 what has changed.
+
+**`GET /events` can take more than a few seconds when hundreds of recordings are at their limits.** A
+page may have to group every pulse with its status, at about 0.7 s a million. That's 1.4 s for 40
+recordings of 50,000 pulses, and so more than a few seconds past 100 or so. It holds up nothing else,
+and `GET /recordings/:name/events` groups only one recording's.
 
 ## How it chooses
 
@@ -151,6 +166,12 @@ saved, so a server that refused every request would meet them too. Tests show th
   age, the order of the partly searched ones, and releasing what was chosen, are only tested.
 - Saving a report's pulses drops none but repeats. However many pulses a recording has, it's too full
   for more only if a candidate already protects it.
+- Pulses that are sent without a claim change nothing about any recording but whether it's protected,
+  so no trial, claim or count of failures. A list is taken only if all its trials were requested, and
+  it goes through the function that saves a report's. Apart from the store's own refusals, such a list
+  is refused only if its recording is released or already protected. Unless the recording has been
+  erased, no pulse is dropped but a repeat. That the route does nothing else, the number `saved`,
+  which lists a released recording takes, and the refusals' codes, are only tested.
 - Dismissal takes every unresolved pulse of a recording that, with its neighbors, is in enough beams,
   whichever reports they came in. That each report leads to saving and dismissal is only tested.
 - Grouping a recording's candidates of one status puts each of them in exactly one event, along with
@@ -163,9 +184,9 @@ saved, so a server that refused every request would meet them too. Tests show th
   accepted, and the reply, are only tested.
 - Giving a verdict ends a `follow_up` only for that candidate or event, and only if an astronomer
   passed `ends_follow_up`. Reading that from the request, and the 409, are only tested.
-- A report with pulses never asks for the store's reserve. The store also lends that unasked to a
-  change that removes rows. That a report which would forget pulses is refused once the disk is full
-  is only tested, and NOTES.md has the one exception.
+- A report with pulses never asks for the store's reserve, and nor do pulses without a claim. The
+  store also lends that unasked to a change that removes rows. That a request which would forget pulses
+  is refused once the disk is full is only tested, and NOTES.md has the one exception.
 
 **Also checked at every change,** which is refused whole if it breaks one (src/rules.stet): the rules
 above about releases, losses, claims, searched trials and verdicts. That would stop a change to rows
@@ -175,11 +196,10 @@ that the proofs don't expect. Dismissing and forgetting pulses have their proofs
 signing in and who may call what, reading the settings, the disk's arithmetic, the requests' and
 replies' JSON, races, and recovery from crashes and disk faults. So is the use of the store's reserve
 when the service's own disk is full. Its use when memory is full has no test. Generated nights,
-with outages, failing claims and bursts that arrive in parts, are compared with a plain model. So are
-events and their ids, through reports, verdicts and changes of settings. test/largest.py sends the
-built server its largest requests.
+with outages, failing claims, pulses without a claim and bursts that arrive in parts, are compared with
+a plain model. So are events and their ids, through reports, verdicts and changes of settings.
+test/largest.py sends the built server its largest requests.
 
-A report that dismisses 55,000 pulses holds up other writes for about a second and a half, and a
-verdict on an event of that size for about as long. `GET /events` takes about 35 ms for each recording
-of 50,000 pulses that it has to group, and holds up nothing. Each thousand gaps that failed claims have
-left in a recording add about 2 ms to its requests.
+A report that dismisses 55,000 pulses holds up other writes for about a second and a half. So do
+pulses without a claim that dismiss as many, and a verdict on an event of that size. Each thousand gaps
+that failed claims have left in a recording add about 2 ms to its requests.
