@@ -136,57 +136,60 @@ of `free`, `released` and `partly_searched` in the reply's `disk`.
 - No search is given up while a fully searched recording without such a candidate stays.
 - A release abandons exactly the trials that weren't searched, and that list never changes. No
   recording is removed, and none has its requested range changed.
-- A claim is given or renewed only for its own machine, and for the whole of `CLAIM_SECONDS`. Until
-  that's over, and `CLAIM_SECONDS` has also passed since the service started, only that machine or an
-  astronomer can end or shorten it. Noting the time of the start, and saving and showing the later
-  `expires_at`, are only tested.
+- A claim is given or renewed only for its own machine, and for the whole of `CLAIM_SECONDS`. Only
+  that machine or an astronomer can end it sooner, or within `CLAIM_SECONDS` of the service's start.
+  Time when the service is paused, and not restarted, still counts against a claim. Noting the time
+  of the start, and saving and showing the later `expires_at`, are only tested.
 - A trial becomes searched only by a request from the machine that holds it, and then stays searched.
   That the request has to be a report with `is_finished` is only tested.
 - A pulse is dismissed only if it and its own neighbors are in `INTERFERENCE_BEAMS` different beams.
   So interference that's more than `NEAR_TRIALS` away never gets it dismissed.
-- Only an astronomer gives or changes a verdict. A saved pulse never changes, and is forgotten only
-  if it was dismissed, and its recording has been erased or has over 50,000 dismissed pulses. Until
-  it's erased, no change forgets more than it has over that limit. That the weakest are the ones to
-  go, and that they do go, is only tested.
+- Only an astronomer gives or changes a verdict.
+- A saved pulse never changes, and only a dismissed one is ever forgotten. Until its recording is
+  erased, forgetting never leaves that recording fewer than 50,000 dismissed pulses. That the weakest
+  are the ones to go, and that they do go, is only tested.
 
 These proofs start from an empty store, and take the store's own code on trust. They're about what's
 saved, so a server that refused every request would meet them too. Tests show that this one doesn't.
+
+**Any request can be refused for lack of memory or disk, whatever is proved here.** A recording with
+about 524,000 pulses, even rejected ones, takes no more, whether or not anything protects it. And a
+full service may refuse to record an erasure. REVIEWS.md has both cases.
 
 **Proved of single functions, for every input:**
 - The searched, pending and abandoned ranges that are worked out for a recording cover the requested
   range exactly, without overlap. A deletion's `lost` has just the trials that weren't searched.
 - A new claim takes only trials that were waiting. Renewing, finishing or giving back a claim leaves
   every other trial and claim as it was.
-- Giving back a claim remembers its `to`, and a new claim begins where that number says. Which claim
-  counts when they lapse, and that nothing else changes the number, are only tested.
+- A recording remembers where a claim that's given back ended. A new claim begins at the first waiting
+  trial from there on, or else at the lowest. That a lapse moves that place too, and that nothing else
+  does, is only tested.
 - The recordings that are offered for deletion are exactly those that may go. The choice among them
   frees the bytes that it's asked for, if that's possible. It takes fully searched ones oldest first,
   and stops once there's room. It gives up a search only if the room is then made, and wouldn't be
   without that recording. Working out how many bytes to ask for, passing on each recording's size and
   age, the order of the partly searched ones, and releasing what was chosen, are only tested.
-- Saving a report's pulses drops none but repeats. However many pulses a recording has, it's too full
-  for more only if a candidate already protects it.
-- Pulses that are sent without a claim change nothing about any recording but whether it's protected,
-  so no trial, claim or count of failures. A list is taken only if all its trials were requested, and
-  it goes through the function that saves a report's. Apart from the store's own refusals, such a list
-  is refused only if its recording is released or already protected. Unless the recording has been
-  erased, no pulse is dropped but a repeat. That the route does nothing else, the number `saved`,
-  which lists a released recording takes, and the refusals' codes, are only tested.
+- Saving pulses drops none but repeats, unless their recording has been erased. Pulses with allowed
+  trials are refused only if their recording is released, or a candidate already protects it. That
+  each is saved with the S/N that was sent, and with its machine's name, is only tested.
+- Pulses that are sent without a claim are saved by the same code as a report's, and only if all their
+  trials were requested. They change no trial, claim or count of failures. That the route does nothing
+  else, the number `saved`, which lists a released recording takes, and the refusals' codes, are only
+  tested.
 - Dismissal takes every unresolved pulse of a recording that, with its neighbors, is in enough beams,
   whichever reports they came in. That each report leads to saving and dismissal is only tested.
-- Grouping a recording's candidates of one status puts each of them in exactly one event, along with
-  its neighbors of that status. Two pulses get the same label only if a chain of neighbors joins them.
-  That each label makes an event of its own, passing on the settings, what an event shows, and the
-  lists' order and paging are only tested.
-- A verdict on an event gives that verdict and astronomer to exactly the candidates that were found
-  for it, whose ids and status hash to the id that was sent, or else fails and changes nothing. That
-  those are a whole event, that no others give that id (which rests on SHA-256), that a current id is
-  accepted, and the reply, are only tested.
+- Each candidate is in exactly one event, along with its neighbors of the same status. The search for
+  chains of neighbors joins no other pulses, but that the events keep those apart is only tested. So
+  are passing on the settings, what an event shows, and the lists' order and paging.
+- A verdict on an event goes to exactly the candidates that were looked up by its id, or else fails and
+  changes nothing. **That those are the ones that the astronomer was shown is only tested,** since no
+  proof says that the id changes when the event does. That a current id is accepted, and the reply, are
+  only tested too.
 - Giving a verdict ends a `follow_up` only for that candidate or event, and only if an astronomer
   passed `ends_follow_up`. Reading that from the request, and the 409, are only tested.
-- A report with pulses never asks for the store's reserve, and nor do pulses without a claim. The
-  store also lends that unasked to a change that removes rows. That a request which would forget pulses
-  is refused once the disk is full is only tested, and NOTES.md has the one exception.
+- Saving pulses never asks for the store's reserve, which is the space that's kept for releases and
+  renewals when the service is full. But a request that forgets old pulses could get it without asking.
+  That such a request is refused on a full disk is only tested, and NOTES.md has the one exception.
 
 **Also checked at every change,** which is refused whole if it breaks one (src/rules.stet): the rules
 above about releases, losses, claims, searched trials and verdicts. That would stop a change to rows
