@@ -73,3 +73,86 @@ Each follows README.md or NOTES.md, and was seen to happen.
   over 1.5 million pulses while machines worked. Releasing 100,000 recordings took 1.2 s.
 - A second server on the same data is refused. So is a journal that's cut short after a clean stop. One
   that's cut after a kill is taken for a torn write, and the log says so.
+
+## 2027-01-09, of 9dec270
+
+A second review of the same code, which looked where the first didn't. It found three more bugs. In
+each, a machine that does as README.md says loses its claim, its recording and its burst. The burst is
+(1000, 17, 400, 40) unless it's given, "send" is as above, and `DISK_BYTES` is 1000. The first review's
+bugs are still open, since no code has changed.
+
+### Bugs, worst first
+
+**1. When the service's memory is full, a machine that uses `Idempotency-Key` can't renew its claim,
+but the claim still lapses and the recording is released.**
+- Input: `STET_MEMORY=512M`, `CLAIM_SECONDS=5`. gpu1 makes 1,000 writes, each with a new key, such as
+  `POST /claims` while there's no work. That's a few hours of ordinary polling. It claims `a`, of 800
+  bytes, and renews each second with no pulses and a new key. gpu2 fills the memory: it sends
+  (1000 × n, 1, 5, 9) for n from 0 to 49,999 to recordings of 1 byte, until lists keep getting 507, in
+  about the 54th. gpu1 reports the burst, gets 507, and goes on renewing. Eight seconds later the
+  recorder asks for 800 bytes.
+- Right: the renewals get 200, and `a` stays. NOTES.md says that renewals with no pulses go on when
+  memory is full, and that keeping claims comes first. README.md offers the key for any write, and
+  tells a machine that gets 507 to keep its claim in just this way.
+- Seen, in two runs of two, and in one at `1G`: each renewal gets 507 `memory`, and then 409 `no_claim`.
+  The request for room gets 200 and releases `a`, and sending the burst gets 409 `released`. With 900
+  earlier keys, or none, the claim is kept. A renewal with no key gets 200 while one with a key is
+  refused. A restart doesn't end the refusals.
+
+**2. When the service's disk is full, a recording with many claims can be released while all of its
+renewals are being refused.**
+- Input: a scene as in src/reserve.tests. Add `a`, of 900 bytes and 1,000 trials, take 64 claims of one
+  trial, and set `free_bytes = 0`. Each minute, renew every claim with no pulses and no key, and ask for
+  1,000 bytes. At the end, report (1000, 17, 0, 40), and then send it.
+- Right: `a` stays. NOTES.md says "Keeping claims comes first: a few hundred renewals can use the
+  reserve up, and then releases and verdicts wait for room too." A recording may have 256 claims.
+- Seen: 252 renewals are saved, and the rest get 507. But the lapses are saved, and so is the release,
+  after 13 minutes and with the disk still full. The burst gets 409 `no_claim`, and then 409 `released`.
+  With 128 or 256 claims, only 85 or 46 renewals are saved, and `a` goes after 10 minutes. It depends on
+  the count and the timing: `a` stayed with 32, 40, 48, 56, 80 or 100 claims, and when the renewals were
+  spread over each minute, though some claims lapsed in three of those runs.
+
+**3. On a busy service, a report that arrives before its claim's `expires_at` can get `no_claim`.**
+Memory and disk have plenty of room.
+- Input: `CLAIM_SECONDS=10`. Give `big`, of 1 byte, 50,000 dismissed pulses and 45,000 lone ones, and
+  add `a`, of 900 bytes. At 0 s gpu2 claims 100 trials of `a`, and falls silent. At 4 s gpu1 claims 400,
+  which last until 14 s. From 7 s, 100 other machines each send `big` one new pulse after another, so a
+  write waits about 5 s. At 13 s gpu1 finishes with the burst, and at 14 s the recorder asks for 900 bytes.
+- Right: the report gets 200, and the burst protects `a`. NOTES.md says "A claim lapses within seconds
+  of its `expires_at`. A report that arrives before then still counts."
+- Seen, in 8 runs of 8: the report waits about 5 s and gets 409 `no_claim`, and `a` is released. Sending
+  the burst at once gets 409 `released`. No machine has to be silent: with `CLAIM_SECONDS=8`, 64 busy
+  machines, and 16 that renewed a second early, 5 renewals of 55 got `no_claim`. Every report that lost
+  its claim came within a few seconds of its expiry, so a machine that renews well ahead should be safe.
+
+### Gaps for the owner to decide
+Each was seen to happen, and README.md or NOTES.md allows it.
+- **Time when the service can't save anything counts against every claim.** Rule 8 allows that, but
+  rule 11 reads as if it didn't. With `CLAIM_SECONDS=5` and the data folder moved away for 8 s, each
+  renewal got 503, while `/healthz` gave 200. Once it was back, the claim lapsed before the next renewal
+  in 6 runs of 6, and the recording could be released. In scenes, so it did after 12 minutes of failed
+  syncs, and within 10 s of freeing a disk whose reserve had been used up for longer than a claim lasts.
+- **A clock that's set forward ends claims.** In a scene, a step of 11 minutes ended a new claim within
+  5 s, and its recording was released.
+- **Rejected pulses fill the memory for good.** At `512M`, 39 recordings each had an event of 50,000
+  pulses rejected, and were erased. Rejecting the 40th's event then got 503, even after a restart, so it
+  kept the whole disk protected. No route frees that memory, and README.md doesn't say how much to give.
+- **With memory full, `GET /events` and `GET /recordings/:name/events` can get 503,** for recordings of
+  50,000 pulses. `GET /candidates` still works.
+- **A verdict from an old list can undo `archived`.** ann archives a real burst, and bob's plain
+  `rejected` on that candidate gets 200. Nothing then shows that it was ever archived.
+- **Ending one's own second look can end another's unawares.** ann keeps (1000, 17, 400, 9), and bob
+  later keeps (1010, 17, 410, 12), so they're one event. His `rejected` is refused with only his own
+  name. With `ends_follow_up` it ends hers too, and the recording goes.
+
+### Tried, and found right
+- Data written by the builds of a32d438, f5e6059 and 6222d33 reads back the same in this one, with its
+  claims, events and idempotency keys.
+- Four minutes of storms, verdicts and erasures at `256M`, through 40 kills and stops. No acknowledged
+  burst was lost, each retried list gave its first `saved`, and memory didn't pile up.
+- `GET /events` over 900 recordings of 50,000 pulses took 15 s, and held up no renewal. Its pages are
+  right past large events and ties, and while an astronomer judges them.
+- Dense pulses with the widest window, and `INTERFERENCE_BEAMS` and `NEAR_TRIALS` up to their largest:
+  no list took over 0.5 s. Nor did one for a recording with up to 450,000 rejected pulses.
+- README.md's seven calls, odd `DISK_BYTES`, tokens and callers' names, and 9,300 erased recordings of
+  1 PB. A data folder that's reached by a link works, and one that's replaced while in use takes no writes.
