@@ -1,45 +1,11 @@
 #!/usr/bin/env python3
 """Sends the built server its largest requests, and checks that they survive a kill."""
-import concurrent.futures, http.client, json, os, subprocess, threading, time
+import concurrent.futures, os
 
-PORT = int(os.environ["PORT"])
+from service import call, start
+
 RECORDINGS = int(os.environ.get("RECORDINGS", 5000))
 TERABYTE = 10**12
-connections = threading.local()
-
-
-def token(role):
-    return f"the-long-test-token-of-a-{role}"
-
-
-def start(**settings):
-    tokens = {f"{r.upper()}_TOKENS": f"x:{token(r)}" for r in ("machine", "recorder", "astronomer")}
-    with open("server.log", "a") as log:
-        server = subprocess.Popen(
-            [os.environ["PROGRAM"]],
-            env={**os.environ, **tokens, **settings, "DISK_BYTES": "1PB"},
-            stdout=subprocess.PIPE,
-            stderr=log,
-        )
-    assert server.stdout.readline(), "the server didn't start"
-    connections.own = None
-    return server
-
-
-def call(role, method, path, body=None, status=200, label=None):
-    if getattr(connections, "own", None) is None:
-        connections.own = http.client.HTTPConnection("127.0.0.1", PORT, timeout=60)
-    headers = {"authorization": f"Bearer {token(role)}", "content-type": "application/json"}
-    began = time.monotonic()
-    connections.own.request(method, path, None if body is None else json.dumps(body), headers)
-    reply = connections.own.getresponse()
-    text = reply.read()
-    took = time.monotonic() - began
-    if label:
-        print(f"{label}: {took:.3f} s")
-    assert took < 10, (method, path, took)  # a few seconds, with room for a slow machine
-    assert reply.status == status, (method, path, reply.status, text[:300])
-    return json.loads(text) if text else None
 
 
 def record(name, size):

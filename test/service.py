@@ -1,0 +1,48 @@
+"""Starts and calls the built server, for the scripts in this folder."""
+import http.client, json, os, subprocess, threading, time
+
+PORT = int(os.environ["PORT"])
+connections = threading.local()
+
+
+def token(caller):
+    return f"the-long-test-token-of-a-{caller}"
+
+
+def start(**settings):
+    tokens = {f"{r.upper()}_TOKENS": f"x:{token(r)}" for r in ("machine", "recorder", "astronomer")}
+    tokens["MACHINE_TOKENS"] += f",y:{token('other-machine')}"
+    with open("server.log", "a") as log:
+        server = subprocess.Popen(
+            [os.environ["PROGRAM"]],
+            env={**os.environ, **tokens, "DISK_BYTES": "1PB", **settings},
+            stdout=subprocess.PIPE,
+            stderr=log,
+        )
+    assert server.stdout.readline(), "the server didn't start"
+    connections.own = None
+    return server
+
+
+def attempt(caller, method, path, body=None, key=None, label=None):
+    """Returns the reply's status and its JSON."""
+    if getattr(connections, "own", None) is None:
+        connections.own = http.client.HTTPConnection("127.0.0.1", PORT, timeout=60)
+    headers = {"authorization": f"Bearer {token(caller)}", "content-type": "application/json"}
+    if key:
+        headers["idempotency-key"] = key
+    began = time.monotonic()
+    connections.own.request(method, path, None if body is None else json.dumps(body), headers)
+    reply = connections.own.getresponse()
+    text = reply.read()
+    took = time.monotonic() - began
+    if label:
+        print(f"{label}: {took:.3f} s")
+    assert took < 10, (method, path, took)  # a few seconds, with room for a slow machine
+    return reply.status, json.loads(text) if text else None
+
+
+def call(caller, method, path, body=None, status=200, label=None, key=None):
+    answer = attempt(caller, method, path, body, key, label)
+    assert answer[0] == status, (method, path, str(answer)[:300])
+    return answer[1]
