@@ -1,9 +1,9 @@
 // Time when the service is down never costs a machine its claim.
 import tasks
-import server/scenarios { kill, main_host, move_clock, send_sigterm, set_disk_fault, start, wait }
+import server/scenarios { kill, move_clock, send_sigterm, set_disk_fault, start, wait }
 import ./scenes {
-  astronomer, machine, ranges_at, record, refusal, sighting, take_job, to_erase, try_claim,
-  try_room, with_server,
+  astronomer, free_space, machine, ranges_at, record, refusal, sighting, take_job, to_erase,
+  try_claim, try_room, with_server,
 }
 
 with scenarios
@@ -55,7 +55,7 @@ test "a claim outlasts an outage even if the service can save nothing" {
     if each(true, false) {
       set_disk_fault(:full)
     } else {
-      main_host().edit_disk(disk => disk.free_bytes = 0)
+      free_space(0)
       while jobs[19].report(is_finished: false).status() == 200 {}  // This uses up the reserve.
     }
 
@@ -65,7 +65,7 @@ test "a claim outlasts an outage even if the service can save nothing" {
 
     // With room again, it could save a lapse.
     set_disk_fault(:ok)
-    main_host().edit_disk(disk => disk.free_bytes = 1 << 30)
+    free_space()
     wait(5m, jumps: 5)
     expect expires_in(1m) and to_erase(1000).is_empty()
     jobs[0].finish([sighting(0)])
@@ -130,7 +130,7 @@ test "a claim gets its full time from each start, is never shortened, and never 
     record("a", bytes: 900)
     start(["CLAIM_SECONDS=630"])
     job = take_job()
-    if is_full { main_host().edit_disk(disk => disk.free_bytes = 0) }
+    if is_full { free_space(0) }
 
     var claim_time = 630s, left = 630s
     for step in steps {

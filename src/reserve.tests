@@ -1,17 +1,17 @@
 // When the service's own disk is full, the store's reserve still lets the telescope's be emptied.
-import server/scenarios { main_host, power_loss, start, wait }
+import server/scenarios { power_loss, start, wait }
 import ./candidate { Pulse }
 import ./scenes {
-  Job, astronomer, burst, candidate_ids, column, decide, decide_event, event_ids, hand_in, machine,
-  ranges_at, record, refusal, report_storm, sighting, statuses, take_job, to_erase, trials_of,
-  try_claim, try_erased, try_event_verdict, try_pulses, try_recording, try_verdict, with_server,
+  Job, astronomer, burst, candidate_ids, column, decide, decide_event, event_ids, free_space,
+  hand_in, machine, ranges_at, record, refusal, report_storm, sighting, statuses, take_job,
+  to_erase, trials_of, try_claim, try_erased, try_event_verdict, try_pulses, try_recording,
+  try_verdict, with_server,
 }
 
 with scenarios
 
-// Unlike `set_disk_fault(:full)`, this lets a write use space that a file already has.
 fn use_up_space() {
-  main_host().edit_disk(disk => disk.free_bytes = 0)
+  free_space(0)
   expect_full()
 }
 
@@ -85,7 +85,7 @@ test "an event that's too large for the reserve is left whole, and one of its ca
   with_server(() => {
     record("a", bytes: 900)
     take_job(1).finish(burst(0, beams: 1000))
-    main_host().edit_disk(disk => disk.free_bytes = 0)
+    free_space(0)
     while try_claim(1).status() == 201 {}
 
     expect refusal(try_event_verdict(event_ids("a")[0], "follow_up")) == "507 full"
@@ -108,7 +108,7 @@ test "a machine that renews its claim on a full disk keeps the recording, and it
     }
 
     expect to_erase(1000).is_empty()
-    main_host().edit_disk(disk => disk.free_bytes = 1 << 30)
+    free_space()
     wait(5s)
     job.finish([sighting(0)])
     expect statuses("a") == ["unresolved"]
@@ -152,7 +152,7 @@ test "pulses don't use the reserve even if their report forgets more than it add
     expect repeated.report(burst(8_000_000), is_finished: false).status() == 200
 
     // After so large a write, the journal has some space of its own to use up.
-    main_host().edit_disk(disk => disk.free_bytes = 0)
+    free_space(0)
     while try_claim(1).status() == 201 {}
     expect_full()
 
@@ -170,7 +170,7 @@ test "pulses don't use the reserve even if their report forgets more than it add
     expect repeated.report(burst(8_000_000), is_finished: false).status() == 200
     expect job.report(is_finished: false).status() == 200
 
-    main_host().edit_disk(disk => disk.free_bytes = 1 << 30)
+    free_space()
     wait(5s)
     job.finish([sighting(9_000_000)])
     expect column("/candidates", "pulse.time_ms") == ["9000000"]

@@ -46,3 +46,40 @@ def call(caller, method, path, body=None, status=200, label=None, key=None):
     answer = attempt(caller, method, path, body, key, label)
     assert answer[0] == status, (method, path, str(answer)[:300])
     return answer[1]
+
+
+def add_recording(name, size):
+    body = {"name": name, "bytes": size, "trials": {"from": 0, "to": 1000}}
+    return attempt("recorder", "POST", "/recordings", body)[0]
+
+
+def pulse(time_ms, beam, trial, snr):
+    return {"time_ms": time_ms, "beam": beam, "trial": trial, "snr": snr}
+
+
+def send(name, pulses):
+    """Sends pulses from the other machine, and returns False if there is no room for a list."""
+    for at in range(0, len(pulses), 5000):
+        body = {"pulses": pulses[at : at + 5000]}
+        for _ in range(4):
+            status, reply = attempt("other-machine", "POST", f"/recordings/{name}/pulses", body)
+            if status == 200:
+                break
+            assert status in (503, 507), (status, reply)  # 503 is "low on memory"
+            time.sleep(0.5)
+        else:
+            return False
+        assert reply["saved"] == len(body["pulses"])
+    return True
+
+
+def fill_memory(pulses, size):
+    """Sends the pulses to one new recording after another, until the service takes no more."""
+    count = 0
+    while add_recording(f"r{count}", size) == 201 and send(f"r{count}", pulses):
+        count += 1
+    print(f"memory was full after {count} recordings")
+
+
+def to_erase(size):
+    return call("recorder", "POST", "/disk/room", {"bytes": size})["erase"]
