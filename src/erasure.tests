@@ -1,7 +1,8 @@
 // No amount of interference keeps a recording's erasure from being recorded.
-import server/scenarios { becomes_true, power_loss, start }
+import server/scenarios { becomes_true, power_loss, start, wait }
 import ./scenes {
-  astronomer, free_space, record, sighting, statuses, take_job, to_erase, try_erased, with_server,
+  astronomer, burst, column, free_space, record, sighting, statuses, take_job, to_erase, try_erased,
+  try_pulses, with_server,
 }
 
 with scenarios
@@ -30,4 +31,43 @@ test "a full disk records an erasure, and its interference goes once there's roo
     free_space()
     expect becomes_true(30s, () => statuses("a").is_empty())
   })
+}
+
+// Returns whether each erasure was recorded, on a disk with that many bytes free.
+fn erase_all(pulses: [Int], free_bytes: Int, between: Between) -> List<Bool> {
+  var recorded = List<Bool>()
+  with_server(() => {
+    for number, count in pulses { record_interference("r{number}", count) }
+    free_space(free_bytes)
+    for name in to_erase(1000) {
+      recorded.push(try_erased(name).status() == 204)
+      match between {
+        :nothing => {}
+        :time => wait(20s)
+        :restart => {
+          power_loss()
+          start([])
+        }
+        :late_pulses => _ = try_pulses(name, burst(9_000_000))
+      }
+    }
+
+    expect astronomer().get("/disk").int_at("released") == recorded.count(each => not each)
+    free_space()
+    expect becomes_true(30s, () => column("/candidates?status=interference", "id").is_empty())
+  })
+
+  recorded
+}
+
+type Between = nothing | time | restart | late_pulses
+
+// The store's reserve can forget about 25,000 pulses, whether that's at once or a few at a time.
+test "however interference is spread, a full disk records the erasures that it would without any" {
+  set_time_limit(120s)
+  pulses: List<Int> = each([26_000, 8, 0], List.filled(30, 1000), [20_000, 4000, 2000, 800, 8])
+  (free_bytes, between): (Int, Between) =
+    each((0, :nothing), (0, :time), (100_000, :restart), (0, :late_pulses))
+  expect erase_all(pulses, free_bytes, between)
+    == erase_all(pulses.map(_ => 0), free_bytes, between)
 }
