@@ -35,6 +35,7 @@
 19. A pulse that's sent without a claim counts exactly as one from a report does. So what these notes
     say of a report's pulses holds for it too.
 20. Sending pulses without a claim never changes which trials are searched, or any machine's claim.
+21. No amount of interference keeps a recording's erasure from being recorded.
 
 ## Other rules
 - A claim lapses within seconds of its `expires_at`. A report that arrives before then still counts.
@@ -67,7 +68,8 @@
 - A fully searched recording goes in its turn, even if the next would have made the room by itself.
 - Each partly searched recording is judged by itself, so a release can lose more trials than it must.
 - Release is final. After it, a verdict can no longer be `follow_up`.
-- When a recording is erased, the pulses that were dismissed as interference are forgotten. Its
+- When a recording is erased, the pulses that were dismissed as interference are forgotten. A full or
+  busy service does that later, by itself, and until then they're listed and count as neighbors. Its
   verdicts and its deletion record are kept for good.
 - Interference that's sent for an erased recording counts in `saved`, and is forgotten at once.
 - Pulses that are sent without a claim get `not_requested` before `too_many_pulses` or `released`, and

@@ -10,6 +10,7 @@ import ./candidate { Pulse, max_dismissed }
 import ./coverage { Claim, Range, Trial }
 import ./policy
 import ./queue
+import ./reserve
 import ./state { database }
 import ./vetting
 
@@ -54,7 +55,7 @@ data Receipt is Json { expires_at: Moment? }
 
 // A report that doesn't finish its claim renews it.
 fn report(machine: Machine, request: Request, name: Str, id: Str, sent: Report) -> Response {
-  no_room = if sent.pulses.is_empty() { none } else { check_room(machine, name) }
+  no_room = if sent.pulses.is_empty() { none } else { check_room(name) }
   database.write(request, machine.caller, (state, tx) => {
     claim if not sent.pulses.is_empty() { Tx.allow_when_full never called }
 
@@ -81,7 +82,7 @@ data Taken is Json { saved: Int }
 
 // This needs no claim, so a machine that has lost its own can still hand in what it found.
 fn take_pulses(machine: Machine, request: Request, name: Str, sent: Found) -> Response {
-  no_room = if sent.pulses.is_empty() { none } else { check_room(machine, name) }
+  no_room = if sent.pulses.is_empty() { none } else { check_room(name) }
   database.write(request, machine.caller, (state, tx) => {
     claim Tx.allow_when_full never called
 
@@ -92,17 +93,11 @@ fn take_pulses(machine: Machine, request: Request, name: Str, sent: Found) -> Re
   })
 }
 
-// The store lends its reserve unasked to a change that removes more rows than it adds, as a report
-// can if it forgets pulses. So this tries one that removes none, and returns any refusal.
-fn check_room(machine: Machine, name: Str) -> error.Error? {
-  if database.state().dismissed_pulses(name) <= max_dismissed { return none }
-  database.change(machine.caller, (state, _) => {
-    _ = state.recordings.update(name, _ => {})
-  }) catch refusal {
-    return refusal
-  }
-
-  none
+// Returns why the service has no room for pulses, if saving them could make it forget older ones.
+fn check_room(name: Str) -> error.Error? {
+  state = database.state()
+  may_forget = state.dismissed_pulses(name) > max_dismissed or state.has_leftovers(name)
+  if may_forget { reserve.check_room(name) } else { none }
 }
 
 fn give_back(caller: SignedIn<Text>, request: Request, name: Str, id: Str) -> Response {

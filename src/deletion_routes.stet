@@ -1,11 +1,13 @@
 // The routes that say what each deletion lost, and record that its files are gone.
 import error
 import json { Json }
+import tasks
 import server/http { Request, Response, SignedIn }
 import server/verbs { Verbs }
 import ./access { Recorder }
 import ./coverage { Range }
 import ./disk
+import ./forgetting
 import ./paging { Page, Wanted }
 import ./recording { Recording }
 import ./state { database }
@@ -17,6 +19,8 @@ pub fn add_routes(edit router: http.Router<Text>) {
     http.Options { cpu: 10s },
     group => group.write("PUT /deletions/:name/erased", confirm),
   )
+
+  router.background(forgetting.keep_forgetting)
 }
 
 data DeletionView is Json {
@@ -65,9 +69,13 @@ fn show(_: SignedIn<Text>, request: Request, name: Str) -> DeletionView {
 }
 
 fn confirm(recorder: Recorder, request: Request, name: Str) -> Response {
-  database.write(request, recorder.caller, (state, tx) => {
+  response = database.write(request, recorder.caller, (state, tx) => {
     tx.allow_when_full()
     disk.confirm_erased(edit state, name, tx.now)
     http.empty(204)
   })
+
+  // The recorder is waiting for its space, so a busy service finishes this in the background.
+  tasks.limit_waits(5s, () => forgetting.forget(name))
+  response
 }

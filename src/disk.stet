@@ -118,28 +118,29 @@ fn offers(state: State) -> List<Offer> {
 
 // Records that a released recording's files are gone. Saying so again changes nothing.
 pub fn confirm_erased(edit state: State, name: Str, now: Moment) {
-  claim every id: Text { is_kept_or_forgotten(old state, state, id, name) }
+  // So it takes no more room for a recording with many pulses than for one with none.
+  claim identical(state.candidates, (old state).candidates)
 
   var recording = error.found(state.recordings.get(name))
   deletion = recording.deletion else fail error.conflict("it hasn't been released", "not_released")
   if deletion.erased_at is not none { return }
   recording.deletion = Deletion { ..deletion, erased_at: now }
   state.recordings.put(name, recording)
-  forget_interference(edit state, name)
 }
 
-// Interference is most of what's reported, and would fill the memory if it were kept for good. So
-// an erased recording keeps none.
-pub fn forget_interference(edit state: State, name: Str) {
+// Forgets up to `limit` of a recording's dismissed pulses.
+pub fn forget_interference(edit state: State, name: Str, limit: Int) {
   claim identical(state.recordings, (old state).recordings)
   claim every id: Text { is_kept_or_forgotten(old state, state, id, name) }
-  claim every id: Text {
-    if state.candidates.row(id) is some(row) and row.recording == name {
-      row.status is not :interference
+  claim if limit >= (old state).dismissed_pulses(name) {
+    every id: Text {
+      if state.candidates.row(id) is some(row) and row.recording == name {
+        row.status is not :interference
+      }
     }
   }
 
-  ids = state.candidates.all_with_key(it => it.dismissed, name).keys()
+  ids = state.candidates.all_with_key(it => it.dismissed, name).limit(limit).keys()
   for id in ids { state.candidates.remove(id) }
 }
 

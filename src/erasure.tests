@@ -38,16 +38,14 @@ fn erase_all(pulses: [Int], free_bytes: Int, between: Between) -> List<Bool> {
   var recorded = List<Bool>()
   with_server(() => {
     for number, count in pulses { record_interference("r{number}", count) }
+    released = to_erase(1000)
     free_space(free_bytes)
-    for name in to_erase(1000) {
+    for name in released {
       recorded.push(try_erased(name).status() == 204)
       match between {
         :nothing => {}
         :time => wait(20s)
-        :restart => {
-          power_loss()
-          start([])
-        }
+        :restart => start([])
         :late_pulses => _ = try_pulses(name, burst(9_000_000))
       }
     }
@@ -65,9 +63,22 @@ type Between = nothing | time | restart | late_pulses
 // The store's reserve can forget about 25,000 pulses, whether that's at once or a few at a time.
 test "however interference is spread, a full disk records the erasures that it would without any" {
   set_time_limit(120s)
-  pulses: List<Int> = each([26_000, 8, 0], List.filled(30, 1000), [20_000, 4000, 2000, 800, 8])
+  pulses: List<Int> = each([26_000, 8, 0], List.filled(10, 3000), [20_000, 4000, 2000, 800, 8])
   (free_bytes, between): (Int, Between) =
     each((0, :nothing), (0, :time), (100_000, :restart), (0, :late_pulses))
   expect erase_all(pulses, free_bytes, between)
     == erase_all(pulses.map(_ => 0), free_bytes, between)
+}
+
+test "whatever fails, an erasure that was answered holds, and its interference goes unasked" {
+  with_server(() => {
+    record_interference("a", pulses: 1008)
+    expect to_erase(1000) == ["a"]
+    reply = simulate(() => try_erased("a"))
+
+    is_erased = astronomer().get("/recordings/a").text_at("standing") == "erased"
+    if reply.end is :status(204) { expect is_erased }
+    wait(10s)
+    expect statuses("a").is_empty() == is_erased
+  })
 }

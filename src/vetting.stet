@@ -70,7 +70,10 @@ pub fn add_unclaimed_pulses(
     fail error.conflict("it has been released for deletion", "released")
   }
 
-  if recording.deletion?.erased_at is not none { disk.forget_interference(edit state, name) }
+  if recording.deletion?.erased_at is not none {
+    disk.forget_interference(edit state, name, state.dismissed_pulses(name))
+  }
+
   saved
 }
 

@@ -1,5 +1,8 @@
 #!/usr/bin/env python3
-"""Erases recordings whose interference has filled the memory, which a scene can't do."""
+"""Erases recordings whose interference has filled the memory, which a scene can't do.
+
+MEMORY=512M runs it at twice the size, which takes about a minute.
+"""
 import os, time
 
 from service import add_recording, call, fill_memory, pulse, send, start, to_erase
