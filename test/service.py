@@ -1,5 +1,5 @@
 """Starts and calls the built server, for the scripts in this folder."""
-import http.client, json, os, subprocess, threading, time
+import http.client, itertools, json, os, subprocess, threading, time
 
 PORT = int(os.environ["PORT"])
 connections = threading.local()
@@ -75,10 +75,12 @@ def send(name, pulses):
 
 def fill_memory(pulses, size):
     """Sends the pulses to one new recording after another, until the service takes no more."""
-    count = 0
-    while add_recording(f"r{count}", size) == 201 and send(f"r{count}", pulses):
-        count += 1
-    print(f"memory was full after {count} recordings")
+    names = (f"r{n}" for n in itertools.count())
+    for batch in (pulses, pulses[:1000]):  # Large requests are stopped before it's quite full.
+        for name in names:
+            if add_recording(name, size) != 201 or not send(name, batch):
+                break
+    print(f"memory was full at {name}")
 
 
 def to_erase(size):
