@@ -1,8 +1,8 @@
 // A machine that keeps reporting never loses its claim, and a silent one does.
-import server/scenarios { start, wait }
+import server/scenarios { checkpoint, set_disk_fault, start, wait }
 import ./scenes {
-  Job, column, free_space, machine, record, refusal, sighting, statuses, take_job, to_erase,
-  try_room, with_server,
+  Job, astronomer, column, free_space, machine, record, refusal, sighting, statuses, take_job,
+  to_erase, try_pulses, try_room, with_server,
 }
 
 with scenarios
@@ -44,4 +44,110 @@ test "a report that's refused for a fault of its own keeps nothing" {
 
     expect to_erase(1000) == ["a"]
   })
+}
+
+type Fault = none_at_all | little_room | no_room | failing_syncs | slow_syncs
+
+fn Fault.begin(self) {
+  free_space(if self is :little_room { 0 } else { 1 << 30 })
+  disk: scenarios.DiskFault = match self {
+    :none_at_all | :little_room => :ok
+    :no_room => :full
+    :failing_syncs => :error
+    :slow_syncs => :slow(12s)
+  }
+
+  set_disk_fault(disk, optional: true)
+}
+
+type Kind = renewal | pulse | keyed | stray_pulse | from_another | unclaimed_pulse
+type Seconds = Int where 2 <= it <= 7
+
+// In a round, some time passes, the disk may change, and each of two claims may get a report.
+data Round { seconds: Seconds, fault: Fault?, kinds: [Kind?; 2] }
+type Rounds = List<Round> where it.size <= 10
+
+const claim_time = 10s
+
+fn now() -> Moment { Moment.from_ms(checkpoint().at) }
+
+// A claim that has to be held until `earliest`, and that the service has to end after `latest`.
+data Expected { job: Job, earliest: Moment, latest: Moment }
+
+fn is_held(job: Job) -> Bool {
+  astronomer().get("/recordings/a").contains(job.path.cut_last('/').1 else panic("it has an id"))
+}
+
+fn Expected.check(self, can_save: Bool) {
+  if now() < @earliest { expect is_held(@job) }
+  if can_save and now() > @latest { expect not is_held(@job) }
+}
+
+fn Expected.report(edit self, kind: Kind, number: Int) {
+  (sent, was_held) = (now(), is_held(@job))
+  own_pulses = [sighting(number * 1000, trial: if @job.trials == "0-1" { 0 } else { 1 })]
+  keyed = machine().with_header("idempotency-key", "{number}")
+  reply = match kind {
+    :renewal => @job.report(is_finished: false)
+    :pulse => @job.report(own_pulses, is_finished: false)
+    :keyed => Job { ..@job, machine: keyed }.report(is_finished: false)
+    :stray_pulse => @job.report([sighting(0, trial: 99)], is_finished: false)
+    :from_another => Job { ..@job, machine: machine(2) }.report(is_finished: false)
+    :unclaimed_pulse => try_pulses("a", own_pulses)
+  }
+
+  is_by_holder = kind is not :from_another | :unclaimed_pulse
+  if is_by_holder and was_held and reply.status() is 200 | 503 | 507 {
+    // Only a report that came too late can find that the claim's end was already being saved.
+    if sent < @earliest or is_held(@job) { @earliest = now() + claim_time - 1s }
+    @latest = now() + claim_time + 2s
+  }
+}
+
+fn play(rounds: [Round]) {
+  with_server(() => {
+    start(["CLAIM_SECONDS={claim_time.seconds()}"])
+    record("a")
+    var claims = List.filled_by(2, _ => Expected {
+      job: take_job(1),
+      earliest: now() + claim_time - 1s,
+      latest: now() + claim_time + 2s,
+    })
+
+    var can_save = true
+    for number, round in rounds {
+      if round.fault is some(fault) {
+        fault.begin()
+        can_save = can_save and fault is :none_at_all | :little_room
+      }
+
+      wait(1s * round.seconds)
+      for at, kind in round.kinds {
+        claims[at].check(can_save)
+        if kind is some(sent) { claims[at].report(sent, 2 * number + at) }
+      }
+    }
+
+    // Whatever it couldn't save, it now can.
+    Fault.none_at_all.begin()
+    for _ in 0..10 {
+      wait(1s)
+      for each in claims { each.check(can_save) }
+    }
+
+    wait(1m)
+    for each in claims { each.check(can_save: true) }
+  })
+}
+
+test "a claim lasts a whole CLAIM_SECONDS from its holder's last sound report, and no longer" (
+  rounds: Rounds,
+) {
+  set_time_limit(120s)
+  play(rounds)
+}
+
+test "so it does with any one kind of report, through any one fault" {
+  set_time_limit(120s)
+  play(List.filled(6, Round { seconds: 4, fault: each(Fault.all), kinds: [each(Kind.all), none] }))
 }
