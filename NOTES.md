@@ -19,7 +19,8 @@
    directions, and never against an astronomer's verdict.
 7. What the service has acknowledged survives a crash.
 8. A claim lasts until its holder or an astronomer ends it, or it goes a whole `CLAIM_SECONDS`
-   without a report that the service could save.
+   without a report from its holder that got 200, 503 or 507. Any other refusal keeps nothing, and
+   nor does a repeat under the same `Idempotency-Key` that gets its first answer.
 9. A trial becomes searched only when the machine that holds it finishes it, and then stays searched.
 10. No amount of interference stops a promising pulse from protecting its recording.
 11. Time when the service is down never costs a machine its claim.

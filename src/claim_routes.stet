@@ -2,12 +2,12 @@
 import error
 import json { Json }
 import server/http { Created, Reply, Request, Response, SignedIn }
-import server/jobs
 import server/saved_state { Tx }
 import server/verbs { Verbs }
 import ./access { Machine }
 import ./candidate { Pulse, max_dismissed }
 import ./coverage { Claim, Range, Trial }
+import ./grace { Hearing }
 import ./policy
 import ./queue
 import ./reserve
@@ -22,13 +22,7 @@ pub fn add_routes(edit router: http.Router<Text>) {
   })
 
   router.write("DELETE /recordings/:name/claims/:id", give_back)
-  router.background(() => {
-    jobs.when_due(
-      database,
-      state => state.recordings.times(it => it.next_expiry),
-      queue.lapse_claims,
-    )
-  })
+  router.background(queue.keep_lapsing)
 }
 
 type TrialCount = Trial where it > 0
@@ -53,8 +47,29 @@ data Report is Json { pulses: Pulses, is_finished: Bool }
 // `expires_at` is left out once the claim has ended.
 data Receipt is Json { expires_at: Moment? }
 
+// A holder's report keeps its claim even if the service is slow to save it, or can't.
+fn report(
+  machine: Machine,
+  request: Request,
+  name: Str,
+  id: Str,
+  body: http.Later<Report>,
+) -> Response {
+  holder = queue.own_claim(database.state(), name, id, machine.caller.id)
+    else return save_report(machine, request, name, id, body.read())
+
+  hearing = Hearing(holder)
+  response = save_report(machine, request, name, id, body.read()) catch refusal {
+    if refusal.status is not 503 | 507 { hearing.keep_nothing() }
+    fail refusal
+  }
+
+  if response.is_repeat { hearing.keep_nothing() }
+  response
+}
+
 // A report that doesn't finish its claim renews it.
-fn report(machine: Machine, request: Request, name: Str, id: Str, sent: Report) -> Response {
+fn save_report(machine: Machine, request: Request, name: Str, id: Str, sent: Report) -> Response {
   no_room = if sent.pulses.is_empty() { none } else { check_room(name) }
   database.write(request, machine.caller, (state, tx) => {
     claim if not sent.pulses.is_empty() { Tx.allow_when_full never called }

@@ -1,5 +1,5 @@
 // A machine that keeps reporting never loses its claim, and a silent one does.
-import server/scenarios { checkpoint, set_disk_fault, start, wait }
+import server/scenarios { TestClient, checkpoint, set_disk_fault, start, wait }
 import ./scenes {
   Job, astronomer, column, free_space, machine, record, refusal, sighting, statuses, take_job,
   to_erase, try_pulses, try_room, with_server,
@@ -74,26 +74,31 @@ fn now() -> Moment { Moment.from_ms(checkpoint().at) }
 // A claim that has to be held until `earliest`, and that the service has to end after `latest`.
 data Expected { job: Job, earliest: Moment, latest: Moment }
 
+// Slow syncs can hold up a call for minutes, if the store is compacting its journal.
+fn patient(client: TestClient) -> TestClient { client.with_timeout(10m) }
+
 fn is_held(job: Job) -> Bool {
-  astronomer().get("/recordings/a").contains(job.path.cut_last('/').1 else panic("it has an id"))
+  patient(astronomer())
+    .get("/recordings/a")
+    .contains(job.path.cut_last('/').1 else panic("it has an id"))
 }
 
 fn Expected.check(self, can_save: Bool) {
-  if now() < @earliest { expect is_held(@job) }
-  if can_save and now() > @latest { expect not is_held(@job) }
+  asked = now()
+  if is_held(@job) { expect not can_save or asked <= @latest } else { expect now() >= @earliest }
 }
 
 fn Expected.report(edit self, kind: Kind, number: Int) {
   (sent, was_held) = (now(), is_held(@job))
   own_pulses = [sighting(number * 1000, trial: if @job.trials == "0-1" { 0 } else { 1 })]
-  keyed = machine().with_header("idempotency-key", "{number}")
+  keyed = @job.machine.with_header("idempotency-key", "{number}")
   reply = match kind {
     :renewal => @job.report(is_finished: false)
     :pulse => @job.report(own_pulses, is_finished: false)
     :keyed => Job { ..@job, machine: keyed }.report(is_finished: false)
     :stray_pulse => @job.report([sighting(0, trial: 99)], is_finished: false)
-    :from_another => Job { ..@job, machine: machine(2) }.report(is_finished: false)
-    :unclaimed_pulse => try_pulses("a", own_pulses)
+    :from_another => Job { ..@job, machine: patient(machine(2)) }.report(is_finished: false)
+    :unclaimed_pulse => try_pulses("a", own_pulses, @job.machine)
   }
 
   is_by_holder = kind is not :from_another | :unclaimed_pulse
@@ -109,7 +114,7 @@ fn play(rounds: [Round]) {
     start(["CLAIM_SECONDS={claim_time.seconds()}"])
     record("a")
     var claims = List.filled_by(2, _ => Expected {
-      job: take_job(1),
+      job: take_job(1, patient(machine())),
       earliest: now() + claim_time - 1s,
       latest: now() + claim_time + 2s,
     })

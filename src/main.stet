@@ -13,6 +13,7 @@ import ./claim_routes
 import ./deletion_routes
 import ./disk_routes
 import ./event_routes
+import ./grace { Grace }
 import ./policy { Policy }
 import ./queue
 import ./recording_routes
@@ -40,7 +41,9 @@ fn main() {
   http_config.validate(host)
   opened = database.open()
   started = Policy { ..chosen_policy, started_at: Clock.now().round_down(1ms) }
-  with saved_state.Store = take opened, settings.Given = settings.give(started) {
+  with saved_state.Store = take opened,
+      settings.Given = settings.give(started),
+      Grace = grace.Ledger(started) {
     queue.save_extensions() catch e { Log.line("the claims' new times aren't saved yet: {e}") }
     cores.each(config.core_count(port), _ => {
       http.serve(

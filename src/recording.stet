@@ -130,12 +130,15 @@ pub fn Recording.next_expiry(self) -> Moment? {
   @coverage.claims().map(held => held.holder.expires_at).min()
 }
 
-pub fn Recording.lapse_claims(edit self, now: Moment) {
+// Ends the claims with these ids, unless they have been renewed past `now`.
+pub fn Recording.lapse_claims(edit self, ids: Set<Text>, now: Moment) {
   claim every trial: Int { is_kept_or_lapsed(old @coverage, @coverage, trial, now) }
 
   // Ending one claim can move the others, so each is looked up afresh. They go lowest first, so
   // new claims resume after the highest.
-  while @coverage.claims().first_where(held => held.holder.expires_at <= now) is some(held) {
+  while @coverage.claims()
+        .first_where(held => held.holder.expires_at <= now and ids.has(held.holder.id))
+      is some(held) {
     @give_back(held)
   }
 }

@@ -20,7 +20,7 @@ pub const database = saved_state.Database<State>.new()
 pub data RecordingIndexes {
   standing: store.Index<Text>,  // which also adds up their bytes
   queue: store.Index<Priority>,
-  next_expiry: store.Due,
+  next_expiry: store.Index<Moment>,
   released_at: store.Index<Moment>,
 }
 
@@ -28,7 +28,7 @@ pub RecordingIndexes is store.Indexes<Text, Recording> {
   fn add_keys(edit self, _name: Text, recording: Recording) {
     @standing.add_amount(recording.standing().name, recording.bytes)
     if recording.priority() is some(priority) { @queue.add(priority) }
-    @next_expiry.add(recording.next_expiry())
+    if recording.next_expiry() is some(expiry) { @next_expiry.add(expiry) }
     if recording.deletion is some(deletion) { @released_at.add(deletion.released_at) }
   }
 }
