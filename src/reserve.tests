@@ -209,16 +209,20 @@ test "a full disk changes neither what keeps a recording, nor when it can go" {
   expect releases(acts, is_full: true) == releases(acts, is_full: false)
 }
 
-test "once renewals have used up the reserve, their recording isn't released" {
+test "however much was renewed on a full disk, a silent claim lapses and its recording can go" {
   set_time_limit(120s)
   with_server(() => {
-    record("a", bytes: 900)
-    jobs = List.filled_by(20, _ => take_job(1))
-    use_up_space()
-    while jobs[0].report(is_finished: false).status() == 200 {}
+    record("a", bytes: 900, trials: 300)
+    (claims, renewals) = each((1, 4000), (20, 500), (256, 60))
+    jobs = List.filled_by(claims, _ => take_job(1))
+    free_space(0)
+    for n in 0..renewals {
+      expect jobs[n % claims].report(is_finished: false).status() is 200 | 507
+    }
 
-    wait(11m, jumps: 5)
+    wait(9m)
     expect to_erase(1000).is_empty()
-    expect astronomer().get("/recordings/a").text_at("standing") == "claimed"
+    wait(1m + 5s)
+    expect to_erase(1000) == ["a"] and try_erased("a").status() == 204
   })
 }
