@@ -75,9 +75,8 @@
 - Interference that's sent for an erased recording counts in `saved`, and is forgotten at once.
 - Pulses that are sent without a claim get `not_requested` before `too_many_pulses` or `released`, and
   any of those before 507.
-- When the service's own disk or memory is full, writes get 507. Releases, erasures, lapses,
-  renewals with no pulses and `follow_up` verdicts go on while the store's small reserve lasts. So
-  does saving the time that a start gives claims. Keeping claims comes first: a few hundred renewals
-  can use the reserve up, and then releases and verdicts wait for room too.
+- When the service's own disk or memory is full, writes get 507. Releases, erasures, lapses and
+  `follow_up` verdicts go on while the store's small reserve lasts. So does saving the time that a
+  start gives claims. Renewals with no pulses may use about a fifth of it, and then get 507 too.
 - A `follow_up` on an event of more than a hundred or so pulses may not fit in that reserve, and then
   gets 507. One on a single candidate, such as its peak, keeps the recording just as well.

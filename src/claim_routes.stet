@@ -10,7 +10,7 @@ import ./coverage { Claim, Range, Trial }
 import ./grace { Hearing }
 import ./policy
 import ./queue
-import ./reserve
+import ./reserve { Renewals }
 import ./state { database }
 import ./vetting
 
@@ -71,15 +71,16 @@ fn report(
 // A report that doesn't finish its claim renews it.
 fn save_report(machine: Machine, request: Request, name: Str, id: Str, sent: Report) -> Response {
   no_room = if sent.pulses.is_empty() { none } else { check_room(name) }
-  database.write(request, machine.caller, (state, tx) => {
+
+  // Pulses can wait while the service is full, and thousands of them would use up the reserve.
+  pieces = database.state().recordings.read(name, each => each.coverage.pieces.size) else 0
+  may_use_reserve = sent.pulses.is_empty() and not sent.is_finished and Renewals.spend(pieces)
+  response = database.write(request, machine.caller, (state, tx) => {
     claim if not sent.pulses.is_empty() { Tx.allow_when_full never called }
 
     (found, held) = queue.find_claim(state, name, id)
     access.require_holder(tx, held.holder)
-
-    // Lapses and releases go on when the service is full, so keeping a claim has to work too.
-    // Pulses can wait meanwhile, and thousands of them would use up the reserve.
-    if sent.pulses.is_empty() and not sent.is_finished { tx.allow_when_full() }
+    if may_use_reserve { tx.allow_when_full() }
 
     var recording = found
     chosen = policy.current()
@@ -90,6 +91,9 @@ fn save_report(machine: Machine, request: Request, name: Str, id: Str, sent: Rep
     if no_room is some(refusal) { fail refusal }  // Only now, so that any other answer comes first.
     http.json_of(200, Receipt { expires_at })
   })
+
+  if not may_use_reserve and not response.is_repeat { Renewals.restore() }
+  response
 }
 
 data Found is Json { pulses: Pulses }

@@ -17,6 +17,7 @@ import ./grace { Grace }
 import ./policy { Policy }
 import ./queue
 import ./recording_routes
+import ./reserve { Renewals }
 import ./state { database }
 
 fn add_routes(edit router: http.Router<Text>) {
@@ -43,7 +44,8 @@ fn main() {
   started = Policy { ..chosen_policy, started_at: Clock.now().round_down(1ms) }
   with saved_state.Store = take opened,
       settings.Given = settings.give(started),
-      Grace = grace.Ledger(started) {
+      Grace = grace.Ledger(started),
+      Renewals = reserve.Allowance() {
     queue.save_extensions() catch e { Log.line("the claims' new times aren't saved yet: {e}") }
     cores.each(config.core_count(port), _ => {
       http.serve(

@@ -2,8 +2,8 @@
 import tasks
 import server/scenarios { kill, move_clock, send_sigterm, set_disk_fault, start, wait }
 import ./scenes {
-  astronomer, free_space, machine, ranges_at, record, refusal, sighting, take_job, to_erase,
-  try_claim, try_room, with_server,
+  astronomer, candidate_ids, free_space, hand_in, try_verdict, machine, ranges_at, record, refusal,
+  sighting, take_job, to_erase, try_claim, try_room, with_server,
 }
 
 with scenarios
@@ -52,11 +52,14 @@ test "a claim outlasts an outage even if the service can save nothing" {
   with_server(() => {
     record("a", bytes: 900)
     jobs = List.filled_by(20, _ => take_job(1))
+    record("b", bytes: 1)
+    expect hand_in("b", [sighting(0)]) == 1
+    id = candidate_ids("b")[0]
     if each(true, false) {
       set_disk_fault(:full)
     } else {
       free_space(0)
-      while jobs[19].report(is_finished: false).status() == 200 {}  // This uses up the reserve.
+      while try_verdict(id, "follow_up").status() == 200 {}  // This uses up the reserve.
     }
 
     outage(20m)

@@ -226,3 +226,24 @@ test "however much was renewed on a full disk, a silent claim lapses and its rec
     expect to_erase(1000) == ["a"] and try_erased("a").status() == 204
   })
 }
+
+test "renewals get the reserve again once the disk has had room" {
+  with_server(() => {
+    record("a", bytes: 900)
+    job = List.filled_by(50, _ => take_job(1))[0]
+    expect hand_in("a", [sighting(0)]) == 1
+    id = candidate_ids("a")[0]
+    for _ in 0..2 {
+      free_space(0)
+
+      // The journal has some space of its own.
+      while try_verdict(id, "rejected").status() == 200 {}
+      expect job.report(is_finished: false).status() == 200
+      while job.report(is_finished: false).status() == 200 {}
+
+      free_space()
+      wait(5s)
+      expect job.report(is_finished: false).status() == 200
+    }
+  })
+}
