@@ -1,6 +1,6 @@
 // One claim's range that keeps failing never keeps a lone machine from the trials above it.
-import server/scenarios { kill, move_clock, start, wait }
-import ./scenes { astronomer, machine, ranges_at, record, take_job, to_erase, with_server }
+import server/scenarios { kill, start }
+import ./scenes { astronomer, machine, ranges_at, record, run_for, take_job, to_erase, with_server }
 
 with scenarios
 
@@ -37,13 +37,11 @@ test "of several claims that lapse together, the highest counts, whichever was g
     (first, _) = (take_job(100), take_job(300, machine(2)))
     first.give_back()
     expect take_job().trials == "0-100"
-    move_clock(11m)
-    wait(5s)
+    run_for(11m)
     expect take_job(100).trials == "0-100"
 
     expect take_job(100).trials == "100-200"
-    move_clock(11m)
-    wait(5s)
+    run_for(11m)
     expect [take_job().trials, take_job().trials] == ["200-400", "0-200"]
   })
 }
@@ -67,10 +65,7 @@ test "however its claims end, a lone machine is given every trial before it's gi
         :finished => job.finish()
         :given_back => job.give_back()
         :taken_back => expect astronomer().delete(job.path).status() == 204
-        :lapsed => {
-          move_clock(11m)
-          wait(5s)
-        }
+        :lapsed => run_for(11m)
         :given_back_then_restart => {
           job.give_back()
           start([])

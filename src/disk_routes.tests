@@ -1,8 +1,8 @@
 import tasks
-import server/scenarios { wait }
+import server/scenarios
 import ./scenes {
   astronomer, burst, candidate_ids, decide, to_erase, trials_of, try_claim, try_room, try_verdict,
-  column, record, refusal, sighting, take_job, try_recording, with_server,
+  column, record, refusal, run_for, sighting, take_job, try_recording, with_server,
 }
 
 with scenarios
@@ -77,7 +77,7 @@ test "a recording can go once its claim has lapsed and its candidates are resolv
     _ = take_job(10)
     expect try_verdict(id, "archived", ends_follow_up: true).status() == 200
     expect to_erase(1).is_empty()
-    wait(11m, jumps: 5)
+    run_for(11m)
     expect to_erase(1) == ["a"]
     expect refusal(try_verdict(id, "follow_up")) == "409 released"
   })

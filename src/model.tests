@@ -3,8 +3,8 @@
 import server/scenarios { kill, move_clock, start, wait }
 import ./candidate { Pulse }
 import ./scenes {
-  Job, astronomer, burst, candidate_ids, column, machine, ranges_at, refusal, sighting, take_job,
-  to_erase, trials_of, try_erased, try_pulses, try_recording, try_verdict, with_server,
+  Job, astronomer, burst, candidate_ids, column, machine, ranges_at, refusal, run_for, sighting,
+  take_job, to_erase, trials_of, try_erased, try_pulses, try_recording, try_verdict, with_server,
 }
 
 with scenarios
@@ -176,8 +176,7 @@ fn Night.compare_candidates(self, name: Str) {
 
 // A claim lasts ten minutes, so it survives one of these, but not two without a report between.
 fn Night.idle(edit self) {
-  move_clock(6m)
-  wait(5s)
+  wait(6m)
   lapsed = @jobs.filter(job => @quiet.has(job.path))
   for job in lapsed { expect job.report().status() == 409 }
   @take_back(lapsed)
@@ -260,8 +259,7 @@ fn Night.step(edit self, step: Step) {
     }
     :idle => @idle()
     :lapse => {
-      move_clock(11m)
-      wait(5s)
+      run_for(11m)
       @take_back(replace(edit @jobs, []))
     }
     :outage => {

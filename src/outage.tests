@@ -1,9 +1,9 @@
 // Time when the service is down never costs a machine its claim.
 import tasks
-import server/scenarios { kill, move_clock, send_sigterm, set_disk_fault, start, wait }
+import server/scenarios { kill, send_sigterm, set_disk_fault, start, wait }
 import ./scenes {
   astronomer, candidate_ids, free_space, hand_in, try_verdict, machine, ranges_at, record, refusal,
-  sighting, take_job, to_erase, try_claim, try_room, with_server,
+  run_for, sighting, take_job, to_erase, try_claim, try_room, with_server,
 }
 
 with scenarios
@@ -25,7 +25,7 @@ test "a machine that searched through an outage can still report its pulse" {
     outage(20m)
     expect expires_in(10m)
 
-    wait(9m, jumps: 5)
+    wait(9m)
     room = try_room(1000)
     expect room.int_at("erase.size") == 0 and room.int_at("short_bytes") == 1000
     job.finish([sighting(0, snr: 80.0)])
@@ -39,7 +39,7 @@ test "a machine that stays silent after an outage loses its claim for good" {
     job = take_job()
     outage(20m)
 
-    wait(11m, jumps: 5)
+    run_for(11m)
     expect to_erase(1000) == ["a"]
     expect ranges_at(astronomer().get("/deletions/a"), "lost") == "0-100"
     outage(0s)
@@ -64,12 +64,12 @@ test "a claim outlasts an outage even if the service can save nothing" {
 
     outage(20m)
     expect expires_in(10m)
-    wait(4m, jumps: 5)
+    wait(4m)
 
     // With room again, it could save a lapse.
     set_disk_fault(:ok)
     free_space()
-    wait(5m, jumps: 5)
+    wait(5m)
     expect expires_in(1m) and to_erase(1000).is_empty()
     jobs[0].finish([sighting(0)])
 
@@ -98,7 +98,7 @@ test "a claim doesn't lapse during a shutdown, when its machine can no longer co
   with_server(() => {
     record("a")
     job = take_job()
-    wait(10m - 3s, jumps: 5)
+    wait(10m - 3s)
     _ = tasks.all(
       () => try_claim(by: machine(2).with_slow_body(7s)),
       () => {
@@ -139,8 +139,7 @@ test "a claim gets its full time from each start, is never shortened, and never 
     for step in steps {
       match step {
         :run(minutes) => {
-          move_clock(1m * minutes - 3s)
-          wait(3s)
+          run_for(1m * minutes)
           left -= 1m * minutes
         }
         :restart(minutes, setting) => {

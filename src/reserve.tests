@@ -3,7 +3,7 @@ import server/scenarios { power_loss, start, wait }
 import ./candidate { Pulse }
 import ./scenes {
   Job, astronomer, burst, candidate_ids, column, decide, decide_event, event_ids, free_space,
-  hand_in, machine, ranges_at, record, refusal, report_storm, sighting, statuses, take_job,
+  hand_in, machine, ranges_at, record, refusal, report_storm, run_for, sighting, statuses, take_job,
   to_erase, trials_of, try_claim, try_erased, try_event_verdict, try_pulses, try_recording,
   try_verdict, with_server,
 }
@@ -46,7 +46,7 @@ test "a claim lapses on a full disk, and a report that can't be saved searches n
 
     expect job.report([sighting(0)]).status() == 507
     expect to_erase(1000).is_empty()
-    wait(11m, jumps: 5)
+    run_for(11m)
     expect to_erase(1000) == ["a"]
     expect trials_of("a") == " |  | 0-100"
     expect_full()
@@ -103,7 +103,7 @@ test "a machine that renews its claim on a full disk keeps the recording, and it
     expect job.report([sighting(0)]).status() == 507
 
     for _ in 0..3 {
-      wait(4m, jumps: 5)
+      wait(4m)
       _ = job.report(is_finished: false)
     }
 
@@ -189,7 +189,7 @@ fn releases(acts: [Act], is_full: Bool) -> List<Bool> {
     (id, job) = (candidate_ids("a")[0], take_job())
     if is_full { use_up_space() }
     for act in acts {
-      wait(6m, jumps: 5)
+      wait(6m)
       match act {
         :nothing => {}
         :renew => _ = job.report(is_finished: false)

@@ -1,6 +1,6 @@
 // What the tests that run the whole server have in common.
 import json { Json }
-import server/scenarios { Reply, TestClient, as_user, main_host }
+import server/scenarios { Reply, TestClient, as_user, main_host, wait }
 import ./candidate { Pulse }
 import ./main
 
@@ -22,6 +22,16 @@ pub fn with_server(scene: fn()) {
 // Leaves that many bytes free on the service's own disk. Unlike with `set_disk_fault(:full)`, a
 // write can still use space that a file already has, such as the store's reserve.
 pub fn free_space(bytes: Int = 1 << 30) { main_host().edit_disk(disk => disk.free_bytes = bytes) }
+
+// Lets time pass with the service running. A `wait` of over ten minutes would move the clock in
+// jumps.
+pub fn run_for(time: Duration) {
+  var left = time
+  while left > 0s {
+    wait(min(left, 10m))
+    left -= 10m
+  }
+}
 
 fn client(name: Str) -> TestClient {
   as_user(name).with_header("authorization", "Bearer {token(name)}")

@@ -3,7 +3,7 @@ import tasks
 import server/scenarios { kill, start, wait }
 import ./scenes {
   astronomer, burst, candidate_ids, column, decide, decide_event, event_ids, hand_in, machine,
-  ranges_at, record, recorder, refusal, sighting, statuses, take_job, to_erase, trials_of,
+  ranges_at, record, recorder, refusal, run_for, sighting, statuses, take_job, to_erase, trials_of,
   try_erased, try_event_verdict, try_pulses, try_room, with_server,
 }
 
@@ -24,7 +24,7 @@ fn claims() -> Text { astronomer().get("/recordings/a").json_at("claims") }
 test "a burst whose claim has lapsed is handed in, and protects its recording" {
   with_recording(() => {
     job = take_job(400)
-    wait(11m, jumps: 5)
+    run_for(11m)
     pulses = [sighting(1000, 17, 400, 40.0), sighting(1010, 18, 410, 12.0)]
     expect refusal(job.report(pulses)) == "409 no_claim"
     expect hand_in("a", pulses) == 2
