@@ -2,8 +2,8 @@
 import tasks
 import server/scenarios { kill, send_sigterm, set_disk_fault, start, wait }
 import ./scenes {
-  astronomer, candidate_ids, free_space, hand_in, try_verdict, machine, ranges_at, record, refusal,
-  run_for, sighting, take_job, to_erase, try_claim, try_room, with_server,
+  astronomer, candidate_ids, free_space, hand_in, try_verdict, machine, pause, ranges_at, record,
+  refusal, run_for, sighting, take_job, to_erase, try_claim, try_room, with_server,
 }
 
 with scenarios
@@ -109,6 +109,24 @@ test "a claim doesn't lapse during a shutdown, when its machine can no longer co
 
     start([])
     job.finish()
+  })
+}
+
+test "a machine that searched through a pause can still report its pulse, unless it stays silent" {
+  with_server(() => {
+    start(["CLAIM_SECONDS=5"])
+    record("a", bytes: 1000, trials: 1000)
+    job = take_job()
+    pause(8s)
+    wait(2s)
+    expect to_erase(1000).is_empty() and expires_in(3s)
+
+    if each(true, false) {
+      job.finish([sighting(1000, beam: 17, trial: 400, snr: 40.0)])
+    } else {
+      wait(8s)
+      expect to_erase(1000) == ["a"]
+    }
   })
 }
 

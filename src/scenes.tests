@@ -33,6 +33,12 @@ pub fn run_for(time: Duration) {
   }
 }
 
+// Freezes the service, as SIGSTOP would, and returns once it has gone on.
+pub fn pause(time: Duration) {
+  main_host().pause(time)
+  run_for(time)
+}
+
 fn client(name: Str) -> TestClient {
   as_user(name).with_header("authorization", "Bearer {token(name)}")
 }
