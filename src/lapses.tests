@@ -1,8 +1,8 @@
 // A machine that keeps reporting never loses its claim, and a silent one does.
-import server/scenarios { TestClient, checkpoint, set_disk_fault, start, wait }
+import server/scenarios { TestClient, checkpoint, move_clock, set_disk_fault, start, wait }
 import ./scenes {
-  Job, astronomer, column, free_space, machine, record, refusal, sighting, statuses, take_job,
-  to_erase, try_pulses, try_room, with_server,
+  Job, astronomer, column, free_space, machine, pause, record, refusal, sighting, statuses,
+  take_job, to_erase, try_pulses, try_room, with_server,
 }
 
 with scenarios
@@ -63,8 +63,14 @@ fn Fault.begin(self) {
 type Kind = renewal | pulse | keyed | stray_pulse | from_another | unclaimed_pulse
 type Seconds = Int where 2 <= it <= 7
 
-// In a round, some time passes, the disk may change, and each of two claims may get a report.
-data Round { seconds: Seconds, fault: Fault?, kinds: [Kind?; 2] }
+type PauseSeconds = Int where 3 <= it <= 30
+
+// A machine that's suspended finds that its clock has moved on, though its timers haven't.
+type Pause = stopped(PauseSeconds) | suspended(PauseSeconds)
+
+// In a round, the disk may change, some time passes, the service may be paused, and each of two
+// claims may get a report.
+data Round { seconds: Seconds, fault: Fault?, pause: Pause? = none, kinds: [Kind?; 2] }
 type Rounds = List<Round> where it.size <= 10
 
 const claim_time = 10s
@@ -86,6 +92,12 @@ fn is_held(job: Job) -> Bool {
 fn Expected.check(self, can_save: Bool) {
   asked = now()
   if is_held(@job) { expect not can_save or asked <= @latest } else { expect now() >= @earliest }
+}
+
+// A claim that was still held has at least the time that it had left, and at most its whole time.
+fn Expected.allow_for_pause(edit self, began: Moment) {
+  if began < @earliest { @earliest += now() - began }
+  if began < @latest { @latest = now() + claim_time + 2s }
 }
 
 fn Expected.report(edit self, kind: Kind, number: Int) {
@@ -127,6 +139,16 @@ fn play(rounds: [Round]) {
       }
 
       wait(1s * round.seconds)
+      if round.pause is some(kind) {
+        began = now()
+        match kind {
+          :stopped(seconds) => pause(1s * seconds)
+          :suspended(seconds) => move_clock(1s * seconds)
+        }
+
+        for edit each in claims { each.allow_for_pause(began) }
+      }
+
       for at, kind in round.kinds {
         claims[at].check(can_save)
         if kind is some(sent) { claims[at].report(sent, 2 * number + at) }
@@ -155,4 +177,30 @@ test "a claim lasts a whole CLAIM_SECONDS from its holder's last sound report, a
 test "so it does with any one kind of report, through any one fault" {
   set_time_limit(120s)
   play(List.filled(6, Round { seconds: 4, fault: each(Fault.all), kinds: [each(Kind.all), none] }))
+}
+
+test "so it does if the service is paused between any two reports, whatever becomes of them" {
+  set_time_limit(120s)
+  length: PauseSeconds = each(3, 25)
+  paused: Pause = each(:stopped(length), :suspended(length))
+  play(List.filled(4, Round {
+    seconds: 7,
+    fault: each(Fault.all),
+    pause: paused,
+    kinds: [:pulse, none],
+  }))
+}
+
+test "a silent claim lapses however often the service is paused" {
+  with_server(() => {
+    start(["CLAIM_SECONDS={claim_time.seconds()}"])
+    record("a")
+    job = take_job()
+    for _ in 0..12 {
+      pause(4s)
+      wait(3s)
+    }
+
+    expect not is_held(job)
+  })
 }
