@@ -23,7 +23,8 @@
    nor does a repeat under the same `Idempotency-Key` that gets its first answer.
 9. A trial becomes searched only when the machine that holds it finishes it, and then stays searched.
 10. No amount of interference stops a promising pulse from protecting its recording.
-11. Time when the service is down never costs a machine its claim.
+11. Time when the service is down, or paused for more than two seconds, never costs a machine its
+    claim.
 12. A second look ends only when an astronomer says that they mean to end it.
 13. One claim's range that keeps failing never keeps a lone machine from the trials above it.
 14. No more dismissed pulses are forgotten than need be.

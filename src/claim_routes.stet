@@ -22,6 +22,7 @@ pub fn add_routes(edit router: http.Router<Text>) {
   })
 
   router.write("DELETE /recordings/:name/claims/:id", give_back)
+  router.background(grace.keep_watch)
   router.background(queue.keep_lapsing)
 }
 

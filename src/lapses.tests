@@ -204,3 +204,13 @@ test "a silent claim lapses however often the service is paused" {
     expect not is_held(job)
   })
 }
+
+test "a sync that freezes the service just after it has saved a report is a pause too" {
+  play([
+    Round { seconds: 2, fault: none, kinds: [none, none] },
+    Round { seconds: 5, fault: none, kinds: [:unclaimed_pulse, :renewal] },
+    Round { seconds: 3, fault: :slow_syncs, kinds: [:renewal, :renewal] },
+    Round { seconds: 2, fault: :no_room, kinds: [none, :pulse] },
+    Round { seconds: 2, fault: :slow_syncs, kinds: [none, :pulse] },
+  ])
+}

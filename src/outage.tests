@@ -1,6 +1,6 @@
 // Time when the service is down never costs a machine its claim.
 import tasks
-import server/scenarios { kill, send_sigterm, set_disk_fault, start, wait }
+import server/scenarios { kill, move_clock, send_sigterm, set_disk_fault, start, wait }
 import ./scenes {
   astronomer, candidate_ids, free_space, hand_in, try_verdict, machine, pause, ranges_at, record,
   refusal, run_for, sighting, take_job, to_erase, try_claim, try_room, with_server,
@@ -127,6 +127,19 @@ test "a machine that searched through a pause can still report its pulse, unless
       wait(8s)
       expect to_erase(1000) == ["a"]
     }
+  })
+}
+
+test "a clock that's set forward and then put right doesn't hold a silent claim" {
+  with_server(() => {
+    start(["CLAIM_SECONDS=5"])
+    record("a", bytes: 1000)
+    _ = take_job()
+    move_clock(24h)
+    wait(1s)
+    move_clock(-24h)
+    wait(8s)
+    expect to_erase(1000) == ["a"]
   })
 }
 

@@ -49,7 +49,6 @@ pub fn own_claim(state: State, name: Str, id: Str, machine: Str) -> Claim? {
 pub fn keep_lapsing() {
   // Once a shutdown has begun, machines can't connect.
   while tasks.sleep(grace.lapse_interval) is :woke and not http.is_stopping() {
-    Grace.tidy()
     expired = database.state().recordings.all_by(it => it.next_expiry).through(Clock.now()).keys()
     _ = tasks.map(expired, max_tasks: recordings_at_once, name => lapse_claims(name))
   }

@@ -6,7 +6,9 @@ import server/verbs { Verbs }
 import ./access { Recorder }
 import ./coverage { Coverage, Range }
 import ./disk
+import ./grace { Grace }
 import ./paging { Page }
+import ./pauses { Pauses }
 import ./policy
 import ./recording { ByteCount, Name, Recording, Standing }
 import ./state { State, database }
@@ -29,7 +31,7 @@ data RecordingView is Json {
   claims: List<ClaimView>,
 }
 
-fn view(state: State, name: Str, recording: Recording) -> RecordingView {
+fn view(state: State, name: Str, recording: Recording, pauses: Pauses) -> RecordingView {
   RecordingView {
     name,
     bytes: recording.bytes,
@@ -41,7 +43,9 @@ fn view(state: State, name: Str, recording: Recording) -> RecordingView {
       id: held.holder.id,
       machine: held.holder.machine,
       trials: held.range,
-      expires_at: held.holder.extended(policy.current().earliest_lapse()).expires_at,
+      expires_at: pauses.postpone(
+        held.holder.extended(policy.current().earliest_lapse()).expires_at
+      ),
     }),
   }
 }
@@ -50,6 +54,7 @@ data NewRecording is Json { name: Name, bytes: ByteCount, trials: Range }
 
 fn add(recorder: Recorder, request: Request, new: NewRecording) -> Response {
   capacity = policy.current().disk_bytes
+  pauses = Grace.recent_pauses()
   database.write(request, recorder.caller, (state, tx) => {
     if state.recordings.has(new.name) {
       fail error.conflict("another recording has that name", "name_taken")
@@ -62,28 +67,33 @@ fn add(recorder: Recorder, request: Request, new: NewRecording) -> Response {
 
     recording = Recording { bytes: new.bytes, added_at: tx.now, coverage: Coverage(new.trials) }
     state.recordings.insert(new.name, recording)
-    Created(view(state, new.name, recording)).respond()
+    Created(view(state, new.name, recording, pauses)).respond()
   })
 }
 
 data Wanted is http.Query { standing: Standing?, from: Text = "", limit: paging.PageSize = 50 }
 
 fn list(_: SignedIn<Text>, request: Request, wanted: Wanted) -> Page<RecordingView> {
+  pauses = Grace.recent_pauses()
   database.read(request, state => {
     if wanted.standing is some(standing) {
       rows = state.recordings.all_with_key(it => it.standing, standing.name)
       paging.reply(
-        rows.page(wanted.from, wanted.limit, (name, row) => some(view(state, name, row)))
+        rows.page(wanted.from, wanted.limit, (name, row) => some(view(state, name, row, pauses)))
       )
     } else {
       rows = state.recordings.all()
       paging.reply(
-        rows.page(wanted.from, wanted.limit, (name, row) => some(view(state, name, row)))
+        rows.page(wanted.from, wanted.limit, (name, row) => some(view(state, name, row, pauses)))
       )
     }
   })
 }
 
 fn show(_: SignedIn<Text>, request: Request, name: Str) -> RecordingView {
-  database.read(request, state => view(state, name, error.found(state.recordings.get(name))))
+  pauses = Grace.recent_pauses()
+  database.read(
+    request,
+    state => view(state, name, error.found(state.recordings.get(name)), pauses),
+  )
 }
