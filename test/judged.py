@@ -1,16 +1,8 @@
 #!/usr/bin/env python3
 """Sends a burst to recordings that hold very many pulses with a verdict."""
-from service import add_recording, call, pulse, send, start, to_erase
+from service import add_recording, call, judge_all, pulse, start, to_erase
 
 BURST = pulse(5, 17, 100, 40)
-
-
-def judge_all(name, pulses, verdict):
-    """Sends the pulses, and gives the verdict after each 50,000, which have to be one event."""
-    for at in range(0, len(pulses), 50000):
-        assert send(name, pulses[at : at + 50000])
-        [event] = call("astronomer", "GET", "/events")["items"]
-        call("astronomer", "PUT", f"/events/{event['id']}/verdict", {"verdict": verdict})
 
 
 def expect_kept(name):

@@ -48,8 +48,8 @@ def call(caller, method, path, body=None, status=200, label=None, key=None):
     return answer[1]
 
 
-def add_recording(name, size):
-    body = {"name": name, "bytes": size, "trials": {"from": 0, "to": 1000}}
+def add_recording(name, size, trials=1000):
+    body = {"name": name, "bytes": size, "trials": {"from": 0, "to": trials}}
     return attempt("recorder", "POST", "/recordings", body)[0]
 
 
@@ -85,3 +85,11 @@ def fill_memory(pulses, size):
 
 def to_erase(size):
     return call("recorder", "POST", "/disk/room", {"bytes": size})["erase"]
+
+
+def judge_all(name, pulses, verdict):
+    """Sends the pulses, and gives the verdict after each 50,000, which have to be one event."""
+    for at in range(0, len(pulses), 50000):
+        assert send(name, pulses[at : at + 50000])
+        [event] = call("astronomer", "GET", "/events")["items"]
+        call("astronomer", "PUT", f"/events/{event['id']}/verdict", {"verdict": verdict})
