@@ -22,7 +22,8 @@
    without a report from its holder that got 200, 503 or 507. Any other refusal keeps nothing, and
    nor does a repeat under the same `Idempotency-Key` that gets its first answer.
 9. A trial becomes searched only when the machine that holds it finishes it, and then stays searched.
-10. No amount of interference stops a promising pulse from protecting its recording.
+10. While the service has room, no amount of interference, dismissed or judged, stops a promising
+    pulse from protecting its recording.
 11. Time when the service is down, or paused for more than two seconds, never costs a machine its
     claim.
 12. A second look ends only when an astronomer says that they mean to end it.

@@ -1,6 +1,7 @@
 // The routes by which machines take searches and hand in what they find.
 import error
 import json { Json }
+import system
 import server/http { Created, Reply, Request, Response, SignedIn }
 import server/saved_state { Tx }
 import server/verbs { Verbs }
@@ -16,7 +17,10 @@ import ./vetting
 
 pub fn add_routes(edit router: http.Router<Text>) {
   router.write("POST /claims", hand_out)
-  router.with(http.Options { max_body: 1 << 20, cpu: 10s }, group => {
+
+  // New pulses can have any number of judged neighbors, so only the service's own memory limits
+  // them.
+  router.with(http.Options { max_body: 1 << 20, cpu: 10s, memory: system.no_limit }, group => {
     group.write("POST /recordings/:name/claims/:id/report", report)
     group.write("POST /recordings/:name/pulses", take_pulses)
   })

@@ -128,7 +128,7 @@ fn chains(members: [Member], reach: Reach) -> List<List<Member>> {
 }
 
 // Returns the recording's candidates that have this status, by time, beam and trial.
-fn members_of(state: State, name: Str, status: Status) -> List<Member> {
+pub fn members_of(state: State, name: Str, status: Status) -> List<Member> {
   claim every member in result { is_saved(state, member, name, status) }
   claim every id: Text {
     if belongs(state, id, name, status) {

@@ -20,14 +20,13 @@ pub spec fn beams_around(sightings: [Sighting], place: Place, reach: Reach) -> S
   SpecSet.of(sightings.filter(other => reach.joins(other.place, place)).map(other => other.beam))
 }
 
-// Returns whether each sighting is interference.
-pub fn Rule.flag(self, sightings: [Sighting]) -> List<Bool> {
-  claim result.size == sightings.size
-  claim every i in 0..sightings.size {
-    result[i] == (beams_around(sightings, sightings[i].place, @reach).size() >= @min_beams)
+// Returns whether a pulse at each of the places is interference. `sightings` includes their own.
+pub fn Rule.flag(self, places: [Place], sightings: [Sighting]) -> List<Bool> {
+  claim result.size == places.size
+  claim every i in 0..places.size {
+    result[i] == (beams_around(sightings, places[i], @reach).size() >= @min_beams)
   }
 
-  places = sightings.map(sighting => sighting.place)
   flagged = Set.of(crowded(places, sightings, @reach, @min_beams, splits_time: true))
   places.map(place => flagged.has(place))
 }

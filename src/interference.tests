@@ -2,10 +2,9 @@ const rule = Rule { min_beams: 3, reach: Reach { window_ms: 10, trials: 5 } }
 
 // Each is a time, a beam and a trial.
 fn flags(seen: [(Size, Int, Size)]) -> List<Bool> {
-  rule.flag(seen.map(((time_ms, beam, trial)) => Sighting {
-    place: Place { time_ms, trial },
-    beam,
-  }))
+  sightings =
+    seen.map(((time_ms, beam, trial)) => Sighting { place: Place { time_ms, trial }, beam })
+  rule.flag(sightings.map(each => each.place), sightings)
 }
 
 expect flags([]).is_empty()
@@ -38,5 +37,6 @@ test "flags agree with comparing every pair" (
 
   sightings =
     seen.map(((time_ms, beam, trial)) => Sighting { place: Place { time_ms, trial }, beam })
-  expect Rule { min_beams, reach: Reach { window_ms, trials } }.flag(sightings) == expected
+  places = sightings.map(each => each.place)
+  expect Rule { min_beams, reach: Reach { window_ms, trials } }.flag(places, sightings) == expected
 }

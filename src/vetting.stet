@@ -7,7 +7,7 @@ import ./coverage { Range }
 import ./disk
 import ./events { Event }
 import ./interference { Sighting }
-import ./neighbors { Reach }
+import ./neighbors { Place, Reach }
 import ./promises { beams_near, forgotten }
 import ./recording { Recording }
 import ./state { State }
@@ -239,7 +239,8 @@ fn forget_weakest(edit state: State, name: Str, count: Size) {
   proof pigeonhole(forgotten(old state, state, name).keys(), id => id, ids)
 }
 
-// This looks at all of a recording's pulses, since one burst may be reported by several machines.
+// This tests all of a recording's unresolved pulses, since one burst may be reported by several
+// machines.
 fn dismiss_interference(edit state: State, name: Str, rule: interference.Rule) {
   claim identical(state.recordings, (old state).recordings)
   claim every id: Text {
@@ -260,20 +261,11 @@ fn dismiss_interference(edit state: State, name: Str, rule: interference.Rule) {
     }
   }
 
-  rows = state.candidates.all_by(it => it.pulse).under(name).to_list()
-  prove every (id, row) in rows {
-    identical(state.candidates.row(id), some(row)) and row.recording == name
-  }
-
-  prove every id: Text {
-    if state.candidates.row(id)?.recording == name {
-      any i in 0..rows.size { rows[i].0 == id }
-    }
-  }
-
-  sightings = rows.map(((_, row)) => sighting_of(row))
-  is_interference = rule.flag(sightings)
-  for at, (id, row) in rows {
+  members = events.members_of(state, name, :unresolved)
+  places = members.map(member => member.pulse.place())
+  sightings = sightings_near(state, name, places, rule.reach)
+  is_interference = rule.flag(places, sightings)
+  for at, member in members {
     invariant every each: Text {
       is_vetted((old state).candidates.row(each), state.candidates.row(each), name)
     }
@@ -281,42 +273,79 @@ fn dismiss_interference(edit state: State, name: Str, rule: interference.Rule) {
     invariant every each: Text {
       if (old state).candidates.row(each)?.status == :unresolved {
         (state.candidates.row(each)?.status == :interference)
-          == any i in 0..at { rows[i].0 == each and is_interference[i] }
+          == any i in 0..at { members[i].id == each and is_interference[i] }
       }
     }
 
-    if row.status is :unresolved and is_interference[at] {
-      _ = state.candidates.update(id, candidate => { candidate.status = :interference })
+    if is_interference[at] {
+      _ = state.candidates.update(member.id, candidate => { candidate.status = :interference })
     }
   }
 
   // Dismissing moved no pulse, so the beams that `flag` counted are the ones in the table.
-  prove every i in 0..rows.size {
-    state.candidates.row(rows[i].0) is some(now)
-      and now.recording == name
-      and sighting_of(now) == sightings[i]
+  prove every member in members {
+    beams_near(state, name, member.pulse, rule.reach).size()
+      == interference.beams_around(sightings, member.pulse.place(), rule.reach).size()
+  } by {
+    sees_same_beams(state, name, sightings, member.pulse, rule.reach)
+  }
+}
+
+// Returns the recording's pulses, of any status, that are close in time to one of the places. It
+// may have any number of others, since judged pulses are kept for good.
+fn sightings_near(state: State, name: Str, places: [Place], reach: Reach) -> List<Sighting> {
+  proved require places.is_sorted_by(place => place.time_ms)
+  claim are_all_saved(state, name, result)
+  claim every place in places {
+    has_all_between(
+      state,
+      name,
+      result,
+      place.time_ms - reach.window_ms,
+      place.time_ms + reach.window_ms,
+    )
   }
 
-  prove are_all_seen(state, name, sightings)
-  prove every (_, row) in rows {
-    beams_near(state, name, row.pulse, rule.reach).size()
-      == interference.beams_around(sightings, row.pulse.place(), rule.reach).size()
-  } by {
-    sees_same_beams(state, name, sightings, row.pulse, rule.reach)
+  var sightings = List<Sighting>(), unread = 0
+  for place in places {
+    (from, last) = (max(unread, place.time_ms - reach.window_ms), place.time_ms + reach.window_ms)
+    if from > last { continue }
+    for row in state.candidates.all_by(it => it.pulse).from((name, from)).through((name, last)) {
+      sightings.push(sighting_of(row.value()))
+    }
+
+    unread = last + 1
   }
+
+  sightings
 }
 
 fn sighting_of(candidate: Candidate) -> Sighting {
   Sighting { place: candidate.pulse.place(), beam: candidate.pulse.beam }
 }
 
-// The sightings are those of the recording's candidates, with none added or left out.
-spec fn are_all_seen(state: State, name: Str, sightings: [Sighting]) -> Bool {
-  every sighting: Sighting {
-    sightings.has(sighting) == any id: Text {
+spec fn are_all_saved(state: State, name: Str, sightings: [Sighting]) -> Bool {
+  every sighting in sightings {
+    any id: Text {
       state.candidates.row(id) is some(row)
         and row.recording == name
         and sighting_of(row) == sighting
+    }
+  }
+}
+
+spec fn has_all_between(
+  state: State,
+  name: Str,
+  sightings: [Sighting],
+  from: Int,
+  last: Int,
+) -> Bool {
+  every id: Text {
+    if state.candidates.row(id) is some(row)
+        and row.recording == name
+        and from <= row.pulse.time_ms <= last {
+      sightings.has(sighting_of(row))
     }
   }
 }
@@ -328,17 +357,19 @@ proof fn sees_same_beams(
   pulse: Pulse,
   reach: Reach,
 ) {
-  require are_all_seen(state, name, sightings)
+  require are_all_saved(state, name, sightings)
+  require has_all_between(
+    state,
+    name,
+    sightings,
+    pulse.time_ms - reach.window_ms,
+    pulse.time_ms + reach.window_ms,
+  )
   claim beams_near(state, name, pulse, reach).size()
     == interference.beams_around(sightings, pulse.place(), reach).size()
 
   seen = interference.beams_around(sightings, pulse.place(), reach)
   near = beams_near(state, name, pulse, reach)
-  prove every id: Text {
-    if state.candidates.row(id) is some(row) and row.recording == name {
-      sightings.has(sighting_of(row))
-    }
-  }
 
   // The two sets have the same beams.
   prove every beam: Int { seen.has(beam) == near.has(beam) }
