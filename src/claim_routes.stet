@@ -49,6 +49,8 @@ type Pulses = List<Pulse> where it.size <= 5000, "can have at most 5,000 in one 
 
 data Report is Json { pulses: Pulses, is_finished: Bool }
 
+fn Report.is_renewal(self) -> Bool { @pulses.is_empty() and not @is_finished }
+
 // `expires_at` is left out once the claim has ended.
 data Receipt is Json { expires_at: Moment? }
 
@@ -79,13 +81,13 @@ fn save_report(machine: Machine, request: Request, name: Str, id: Str, sent: Rep
 
   // Pulses can wait while the service is full, and thousands of them would use up the reserve.
   pieces = database.state().recordings.read(name, each => each.coverage.pieces.size) else 0
-  may_use_reserve = sent.pulses.is_empty() and not sent.is_finished and Renewals.spend(pieces)
+  has_allowance = sent.is_renewal() and Renewals.spend(pieces)
   response = database.write(request, machine.caller, (state, tx) => {
     claim if not sent.pulses.is_empty() { Tx.allow_when_full never called }
 
     (found, held) = queue.find_claim(state, name, id)
     access.require_holder(tx, held.holder)
-    if may_use_reserve { tx.allow_when_full() }
+    if sent.is_renewal() and has_allowance { tx.allow_when_full() }
 
     var recording = found
     chosen = policy.current()
@@ -97,7 +99,7 @@ fn save_report(machine: Machine, request: Request, name: Str, id: Str, sent: Rep
     http.json_of(200, Receipt { expires_at })
   })
 
-  if not may_use_reserve and not response.is_repeat { Renewals.restore() }
+  if not has_allowance and not response.is_repeat { Renewals.restore() }
   response
 }
 

@@ -33,12 +33,14 @@ pub RecordingIndexes is store.Indexes<Text, Recording> {
   }
 }
 
+pub type PulseKey = (Text, Int, Int, Int)  // recording, time, beam and trial
+
 pub data CandidateIndexes {
-  protecting: store.Index<Text>,              // the recording, while the candidate protects it
-  dismissed: store.Index<Text>,               // the recording, while it counts as interference
-  closed: store.Index<Text>,                  // the recording, while it's rejected or archived
-  pulse: store.Index<(Text, Int, Int, Int)>,  // recording, time, beam and trial
-  strength: store.Index<(Text, u64)>,         // status and signal-to-noise ratio
+  protecting: store.Index<Text>,  // the recording, while the candidate protects it
+  dismissed: store.Index<Text>,   // the recording, while it counts as interference
+  closed: store.Index<Text>,      // the recording, while it's rejected or archived
+  pulse: store.Index<PulseKey>,
+  strength: store.Index<(Text, u64)>,  // status and signal-to-noise ratio
 }
 
 pub CandidateIndexes is store.Indexes<Text, Candidate> {

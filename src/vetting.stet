@@ -6,8 +6,9 @@ import ./candidate { Candidate, Pulse, Status, max_dismissed, max_protecting }
 import ./coverage { Range }
 import ./disk
 import ./events { Event }
-import ./interference { Sighting }
-import ./neighbors { Place, Reach }
+import ./interference
+import ./nearby
+import ./neighbors { Reach }
 import ./promises { beams_near, forgotten }
 import ./recording { Recording }
 import ./state { State }
@@ -263,7 +264,7 @@ fn dismiss_interference(edit state: State, name: Str, rule: interference.Rule) {
 
   members = events.members_of(state, name, :unresolved)
   places = members.map(member => member.pulse.place())
-  sightings = sightings_near(state, name, places, rule.reach)
+  sightings = nearby.sightings_near(state, name, places, rule.reach)
   is_interference = rule.flag(places, sightings)
   for at, member in members {
     invariant every each: Text {
@@ -287,94 +288,8 @@ fn dismiss_interference(edit state: State, name: Str, rule: interference.Rule) {
     beams_near(state, name, member.pulse, rule.reach).size()
       == interference.beams_around(sightings, member.pulse.place(), rule.reach).size()
   } by {
-    sees_same_beams(state, name, sightings, member.pulse, rule.reach)
+    nearby.sees_same_beams(state, name, sightings, member.pulse, rule.reach)
   }
-}
-
-// Returns the recording's pulses, of any status, that are close in time to one of the places. It
-// may have any number of others, since judged pulses are kept for good.
-fn sightings_near(state: State, name: Str, places: [Place], reach: Reach) -> List<Sighting> {
-  proved require places.is_sorted_by(place => place.time_ms)
-  claim are_all_saved(state, name, result)
-  claim every place in places {
-    has_all_between(
-      state,
-      name,
-      result,
-      place.time_ms - reach.window_ms,
-      place.time_ms + reach.window_ms,
-    )
-  }
-
-  var sightings = List<Sighting>(), unread = 0
-  for place in places {
-    (from, last) = (max(unread, place.time_ms - reach.window_ms), place.time_ms + reach.window_ms)
-    if from > last { continue }
-    for row in state.candidates.all_by(it => it.pulse).from((name, from)).through((name, last)) {
-      sightings.push(sighting_of(row.value()))
-    }
-
-    unread = last + 1
-  }
-
-  sightings
-}
-
-fn sighting_of(candidate: Candidate) -> Sighting {
-  Sighting { place: candidate.pulse.place(), beam: candidate.pulse.beam }
-}
-
-spec fn are_all_saved(state: State, name: Str, sightings: [Sighting]) -> Bool {
-  every sighting in sightings {
-    any id: Text {
-      state.candidates.row(id) is some(row)
-        and row.recording == name
-        and sighting_of(row) == sighting
-    }
-  }
-}
-
-spec fn has_all_between(
-  state: State,
-  name: Str,
-  sightings: [Sighting],
-  from: Int,
-  last: Int,
-) -> Bool {
-  every id: Text {
-    if state.candidates.row(id) is some(row)
-        and row.recording == name
-        and from <= row.pulse.time_ms <= last {
-      sightings.has(sighting_of(row))
-    }
-  }
-}
-
-proof fn sees_same_beams(
-  state: State,
-  name: Str,
-  sightings: [Sighting],
-  pulse: Pulse,
-  reach: Reach,
-) {
-  require are_all_saved(state, name, sightings)
-  require has_all_between(
-    state,
-    name,
-    sightings,
-    pulse.time_ms - reach.window_ms,
-    pulse.time_ms + reach.window_ms,
-  )
-  claim beams_near(state, name, pulse, reach).size()
-    == interference.beams_around(sightings, pulse.place(), reach).size()
-
-  seen = interference.beams_around(sightings, pulse.place(), reach)
-  near = beams_near(state, name, pulse, reach)
-
-  // The two sets have the same beams.
-  prove every beam: Int { seen.has(beam) == near.has(beam) }
-  pigeonhole(near.keys(), beam => beam, seen.keys())  // So each fits in the other.
-  pigeonhole(seen.keys(), beam => beam, near.keys())  // So neither set is the larger.
 }
 
 pub fn judge(
