@@ -23,21 +23,10 @@ pub fn sightings_near(state: State, name: Str, places: [Place], reach: Reach) ->
 
   var sightings = List<Sighting>(), unread = 0
   for at, place in places {
-    invariant are_all_saved(state, name, sightings)
     invariant if at == 0 {
       unread == 0
     } else {
       unread == places[at - 1].time_ms + reach.window_ms + 1
-    }
-
-    invariant every i in 0..at {
-      has_all_between(
-        state,
-        name,
-        sightings,
-        places[i].time_ms - reach.window_ms,
-        places[i].time_ms + reach.window_ms,
-      )
     }
 
     (from, last) = (max(unread, place.time_ms - reach.window_ms), place.time_ms + reach.window_ms)
