@@ -7,7 +7,7 @@ import os
 
 from service import add_recording, call, judge_all, pulse, start
 
-JUDGED = int(os.environ.get("JUDGED", 550000))
+JUDGED = int(os.environ.get("JUDGED", 750000))
 
 
 def trial_of(n):
