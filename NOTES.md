@@ -62,8 +62,8 @@
 - A recording keeps its 50,000 strongest dismissed pulses, and those that its latest report dismissed.
   The rest are forgotten, so they can't be overruled, and no longer count against other pulses.
 - A verdict on an event isn't held to those two limits, any more than one on a candidate is. Judged
-  events can go on merging, and changing the verdict on one of more than about 200,000 pulses may get
-  413, and then changes nothing.
+  events can go on merging. Changing the verdict on one holds up other writes for about a second for
+  each 100,000 pulses, and past several hundred thousand it may get 413, and then changes nothing.
 - A recording that would overfill the disk is refused, and a name is never used twice.
 - A second `follow_up` takes over the first, so a refusal names the astronomer who gave the latest.
   For an event, it names the one who kept the peak.

@@ -1,6 +1,7 @@
 // The routes by which astronomers look through events and judge each as a whole.
 import error
 import json { Json }
+import system
 import server/http { Request, Response, SignedIn }
 import server/verbs { Verbs }
 import ./access { Astronomer }
@@ -19,6 +20,10 @@ pub fn add_routes(edit router: http.Router<Text>) {
     group.read("GET /events", list_by_strength)
     group.read("GET /recordings/:name/events", list_by_time)
     group.read("GET /events/:id/candidates", list_candidates)
+  })
+
+  // Its reply regroups the pulses with that verdict, and a recording can have any number of them.
+  router.with(http.Options { cpu: 30s, memory: system.no_limit }, group => {
     group.write("PUT /events/:id/verdict", give_verdict)
   })
 }
