@@ -1,4 +1,5 @@
 // A machine that keeps reporting never loses its claim, and a silent one does.
+import tasks
 import server/scenarios { TestClient, checkpoint, move_clock, set_disk_fault, start, wait }
 import ./scenes {
   Job, astronomer, column, free_space, machine, pause, record, refusal, sighting, statuses,
@@ -213,4 +214,24 @@ test "a sync that freezes the service just after it has saved a report is a paus
     Round { seconds: 2, fault: :no_room, kinds: [none, :pulse] },
     Round { seconds: 2, fault: :slow_syncs, kinds: [none, :pulse] },
   ])
+}
+
+test "reports that are refused together keep their own claims, while a silent one lapses" {
+  with_server(() => {
+    start(["CLAIM_SECONDS={claim_time.seconds()}"])
+    record("a", bytes: 900)
+    jobs = List.filled_by(3, number => take_job(1, machine(1 + number % 2)))
+    free_space(0)
+    wait(claim_time - 2s)
+
+    // The first claim gets two sound reports and a stray one, and the last gets only a stray one.
+    sent = [(0, 0), (0, 99), (0, 0), (1, 1), (2, 99)]
+    replies = simulate(only: [], () => tasks.map(sent, ((at, trial)) => {
+      jobs[at].report([sighting(0, trial: trial)]).status()
+    }))
+
+    expect replies == [507, 400, 507, 507, 400]
+    wait(claim_time - 2s)
+    expect jobs.map(job => is_held(job)) == [true, true, false]
+  })
 }
