@@ -1,11 +1,7 @@
 # Notes
 
 ## Open questions
-- **Should a burst that's sent after its recording's release be kept somewhere?** Once a claim lapses,
-  its recording can be released before the machine sends its pulses. Saving them would break rule 2,
-  and release is final, so the request gets 409 `released` and no astronomer sees the burst. A status
-  that shows such a pulse but protects nothing would mend that, and so would holding a recording for a
-  while after a lapse.
+None.
 
 ## What must always hold
 1. A recording is never released for deletion while a machine has a claim on it.
@@ -20,7 +16,8 @@
 7. What the service has acknowledged survives a crash.
 8. A claim lasts until its holder or an astronomer ends it, or it goes a whole `CLAIM_SECONDS`
    without a report from its holder that got 200, 503 or 507. Any other refusal keeps nothing, and
-   nor does a repeat under the same `Idempotency-Key` that gets its first answer.
+   nor does a repeat under the same `Idempotency-Key` that gets its first answer. The exception is a
+   503 from an overloaded service that never began to handle the report.
 9. A trial becomes searched only when the machine that holds it finishes it, and then stays searched.
 10. While the service has room, no amount of interference, dismissed or judged, stops a promising
     pulse from protecting its recording.
@@ -29,7 +26,7 @@
 12. A second look ends only when an astronomer says that they mean to end it.
 13. One claim's range that keeps failing never keeps a lone machine from the trials above it.
 14. No more dismissed pulses are forgotten than need be.
-15. Pulses never use the store's reserve, except that the one report which fills the service's disk
+15. Pulses never use the store's reserve, except that the one change which fills the service's disk
     may, if it forgets more dismissed pulses than it adds.
 16. Interference that's more than `NEAR_TRIALS` from a pulse never gets that pulse dismissed.
 17. Every candidate is in exactly one event, whatever order the reports came in.
@@ -39,12 +36,21 @@
     say of a report's pulses holds for it too.
 20. Sending pulses without a claim never changes which trials are searched, or any machine's claim.
 21. No amount of interference keeps a recording's erasure from being recorded.
+22. A silent machine's claim lapses, however often the service is paused, and however much other
+    machines renew on a full disk. It waits only while the service can't save a lapse.
 
 ## Other rules
-- A claim lapses within seconds of its `expires_at`. A report that arrives before then still counts.
+- A claim lapses within seconds of the end of its time. That may be after the `expires_at` that's
+  shown, which leaves out reports that weren't saved. If the service has begun to handle a report by
+  then, the claim waits for it, and lasts a whole `CLAIM_SECONDS` from its answer.
+- A report that the service has to stop partway keeps its claim too, whatever status it gets.
+- A pause gives each claim a whole `CLAIM_SECONDS`. Once the claim is past the time that it would have
+  had, further pauses only stop its clock. Anything that freezes the service for over two seconds,
+  such as a slow disk, may count as a pause.
 - No claim lapses sooner than `CLAIM_SECONDS` after the latest start, even if the clock is set back.
 - A start never shortens a claim. If `CLAIM_SECONDS` has been lowered, the claim's next renewal gives
-  it the new time. Time that a start couldn't save, even in the reserve, holds until the next start.
+  it the new time, and until then a pause doesn't add to it. Time that wasn't saved, whether it's from
+  a start, a pause or a refused report, holds until the next start.
 - Each three claims in a row that are given back or lapse move a recording behind those with fewer
   failures, so that a damaged file can't keep every machine busy. A finished claim clears the count.
 - A recording has at most 256 claims at a time. Further machines are sent to the next recording.
@@ -70,7 +76,7 @@
 - A protected, fully searched recording doesn't hold back the partly searched ones.
 - A fully searched recording goes in its turn, even if the next would have made the room by itself.
 - Each partly searched recording is judged by itself, so a release can lose more trials than it must.
-- Release is final. After it, a verdict can no longer be `follow_up`.
+- Release is final. After it, a verdict can no longer be `follow_up`, and a burst gets 409 `released`.
 - When a recording is erased, the pulses that were dismissed as interference are forgotten. A full or
   busy service does that later, by itself, and until then they're listed and count as neighbors. Its
   verdicts and its deletion record are kept for good.
@@ -79,6 +85,7 @@
   any of those before 507.
 - When the service's own disk or memory is full, writes get 507. Releases, erasures, lapses and
   `follow_up` verdicts go on while the store's small reserve lasts. So does saving the time that a
-  start gives claims. Renewals with no pulses may use about a fifth of it, and then get 507 too.
+  start gives claims. Renewals with no pulses may use about a fifth of it between
+  starts, and then get 507 too.
 - A `follow_up` on an event of more than a hundred or so pulses may not fit in that reserve, and then
   gets 507. One on a single candidate, such as its peak, keeps the recording just as well.

@@ -3,7 +3,7 @@
 An HTTP service for a radio telescope that records faster than its team can search. It hands out
 searches to machines, dismisses local interference, protects promising recordings, and chooses what
 to delete when the disk fills. It never touches the recordings: it tells the telescope's recorder
-which ones to erase, and tells astronomers which searches were lost. NOTES.md has the open questions.
+which ones to erase, and tells astronomers which searches were lost. NOTES.md has its rules.
 
 ## Running it
 
@@ -20,6 +20,7 @@ which ones to erase, and tells astronomers which searches were lost. NOTES.md ha
 | `INTERFERENCE_BEAMS` | 8 | A pulse is interference if it and its own neighbors are in that many beams |
 | `HOST`, `PORT`, `HOSTS` | 127.0.0.1, 8080 | Where it listens, and the names that it answers to |
 | `DATA` | `data` | The folder for its own data. Keep that off the recordings' disk |
+| `STET_MEMORY` | the machine's | The service's own memory limit, such as `4G`. See Limits |
 
 ## A night in seven calls
 
@@ -70,8 +71,10 @@ A list has `items` and `next`. Pass `next` as `?from=` for the following page, a
 to 200 items. An error has an `error` code and a `message`. A write that's retried within a day with
 the same `Idempotency-Key` header gets its first answer.
 
-A report that's refused doesn't renew its claim. So if one gets 507, because the service's own disk
-or memory is full, keep the claim by reports with no pulses, and send it again later.
+**A report that gets 503 or 507 saves nothing, but keeps its claim** for a whole `CLAIM_SECONDS`, with
+or without pulses or a key. So when the service is full or can't save, go on reporting, and send the
+pulses again until they get 200. (A 503 `unsure` may have been saved, and sending it again is safe.)
+The `expires_at` that's shown may lag behind meanwhile. Any other refusal keeps nothing.
 
 **If a report gets 409 `no_claim`, send its pulses to `POST /recordings/:name/pulses`,** as
 `{"pulses": [...]}`. Do that at once, since a recording with no claim can be released. The pulses
@@ -85,6 +88,13 @@ gets 409 `released`, and no astronomer sees it. A machine should keep such pulse
 After each start, every claim that was still held lasts at least a whole `CLAIM_SECONDS`, even if the
 service's own disk is full, and its recording shows that `expires_at`. So a machine can search on
 through an outage, and report when it's over.
+
+A pause with no restart doesn't count against a claim either. Afterwards each has at least the time
+that it had left, and at most a whole `CLAIM_SECONDS`. **A pause of up to two seconds may still count.**
+A clock that's set forward is taken for a pause.
+
+A full service records an erasure however much interference the recording holds. It forgets that
+interference by itself, within seconds if only its memory is full, and otherwise once its disk has room.
 
 ## Events
 
@@ -128,6 +138,35 @@ as such), and the ones with the most trials to lose are spared. If even all of t
 the room, none of them goes. The recorder can then ask for less: the most that it can get is the sum
 of `free`, `released` and `partly_searched` in the reply's `disk`.
 
+## Limits
+
+**For whoever runs it**
+- **Judged pulses stay in memory for good,** even once their recording is erased. Allow 400 bytes of
+  `STET_MEMORY` for each pulse that will ever be judged, and for each of the others on the disk, or 1 KB
+  if recordings' names are 100 letters long. `512M` is full at about two million with short names.
+- With memory full, writes get 507, and large requests get 503. Those include verdicts on events and
+  lists of events, so protected recordings can keep the whole disk. Restart it with more memory.
+- With its own disk full, a reserve of 1 MB saves releases, erasures and lapses. That's a few thousand
+  of them, or a few dozen for recordings with 256 claims. Free some space before it's gone. After a
+  power failure, or some twenty starts, it saves nothing until there's room for a copy of its data.
+
+**For machines**
+- Renew well before `expires_at`, such as at a third of `CLAIM_SECONDS`. An overloaded service can leave
+  a report waiting, or answer 503, before it has seen whose it is, and that keeps nothing.
+- Renewals need no `Idempotency-Key`. A caller may use 100,000 keys in a day, and then gets 429, which
+  keeps nothing. Once it has 1,000, its keyed writes get 507 a little before memory is full.
+- On 409 `too_many_pulses`, keep the claim by renewals, and send the pulses again once astronomers have
+  judged some. The service doesn't remember that it refused them.
+- A pulse with a saved one's time, beam and trial is ignored, however much stronger it is, and even if
+  that one was rejected.
+
+**For astronomers**
+- A verdict on a candidate replaces any but `follow_up` unasked, so one from an old list can undo
+  `archived`. And `ends_follow_up` on an event ends everyone's second look at its pulses.
+- Look at dismissed pulses before their recording is erased, since a burst among them leaves no trace.
+- Once a recording has about 900,000 pulses with one verdict, lists of those events get 507. Lists of
+  candidates, and of other recordings' or statuses' events, still work.
+
 ## What's proved, checked and tested
 
 **Proved for every route and job** (src/promises.stet, and each `keeps_rule` in src/state.stet):
@@ -138,8 +177,9 @@ of `free`, `released` and `partly_searched` in the reply's `disk`.
   recording is removed, and none has its requested range changed.
 - A claim is given or renewed only for its own machine, and for the whole of `CLAIM_SECONDS`. Only
   that machine or an astronomer can end it sooner, or within `CLAIM_SECONDS` of the service's start.
-  Time when the service is paused, and not restarted, still counts against a claim. Noting the time
-  of the start, and saving and showing the later `expires_at`, are only tested.
+  That proof is about the saved `expires_at`. **The further time that a pause or an unsaved report
+  gives a claim is only tested.** So are noting the time of the start, and saving and showing the later
+  `expires_at`.
 - A trial becomes searched only by a request from the machine that holds it, and then stays searched.
   That the request has to be a report with `is_finished` is only tested.
 - A pulse is dismissed only if it and its own neighbors are in `INTERFERENCE_BEAMS` different beams.
@@ -152,9 +192,7 @@ of `free`, `released` and `partly_searched` in the reply's `disk`.
 These proofs start from an empty store, and take the store's own code on trust. They're about what's
 saved, so a server that refused every request would meet them too. Tests show that this one doesn't.
 
-**Any request can be refused for lack of memory or disk, whatever is proved here.** A recording with
-about 524,000 pulses, even rejected ones, takes no more, whether or not anything protects it. And a
-full service may refuse to record an erasure. REVIEWS.md has both cases.
+**Any request can be refused for lack of memory or disk, whatever is proved here.**
 
 **Proved of single functions, for every input:**
 - The searched, pending and abandoned ranges that are worked out for a recording cover the requested
@@ -178,6 +216,8 @@ full service may refuse to record an erasure. REVIEWS.md has both cases.
   tested.
 - Dismissal takes every unresolved pulse of a recording that, with its neighbors, is in enough beams,
   whichever reports they came in. That each report leads to saving and dismissal is only tested.
+- Recording an erasure changes no pulse, so its size doesn't depend on them. That the interference is
+  forgotten afterwards, and that this spares the store's reserve, is only tested.
 - Each candidate is in exactly one event, along with its neighbors of the same status. The search for
   chains of neighbors joins no other pulses, but that the events keep those apart is only tested. So
   are passing on the settings, what an event shows, and the lists' order and paging.
@@ -188,7 +228,7 @@ full service may refuse to record an erasure. REVIEWS.md has both cases.
 - Giving a verdict ends a `follow_up` only for that candidate or event, and only if an astronomer
   passed `ends_follow_up`. Reading that from the request, and the 409, are only tested.
 - Saving pulses never asks for the store's reserve, which is the space that's kept for releases and
-  renewals when the service is full. But a request that forgets old pulses could get it without asking.
+  lapses when the service is full. But a request that forgets old pulses could get it without asking.
   That such a request is refused on a full disk is only tested, and NOTES.md has the one exception.
 
 **Also checked at every change,** which is refused whole if it breaks one (src/rules.stet): the rules
@@ -198,11 +238,15 @@ that the proofs don't expect. Dismissing and forgetting pulses have their proofs
 **Only tested:** the order of the queue, that a report renews its claim and a silent one does lapse,
 signing in and who may call what, reading the settings, the disk's arithmetic, the requests' and
 replies' JSON, races, and recovery from crashes and disk faults. So is the use of the store's reserve
-when the service's own disk is full. Its use when memory is full has no test. Generated nights,
+when the service's own disk is full. Generated nights,
 with outages, failing claims, pulses without a claim and bursts that arrive in parts, are compared with
 a plain model. So are events and their ids, through reports, verdicts and changes of settings.
-test/largest.py sends the built server its largest requests.
+So is the time when a claim ends, through refused reports, disk faults and pauses. The scripts in
+test/ send the built server its largest requests, fill its memory, pause it, and give it 750,000 judged
+pulses.
 
 A report that dismisses 55,000 pulses holds up other writes for about a second and a half. So do
 pulses without a claim that dismiss as many, and a verdict on an event of that size. Each thousand gaps
-that failed claims have left in a recording add about 2 ms to its requests.
+that failed claims have left in a recording add about 2 ms to its requests. Judged pulses cost a
+report nothing, unless they're within `INTERFERENCE_WINDOW_MS` of an unresolved one, and then about
+half a second a million. They add about a second a million to a verdict on an event.

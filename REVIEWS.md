@@ -1,5 +1,8 @@
 # Reviews
 
+Each describes the commit that it names. What they found has since been mended, or accepted by the
+owner as a limit. README.md, under Limits, and NOTES.md say what holds today.
+
 ## 2027-01-09, of c90dac2
 
 Three bugs. A pulse is written (time, beam, trial, S/N), and "send" is `POST /recordings/:name/pulses`.
