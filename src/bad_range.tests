@@ -37,10 +37,12 @@ test "of several claims that lapse together, the highest counts, whichever was g
     (first, _) = (take_job(100), take_job(300, machine(2)))
     first.give_back()
     expect take_job().trials == "0-100"
+    start([])  // This gives both claims the same time.
     run_for(11m)
     expect take_job(100).trials == "0-100"
 
     expect take_job(100).trials == "100-200"
+    start([])
     run_for(11m)
     expect [take_job().trials, take_job().trials] == ["200-400", "0-200"]
   })

@@ -98,6 +98,8 @@ type Night {
   files: List<File> = [],
   jobs: List<Job> = [],
   quiet: Set<Text> = Set(),  // the paths of the jobs that have gone six minutes without a report
+  timers: Map<Text, Int> = Map(),  // by path, `seconds` when a job's time last began
+  seconds: Int = 0,
   reports: Int = 0,
 }
 
@@ -111,12 +113,28 @@ fn Night.mark(edit self, job: Job, was: Mark, now: Mark) {
   }
 }
 
-// Ends claims that lapse together, or one that's given back.
+// Gives the jobs their whole time. A second then passes, so that later ones don't lapse with these.
+fn Night.restart_timers(edit self, jobs: [Job]) {
+  for job in jobs {
+    @timers[copy job.path] = @seconds
+    _ = @quiet.swap_remove(job.path)
+  }
+
+  wait(1s)
+  @seconds += 1
+}
+
+// Ends claims that have lapsed, or one that's given back.
 fn Night.take_back(edit self, jobs: [Job]) {
   for job in jobs { @mark(job, :claimed, :waiting) }
   for name, its_jobs in jobs.group_by(job => copy job.recording) {
-    ends = its_jobs.map(job => number(job.trials.split('-').list()[1]))
-    @files[number(name)].failed_to = ends.max() else panic("a group has a job")
+    ends = its_jobs.map(
+      job => (
+        @timers.get(job.path) else panic("a job has a timer"),
+        number(job.trials.split('-').list()[1]),
+      )
+    )
+    @files[number(name)].failed_to = ends.max()?.1 else panic("a group has a job")
   }
 }
 
@@ -125,6 +143,7 @@ fn Night.start(edit self, size: Few) -> Bool {
   job = take_job(size + 1, machine(1 + @jobs.size % 2))
   expect job.trials == @files[number(job.recording)].next_claim(size + 1)
   @mark(job, :waiting, :claimed)
+  @restart_timers([job])
   @jobs.push(job)
   true
 }
@@ -145,7 +164,7 @@ fn Night.report(edit self, job: Job, find: Find, is_finished: Bool) {
   expect job.report(pulses, is_finished).status() == 200
   @files[number(job.recording)].see(pulses)
   @compare_candidates(job.recording)
-  if is_finished { @mark(job, :claimed, :searched) } else { _ = @quiet.swap_remove(job.path) }
+  if is_finished { @mark(job, :claimed, :searched) } else { @restart_timers([job]) }
 }
 
 fn Night.finish(edit self, job: Job, find: Find) { @report(job, find, is_finished: true) }
@@ -266,7 +285,7 @@ fn Night.step(edit self, step: Step) {
       kill()
       move_clock(20m)
       start([])
-      @quiet = Set()
+      @restart_timers(@jobs)
     }
     :judge(which, verdict) => if @files.size > 0 { @judge(which % @files.size, verdict) }
     :ask_room(amount) => @ask_room(250 + 150 * amount)
