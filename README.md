@@ -69,7 +69,8 @@ trials includes `from` and leaves out `to`.
 
 A list has `items` and `next`. Pass `next` as `?from=` for the following page, and `?limit=` for up
 to 200 items. An error has an `error` code and a `message`. A write that's retried within a day with
-the same `Idempotency-Key` header gets its first answer.
+the same `Idempotency-Key` header gets its first answer, or 409 `already_done` if that was too large to
+keep.
 
 **A report that gets 503 or 507 saves nothing, but keeps its claim** for a whole `CLAIM_SECONDS`, with
 or without pulses or a key. So when the service is full or can't save, go on reporting, and send the
@@ -95,6 +96,7 @@ A clock that's set forward is taken for a pause.
 
 A full service records an erasure however much interference the recording holds. It forgets that
 interference by itself, within seconds if only its memory is full, and otherwise once its disk has room.
+The recording's verdicts and its deletion record are kept for good.
 
 ## Events
 
@@ -166,6 +168,9 @@ of `free`, `released` and `partly_searched` in the reply's `disk`.
 - Look at dismissed pulses before their recording is erased, since a burst among them leaves no trace.
 - Once a recording has about 900,000 pulses with one verdict, lists of those events get 507. Lists of
   candidates, and of other recordings' or statuses' events, still work.
+- Judged events can go on merging, to any size. Changing the verdict on one holds up other writes for
+  about a second for each 100,000 pulses. Past several hundred thousand it may get 413, and then changes
+  nothing.
 
 ## What's proved, checked and tested
 
