@@ -3,8 +3,8 @@ import tasks
 import server/scenarios { kill, start }
 import ./candidate { Pulse }
 import ./scenes {
-  Job, report_storm, to_erase, astronomer, burst, candidate_ids, column, decide, machine, record,
-  refusal, sighting, statuses, take_job, trials_of, try_verdict, with_server,
+  astronomer, candidate_ids, column, decide, interference_at, machine, pulse_at, pulses_at, record,
+  refusal, report_storm, statuses, take_job, to_erase, trials_of, try_verdict, with_server,
 }
 
 with scenarios
@@ -16,8 +16,8 @@ fn protectors(name: Str) -> Int {
 test "candidates are listed by time in a recording, and strongest first by status" {
   with_server(() => {
     for name in ["a", "ab"] { record(name) }
-    take_job().finish([sighting(900, snr: 8.25), sighting(20, snr: 100.5)])
-    take_job().finish([sighting(20, snr: 12.0)])
+    take_job().finish([pulse_at(900, snr: 8.25), pulse_at(20, snr: 100.5)])
+    take_job().finish([pulse_at(20, snr: 12.0)])
     expect column("/recordings/a/candidates", "pulse.time_ms") == ["20", "900"]
     expect column("/candidates", "pulse.snr") == ["100.5", "12", "8.25"]
 
@@ -31,7 +31,7 @@ test "candidates are listed by time in a recording, and strongest first by statu
 test "a candidate protects its recording until an astronomer rejects or archives it" {
   with_server(() => {
     record("a")
-    take_job().finish([sighting(0)])
+    take_job().finish([pulse_at(0)])
     id = candidate_ids("a")[0]
     expect protectors("a") == 1
     expect refusal(try_verdict(id, "rejected", by: machine())) == "403 wrong_role"
@@ -48,10 +48,10 @@ test "a pulse outlasts its claim, and keeps its verdict when it's found again" {
   with_server(() => {
     record("a")
     first = take_job()
-    expect first.report([sighting(5), sighting(5)], is_finished: false).status() == 200
+    expect first.try_report([pulse_at(5), pulse_at(5)], is_finished: false).status() == 200
     first.give_back()
     decide(candidate_ids("a")[0], "rejected")
-    take_job().finish([sighting(5)])
+    take_job().finish([pulse_at(5)])
     expect statuses("a") == ["rejected"]
   })
 }
@@ -59,7 +59,7 @@ test "a pulse outlasts its claim, and keeps its verdict when it's found again" {
 test "a report with a pulse from outside its claim saves nothing" {
   with_server(() => {
     record("a")
-    report = take_job(10).report([sighting(0, trial: 9), sighting(0, trial: 10)])
+    report = take_job(10).try_report([pulse_at(0, trial: 9), pulse_at(0, trial: 10)])
     expect refusal(report) == "400 not_claimed"
     expect statuses("a").is_empty() and trials_of("a") == " | 0-100 | "
   })
@@ -69,7 +69,7 @@ test "a protected recording is searched after those that could free space" {
   with_server(() => {
     record("promising", trials: 20)
     record("quiet", trials: 100)
-    take_job(10).finish([sighting(0)])
+    take_job(10).finish([pulse_at(0)])
     expect take_job(10).recording == "quiet"
     decide(candidate_ids("promising")[0], "rejected")
     expect take_job(10).recording == "promising"
@@ -79,21 +79,22 @@ test "a protected recording is searched after those that could free space" {
 test "a pulse in eight beams is dismissed, but not one in seven, or one a moment later" {
   with_server(() => {
     record("a")
-    take_job().finish(burst(1000) + [sighting(1050), sighting(1051)] + burst(5000, beams: 7))
+    take_job()
+      .finish(interference_at(1000) + [pulse_at(1050), pulse_at(1051)] + pulses_at(5000, beams: 7))
     expect statuses("a")
       == List<Text>.filled(9, "interference") + List<Text>.filled(8, "unresolved")
     expect protectors("a") == 8
   })
 }
 
-test "a burst is dismissed even if two machines each report half of it at once" {
+test "interference is dismissed even if two machines each report half of it at once" {
   with_server(() => {
     record("a")
     jobs = [take_job(50), take_job(50, machine(2))]
     _ = simulate(only: [], () => {
       tasks.map_index(
         2,
-        i => jobs[i].finish(burst(1000, from_beam: 4 * i, beams: 4, trial: 50 * i)),
+        i => jobs[i].finish(pulses_at(1000, beams: 4, from_beam: 4 * i, trial: 50 * i)),
       )
     })
 
@@ -105,8 +106,8 @@ test "pulses in different recordings aren't compared" {
   with_server(() => {
     for name in ["a", "ab"] { record(name) }
     (first, second) = (take_job(), take_job())
-    second.finish(burst(1000, from_beam: 4, beams: 4))
-    first.finish(burst(1000, beams: 4))
+    second.finish(pulses_at(1000, beams: 4, from_beam: 4))
+    first.finish(pulses_at(1000, beams: 4))
     expect protectors("a") == 4 and protectors("ab") == 4
   })
 }
@@ -114,11 +115,11 @@ test "pulses in different recordings aren't compared" {
 test "an astronomer's verdict stands, whether it comes before or after the dismissal" {
   with_server(() => {
     record("a")
-    take_job(10).finish([sighting(1000)])
+    take_job(10).finish([pulse_at(1000)])
     decide(candidate_ids("a")[0], "follow_up")
-    take_job(10).finish(burst(1001, trial: 10))
+    take_job(10).finish(interference_at(1001, trial: 10))
     decide(candidate_ids("a")[1], "follow_up")
-    take_job(10).finish([sighting(1002, trial: 20)])
+    take_job(10).finish([pulse_at(1002, trial: 20)])
     expect statuses("a") == List<Text>.filled(2, "follow_up") + List<Text>.filled(8, "interference")
   })
 }
@@ -128,7 +129,7 @@ test "the operator sets how many beams and how close in time" {
     kill()
     start(["INTERFERENCE_BEAMS=2", "INTERFERENCE_WINDOW_MS=0"])
     record("a")
-    take_job().finish(burst(7, beams: 2) + [sighting(8)])
+    take_job().finish(pulses_at(7, beams: 2) + [pulse_at(8)])
     expect statuses("a") == ["interference", "interference", "unresolved"]
   })
 }
@@ -137,8 +138,8 @@ test "interference dismisses a pulse only within NEAR_TRIALS of it, and stays di
   with_server(() => {
     record("a", trials: 1000)
     job = take_job()
-    beside = [sighting(1001, trial: 50), sighting(1002, trial: 51), sighting(1003, trial: 400)]
-    expect job.report(burst(1000) + beside, is_finished: false).status() == 200
+    beside = [pulse_at(1001, trial: 50), pulse_at(1002, trial: 51), pulse_at(1003, trial: 400)]
+    expect job.try_report(interference_at(1000) + beside, is_finished: false).status() == 200
     expect statuses("a")[8..] == ["interference", "unresolved", "unresolved"]
 
     // A start changes no status, but the next report goes by the new setting.
@@ -147,7 +148,7 @@ test "interference dismisses a pulse only within NEAR_TRIALS of it, and stays di
     kill()
     start(["NEAR_TRIALS={near_trials}"])
     expect statuses("a")[8..] == ["interference", "unresolved", "unresolved"]
-    job.finish([sighting(9000)])
+    job.finish([pulse_at(9000)])
     expect statuses("a")[8..] == ["interference", last, last, "unresolved"]
   })
 }
@@ -159,7 +160,7 @@ test "a pulse that follows a storm of interference still protects its recording"
     job = take_job()
     report_storm(job, thousands: each(50, 55))
 
-    job.finish(burst(8_000_000) + [sighting(9_000_000, snr: 80.0)])
+    job.finish(interference_at(8_000_000) + [pulse_at(9_000_000, snr: 80.0)])
     expect column("/candidates", "pulse.snr") == ["80"]
     expect to_erase(1).is_empty()
   })
@@ -171,11 +172,11 @@ test "past 50,000 dismissed pulses the weakest are forgotten, and no longer coun
     record("a")
     job = take_job()
     report_storm(job, thousands: 50)
-    weak = burst(8_000_000).map(pulse => Pulse { ..pulse, snr: 6.0 })
-    expect job.report(weak, is_finished: false).status() == 200
+    weak = interference_at(8_000_000).map(pulse => Pulse { ..pulse, snr: 6.0 })
+    expect job.try_report(weak, is_finished: false).status() == 200
     expect protectors("a") == 0
 
-    job.finish([sighting(0, beam: 40), sighting(8_000_000, beam: 40)])
+    job.finish([pulse_at(0, beam: 40), pulse_at(8_000_000, beam: 40)])
     expect column("/candidates", "pulse.time_ms") == ["8000000"]
   })
 }
@@ -200,10 +201,10 @@ test "no more dismissed pulses are forgotten than need be" {
     record("a", bytes: 1000)
     job = take_job()
     report_storm(job, thousands: 50)
-    weak = burst(8_000_000).map(pulse => Pulse { ..pulse, snr: 6.0 })
-    expect job.report(weak, is_finished: false).status() == 200
+    weak = interference_at(8_000_000).map(pulse => Pulse { ..pulse, snr: 6.0 })
+    expect job.try_report(weak, is_finished: false).status() == 200
 
-    job.finish(List.filled_by(100, i => sighting(9_000_000 + i * 1000)))
+    job.finish(List.filled_by(100, i => pulse_at(9_000_000 + i * 1000)))
     expect dismissed_by_snr() == Map.of_pairs([("9", 50_000)])
   })
 }
@@ -214,15 +215,15 @@ test "a recording that 50,000 candidates protect takes no new pulse until one is
     record("a")
     job = take_job()
     for from in 0..50_000 by 5000 {
-      expect job.report(List.filled_by(5000, i => sighting(from + i)), false).status() == 200
+      expect job.try_report(List.filled_by(5000, i => pulse_at(from + i)), false).status() == 200
     }
 
-    expect refusal(job.report([sighting(50_000)])) == "409 too_many_pulses"
+    expect refusal(job.try_report([pulse_at(50_000)])) == "409 too_many_pulses"
     expect trials_of("a") == " | 0-100 | "
-    expect job.report([sighting(0)], is_finished: false).status() == 200
+    expect job.try_report([pulse_at(0)], is_finished: false).status() == 200
 
     decide(candidate_ids("a")[0], "rejected")
-    job.finish([sighting(50_000)])
+    job.finish([pulse_at(50_000)])
     expect protectors("a") == 50_000
   })
 }

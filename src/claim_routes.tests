@@ -16,14 +16,14 @@ test "machines share a recording's trials, and only finished ones count as searc
     expect try_claim().status() == 204
 
     second.finish()
-    expect first.report(is_finished: false).status() == 200
+    expect first.try_report(is_finished: false).status() == 200
     expect trials_of("a") == "40-80 | 0-40 80-100 | "
     shown = astronomer().get("/recordings/a")
     expect shown.int_at("claims.size") == 2 and shown.text_at("claims.0.machine") == "machine:gpu1"
 
     first.give_back()
-    expect refusal(first.report()) == "409 no_claim"
-    expect refusal(second.report()) == "409 no_claim"
+    expect refusal(first.try_report()) == "409 no_claim"
+    expect refusal(second.try_report()) == "409 no_claim"
     expect take_job(10).trials == "0-10"
   })
 }
@@ -46,7 +46,7 @@ test "only its holder reports on a claim, but an astronomer may end it" {
     expect refusal(try_claim(by: astronomer())) == "403 wrong_role"
     expect try_claim(max_trials: 0).status() == 400
     job = take_job()
-    expect refusal(Job { ..job, machine: machine(2) }.report()) == "403 not_holder"
+    expect refusal(Job { ..job, machine: machine(2) }.try_report()) == "403 not_holder"
     expect refusal(machine(2).delete(job.path)) == "403 not_holder"
     expect refusal(recorder().delete(job.path)) == "403 not_holder"
     expect astronomer().delete(job.path).status() == 204
@@ -82,11 +82,11 @@ test "a silent machine's claim lapses, even across a restart, and a renewed one 
     start([])
     wait(9m)
     expect try_claim().status() == 204
-    expect busy.report(is_finished: false).status() == 200
+    expect busy.try_report(is_finished: false).status() == 200
     wait(1m + 5s)
 
-    expect refusal(silent.report()) == "409 no_claim"
-    expect refusal(also_silent.report()) == "409 no_claim"
+    expect refusal(silent.try_report()) == "409 no_claim"
+    expect refusal(also_silent.try_report()) == "409 no_claim"
     expect take_job().trials == "0-10" and take_job().trials == "20-30"
     busy.finish()
     expect trials_of("a") == "10-20 | 0-10 20-30 | "

@@ -1,7 +1,8 @@
 import server/scenarios { kill, set_disk_fault, start, wait }
 import ./scenes {
-  astronomer, burst, candidate_ids, column, decide, machine, range_at, ranges_at, record, recorder,
-  refusal, sighting, statuses, take_job, to_erase, try_erased, try_recording, try_room, with_server,
+  astronomer, candidate_ids, column, decide, interference_at, machine, pulse_at, range_at,
+  ranges_at, record, recorder, refusal, statuses, take_job, to_erase, try_erased, try_recording,
+  try_room, with_server,
 }
 
 with scenarios
@@ -13,13 +14,13 @@ test "a deletion lists exactly the trials that were never searched" {
     jobs[0].finish()
     jobs[1].give_back()
     jobs[2].finish()
-    expect jobs[3].report(is_finished: false).status() == 200
+    expect jobs[3].try_report(is_finished: false).status() == 200
     expect astronomer().delete(jobs[3].path).status() == 204
     expect astronomer().get("/deletions/a").status() == 404
     expect to_erase(1) == ["a"]
 
     // A report that comes too late doesn't rewrite the record.
-    expect refusal(jobs[3].report()) == "409 no_claim"
+    expect refusal(jobs[3].try_report()) == "409 no_claim"
     kill()
     start([])
     deletion = astronomer().get("/deletions/a")
@@ -66,11 +67,11 @@ test "space is free only once the recorder has erased what was released" {
 test "an erased recording's interference is forgotten, but not its verdicts" {
   with_server(() => {
     record("a", bytes: 500)
-    take_job().finish(burst(0) + [sighting(500)])
+    take_job().finish(interference_at(0) + [pulse_at(500)])
     decide(candidate_ids("a")[8], "archived")
     expect to_erase(1000) == ["a"]
     record("ab", bytes: 500)
-    take_job().finish(burst(0))
+    take_job().finish(interference_at(0))
 
     expect try_erased("a").status() == 204
     expect statuses("a") == ["archived"] and statuses("ab").size == 8

@@ -1,8 +1,8 @@
 import tasks
 import server/scenarios
 import ./scenes {
-  astronomer, burst, candidate_ids, decide, to_erase, trials_of, try_claim, try_room, try_verdict,
-  column, record, refusal, run_for, sighting, take_job, try_recording, with_server,
+  astronomer, candidate_ids, column, decide, interference_at, pulse_at, record, refusal, run_for,
+  take_job, to_erase, trials_of, try_claim, try_recording, try_room, try_verdict, with_server,
 }
 
 with scenarios
@@ -17,7 +17,7 @@ fn fill_disk() {
   record("claimed", bytes: 100)
   _ = take_job()
   record("protected", bytes: 200)
-  take_job().finish([sighting(0)])
+  take_job().finish([pulse_at(0)])
   record("fully_searched", bytes: 300)
   take_job().finish()
   record("partly_searched", bytes: 400)
@@ -68,7 +68,7 @@ test "if the room can't be made, no search is given up" {
 test "a recording can go once its claim has lapsed and its candidates are resolved" {
   with_server(() => {
     record("a", bytes: 1000)
-    take_job(10).finish(burst(0) + [sighting(500)])
+    take_job(10).finish(interference_at(0) + [pulse_at(500)])
     id = candidate_ids("a")[8]
     expect to_erase(1).is_empty()
     decide(id, "follow_up")
@@ -94,7 +94,7 @@ test "when a claim races a release, exactly one of them gets the recording" {
 test "when a second look races a release, exactly one of them gets the recording" {
   with_server(() => {
     record("a", bytes: 1000)
-    take_job().finish(burst(0))
+    take_job().finish(interference_at(0))
     id = candidate_ids("a")[0]
     (kept, erased) =
       simulate(only: [], () => tasks.all(() => try_verdict(id, "follow_up"), () => to_erase(1)))

@@ -1,18 +1,18 @@
 // No amount of interference keeps a recording's erasure from being recorded.
 import server/scenarios { becomes_true, power_loss, start, wait }
 import ./scenes {
-  astronomer, burst, column, free_space, record, sighting, statuses, take_job, to_erase, try_erased,
-  try_pulses, with_server,
+  astronomer, column, free_space, interference_at, pulse_at, record, statuses, take_job, to_erase,
+  try_erased, try_send, with_server,
 }
 
 with scenarios
 
-// Adds a searched recording, with that many pulses in bursts of eight beams.
+// Adds a searched recording, with that many pulses, which come in eight beams at a time.
 fn record_interference(name: Str, pulses: Int, bytes: Int = 1) {
   record(name, bytes, trials: 1000)
   job = take_job()
-  all = List.filled_by(pulses, n => sighting(100 * (n / 8), beam: n % 8, trial: 5, snr: 9.0))
-  for list in all.chunks(5000) { job.send(list) }
+  all = List.filled_by(pulses, n => pulse_at(100 * (n / 8), beam: n % 8, trial: 5, snr: 9.0))
+  for list in all.chunks(5000) { job.report(list) }
   job.finish()
 }
 
@@ -46,7 +46,7 @@ fn erase_all(pulses: [Int], free_bytes: Int, between: Between) -> List<Bool> {
         :nothing => {}
         :time => wait(20s)
         :restart => start([])
-        :late_pulses => _ = try_pulses(name, burst(9_000_000))
+        :late_pulses => _ = try_send(name, interference_at(9_000_000))
       }
     }
 

@@ -3,8 +3,8 @@
 import server/scenarios { kill, start }
 import ./candidate { Pulse }
 import ./scenes {
-  Job, astronomer, candidate_ids, claim_all, event_ids, hand_in, range_at, refusal, sighting,
-  try_event_verdict, try_verdict, with_server,
+  Job, astronomer, candidate_ids, claim_all, pulse_at, range_at, refusal, send, try_event_verdict,
+  try_verdict, with_server,
 }
 
 with scenarios
@@ -14,14 +14,14 @@ type Gap = Int where 0 <= it <= 2
 
 data Drawn { time_ms: Few, beam: Few, trial: Few, snr: Gap }
 
-fn Drawn.pulse(self) -> Pulse { sighting(@time_ms, @beam, @trial, 8.0 + F64(@snr)) }
+fn Drawn.pulse(self) -> Pulse { pulse_at(@time_ms, @beam, @trial, 8.0 + F64(@snr)) }
 
 type Verdict = follow_up | rejected
 type Report = List<Drawn> where 1 <= it.size <= 6
 
 type Step =
   | report(Report)
-  | hand_in(Report)
+  | send(Report)
   | judge_candidate(Few, Verdict)
   | judge_event(Few, Verdict, Bool)  // by an id that may have been shown long ago
   | restart(Gap, Gap)
@@ -131,13 +131,13 @@ fn Model.step(edit self, job: Job, step: Step) {
   match step {
     :report(drawn) => {
       pulses = drawn.map(each => each.pulse())
-      job.send(pulses)
+      job.report(pulses)
       @see(pulses)
     }
-    :hand_in(drawn) => {
+    :send(drawn) => {
       (pulses, known) = (drawn.map(each => each.pulse()), @seen.size)
       @see(pulses)
-      expect hand_in("a", pulses) == @seen.size - known
+      expect send("a", pulses) == @seen.size - known
     }
     :judge_candidate(which, verdict) => {
       at = which % @seen.size

@@ -1,8 +1,8 @@
 import server/scenarios { kill, start }
 import ./candidate { Pulse }
 import ./scenes {
-  Job, astronomer, burst, candidate_ids, claim_all, column, decide, machine, record, refusal,
-  sighting, take_job, to_erase, try_erased, whole_column, with_server,
+  astronomer, candidate_ids, claim_all, column, decide, interference_at, machine, pulse_at,
+  pulses_at, record, refusal, take_job, to_erase, try_erased, whole_column, with_server,
 }
 
 with scenarios
@@ -12,11 +12,11 @@ fn shown(field: Str) -> List<Text> { column("/recordings/a/events", field) }
 test "an event shows its extent, its peak and its candidates" {
   with_server(() => {
     claim_all().finish([
-      sighting(1000, 17, 400, 40.0),
-      sighting(1050, 18, 450, 12.0),
-      sighting(1100, 17, 500, 9.0),
-      sighting(1151, 17, 500, 8.0),
-      sighting(1000, 17, 349, 20.0),
+      pulse_at(1000, 17, 400, 40.0),
+      pulse_at(1050, 18, 450, 12.0),
+      pulse_at(1100, 17, 500, 9.0),
+      pulse_at(1151, 17, 500, 8.0),
+      pulse_at(1000, 17, 349, 20.0),
     ])
 
     expect shown("peak.pulse.snr") == ["20", "40", "8"]
@@ -39,11 +39,11 @@ test "an event shows its extent, its peak and its candidates" {
 test "a tie for the peak goes to the earliest time, then the lowest beam, then the lowest trial" {
   with_server(() => {
     claim_all().finish([
-      sighting(1001, 0, 0),
-      sighting(1000, 3, 1),
-      sighting(1000, 2, 9),
-      sighting(1000, 2, 8),
-      sighting(999, 1, 5, snr: 9.0),
+      pulse_at(1001, 0, 0),
+      pulse_at(1000, 3, 1),
+      pulse_at(1000, 2, 9),
+      pulse_at(1000, 2, 8),
+      pulse_at(999, 1, 5, snr: 9.0),
     ])
 
     expect shown("peak.pulse.beam") == ["2"] and shown("peak.pulse.trial") == ["8"]
@@ -52,7 +52,7 @@ test "a tie for the peak goes to the earliest time, then the lowest beam, then t
 
 test "events follow the current settings, and split when a candidate is judged" {
   with_server(() => {
-    claim_all().finish([1000, 1050, 1100].map(time_ms => sighting(time_ms, 5, 400, 9.0)))
+    claim_all().finish([1000, 1050, 1100].map(time_ms => pulse_at(time_ms, 5, 400, 9.0)))
     expect shown("peak.pulse.time_ms") == ["1000"]
     ids = shown("id")
 
@@ -71,16 +71,16 @@ test "events follow the current settings, and split when a candidate is judged" 
 test "a recording's events are paged, and leave out another recording's pulses" {
   with_server(() => {
     for name in ["a", "ab"] { record(name) }
-    take_job().finish(burst(0) + burst(1000, beams: 2) + burst(2000, beams: 3))
-    take_job().finish([sighting(1001)])
+    take_job().finish(interference_at(0) + pulses_at(1000, beams: 2) + pulses_at(2000, beams: 3))
+    take_job().finish([pulse_at(1001)])
     expect whole_column("/recordings/a/events?limit={each(1, 2, 3)}", "pulses") == ["8", "2", "3"]
   })
 }
 
 test "an event's candidates leave out the others at the same times" {
   with_server(() => {
-    chain = [sighting(1000, snr: 9.0), sighting(1050, snr: 30.0), sighting(1100, snr: 8.0)]
-    claim_all().finish(chain + [sighting(1060, snr: 7.0), sighting(1050, trial: 51, snr: 6.0)])
+    chain = [pulse_at(1000, snr: 9.0), pulse_at(1050, snr: 30.0), pulse_at(1100, snr: 8.0)]
+    claim_all().finish(chain + [pulse_at(1060, snr: 7.0), pulse_at(1050, trial: 51, snr: 6.0)])
     decide(candidate_ids("a")[3], "rejected")
     lists = shown("id").map(id => column("/events/{id}/candidates", "pulse.snr").join(" "))
     expect lists == ["9 30 8", "6", "7"]
@@ -90,9 +90,9 @@ test "an event's candidates leave out the others at the same times" {
 test "an id that's made up or out of date finds no candidates" {
   with_server(() => {
     job = claim_all()
-    expect job.report([sighting(1000), sighting(5000)], is_finished: false).status() == 200
+    expect job.try_report([pulse_at(1000), pulse_at(5000)], is_finished: false).status() == 200
     (ids, peak) = (shown("id"), candidate_ids("a")[1])
-    job.finish([sighting(950, snr: 6.0)])
+    job.finish([pulse_at(950, snr: 6.0)])
 
     spliced = "{peak}-{ids[0].cut('-').1 else ""}"
     for id in [ids[0], spliced, peak, "{peak}-", "{ids[1]}0", "-", "unknown", "x".repeat(4000)] {
@@ -108,14 +108,14 @@ test "a burst is told from the interference beside it, whichever is reported fir
   with_server(() => {
     kill()
     start(if near_trials == 50 { [] } else { ["NEAR_TRIALS=400"] })
-    noise = List.filled_by(8, i => sighting(1030, 20 + i, 0, 8.0))
+    noise = List.filled_by(8, i => pulse_at(1030, 20 + i, 0, 8.0))
     sky: List<Pulse> = [
-      sighting(1000, 19, 50, 30.0),
-      sighting(1000, 18, 51, 25.0),
-      sighting(1000, 17, 400, 40.0),
+      pulse_at(1000, 19, 50, 30.0),
+      pulse_at(1000, 18, 51, 25.0),
+      pulse_at(1000, 17, 400, 40.0),
     ]
     job = claim_all()
-    expect job.report(if is_swapped { sky } else { noise }, is_finished: false).status() == 200
+    expect job.try_report(if is_swapped { sky } else { noise }, is_finished: false).status() == 200
     job.finish(if is_swapped { noise } else { sky })
 
     dismissed = ["pulses", "peak.pulse.snr"].map(
@@ -135,8 +135,8 @@ test "the events of all recordings are paged together, and ties keep their order
   with_server(() => {
     for name in ["a", "b"] { record(name) }
     take_job()
-      .finish([sighting(0, snr: 8.0), sighting(1, snr: 30.0), sighting(900), sighting(2000)])
-    take_job().finish([sighting(0, snr: 20.0), sighting(900)])
+      .finish([pulse_at(0, snr: 8.0), pulse_at(1, snr: 30.0), pulse_at(900), pulse_at(2000)])
+    take_job().finish([pulse_at(0, snr: 20.0), pulse_at(900)])
     expect column("/events", "peak.pulse.snr") == ["30", "20", "9.5", "9.5", "9.5"]
     ids = column("/events", "id")
     kill()
@@ -150,7 +150,7 @@ test "the events of all recordings are paged together, and ties keep their order
 
 test "an event goes when its pulses are forgotten" {
   with_server(() => {
-    claim_all().finish(burst(0))
+    claim_all().finish(interference_at(0))
     decide(candidate_ids("a")[0], "archived")
     ids = shown("id")
     expect to_erase(1000) == ["a"] and try_erased("a").status() == 204

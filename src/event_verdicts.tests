@@ -2,8 +2,8 @@
 import tasks
 import server/scenarios { kill, start }
 import ./scenes {
-  Job, astronomer, burst, candidate_ids, claim_all, column, decide, decide_event, event_ids,
-  machine, refusal, sighting, statuses, to_erase, try_event_verdict, try_verdict, with_server,
+  astronomer, candidate_ids, claim_all, column, decide_event, event_ids, machine, pulse_at,
+  pulses_at, refusal, statuses, to_erase, try_event_verdict, try_verdict, with_server,
 }
 
 with scenarios
@@ -11,11 +11,11 @@ with scenarios
 test "a recording can go only when its last event has been rejected" {
   with_server(() => {
     claim_all().finish([
-      sighting(1000, 17, 400, 40.0),
-      sighting(1050, 18, 450, 12.0),
-      sighting(1100, 17, 500, 9.0),
-      sighting(1151, 17, 500, 8.0),
-      sighting(1000, 17, 349, 20.0),
+      pulse_at(1000, 17, 400, 40.0),
+      pulse_at(1050, 18, 450, 12.0),
+      pulse_at(1100, 17, 500, 9.0),
+      pulse_at(1151, 17, 500, 8.0),
+      pulse_at(1000, 17, 349, 20.0),
     ])
 
     ids = each(event_ids("a"), column("/events", "id"))
@@ -35,15 +35,15 @@ test "a recording can go only when its last event has been rejected" {
 test "an id is out of date once its event grows, but outlasts other pulses and a restart" {
   with_server(() => {
     job = claim_all()
-    job.send([sighting(1000, 17, 400, 9.0)])
+    job.report([pulse_at(1000, 17, 400, 9.0)])
     first = event_ids("a")[0]
-    job.send([sighting(1010, 17, 410, 40.0)])
+    job.report([pulse_at(1010, 17, 410, 40.0)])
     expect refusal(try_event_verdict(first, "rejected")) == "409 event_changed"
     expect refusal(astronomer().get("/events/{first}/candidates")) == "409 event_changed"
     expect statuses("a") == ["unresolved", "unresolved"]
 
     second = event_ids("a")[0]
-    job.send([sighting(9000, 3, 700, 8.0)])
+    job.report([pulse_at(9000, 3, 700, 8.0)])
     kill()
     start([])
     decide_event(second, "rejected")
@@ -54,10 +54,10 @@ test "an id is out of date once its event grows, but outlasts other pulses and a
 test "an event with the same size and peak, but another candidate, has another id" {
   with_server(() => {
     job = claim_all()
-    job.send([sighting(1000, 17, 400, 40.0), sighting(1010, 17, 410, 9.0)])
+    job.report([pulse_at(1000, 17, 400, 40.0), pulse_at(1010, 17, 410, 9.0)])
     listed = event_ids("a")[0]
     expect try_verdict(candidate_ids("a")[1], "rejected", astronomer("bob")).status() == 200
-    job.send([sighting(1010, 17, 409, 30.0)])
+    job.report([pulse_at(1010, 17, 409, 30.0)])
 
     expect column("/events", "pulses") == ["2"] and column("/events", "peak.pulse.snr") == ["40"]
     expect refusal(try_event_verdict(listed, "rejected")) == "409 event_changed"
@@ -68,9 +68,9 @@ test "an event with the same size and peak, but another candidate, has another i
 test "a later pulse doesn't inherit a verdict, and joins the event once it has the same one" {
   with_server(() => {
     job = claim_all()
-    job.send([sighting(1000, 17, 400, 9.0)])
+    job.report([pulse_at(1000, 17, 400, 9.0)])
     decide_event(event_ids("a")[0], "rejected")
-    job.finish([sighting(1010, 17, 410, 40.0)])
+    job.finish([pulse_at(1010, 17, 410, 40.0)])
     expect column("/events", "pulses") == ["1"] and to_erase(1000).is_empty()
 
     reply = try_event_verdict(column("/events", "id")[0], "rejected", astronomer("bob"))
@@ -83,7 +83,7 @@ test "a later pulse doesn't inherit a verdict, and joins the event once it has t
 
 test "an event can be kept for a second look, which ends only on purpose, until its release" {
   with_server(() => {
-    claim_all().finish(List.filled_by(8, beam => sighting(1000, beam, 0, 9.0)))
+    claim_all().finish(List.filled_by(8, beam => pulse_at(1000, beam, 0, 9.0)))
     (dismissed, bob) = (column("/events?status=interference", "id")[0], astronomer("bob"))
     kept = try_event_verdict(dismissed, "follow_up").text_at("id")
     expect to_erase(1000).is_empty()
@@ -104,7 +104,7 @@ test "an event can be kept for a second look, which ends only on purpose, until 
 
 test "a refusal names who kept the peak" {
   with_server(() => {
-    claim_all().finish([sighting(0), sighting(1, snr: 40.0), sighting(2)])
+    claim_all().finish([pulse_at(0), pulse_at(1, snr: 40.0), pulse_at(2)])
     id = try_event_verdict(event_ids("a")[0], "follow_up").text_at("id")
     expect try_verdict(candidate_ids("a")[1], "follow_up", astronomer("bob")).status() == 200
     expect try_event_verdict(id, "archived").text_at("message").contains("astronomer:bob")
@@ -114,10 +114,10 @@ test "a refusal names who kept the peak" {
 test "if a pulse arrives just as its event is rejected, it stays unresolved" {
   with_server(() => {
     job = claim_all()
-    job.send([sighting(0), sighting(1)])
+    job.report([pulse_at(0), pulse_at(1)])
     id = event_ids("a")[0]
     (reply, _) = simulate(only: [], () => {
-      tasks.all(() => try_event_verdict(id, "rejected"), () => job.finish([sighting(2)]))
+      tasks.all(() => try_event_verdict(id, "rejected"), () => job.finish([pulse_at(2)]))
     })
 
     if reply.status() != 200 { expect refusal(reply) == "409 event_changed" }
@@ -128,7 +128,7 @@ test "if a pulse arrives just as its event is rejected, it stays unresolved" {
 
 test "if two astronomers judge an event at once, one of them judges all of it" {
   with_server(() => {
-    claim_all().finish(burst(0, beams: 3))
+    claim_all().finish(pulses_at(0, beams: 3))
     id = event_ids("a")[0]
     (ann, bob) = simulate(only: [], () => {
       tasks.all(
@@ -145,7 +145,7 @@ test "if two astronomers judge an event at once, one of them judges all of it" {
 
 test "whatever fails, a verdict reaches all of an event or none of it, and a retry is safe" {
   with_server(() => {
-    claim_all().finish(burst(0, beams: 3))
+    claim_all().finish(pulses_at(0, beams: 3))
     (id, ann) = (event_ids("a")[0], astronomer().with_header("idempotency-key", "verdict"))
     first = simulate(() => try_event_verdict(id, "rejected", ann))
 

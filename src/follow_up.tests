@@ -3,8 +3,8 @@ import tasks
 import server/scenarios
 import ./candidate { Status }
 import ./scenes {
-  astronomer, burst, candidate_ids, column, decide, record, refusal, sighting, statuses, take_job,
-  to_erase, try_verdict, with_server,
+  astronomer, candidate_ids, column, decide, pulse_at, pulses_at, record, refusal, statuses,
+  take_job, to_erase, try_verdict, with_server,
 }
 
 with scenarios
@@ -12,7 +12,7 @@ with scenarios
 test "a verdict from an old list doesn't undo a second look" {
   with_server(() => {
     record("a", bytes: 1000)
-    take_job().finish([sighting(0)])
+    take_job().finish([pulse_at(0)])
     (id, bob) = (candidate_ids("a")[0], astronomer("bob"))
     decide(id, "follow_up")
 
@@ -36,7 +36,7 @@ test "a verdict from an old list doesn't undo a second look" {
 test "ends_follow_up has no effect on any other verdict or candidate" {
   with_server(() => {
     record("a", bytes: 1000)
-    take_job().finish([sighting(0), sighting(1000)])
+    take_job().finish([pulse_at(0), pulse_at(1000)])
     ids = candidate_ids("a")
     expect try_verdict(ids[0], "rejected", ends_follow_up: true).status() == 200
     expect try_verdict(ids[1], "follow_up", ends_follow_up: true).status() == 200
@@ -52,7 +52,7 @@ test "a verdict is refused just when it would end a second look without saying s
   (by, ends_follow_up) = (each("ann", "bob"), each(none, some(false), some(true)))
   with_server(() => {
     record("a", bytes: 1000)
-    take_job().finish(burst(0, beams: if was is :interference { 8 } else { 1 }))
+    take_job().finish(pulses_at(0, beams: if was is :interference { 8 } else { 1 }))
     id = candidate_ids("a")[0]
     if was is not :unresolved | :interference { decide(id, was.name) }
     before = astronomer().get("/recordings/a/candidates").json_at("items")
@@ -73,7 +73,7 @@ test "a verdict is refused just when it would end a second look without saying s
 test "if one astronomer keeps a candidate just as another rejects it, it's kept" {
   with_server(() => {
     record("a", bytes: 1000)
-    take_job().finish([sighting(0)])
+    take_job().finish([pulse_at(0)])
     id = candidate_ids("a")[0]
     _ = simulate(only: [], () => {
       tasks.all(() => decide(id, "follow_up"), () => try_verdict(id, "rejected", astronomer("bob")))

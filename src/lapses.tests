@@ -2,8 +2,8 @@
 import tasks
 import server/scenarios { TestClient, checkpoint, move_clock, set_disk_fault, start, wait }
 import ./scenes {
-  Job, astronomer, column, free_space, machine, pause, record, refusal, sighting, statuses,
-  take_job, to_erase, try_pulses, try_room, with_server,
+  Job, astronomer, column, free_space, machine, pause, pulse_at, record, refusal, statuses,
+  take_job, to_erase, try_room, try_send, with_server,
 }
 
 with scenarios
@@ -15,7 +15,10 @@ test "many claims outlast a full disk, for as long as their machine renews them"
     jobs = List.filled_by(each(64, 128, 256), _ => take_job(1))
     free_space(0)
     for _ in 0..30 {
-      for job in jobs { expect job.report(is_finished: false).status() is 200 | 507 }
+      for job in jobs {
+        expect job.try_report(is_finished: false).status() is 200 | 507
+      }
+
       _ = try_room(1000)
       expect column("/deletions", "recording").is_empty()
       wait(1m)
@@ -23,7 +26,7 @@ test "many claims outlast a full disk, for as long as their machine renews them"
 
     free_space()
     wait(5s)
-    jobs[0].finish([sighting(1000, beam: 17, snr: 40.0)])
+    jobs[0].finish([pulse_at(1000, beam: 17, snr: 40.0)])
     expect statuses("a") == ["unresolved"]
   })
 }
@@ -34,8 +37,8 @@ test "a report that's refused for a fault of its own keeps nothing" {
     record("a", bytes: 1000, trials: 1000)
     job = take_job(100)
     for second in 0..10 {
-      stray = refusal(job.report([sighting(1000, 17, 400, 40.0)], is_finished: false))
-      stolen = refusal(Job { ..job, machine: machine(2) }.report(is_finished: false))
+      stray = refusal(job.try_report([pulse_at(1000, 17, 400, 40.0)], is_finished: false))
+      stolen = refusal(Job { ..job, machine: machine(2) }.try_report(is_finished: false))
       if second < 4 {
         expect stray == "400 not_claimed" and stolen == "403 not_holder"
       }
@@ -103,15 +106,15 @@ fn Expected.allow_for_pause(edit self, began: Moment) {
 
 fn Expected.report(edit self, kind: Kind, number: Int) {
   (sent, was_held) = (now(), is_held(@job))
-  own_pulses = [sighting(number * 1000, trial: if @job.trials == "0-1" { 0 } else { 1 })]
+  own_pulses = [pulse_at(number * 1000, trial: if @job.trials == "0-1" { 0 } else { 1 })]
   keyed = @job.machine.with_header("idempotency-key", "{number}")
   reply = match kind {
-    :renewal => @job.report(is_finished: false)
-    :pulse => @job.report(own_pulses, is_finished: false)
-    :keyed => Job { ..@job, machine: keyed }.report(is_finished: false)
-    :stray_pulse => @job.report([sighting(0, trial: 99)], is_finished: false)
-    :from_another => Job { ..@job, machine: patient(machine(2)) }.report(is_finished: false)
-    :unclaimed_pulse => try_pulses("a", own_pulses, @job.machine)
+    :renewal => @job.try_report(is_finished: false)
+    :pulse => @job.try_report(own_pulses, is_finished: false)
+    :keyed => Job { ..@job, machine: keyed }.try_report(is_finished: false)
+    :stray_pulse => @job.try_report([pulse_at(0, trial: 99)], is_finished: false)
+    :from_another => Job { ..@job, machine: patient(machine(2)) }.try_report(is_finished: false)
+    :unclaimed_pulse => try_send("a", own_pulses, @job.machine)
   }
 
   is_by_holder = kind is not :from_another | :unclaimed_pulse
@@ -227,7 +230,7 @@ test "reports that are refused together keep their own claims, while a silent on
     // The first claim gets two sound reports and a stray one, and the last gets only a stray one.
     sent = [(0, 0), (0, 99), (0, 0), (1, 1), (2, 99)]
     replies = simulate(only: [], () => tasks.map(sent, ((at, trial)) => {
-      jobs[at].report([sighting(0, trial: trial)]).status()
+      jobs[at].try_report([pulse_at(0, trial: trial)]).status()
     }))
 
     expect replies == [507, 400, 507, 507, 400]

@@ -2,11 +2,11 @@
 import tasks
 import server/access_test { Customer }
 import server/request_search
-import server/scenarios { Reply, TestClient, kill, set_disk_fault, start }
+import server/scenarios
 import ./scenes {
-  Job, astronomer, burst, candidate_ids, column, decide, decide_event, event_ids, hand_in, machine,
-  ranges_at, record, recorder, sighting, statuses, take_job, to_erase, trials_of, try_erased,
-  try_pulses, try_room, with_server,
+  Job, astronomer, candidate_ids, column, decide, decide_event, event_ids, interference_at, machine,
+  pulse_at, ranges_at, record, recorder, send, statuses, take_job, to_erase, trials_of, try_erased,
+  try_room, try_send, with_server,
 }
 
 with scenarios
@@ -15,27 +15,27 @@ test "whatever fails, trials are never searched without their pulses, and a retr
   with_server(() => {
     record("a")
     job = Job { ..take_job(), machine: machine().with_header("idempotency-key", "report") }
-    first = simulate(() => job.report([sighting(0)]))
+    first = simulate(() => job.try_report([pulse_at(0)]))
 
     is_saved = trials_of("a") == "0-100 |  | "
     expect statuses("a").size == if is_saved { 1 } else { 0 }
     if first.end is :status(200) { expect is_saved }
 
-    job.finish([sighting(0)])
+    job.finish([pulse_at(0)])
     expect trials_of("a") == "0-100 |  | " and statuses("a") == ["unresolved"]
   })
 }
 
-test "whatever fails, pulses that are handed in are saved together, and a retry counts them once" {
+test "whatever fails, pulses that are sent are saved together, and a retry counts them once" {
   with_server(() => {
     record("a")
     sender = machine().with_header("idempotency-key", "pulses")
-    pulses = [sighting(0), sighting(900)]
-    first = simulate(() => try_pulses("a", pulses, sender))
+    pulses = [pulse_at(0), pulse_at(900)]
+    first = simulate(() => try_send("a", pulses, sender))
 
     saved = statuses("a").size
     expect saved == 2 or (saved == 0 and first.end is not :status(200))
-    expect hand_in("a", pulses, sender) == 2
+    expect send("a", pulses, sender) == 2
     expect statuses("a") == ["unresolved", "unresolved"] and trials_of("a") == " | 0-100 | "
   })
 }
@@ -55,12 +55,12 @@ test "whatever fails, what the recorder was told to erase has its losses on reco
 // Passes through every standing, so that generated requests have something to act on.
 fn set_up_team(name: Str) -> Customer {
   record("{name}-erased", bytes: 10, trials: 4)
-  take_job().finish(burst(0))
+  take_job().finish(interference_at(0))
   _ = try_room(1000)
   expect try_erased("{name}-erased").status() == 204
 
   record("{name}-kept", bytes: 10, trials: 8)
-  take_job(2).finish([sighting(0), sighting(900), sighting(901), sighting(2000)])
+  take_job(2).finish([pulse_at(0), pulse_at(900), pulse_at(901), pulse_at(2000)])
   for verdict in ["rejected", "archived", "follow_up"] {
     decide(candidate_ids("{name}-kept")[0], verdict)
   }
@@ -69,8 +69,8 @@ fn set_up_team(name: Str) -> Customer {
   take_job(2).give_back()
   take_job().finish()
   record("{name}-open", bytes: 10, trials: 8)
-  expect take_job().report(is_finished: false).status() == 200
-  expect hand_in("{name}-open", [sighting(0)]) == 1
+  expect take_job().try_report(is_finished: false).status() == 200
+  expect send("{name}-open", [pulse_at(0)]) == 1
 
   Customer {
     people: [astronomer(), recorder(), machine()],

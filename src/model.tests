@@ -3,8 +3,9 @@
 import server/scenarios { kill, move_clock, start, wait }
 import ./candidate { Pulse }
 import ./scenes {
-  Job, astronomer, burst, candidate_ids, column, machine, ranges_at, refusal, run_for, sighting,
-  take_job, to_erase, trials_of, try_erased, try_pulses, try_recording, try_verdict, with_server,
+  Job, astronomer, candidate_ids, column, interference_at, machine, pulse_at, pulses_at, ranges_at,
+  refusal, run_for, send, take_job, to_erase, trials_of, try_erased, try_recording, try_send,
+  try_verdict, with_server,
 }
 
 with scenarios
@@ -24,7 +25,7 @@ type Step =
   | search(Few, Find)
   | report(Few, Glimpse)
   | finish(Few, Find)
-  | hand_in(Few, Few, Find)
+  | send(Few, Few, Find)
   | give_back(Few)
   | idle
   | lapse
@@ -149,19 +150,23 @@ fn Night.start(edit self, size: Few) -> Bool {
 }
 
 fn Night.pulses(edit self, find: Find, trial: Int) -> List<Pulse> {
-  @reports += 1  // A lone pulse or a whole burst has a second to itself.
+  @reports += 1  // A lone pulse or a flash of interference has a second to itself.
   match find {
     :nothing => []
-    :interference => burst(@reports * 1000, trial: trial)
-    :sky_pulse => [sighting(@reports * 1000, trial: trial)]
-    :glimpse(Glimpse { time, place }) =>
-      burst([0, 0, 50, 51, 100, 101][time], [0, 4, 0, 4, 3, 8][place], beams: 4, trial: trial)
+    :interference => interference_at(@reports * 1000, trial: trial)
+    :sky_pulse => [pulse_at(@reports * 1000, trial: trial)]
+    :glimpse(Glimpse { time, place }) => pulses_at(
+      [0, 0, 50, 51, 100, 101][time],
+      4,
+      from_beam: [0, 4, 0, 4, 3, 8][place],
+      trial: trial,
+    )
   }
 }
 
 fn Night.report(edit self, job: Job, find: Find, is_finished: Bool) {
   pulses = @pulses(find, number(job.trials.cut('-').0))
-  expect job.report(pulses, is_finished).status() == 200
+  expect job.try_report(pulses, is_finished).status() == 200
   @files[number(job.recording)].see(pulses)
   @compare_candidates(job.recording)
   if is_finished { @mark(job, :claimed, :searched) } else { @restart_timers([job]) }
@@ -170,9 +175,9 @@ fn Night.report(edit self, job: Job, find: Find, is_finished: Bool) {
 fn Night.finish(edit self, job: Job, find: Find) { @report(job, find, is_finished: true) }
 
 // This changes no mark, job or `failed_to`, and a quiet job stays quiet.
-fn Night.hand_in(edit self, name: Int, trial: Int, find: Find) {
+fn Night.send(edit self, name: Int, trial: Int, find: Find) {
   pulses = @pulses(find, trial)
-  reply = try_pulses("{name}", pulses, machine(1 + @reports % 2))
+  reply = try_send("{name}", pulses, machine(1 + @reports % 2))
   var file = copy @files[name]
   file.see(pulses)
   if pulses.any(pulse => pulse.trial >= file.marks.size) {
@@ -197,7 +202,7 @@ fn Night.compare_candidates(self, name: Str) {
 fn Night.idle(edit self) {
   wait(6m)
   lapsed = @jobs.filter(job => @quiet.has(job.path))
-  for job in lapsed { expect job.report().status() == 409 }
+  for job in lapsed { expect job.try_report().status() == 409 }
   @take_back(lapsed)
   @jobs = @jobs.filter(job => not @quiet.has(job.path))
   @quiet = Set.of(@jobs.map(job => copy job.path))
@@ -268,9 +273,7 @@ fn Night.step(edit self, step: Step) {
       @report(@jobs[which % @jobs.size], :glimpse(glimpse), is_finished: false)
     }
     :finish(which, find) => if @jobs.size > 0 { @finish(@jobs.remove(which % @jobs.size), find) }
-    :hand_in(which, trial, find) => if @files.size > 0 {
-      @hand_in(which % @files.size, trial, find)
-    }
+    :send(which, trial, find) => if @files.size > 0 { @send(which % @files.size, trial, find) }
     :give_back(which) => if @jobs.size > 0 {
       job = @jobs.remove(which % @jobs.size)
       job.give_back()
@@ -326,7 +329,10 @@ test "a night of searching and deleting agrees with the model" (steps: Steps) {
 type Glimpses = List<(Few, Glimpse)> where 2 <= it.size <= 12
 
 // Few ordinary nights have two glimpses in one recording, so these nights have little else.
-test "bursts that arrive in parts agree with the model" (glimpses: Glimpses, verdict: Verdict) {
+test "interference that arrives in parts agrees with the model" (
+  glimpses: Glimpses,
+  verdict: Verdict,
+) {
   set_time_limit(120s)
 
   // Two machines share the first recording, and one of them also has the second.
@@ -341,8 +347,8 @@ test "bursts that arrive in parts agree with the model" (glimpses: Glimpses, ver
 
 type Finds = List<(Few, Find)> where 1 <= it.size <= 4
 
-// Few ordinary nights hand in pulses at each stage of one recording's life.
-test "pulses that are handed in at any stage agree with the model" (finds: Finds) {
+// Few ordinary nights send pulses at each stage of one recording's life.
+test "pulses that are sent at any stage agree with the model" (finds: Finds) {
   set_time_limit(120s)
   var steps: List<Step> = [:add(5, 4)]
   stages: List<Step> = [:start_job(1), :idle, :idle, :judge(0, :reject), :ask_room(5), :erase(0)]
@@ -350,7 +356,7 @@ test "pulses that are handed in at any stage agree with the model" (finds: Finds
   for at, stage in stages {
     steps.push(stage)
     if at >= first {
-      steps.extend(finds.map(((trial, find)) => Step.hand_in(0, trial, find)))
+      steps.extend(finds.map(((trial, find)) => Step.send(0, trial, find)))
     }
   }
 

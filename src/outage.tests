@@ -2,8 +2,8 @@
 import tasks
 import server/scenarios { kill, move_clock, send_sigterm, set_disk_fault, start, wait }
 import ./scenes {
-  astronomer, candidate_ids, free_space, hand_in, try_verdict, machine, pause, ranges_at, record,
-  refusal, run_for, sighting, take_job, to_erase, try_claim, try_room, with_server,
+  astronomer, candidate_ids, free_space, machine, pause, pulse_at, ranges_at, record, refusal,
+  run_for, send, take_job, to_erase, try_claim, try_room, try_verdict, with_server,
 }
 
 with scenarios
@@ -28,7 +28,7 @@ test "a machine that searched through an outage can still report its pulse" {
     wait(9m)
     room = try_room(1000)
     expect room.int_at("erase.size") == 0 and room.int_at("short_bytes") == 1000
-    job.finish([sighting(0, snr: 80.0)])
+    job.finish([pulse_at(0, snr: 80.0)])
     expect astronomer().get("/recordings/a").text_at("standing") == "protected"
   })
 }
@@ -43,7 +43,7 @@ test "a machine that stays silent after an outage loses its claim for good" {
     expect to_erase(1000) == ["a"]
     expect ranges_at(astronomer().get("/deletions/a"), "lost") == "0-100"
     outage(0s)
-    expect refusal(job.report()) == "409 no_claim"
+    expect refusal(job.try_report()) == "409 no_claim"
   })
 }
 
@@ -53,7 +53,7 @@ test "a claim outlasts an outage even if the service can save nothing" {
     record("a", bytes: 900)
     jobs = List.filled_by(20, _ => take_job(1))
     record("b", bytes: 1)
-    expect hand_in("b", [sighting(0)]) == 1
+    expect send("b", [pulse_at(0)]) == 1
     id = candidate_ids("b")[0]
     if each(true, false) {
       set_disk_fault(:full)
@@ -71,7 +71,7 @@ test "a claim outlasts an outage even if the service can save nothing" {
     free_space()
     wait(5m)
     expect expires_in(1m) and to_erase(1000).is_empty()
-    jobs[0].finish([sighting(0)])
+    jobs[0].finish([pulse_at(0)])
 
     wait(1m + 5s)
     expect astronomer().get("/recordings/a").int_at("claims.size") == 0
@@ -122,7 +122,7 @@ test "a machine that searched through a pause can still report its pulse, unless
     expect to_erase(1000).is_empty() and expires_in(3s)
 
     if each(true, false) {
-      job.finish([sighting(1000, beam: 17, trial: 400, snr: 40.0)])
+      job.finish([pulse_at(1000, beam: 17, trial: 400, snr: 40.0)])
     } else {
       wait(8s)
       expect to_erase(1000) == ["a"]
@@ -179,7 +179,7 @@ test "a claim gets its full time from each start, is never shortened, and never 
           if left > 0s { left = max(left - 1m * minutes, claim_time) }
         }
         :renew => {
-          expect job.report(is_finished: false).status() == if left > 0s { 200 } else { 409 }
+          expect job.try_report(is_finished: false).status() == if left > 0s { 200 } else { 409 }
           if left > 0s { left = claim_time }
         }
       }

@@ -2,10 +2,10 @@
 import server/scenarios { power_loss, start, wait }
 import ./candidate { Pulse }
 import ./scenes {
-  Job, astronomer, burst, candidate_ids, column, decide, decide_event, event_ids, free_space,
-  hand_in, machine, ranges_at, record, refusal, report_storm, run_for, sighting, statuses, take_job,
-  to_erase, trials_of, try_claim, try_erased, try_event_verdict, try_pulses, try_recording,
-  try_verdict, with_server,
+  Job, astronomer, candidate_ids, column, decide, decide_event, event_ids, free_space,
+  interference_at, machine, pulse_at, pulses_at, ranges_at, record, refusal, report_storm, run_for,
+  send, statuses, take_job, to_erase, trials_of, try_claim, try_erased, try_event_verdict,
+  try_recording, try_send, try_verdict, with_server,
 }
 
 with scenarios
@@ -24,7 +24,7 @@ test "a release and an erasure are saved on a full disk, and outlast a power fai
     record("a", bytes: 900)
 
     // An erasure that forgets no pulses removes no rows, so it has to ask for the reserve.
-    take_job(40).finish(each(List<Pulse>(), burst(0)))
+    take_job(40).finish(each(List<Pulse>(), interference_at(0)))
     use_up_space()
 
     expect to_erase(1000) == ["a"]
@@ -44,7 +44,7 @@ test "a claim lapses on a full disk, and a report that can't be saved searches n
     job = take_job()
     use_up_space()
 
-    expect job.report([sighting(0)]).status() == 507
+    expect job.try_report([pulse_at(0)]).status() == 507
     expect to_erase(1000).is_empty()
     run_for(11m)
     expect to_erase(1000) == ["a"]
@@ -56,7 +56,7 @@ test "a claim lapses on a full disk, and a report that can't be saved searches n
 test "while a full disk lets a recording go, it lets an astronomer keep it" {
   with_server(() => {
     record("a", bytes: 900)
-    take_job().finish(burst(0))
+    take_job().finish(interference_at(0))
     ids = candidate_ids("a")
     use_up_space()
 
@@ -69,7 +69,7 @@ test "while a full disk lets a recording go, it lets an astronomer keep it" {
 test "on a full disk an event can be kept but not rejected, and its id is tested first" {
   with_server(() => {
     record("a", bytes: 900)
-    take_job().finish(burst(0) + burst(1000))
+    take_job().finish(interference_at(0) + interference_at(1000))
     ids = event_ids("a")
     use_up_space()
 
@@ -84,7 +84,7 @@ test "on a full disk an event can be kept but not rejected, and its id is tested
 test "an event that's too large for the reserve is left whole, and one of its candidates can be kept" {
   with_server(() => {
     record("a", bytes: 900)
-    take_job(1).finish(burst(0, beams: 1000))
+    take_job(1).finish(pulses_at(0, beams: 1000))
     free_space(0)
     while try_claim(1).status() == 201 {}
 
@@ -100,17 +100,17 @@ test "a machine that renews its claim on a full disk keeps the recording, and it
     record("a", bytes: 900)
     job = take_job()
     use_up_space()
-    expect job.report([sighting(0)]).status() == 507
+    expect job.try_report([pulse_at(0)]).status() == 507
 
     for _ in 0..3 {
       wait(4m)
-      _ = job.report(is_finished: false)
+      _ = job.try_report(is_finished: false)
     }
 
     expect to_erase(1000).is_empty()
     free_space()
     wait(5s)
-    job.finish([sighting(0)])
+    job.finish([pulse_at(0)])
     expect statuses("a") == ["unresolved"]
   })
 }
@@ -121,24 +121,24 @@ test "a report with pulses doesn't use the reserve, whether or not it finishes i
     job = take_job()
     use_up_space()
 
-    pulses: List<Pulse> = each([sighting(0)], burst(0))
-    expect refusal(job.report(pulses, is_finished: each(false, true))) == "507 full"
+    pulses: List<Pulse> = each([pulse_at(0)], interference_at(0))
+    expect refusal(job.try_report(pulses, is_finished: each(false, true))) == "507 full"
     expect statuses("a").is_empty() and trials_of("a") == " | 0-100 | "
   })
 }
 
-test "pulses that are handed in don't use the reserve, and any other refusal comes first" {
+test "pulses that are sent don't use the reserve, and any other refusal comes first" {
   with_server(() => {
     record("erased", bytes: 900)
     expect to_erase(1000) == ["erased"] and try_erased("erased").status() == 204
     record("a", bytes: 900)
     use_up_space()
 
-    expect refusal(try_pulses("a", each([sighting(0)], burst(0)))) == "507 full"
-    expect refusal(try_pulses("erased", burst(0))) == "507 full"
-    expect refusal(try_pulses("erased", [sighting(0)])) == "409 released"
-    expect refusal(try_pulses("a", [sighting(0, trial: 100)])) == "400 not_requested"
-    expect hand_in("a", []) == 0 and statuses("a").is_empty()
+    expect refusal(try_send("a", each([pulse_at(0)], interference_at(0)))) == "507 full"
+    expect refusal(try_send("erased", interference_at(0))) == "507 full"
+    expect refusal(try_send("erased", [pulse_at(0)])) == "409 released"
+    expect refusal(try_send("a", [pulse_at(0, trial: 100)])) == "400 not_requested"
+    expect send("a", []) == 0 and statuses("a").is_empty()
   })
 }
 
@@ -149,7 +149,7 @@ test "pulses don't use the reserve even if their report forgets more than it add
     job = take_job(10)
     report_storm(job, thousands: 55)
     repeated = Job { ..job, machine: machine().with_header("idempotency-key", "repeated") }
-    expect repeated.report(burst(8_000_000), is_finished: false).status() == 200
+    expect repeated.try_report(interference_at(8_000_000), is_finished: false).status() == 200
 
     // After so large a write, the journal has some space of its own to use up.
     free_space(0)
@@ -157,22 +157,22 @@ test "pulses don't use the reserve even if their report forgets more than it add
     expect_full()
 
     // Each would forget eight. The first is a repeat, and so adds nothing.
-    lone = List.filled_by(100, i => sighting(9_000_000 + i * 1000))
-    for pulses in [burst(0, beams: 1)] + [1, 7, 8, 9, 100].map(count => copy lone[..count]) {
+    lone = List.filled_by(100, i => pulse_at(9_000_000 + i * 1000))
+    for pulses in [pulses_at(0, beams: 1)] + [1, 7, 8, 9, 100].map(count => copy lone[..count]) {
       for is_finished in [false, true] {
-        expect refusal(job.report(pulses, is_finished)) == "507 full"
+        expect refusal(job.try_report(pulses, is_finished)) == "507 full"
       }
 
-      expect refusal(try_pulses("a", pulses)) == "507 full"
+      expect refusal(try_send("a", pulses)) == "507 full"
     }
 
     expect column("/candidates", "id").is_empty()
-    expect repeated.report(burst(8_000_000), is_finished: false).status() == 200
-    expect job.report(is_finished: false).status() == 200
+    expect repeated.try_report(interference_at(8_000_000), is_finished: false).status() == 200
+    expect job.try_report(is_finished: false).status() == 200
 
     free_space()
     wait(5s)
-    job.finish([sighting(9_000_000)])
+    job.finish([pulse_at(9_000_000)])
     expect column("/candidates", "pulse.time_ms") == ["9000000"]
   })
 }
@@ -185,14 +185,14 @@ fn releases(acts: [Act], is_full: Bool) -> List<Bool> {
   var released = List<Bool>()
   with_server(() => {
     record("a", bytes: 900)
-    take_job(10).finish(burst(0))
+    take_job(10).finish(interference_at(0))
     (id, job) = (candidate_ids("a")[0], take_job())
     if is_full { use_up_space() }
     for act in acts {
       wait(6m)
       match act {
         :nothing => {}
-        :renew => _ = job.report(is_finished: false)
+        :renew => _ = job.try_report(is_finished: false)
         :follow_up => _ = try_verdict(id, "follow_up")
       }
 
@@ -217,7 +217,7 @@ test "however much was renewed on a full disk, a silent claim lapses and its rec
     jobs = List.filled_by(claims, _ => take_job(1))
     free_space(0)
     for n in 0..renewals {
-      expect jobs[n % claims].report(is_finished: false).status() is 200 | 507
+      expect jobs[n % claims].try_report(is_finished: false).status() is 200 | 507
     }
 
     wait(9m)
@@ -231,19 +231,19 @@ test "renewals get the reserve again once the disk has had room" {
   with_server(() => {
     record("a", bytes: 900)
     job = List.filled_by(50, _ => take_job(1))[0]
-    expect hand_in("a", [sighting(0)]) == 1
+    expect send("a", [pulse_at(0)]) == 1
     id = candidate_ids("a")[0]
     for _ in 0..2 {
       free_space(0)
 
       // The journal has some space of its own.
       while try_verdict(id, "rejected").status() == 200 {}
-      expect job.report(is_finished: false).status() == 200
-      while job.report(is_finished: false).status() == 200 {}
+      expect job.try_report(is_finished: false).status() == 200
+      while job.try_report(is_finished: false).status() == 200 {}
 
       free_space()
       wait(5s)
-      expect job.report(is_finished: false).status() == 200
+      expect job.try_report(is_finished: false).status() == 200
     }
   })
 }

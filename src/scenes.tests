@@ -95,45 +95,51 @@ pub fn claim_all() -> Job {
   take_job(20_000)
 }
 
-pub fn Job.report(self, pulses: [Pulse] = [], is_finished: Bool = true) -> Reply {
+pub fn Job.try_report(self, pulses: [Pulse] = [], is_finished: Bool = true) -> Reply {
   body = json.object().put("pulses", pulses).put("is_finished", is_finished)
   @machine.post("{@path}/report", body.finish())
 }
 
-pub fn Job.finish(self, pulses: [Pulse] = []) { expect @report(pulses).status() == 200 }
+pub fn Job.finish(self, pulses: [Pulse] = []) { expect @try_report(pulses).status() == 200 }
 
-pub fn Job.send(self, pulses: [Pulse]) {
-  expect @report(pulses, is_finished: false).status() == 200
+pub fn Job.report(self, pulses: [Pulse]) {
+  expect @try_report(pulses, is_finished: false).status() == 200
 }
 
 pub fn Job.give_back(self) { expect @machine.delete(@path).status() == 204 }
 
 // Sends pulses by the route that needs no claim.
-pub fn try_pulses(name: Str, pulses: [Pulse], by: TestClient = machine()) -> Reply {
+pub fn try_send(name: Str, pulses: [Pulse], by: TestClient = machine()) -> Reply {
   by.post("/recordings/{name}/pulses", json.object().put("pulses", pulses).finish())
 }
 
 // Returns how many of the pulses were saved.
-pub fn hand_in(name: Str, pulses: [Pulse], by: TestClient = machine()) -> Int {
-  reply = try_pulses(name, pulses, by)
+pub fn send(name: Str, pulses: [Pulse], by: TestClient = machine()) -> Int {
+  reply = try_send(name, pulses, by)
   expect reply.status() == 200
   reply.int_at("saved")
 }
 
-pub fn sighting(time_ms: Int, beam: Int = 0, trial: Int = 0, snr: F64 = 9.5) -> Pulse {
+pub fn pulse_at(time_ms: Int, beam: Int = 0, trial: Int = 0, snr: F64 = 9.5) -> Pulse {
   Pulse { time_ms, beam, trial, snr }
 }
 
-pub fn burst(time_ms: Int, from_beam: Int = 0, beams: Int = 8, trial: Int = 0) -> List<Pulse> {
-  List.filled_by(beams, i => sighting(time_ms, from_beam + i, trial))
+// Returns a pulse in each of that many beams.
+pub fn pulses_at(time_ms: Int, beams: Int, from_beam: Int = 0, trial: Int = 0) -> List<Pulse> {
+  List.filled_by(beams, i => pulse_at(time_ms, from_beam + i, trial))
 }
 
-// Reports that many thousands of pulses, in bursts of 40 beams that are a second apart.
+// Returns pulses in just enough beams to be dismissed.
+pub fn interference_at(time_ms: Int, trial: Int = 0) -> List<Pulse> {
+  pulses_at(time_ms, beams: 8, trial: trial)
+}
+
+// Reports that many thousands of pulses, as flashes of interference in 40 beams, a second apart.
 pub fn report_storm(job: Job, thousands: Int) {
   for from in 0..thousands * 25 by 125 {
-    bursts = List.filled_by(125, i => burst((from + i) * 1000, beams: 40))
-    pulses = bursts.flat_map(each_burst => each_burst).map(pulse => Pulse { ..pulse, snr: 9.0 })
-    expect job.report(pulses, is_finished: false).status() == 200
+    flashes = List.filled_by(125, i => pulses_at((from + i) * 1000, beams: 40))
+    pulses = flashes.flat_map(flash => flash).map(pulse => Pulse { ..pulse, snr: 9.0 })
+    expect job.try_report(pulses, is_finished: false).status() == 200
   }
 }
 

@@ -1,10 +1,10 @@
-// A machine can hand in pulses without a claim. They count as a report's do, and search nothing.
+// A machine can send pulses without a claim. They count as a report's do, and search nothing.
 import tasks
 import server/scenarios { kill, start, wait }
 import ./scenes {
-  astronomer, burst, candidate_ids, column, decide, decide_event, event_ids, hand_in, machine,
-  ranges_at, record, recorder, refusal, run_for, sighting, statuses, take_job, to_erase, trials_of,
-  try_erased, try_event_verdict, try_pulses, try_room, with_server,
+  astronomer, candidate_ids, column, decide, decide_event, event_ids, interference_at, machine,
+  pulse_at, pulses_at, ranges_at, record, recorder, refusal, run_for, send, statuses, take_job,
+  to_erase, trials_of, try_erased, try_event_verdict, try_room, try_send, with_server,
 }
 
 with scenarios
@@ -21,13 +21,13 @@ fn with_recording(scene: fn()) {
 fn standing() -> Text { astronomer().get("/recordings/a").text_at("standing") }
 fn claims() -> Text { astronomer().get("/recordings/a").json_at("claims") }
 
-test "a burst whose claim has lapsed is handed in, and protects its recording" {
+test "a burst whose claim has lapsed is sent, and protects its recording" {
   with_recording(() => {
     job = take_job(400)
     run_for(11m)
-    pulses = [sighting(1000, 17, 400, 40.0), sighting(1010, 18, 410, 12.0)]
-    expect refusal(job.report(pulses)) == "409 no_claim"
-    expect hand_in("a", pulses) == 2
+    pulses = [pulse_at(1000, 17, 400, 40.0), pulse_at(1010, 18, 410, 12.0)]
+    expect refusal(job.try_report(pulses)) == "409 no_claim"
+    expect send("a", pulses) == 2
 
     kill()
     start([])
@@ -44,107 +44,108 @@ test "a burst whose claim has lapsed is handed in, and protects its recording" {
 
 test "a repeat isn't counted, and keeps its verdict and its first machine" {
   with_recording(() => {
-    first = sighting(1000, 17, 400, 9.0)
-    expect hand_in("a", [first, first]) == 1
+    first = pulse_at(1000, 17, 400, 9.0)
+    expect send("a", [first, first]) == 1
     decide(candidate_ids("a")[0], "rejected")
-    expect hand_in("a", [first, sighting(1010, 17, 410, 40.0)], machine(2)) == 1
+    expect send("a", [first, pulse_at(1010, 17, 410, 40.0)], machine(2)) == 1
     expect statuses("a") == ["rejected", "unresolved"]
     expect column("/recordings/a/candidates", "reported_by") == ["machine:gpu1", "machine:gpu2"]
   })
 }
 
-test "a pulse that's handed in counts against its neighbors from a report" {
+test "a pulse that's sent counts against its neighbors from a report" {
   with_recording(() => {
-    take_job(by: machine(2)).finish(List.filled_by(7, beam => sighting(1000, beam, 100, 8.0)))
+    take_job(by: machine(2)).finish(List.filled_by(7, beam => pulse_at(1000, beam, 100, 8.0)))
     expect standing() == "protected"
-    expect hand_in("a", [sighting(1050, 7, 150, 9.0)]) == 1
+    expect send("a", [pulse_at(1050, 7, 150, 9.0)]) == 1
     expect statuses("a") == List<Text>.filled(8, "interference") and standing() == "fully_searched"
   })
 }
 
-test "handing in pulses leaves a claim as it was, even the sender's own" {
+test "sending pulses leaves a claim as it was, even the sender's own" {
   with_recording(() => {
     job = take_job(400, machine(2))
     held = claims()
     wait(1m)
-    expect hand_in("a", [sighting(1000, 17, 400, 40.0)]) == 1
-    expect hand_in("a", [sighting(5000, 3, 900, 9.0)], machine(2)) == 1
+    expect send("a", [pulse_at(1000, 17, 400, 40.0)]) == 1
+    expect send("a", [pulse_at(5000, 3, 900, 9.0)], machine(2)) == 1
     expect claims() == held and trials_of("a") == " | 100-1000 | "
 
-    job.finish([sighting(1000, 17, 400, 40.0)])
+    job.finish([pulse_at(1000, 17, 400, 40.0)])
     expect trials_of("a") == "100-500 | 500-1000 | " and candidate_ids("a").size == 2
   })
 }
 
-test "handing in pulses doesn't clear a recording's failures, or move where its claims resume" {
+test "sending pulses doesn't clear a recording's failures, or move where its claims resume" {
   with_server(() => {
     record("damaged", trials: 10)
     for _ in 0..3 { take_job(2).give_back() }
     record("sound", trials: 100)
-    expect hand_in("damaged", burst(0)) == 8
+    expect send("damaged", interference_at(0)) == 8
 
     expect take_job().recording == "sound"
     expect take_job().trials == "6-10"
   })
 }
 
-test "a pulse that's handed in puts its event's id out of date" {
+test "a pulse that's sent puts its event's id out of date" {
   with_recording(() => {
-    expect hand_in("a", [sighting(1000, 17, 400, 9.0)]) == 1
+    expect send("a", [pulse_at(1000, 17, 400, 9.0)]) == 1
     listed = event_ids("a")[0]
-    expect hand_in("a", [sighting(1010, 17, 410, 40.0)]) == 1
+    expect send("a", [pulse_at(1010, 17, 410, 40.0)]) == 1
     expect refusal(try_event_verdict(listed, "rejected")) == "409 event_changed"
     expect statuses("a") == ["unresolved", "unresolved"]
   })
 }
 
-test "only a machine hands in pulses, for requested trials, and a refusal saves none" {
+test "only a machine sends pulses, for requested trials, and a refusal saves none" {
   with_recording(() => {
-    expect hand_in("a", [sighting(1000, 1, 100, 9.0), sighting(1000, 1, 999, 9.0)]) == 2
-    good = sighting(2000, 1, 500, 9.0)
+    expect send("a", [pulse_at(1000, 1, 100, 9.0), pulse_at(1000, 1, 999, 9.0)]) == 2
+    good = pulse_at(2000, 1, 500, 9.0)
     for trial in [1000, 99] {
-      expect refusal(try_pulses("a", [good, sighting(2000, 1, trial, 9.0)])) == "400 not_requested"
+      expect refusal(try_send("a", [good, pulse_at(2000, 1, trial, 9.0)])) == "400 not_requested"
     }
 
-    expect try_pulses("a", List.filled_by(5001, n => sighting(n, 1, 500))).status() == 400
-    expect try_pulses("b", [good]).status() == 404 and try_pulses("b", []).status() == 404
+    expect try_send("a", List.filled_by(5001, n => pulse_at(n, 1, 500))).status() == 400
+    expect try_send("b", [good]).status() == 404 and try_send("b", []).status() == 404
     for caller in [astronomer(), recorder()] {
-      expect refusal(try_pulses("a", [good], caller)) == "403 wrong_role"
+      expect refusal(try_send("a", [good], caller)) == "403 wrong_role"
     }
 
-    expect hand_in("a", []) == 0
+    expect send("a", []) == 0
     expect candidate_ids("a").size == 2
   })
 }
 
-test "while 50,000 candidates protect a recording, only repeats can be handed in" {
+test "while 50,000 candidates protect a recording, only repeats can be sent" {
   set_time_limit(120s)
   with_recording(() => {
     for from in 0..50_000 by 5000 {
-      expect hand_in("a", List.filled_by(5000, n => sighting(10 * (from + n), 1, 500, 9.0))) == 5000
+      expect send("a", List.filled_by(5000, n => pulse_at(10 * (from + n), 1, 500, 9.0))) == 5000
     }
 
-    extra = sighting(5, 2, 500, 9.0)
-    expect refusal(try_pulses("a", [extra])) == "409 too_many_pulses"
-    expect refusal(try_pulses("a", [extra, sighting(5, 2, 99)])) == "400 not_requested"
-    expect hand_in("a", [sighting(0, 1, 500, 9.0)]) == 0
+    extra = pulse_at(5, 2, 500, 9.0)
+    expect refusal(try_send("a", [extra])) == "409 too_many_pulses"
+    expect refusal(try_send("a", [extra, pulse_at(5, 2, 99)])) == "400 not_requested"
+    expect send("a", [pulse_at(0, 1, 500, 9.0)]) == 0
   })
 }
 
 test "a released recording refuses a list with a pulse that would be unresolved, erased or not" {
   with_recording(() => {
-    known = sighting(1000, 17, 400, 9.0)
+    known = pulse_at(1000, 17, 400, 9.0)
     take_job(400).finish([known])
     decide(candidate_ids("a")[0], "rejected")
     expect to_erase(1000) == ["a"]
     if each(false, true) { expect try_erased("a").status() == 204 }
     (was, deletion) = (standing(), astronomer().get("/deletions/a").body)
 
-    late = sighting(5000, 3, 900, 40.0)
-    expect refusal(try_pulses("a", [late])) == "409 released"
-    expect refusal(try_pulses("a", burst(2000, trial: 400) + [known, late])) == "409 released"
-    expect refusal(try_pulses("a", [late, sighting(0, 0, 99)])) == "400 not_requested"
-    expect hand_in("a", [known]) == 0 and hand_in("a", []) == 0
+    late = pulse_at(5000, 3, 900, 40.0)
+    expect refusal(try_send("a", [late])) == "409 released"
+    expect refusal(try_send("a", interference_at(2000, trial: 400) + [known, late]))
+      == "409 released"
+    expect refusal(try_send("a", [late, pulse_at(0, 0, 99)])) == "400 not_requested"
+    expect send("a", [known]) == 0 and send("a", []) == 0
 
     expect statuses("a") == ["rejected"] and standing() == was
     expect astronomer().get("/deletions/a").body == deletion
@@ -154,32 +155,32 @@ test "a released recording refuses a list with a pulse that would be unresolved,
 test "a released recording takes pulses that are dismissed" {
   with_recording(() => {
     expect to_erase(1000) == ["a"]
-    expect hand_in("a", burst(1000, trial: 400)) == 8
-    expect hand_in("a", [sighting(1050, 8, 450)]) == 1
+    expect send("a", interference_at(1000, trial: 400)) == 8
+    expect send("a", [pulse_at(1050, 8, 450)]) == 1
     expect statuses("a") == List<Text>.filled(9, "interference") and standing() == "released"
   })
 }
 
-test "an erased recording keeps no interference, whether that's handed in before or after" {
+test "an erased recording keeps no interference, whether that's sent before or after" {
   with_recording(() => {
-    expect hand_in("a", [sighting(1000, 17, 400)]) == 1
+    expect send("a", [pulse_at(1000, 17, 400)]) == 1
     decide(candidate_ids("a")[0], "archived")
     expect to_erase(1000) == ["a"]
 
     is_erased_first = each(false, true)
     if is_erased_first { expect try_erased("a").status() == 204 }
-    expect hand_in("a", burst(1000, beams: 7, trial: 400)) == 7
+    expect send("a", pulses_at(1000, beams: 7, trial: 400)) == 7
     if not is_erased_first { expect try_erased("a").status() == 204 }
     expect statuses("a") == ["archived"]
   })
 }
 
-test "machines that hand in parts of one burst at once have each pulse counted once" {
+test "machines that send parts of the same interference at once have each pulse counted once" {
   with_recording(() => {
     saved = simulate(only: [], () => {
       tasks.map_index(
         2,
-        i => hand_in("a", burst(1000, 3 * i, beams: 5, trial: 400), machine(1 + i)),
+        i => send("a", pulses_at(1000, beams: 5, from_beam: 3 * i, trial: 400), machine(1 + i)),
       )
     })
 
@@ -192,7 +193,7 @@ test "a burst that races a release either keeps its recording or is refused" {
   with_recording(() => {
     replies = simulate(only: [], () => {
       tasks.map_index(2, i => if i == 0 {
-        try_pulses("a", [sighting(0, 0, 400)])
+        try_send("a", [pulse_at(0, 0, 400)])
       } else {
         try_room(1000)
       })
