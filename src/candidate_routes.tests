@@ -1,17 +1,13 @@
-import json
 import tasks
 import server/scenarios { kill, start }
 import ./candidate { Pulse }
 import ./scenes {
-  astronomer, candidate_ids, column, decide, interference_at, machine, pulse_at, pulses_at, record,
-  refusal, report_storm, statuses, take_job, to_erase, trials_of, try_verdict, with_server,
+  astronomer, candidate_ids, column, decide, interference_at, machine, protectors, pulse_at,
+  pulses_at, record, refusal, report_storm, statuses, take_job, to_erase, trials_of, try_verdict,
+  whole_column, with_server,
 }
 
 with scenarios
-
-fn protectors(name: Str) -> Int {
-  astronomer().get("/recordings/{name}").int_at("protecting_candidates")
-}
 
 test "candidates are listed by time in a recording, and strongest first by status" {
   with_server(() => {
@@ -48,7 +44,7 @@ test "a pulse outlasts its claim, and keeps its verdict when it's found again" {
   with_server(() => {
     record("a")
     first = take_job()
-    expect first.try_report([pulse_at(5), pulse_at(5)], is_finished: false).status() == 200
+    first.report([pulse_at(5), pulse_at(5)])
     first.give_back()
     decide(candidate_ids("a")[0], "rejected")
     take_job().finish([pulse_at(5)])
@@ -139,7 +135,7 @@ test "interference dismisses a pulse only within NEAR_TRIALS of it, and stays di
     record("a", trials: 1000)
     job = take_job()
     beside = [pulse_at(1001, trial: 50), pulse_at(1002, trial: 51), pulse_at(1003, trial: 400)]
-    expect job.try_report(interference_at(1000) + beside, is_finished: false).status() == 200
+    job.report(interference_at(1000) + beside)
     expect statuses("a")[8..] == ["interference", "unresolved", "unresolved"]
 
     // A start changes no status, but the next report goes by the new setting.
@@ -173,26 +169,12 @@ test "past 50,000 dismissed pulses the weakest are forgotten, and no longer coun
     job = take_job()
     report_storm(job, thousands: 50)
     weak = interference_at(8_000_000).map(pulse => Pulse { ..pulse, snr: 6.0 })
-    expect job.try_report(weak, is_finished: false).status() == 200
+    job.report(weak)
     expect protectors("a") == 0
 
     job.finish([pulse_at(0, beam: 40), pulse_at(8_000_000, beam: 40)])
     expect column("/candidates", "pulse.time_ms") == ["8000000"]
   })
-}
-
-// Returns how many dismissed pulses there are of each strength.
-fn dismissed_by_snr() -> Map<Text, Int> {
-  var counts = Map<Text, Int>(), from = ""
-  loop {
-    page =
-      json.parse(astronomer().get("/candidates?status=interference&limit=200&from={from}").body)
-    for item in page.at("items").items() {
-      counts.increment("{item.at("pulse").at("snr").float()}")
-    }
-
-    from = page.at("next").opt_text() else return counts
-  }
 }
 
 test "no more dismissed pulses are forgotten than need be" {
@@ -202,10 +184,11 @@ test "no more dismissed pulses are forgotten than need be" {
     job = take_job()
     report_storm(job, thousands: 50)
     weak = interference_at(8_000_000).map(pulse => Pulse { ..pulse, snr: 6.0 })
-    expect job.try_report(weak, is_finished: false).status() == 200
+    job.report(weak)
 
     job.finish(List.filled_by(100, i => pulse_at(9_000_000 + i * 1000)))
-    expect dismissed_by_snr() == Map.of_pairs([("9", 50_000)])
+    strengths = whole_column("/candidates?status=interference&limit=200", "pulse.snr")
+    expect strengths.size == 50_000 and strengths.all(snr => snr == "9")
   })
 }
 
@@ -214,13 +197,11 @@ test "a recording that 50,000 candidates protect takes no new pulse until one is
   with_server(() => {
     record("a")
     job = take_job()
-    for from in 0..50_000 by 5000 {
-      expect job.try_report(List.filled_by(5000, i => pulse_at(from + i)), false).status() == 200
-    }
+    for from in 0..50_000 by 5000 { job.report(List.filled_by(5000, i => pulse_at(from + i))) }
 
     expect refusal(job.try_report([pulse_at(50_000)])) == "409 too_many_pulses"
     expect trials_of("a") == " | 0-100 | "
-    expect job.try_report([pulse_at(0)], is_finished: false).status() == 200
+    job.report([pulse_at(0)])
 
     decide(candidate_ids("a")[0], "rejected")
     job.finish([pulse_at(50_000)])

@@ -16,7 +16,7 @@ test "machines share a recording's trials, and only finished ones count as searc
     expect try_claim().status() == 204
 
     second.finish()
-    expect first.try_report(is_finished: false).status() == 200
+    first.renew()
     expect trials_of("a") == "40-80 | 0-40 80-100 | "
     shown = astronomer().get("/recordings/a")
     expect shown.int_at("claims.size") == 2 and shown.text_at("claims.0.machine") == "machine:gpu1"
@@ -82,7 +82,7 @@ test "a silent machine's claim lapses, even across a restart, and a renewed one 
     start([])
     wait(9m)
     expect try_claim().status() == 204
-    expect busy.try_report(is_finished: false).status() == 200
+    busy.renew()
     wait(1m + 5s)
 
     expect refusal(silent.try_report()) == "409 no_claim"

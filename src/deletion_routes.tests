@@ -14,7 +14,7 @@ test "a deletion lists exactly the trials that were never searched" {
     jobs[0].finish()
     jobs[1].give_back()
     jobs[2].finish()
-    expect jobs[3].try_report(is_finished: false).status() == 200
+    jobs[3].renew()
     expect astronomer().delete(jobs[3].path).status() == 204
     expect astronomer().get("/deletions/a").status() == 404
     expect to_erase(1) == ["a"]

@@ -1,8 +1,8 @@
 // No amount of interference keeps a recording's erasure from being recorded.
 import server/scenarios { becomes_true, power_loss, start, wait }
 import ./scenes {
-  astronomer, column, free_space, interference_at, pulse_at, record, statuses, take_job, to_erase,
-  try_erased, try_send, with_server,
+  astronomer, column, free_space, interference_at, pulse_at, record, standing_of, statuses,
+  take_job, to_erase, try_erased, try_send, with_server,
 }
 
 with scenarios
@@ -76,7 +76,7 @@ test "whatever fails, an erasure that was answered holds, and its interference g
     expect to_erase(1000) == ["a"]
     reply = simulate(() => try_erased("a"))
 
-    is_erased = astronomer().get("/recordings/a").text_at("standing") == "erased"
+    is_erased = standing_of("a") == "erased"
     if reply.end is :status(204) { expect is_erased }
     wait(10s)
     expect statuses("a").is_empty() == is_erased

@@ -90,7 +90,7 @@ test "an event's candidates leave out the others at the same times" {
 test "an id that's made up or out of date finds no candidates" {
   with_server(() => {
     job = claim_all()
-    expect job.try_report([pulse_at(1000), pulse_at(5000)], is_finished: false).status() == 200
+    job.report([pulse_at(1000), pulse_at(5000)])
     (ids, peak) = (shown("id"), candidate_ids("a")[1])
     job.finish([pulse_at(950, snr: 6.0)])
 
@@ -115,7 +115,7 @@ test "a burst is told from the interference beside it, whichever is reported fir
       pulse_at(1000, 17, 400, 40.0),
     ]
     job = claim_all()
-    expect job.try_report(if is_swapped { sky } else { noise }, is_finished: false).status() == 200
+    job.report(if is_swapped { sky } else { noise })
     job.finish(if is_swapped { noise } else { sky })
 
     dismissed = ["pulses", "peak.pulse.snr"].map(

@@ -15,9 +15,7 @@ test "many claims outlast a full disk, for as long as their machine renews them"
     jobs = List.filled_by(each(64, 128, 256), _ => take_job(1))
     free_space(0)
     for _ in 0..30 {
-      for job in jobs {
-        expect job.try_report(is_finished: false).status() is 200 | 507
-      }
+      for job in jobs { expect job.try_renewal().status() is 200 | 507 }
 
       _ = try_room(1000)
       expect column("/deletions", "recording").is_empty()
@@ -38,7 +36,7 @@ test "a report that's refused for a fault of its own keeps nothing" {
     job = take_job(100)
     for second in 0..10 {
       stray = refusal(job.try_report([pulse_at(1000, 17, 400, 40.0)], is_finished: false))
-      stolen = refusal(Job { ..job, machine: machine(2) }.try_report(is_finished: false))
+      stolen = refusal(Job { ..job, machine: machine(2) }.try_renewal())
       if second < 4 {
         expect stray == "400 not_claimed" and stolen == "403 not_holder"
       }
@@ -109,11 +107,11 @@ fn Expected.report(edit self, kind: Kind, number: Int) {
   own_pulses = [pulse_at(number * 1000, trial: if @job.trials == "0-1" { 0 } else { 1 })]
   keyed = @job.machine.with_header("idempotency-key", "{number}")
   reply = match kind {
-    :renewal => @job.try_report(is_finished: false)
+    :renewal => @job.try_renewal()
     :pulse => @job.try_report(own_pulses, is_finished: false)
-    :keyed => Job { ..@job, machine: keyed }.try_report(is_finished: false)
+    :keyed => Job { ..@job, machine: keyed }.try_renewal()
     :stray_pulse => @job.try_report([pulse_at(0, trial: 99)], is_finished: false)
-    :from_another => Job { ..@job, machine: patient(machine(2)) }.try_report(is_finished: false)
+    :from_another => Job { ..@job, machine: patient(machine(2)) }.try_renewal()
     :unclaimed_pulse => try_send("a", own_pulses, @job.machine)
   }
 

@@ -69,7 +69,7 @@ fn set_up_team(name: Str) -> Customer {
   take_job(2).give_back()
   take_job().finish()
   record("{name}-open", bytes: 10, trials: 8)
-  expect take_job().try_report(is_finished: false).status() == 200
+  take_job().renew()
   expect send("{name}-open", [pulse_at(0)]) == 1
 
   Customer {

@@ -3,9 +3,9 @@
 import server/scenarios { kill, move_clock, start, wait }
 import ./candidate { Pulse }
 import ./scenes {
-  Job, astronomer, candidate_ids, column, interference_at, machine, pulse_at, pulses_at, ranges_at,
-  refusal, run_for, send, take_job, to_erase, trials_of, try_erased, try_recording, try_send,
-  try_verdict, with_server,
+  Job, astronomer, candidate_ids, claims_on, column, interference_at, machine, pulse_at, pulses_at,
+  ranges_at, refusal, run_for, send, take_job, to_erase, trials_of, try_erased, try_recording,
+  try_send, try_verdict, with_server,
 }
 
 with scenarios
@@ -311,8 +311,7 @@ fn run_night(steps: [Step]) {
     for name, file in night.files {
       lists = [file.runs([:searched]), file.runs([:waiting, :claimed]), file.runs([:lost])]
       expect trials_of("{name}") == lists.join(" | ")
-      expect astronomer().get("/recordings/{name}").int_at("claims.size")
-        == night.jobs.count(job => job.recording == "{name}")
+      expect claims_on("{name}") == night.jobs.count(job => job.recording == "{name}")
       night.compare_candidates("{name}")
     }
   })

@@ -2,8 +2,9 @@
 import tasks
 import server/scenarios { kill, move_clock, send_sigterm, set_disk_fault, start, wait }
 import ./scenes {
-  astronomer, candidate_ids, free_space, machine, pause, pulse_at, ranges_at, record, refusal,
-  run_for, send, take_job, to_erase, try_claim, try_room, try_verdict, with_server,
+  astronomer, candidate_ids, claims_on, free_space, machine, pause, pulse_at, ranges_at, record,
+  refusal, run_for, send, standing_of, take_job, to_erase, try_claim, try_room, try_verdict,
+  with_server,
 }
 
 with scenarios
@@ -29,7 +30,7 @@ test "a machine that searched through an outage can still report its pulse" {
     room = try_room(1000)
     expect room.int_at("erase.size") == 0 and room.int_at("short_bytes") == 1000
     job.finish([pulse_at(0, snr: 80.0)])
-    expect astronomer().get("/recordings/a").text_at("standing") == "protected"
+    expect standing_of("a") == "protected"
   })
 }
 
@@ -74,7 +75,7 @@ test "a claim outlasts an outage even if the service can save nothing" {
     jobs[0].finish([pulse_at(0)])
 
     wait(1m + 5s)
-    expect astronomer().get("/recordings/a").int_at("claims.size") == 0
+    expect claims_on("a") == 0
   })
 }
 
@@ -179,7 +180,7 @@ test "a claim gets its full time from each start, is never shortened, and never 
           if left > 0s { left = max(left - 1m * minutes, claim_time) }
         }
         :renew => {
-          expect job.try_report(is_finished: false).status() == if left > 0s { 200 } else { 409 }
+          expect job.try_renewal().status() == if left > 0s { 200 } else { 409 }
           if left > 0s { left = claim_time }
         }
       }

@@ -3,9 +3,9 @@ import server/scenarios { power_loss, start, wait }
 import ./candidate { Pulse }
 import ./scenes {
   Job, astronomer, candidate_ids, column, decide, decide_event, event_ids, free_space,
-  interference_at, machine, pulse_at, pulses_at, ranges_at, record, refusal, report_storm, run_for,
-  send, statuses, take_job, to_erase, trials_of, try_claim, try_erased, try_event_verdict,
-  try_recording, try_send, try_verdict, with_server,
+  interference_at, machine, protectors, pulse_at, pulses_at, ranges_at, record, refusal,
+  report_storm, run_for, send, statuses, take_job, to_erase, trials_of, try_claim, try_erased,
+  try_event_verdict, try_recording, try_send, try_verdict, with_server,
 }
 
 with scenarios
@@ -91,7 +91,7 @@ test "an event that's too large for the reserve is left whole, and one of its ca
     expect refusal(try_event_verdict(event_ids("a")[0], "follow_up")) == "507 full"
     expect column("/recordings/a/events", "pulses") == ["1000"]
     decide(candidate_ids("a")[0], "follow_up")
-    expect astronomer().get("/recordings/a").int_at("protecting_candidates") == 1
+    expect protectors("a") == 1
   })
 }
 
@@ -104,7 +104,7 @@ test "a machine that renews its claim on a full disk keeps the recording, and it
 
     for _ in 0..3 {
       wait(4m)
-      _ = job.try_report(is_finished: false)
+      _ = job.try_renewal()
     }
 
     expect to_erase(1000).is_empty()
@@ -149,7 +149,7 @@ test "pulses don't use the reserve even if their report forgets more than it add
     job = take_job(10)
     report_storm(job, thousands: 55)
     repeated = Job { ..job, machine: machine().with_header("idempotency-key", "repeated") }
-    expect repeated.try_report(interference_at(8_000_000), is_finished: false).status() == 200
+    repeated.report(interference_at(8_000_000))
 
     // After so large a write, the journal has some space of its own to use up.
     free_space(0)
@@ -167,8 +167,8 @@ test "pulses don't use the reserve even if their report forgets more than it add
     }
 
     expect column("/candidates", "id").is_empty()
-    expect repeated.try_report(interference_at(8_000_000), is_finished: false).status() == 200
-    expect job.try_report(is_finished: false).status() == 200
+    repeated.report(interference_at(8_000_000))
+    job.renew()
 
     free_space()
     wait(5s)
@@ -192,7 +192,7 @@ fn releases(acts: [Act], is_full: Bool) -> List<Bool> {
       wait(6m)
       match act {
         :nothing => {}
-        :renew => _ = job.try_report(is_finished: false)
+        :renew => _ = job.try_renewal()
         :follow_up => _ = try_verdict(id, "follow_up")
       }
 
@@ -216,9 +216,7 @@ test "however much was renewed on a full disk, a silent claim lapses and its rec
     (claims, renewals) = each((1, 4000), (20, 500), (256, 60))
     jobs = List.filled_by(claims, _ => take_job(1))
     free_space(0)
-    for n in 0..renewals {
-      expect jobs[n % claims].try_report(is_finished: false).status() is 200 | 507
-    }
+    for n in 0..renewals { expect jobs[n % claims].try_renewal().status() is 200 | 507 }
 
     wait(9m)
     expect to_erase(1000).is_empty()
@@ -238,12 +236,12 @@ test "renewals get the reserve again once the disk has had room" {
 
       // The journal has some space of its own.
       while try_verdict(id, "rejected").status() == 200 {}
-      expect job.try_report(is_finished: false).status() == 200
-      while job.try_report(is_finished: false).status() == 200 {}
+      job.renew()
+      while job.try_renewal().status() == 200 {}
 
       free_space()
       wait(5s)
-      expect job.try_report(is_finished: false).status() == 200
+      job.renew()
     }
   })
 }

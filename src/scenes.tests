@@ -75,6 +75,14 @@ pub fn trials_of(name: Str) -> Text {
   ["searched", "pending", "abandoned"].map(list => ranges_at(shown, "trials.{list}")).join(" | ")
 }
 
+pub fn standing_of(name: Str) -> Text { astronomer().get("/recordings/{name}").text_at("standing") }
+
+pub fn claims_on(name: Str) -> Int { astronomer().get("/recordings/{name}").int_at("claims.size") }
+
+pub fn protectors(name: Str) -> Int {
+  astronomer().get("/recordings/{name}").int_at("protecting_candidates")
+}
+
 pub data Job { recording: Text, trials: Text, path: Text, machine: TestClient }
 
 pub fn try_claim(max_trials: Int = 1000, by: TestClient = machine()) -> Reply {
@@ -102,9 +110,14 @@ pub fn Job.try_report(self, pulses: [Pulse] = [], is_finished: Bool = true) -> R
 
 pub fn Job.finish(self, pulses: [Pulse] = []) { expect @try_report(pulses).status() == 200 }
 
+// Reports pulses, and keeps the claim.
 pub fn Job.report(self, pulses: [Pulse]) {
   expect @try_report(pulses, is_finished: false).status() == 200
 }
+
+pub fn Job.try_renewal(self) -> Reply { @try_report(is_finished: false) }
+
+pub fn Job.renew(self) { @report([]) }
 
 pub fn Job.give_back(self) { expect @machine.delete(@path).status() == 204 }
 
@@ -139,7 +152,7 @@ pub fn report_storm(job: Job, thousands: Int) {
   for from in 0..thousands * 25 by 125 {
     flashes = List.filled_by(125, i => pulses_at((from + i) * 1000, beams: 40))
     pulses = flashes.flat_map(flash => flash).map(pulse => Pulse { ..pulse, snr: 9.0 })
-    expect job.try_report(pulses, is_finished: false).status() == 200
+    job.report(pulses)
   }
 }
 

@@ -3,8 +3,8 @@ import tasks
 import server/scenarios { kill, start, wait }
 import ./scenes {
   astronomer, candidate_ids, column, decide, decide_event, event_ids, interference_at, machine,
-  pulse_at, pulses_at, ranges_at, record, recorder, refusal, run_for, send, statuses, take_job,
-  to_erase, trials_of, try_erased, try_event_verdict, try_room, try_send, with_server,
+  pulse_at, pulses_at, ranges_at, record, recorder, refusal, run_for, send, standing_of, statuses,
+  take_job, to_erase, trials_of, try_erased, try_event_verdict, try_room, try_send, with_server,
 }
 
 with scenarios
@@ -18,7 +18,6 @@ fn with_recording(scene: fn()) {
   })
 }
 
-fn standing() -> Text { astronomer().get("/recordings/a").text_at("standing") }
 fn claims() -> Text { astronomer().get("/recordings/a").json_at("claims") }
 
 test "a burst whose claim has lapsed is sent, and protects its recording" {
@@ -33,7 +32,9 @@ test "a burst whose claim has lapsed is sent, and protects its recording" {
     start([])
     expect column("/events", "pulses") == ["2"]
     expect column("/events", "peak.reported_by") == ["machine:gpu1"]
-    expect standing() == "protected" and claims() == "[]" and trials_of("a") == " | 100-1000 | "
+    expect standing_of("a") == "protected"
+      and claims() == "[]"
+      and trials_of("a") == " | 100-1000 | "
     expect to_erase(1000).is_empty()
 
     decide_event(event_ids("a")[0], "rejected")
@@ -56,9 +57,10 @@ test "a repeat isn't counted, and keeps its verdict and its first machine" {
 test "a pulse that's sent counts against its neighbors from a report" {
   with_recording(() => {
     take_job(by: machine(2)).finish(List.filled_by(7, beam => pulse_at(1000, beam, 100, 8.0)))
-    expect standing() == "protected"
+    expect standing_of("a") == "protected"
     expect send("a", [pulse_at(1050, 7, 150, 9.0)]) == 1
-    expect statuses("a") == List<Text>.filled(8, "interference") and standing() == "fully_searched"
+    expect statuses("a") == List<Text>.filled(8, "interference")
+      and standing_of("a") == "fully_searched"
   })
 }
 
@@ -138,7 +140,7 @@ test "a released recording refuses a list with a pulse that would be unresolved,
     decide(candidate_ids("a")[0], "rejected")
     expect to_erase(1000) == ["a"]
     if each(false, true) { expect try_erased("a").status() == 204 }
-    (was, deletion) = (standing(), astronomer().get("/deletions/a").body)
+    (was, deletion) = (standing_of("a"), astronomer().get("/deletions/a").body)
 
     late = pulse_at(5000, 3, 900, 40.0)
     expect refusal(try_send("a", [late])) == "409 released"
@@ -147,7 +149,7 @@ test "a released recording refuses a list with a pulse that would be unresolved,
     expect refusal(try_send("a", [late, pulse_at(0, 0, 99)])) == "400 not_requested"
     expect send("a", [known]) == 0 and send("a", []) == 0
 
-    expect statuses("a") == ["rejected"] and standing() == was
+    expect statuses("a") == ["rejected"] and standing_of("a") == was
     expect astronomer().get("/deletions/a").body == deletion
   })
 }
@@ -157,7 +159,7 @@ test "a released recording takes pulses that are dismissed" {
     expect to_erase(1000) == ["a"]
     expect send("a", interference_at(1000, trial: 400)) == 8
     expect send("a", [pulse_at(1050, 8, 450)]) == 1
-    expect statuses("a") == List<Text>.filled(9, "interference") and standing() == "released"
+    expect statuses("a") == List<Text>.filled(9, "interference") and standing_of("a") == "released"
   })
 }
 
@@ -200,10 +202,10 @@ test "a burst that races a release either keeps its recording or is refused" {
     })
 
     if replies[0].status() == 200 {
-      expect standing() == "protected" and replies[1].int_at("erase.size") == 0
+      expect standing_of("a") == "protected" and replies[1].int_at("erase.size") == 0
     } else {
       expect refusal(replies[0]) == "409 released"
-      expect standing() == "released" and statuses("a").is_empty()
+      expect standing_of("a") == "released" and statuses("a").is_empty()
     }
   })
 }
