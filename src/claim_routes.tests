@@ -1,5 +1,5 @@
 import tasks
-import server/scenarios { kill, start, wait }
+import server/scenarios
 import ./scenes {
   Job, astronomer, machine, range_at, record, recorder, refusal, take_job, trials_of, try_claim,
   with_server,
@@ -70,26 +70,6 @@ test "a recording with 256 claims gives out no more until one ends" {
     expect try_claim().status() == 204
     jobs[0].finish()
     expect take_job().trials == "256-300"
-  })
-}
-
-test "a silent machine's claim lapses, even across a restart, and a renewed one doesn't" {
-  with_server(() => {
-    record("a", trials: 30)
-    (silent, busy, also_silent) = (take_job(10), take_job(10), take_job(10))
-    kill()
-    wait(2m)
-    start([])
-    wait(9m)
-    expect try_claim().status() == 204
-    busy.renew()
-    wait(1m + 5s)
-
-    expect refusal(silent.try_report()) == "409 no_claim"
-    expect refusal(also_silent.try_report()) == "409 no_claim"
-    expect take_job().trials == "0-10" and take_job().trials == "20-30"
-    busy.finish()
-    expect trials_of("a") == "10-20 | 0-10 20-30 | "
   })
 }
 

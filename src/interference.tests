@@ -17,7 +17,7 @@ test "the window includes both of its ends, and pulses don't chain beyond it" {
   expect flags([(0, 1, 0), (10, 2, 0), (20, 3, 0), (31, 4, 0)]) == [false, true, false, false]
 }
 
-test "so does the range of trials" {
+test "the range of trials includes both of its ends, and pulses don't chain beyond it" {
   expect flags([(0, 1, 0), (0, 2, 5), (0, 3, 10), (0, 4, 16)]) == [false, true, false, false]
 }
 

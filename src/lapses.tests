@@ -1,31 +1,35 @@
-// A machine that keeps reporting never loses its claim, and a silent one does.
+// When a claim ends: a machine that keeps reporting never loses its claim, and a silent one does.
+// lapse_model.tests mixes these cases at random.
 import tasks
-import server/scenarios { TestClient, checkpoint, move_clock, set_disk_fault, start, wait }
+import server/scenarios { kill, move_clock, send_sigterm, set_disk_fault, start, wait }
 import ./scenes {
-  Job, astronomer, column, free_space, machine, pause, pulse_at, record, refusal, statuses,
-  take_job, to_erase, try_room, try_send, with_server,
+  Job, astronomer, candidate_ids, claims_on, column, expect_full, expires_in, free_space, machine,
+  outage, pause, pulse_at, ranges_at, record, refusal, run_for, send, standing_of, statuses,
+  take_job, to_erase, trials_of, try_claim, try_erased, try_room, try_verdict, use_up_space,
+  with_server,
 }
 
 with scenarios
 
-test "many claims outlast a full disk, for as long as their machine renews them" {
-  set_time_limit(120s)
+// Reports
+
+test "a silent machine's claim lapses, even across a restart, and a renewed one doesn't" {
   with_server(() => {
-    record("a", bytes: 900, trials: 1000)
-    jobs = List.filled_by(each(64, 128, 256), _ => take_job(1))
-    free_space(0)
-    for _ in 0..30 {
-      for job in jobs { expect job.try_renewal().status() is 200 | 507 }
+    record("a", trials: 30)
+    (silent, busy, also_silent) = (take_job(10), take_job(10), take_job(10))
+    kill()
+    wait(2m)
+    start([])
+    wait(9m)
+    expect try_claim().status() == 204
+    busy.renew()
+    wait(1m + 5s)
 
-      _ = try_room(1000)
-      expect column("/deletions", "recording").is_empty()
-      wait(1m)
-    }
-
-    free_space()
-    wait(5s)
-    jobs[0].finish([pulse_at(1000, beam: 17, snr: 40.0)])
-    expect statuses("a") == ["unresolved"]
+    expect refusal(silent.try_report()) == "409 no_claim"
+    expect refusal(also_silent.try_report()) == "409 no_claim"
+    expect take_job().trials == "0-10" and take_job().trials == "20-30"
+    busy.finish()
+    expect trials_of("a") == "10-20 | 0-10 20-30 | "
   })
 }
 
@@ -48,182 +52,13 @@ test "a report that's refused for a fault of its own keeps nothing" {
   })
 }
 
-type Fault = none_at_all | little_room | no_room | failing_syncs | slow_syncs
-
-fn Fault.begin(self) {
-  free_space(if self is :little_room { 0 } else { 1 << 30 })
-  disk: scenarios.DiskFault = match self {
-    :none_at_all | :little_room => :ok
-    :no_room => :full
-    :failing_syncs => :error
-    :slow_syncs => :slow(12s)
-  }
-
-  set_disk_fault(disk, optional: true)
-}
-
-type Kind = renewal | pulse | keyed | stray_pulse | from_another | unclaimed_pulse
-type Seconds = Int where 2 <= it <= 7
-
-type PauseSeconds = Int where 3 <= it <= 30
-
-// A machine that's suspended finds that its clock has moved on, though its timers haven't.
-type Pause = stopped(PauseSeconds) | suspended(PauseSeconds)
-
-// In a round, the disk may change, some time passes, the service may be paused, and each of two
-// claims may get a report.
-data Round { seconds: Seconds, fault: Fault?, pause: Pause? = none, kinds: [Kind?; 2] }
-type Rounds = List<Round> where it.size <= 10
-
-const claim_time = 10s
-
-fn now() -> Moment { Moment.from_ms(checkpoint().at) }
-
-// A claim that has to be held until `earliest`, and that the service has to end after `latest`.
-data Expected { job: Job, earliest: Moment, latest: Moment }
-
-// Slow syncs can hold up a call for minutes, if the store is compacting its journal.
-fn patient(client: TestClient) -> TestClient { client.with_timeout(10m) }
-
-fn is_held(job: Job) -> Bool {
-  patient(astronomer())
-    .get("/recordings/a")
-    .contains(job.path.cut_last('/').1 else panic("it has an id"))
-}
-
-fn Expected.check(self, can_save: Bool) {
-  asked = now()
-  if is_held(@job) { expect not can_save or asked <= @latest } else { expect now() >= @earliest }
-}
-
-// A claim that was still held has at least the time that it had left, and at most its whole time.
-fn Expected.allow_for_pause(edit self, began: Moment) {
-  if began < @earliest { @earliest += now() - began }
-  if began < @latest { @latest = now() + claim_time + 2s }
-}
-
-fn Expected.report(edit self, kind: Kind, number: Int) {
-  (sent, was_held) = (now(), is_held(@job))
-  own_pulses = [pulse_at(number * 1000, trial: if @job.trials == "0-1" { 0 } else { 1 })]
-  keyed = @job.machine.with_header("idempotency-key", "{number}")
-  reply = match kind {
-    :renewal => @job.try_renewal()
-    :pulse => @job.try_report(own_pulses, is_finished: false)
-    :keyed => Job { ..@job, machine: keyed }.try_renewal()
-    :stray_pulse => @job.try_report([pulse_at(0, trial: 99)], is_finished: false)
-    :from_another => Job { ..@job, machine: patient(machine(2)) }.try_renewal()
-    :unclaimed_pulse => try_send("a", own_pulses, @job.machine)
-  }
-
-  is_by_holder = kind is not :from_another | :unclaimed_pulse
-  if is_by_holder and was_held and reply.status() is 200 | 503 | 507 {
-    // Only a report that came too late can find that the claim's end was already being saved.
-    if sent < @earliest or is_held(@job) { @earliest = now() + claim_time - 1s }
-    @latest = now() + claim_time + 2s
-  }
-}
-
-fn play(rounds: [Round]) {
-  with_server(() => {
-    start(["CLAIM_SECONDS={claim_time.seconds()}"])
-    record("a")
-    var claims = List.filled_by(2, _ => Expected {
-      job: take_job(1, patient(machine())),
-      earliest: now() + claim_time - 1s,
-      latest: now() + claim_time + 2s,
-    })
-
-    var can_save = true
-    for number, round in rounds {
-      if round.fault is some(fault) {
-        fault.begin()
-        can_save = can_save and fault is :none_at_all | :little_room
-      }
-
-      wait(1s * round.seconds)
-      if round.pause is some(kind) {
-        began = now()
-        match kind {
-          :stopped(seconds) => pause(1s * seconds)
-          :suspended(seconds) => move_clock(1s * seconds)
-        }
-
-        for edit each in claims { each.allow_for_pause(began) }
-      }
-
-      for at, kind in round.kinds {
-        claims[at].check(can_save)
-        if kind is some(sent) { claims[at].report(sent, 2 * number + at) }
-      }
-    }
-
-    // Whatever it couldn't save, it now can.
-    Fault.none_at_all.begin()
-    for _ in 0..10 {
-      wait(1s)
-      for each in claims { each.check(can_save) }
-    }
-
-    wait(1m)
-    for each in claims { each.check(can_save: true) }
-  })
-}
-
-test "a claim lasts a whole CLAIM_SECONDS from its holder's last sound report, and no longer" (
-  rounds: Rounds,
-) {
-  set_time_limit(120s)
-  play(rounds)
-}
-
-test "so it does with any one kind of report, through any one fault" {
-  set_time_limit(120s)
-  play(List.filled(6, Round { seconds: 4, fault: each(Fault.all), kinds: [each(Kind.all), none] }))
-}
-
-test "so it does if the service is paused between any two reports, whatever becomes of them" {
-  set_time_limit(120s)
-  length: PauseSeconds = each(3, 25)
-  paused: Pause = each(:stopped(length), :suspended(length))
-  play(List.filled(4, Round {
-    seconds: 7,
-    fault: each(Fault.all),
-    pause: paused,
-    kinds: [:pulse, none],
-  }))
-}
-
-test "a silent claim lapses however often the service is paused" {
-  with_server(() => {
-    start(["CLAIM_SECONDS={claim_time.seconds()}"])
-    record("a")
-    job = take_job()
-    for _ in 0..12 {
-      pause(4s)
-      wait(3s)
-    }
-
-    expect not is_held(job)
-  })
-}
-
-test "a sync that freezes the service just after it has saved a report is a pause too" {
-  play([
-    Round { seconds: 2, fault: none, kinds: [none, none] },
-    Round { seconds: 5, fault: none, kinds: [:unclaimed_pulse, :renewal] },
-    Round { seconds: 3, fault: :slow_syncs, kinds: [:renewal, :renewal] },
-    Round { seconds: 2, fault: :no_room, kinds: [none, :pulse] },
-    Round { seconds: 2, fault: :slow_syncs, kinds: [none, :pulse] },
-  ])
-}
-
 test "reports that are refused together keep their own claims, while a silent one lapses" {
   with_server(() => {
-    start(["CLAIM_SECONDS={claim_time.seconds()}"])
+    start(["CLAIM_SECONDS=10"])
     record("a", bytes: 900)
     jobs = List.filled_by(3, number => take_job(1, machine(1 + number % 2)))
     free_space(0)
-    wait(claim_time - 2s)
+    wait(8s)
 
     // The first claim gets two sound reports and a stray one, and the last gets only a stray one.
     sent = [(0, 0), (0, 99), (0, 0), (1, 1), (2, 99)]
@@ -232,7 +67,224 @@ test "reports that are refused together keep their own claims, while a silent on
     }))
 
     expect replies == [507, 400, 507, 507, 400]
-    wait(claim_time - 2s)
-    expect jobs.map(job => is_held(job)) == [true, true, false]
+    wait(8s)
+    expect jobs.map(job => job.is_held()) == [true, true, false]
+  })
+}
+
+// A full disk
+
+test "a claim lapses on a full disk, and a report that can't be saved searches nothing" {
+  with_server(() => {
+    record("a", bytes: 900)
+    job = take_job()
+    use_up_space()
+
+    expect job.try_report([pulse_at(0)]).status() == 507
+    expect to_erase(1000).is_empty()
+    run_for(11m)
+    expect to_erase(1000) == ["a"]
+    expect trials_of("a") == " |  | 0-100"
+    expect_full()
+  })
+}
+
+test "a machine that renews its claim on a full disk keeps the recording, and its pulse" {
+  with_server(() => {
+    record("a", bytes: 900)
+    job = take_job()
+    use_up_space()
+    expect job.try_report([pulse_at(0)]).status() == 507
+
+    for _ in 0..3 {
+      wait(4m)
+      _ = job.try_renewal()
+    }
+
+    expect to_erase(1000).is_empty()
+    free_space()
+    wait(5s)
+    job.finish([pulse_at(0)])
+    expect statuses("a") == ["unresolved"]
+  })
+}
+
+test "many claims outlast a full disk, for as long as their machine renews them" {
+  set_time_limit(120s)
+  with_server(() => {
+    record("a", bytes: 900, trials: 1000)
+    jobs = List.filled_by(each(64, 128, 256), _ => take_job(1))
+    free_space(0)
+    for _ in 0..30 {
+      for job in jobs { expect job.try_renewal().status() is 200 | 507 }
+
+      _ = try_room(1000)
+      expect column("/deletions", "recording").is_empty()
+      wait(1m)
+    }
+
+    free_space()
+    wait(5s)
+    jobs[0].finish([pulse_at(1000, beam: 17, snr: 40.0)])
+    expect statuses("a") == ["unresolved"]
+  })
+}
+
+test "however much was renewed on a full disk, a silent claim lapses and its recording can go" {
+  set_time_limit(120s)
+  with_server(() => {
+    record("a", bytes: 900, trials: 300)
+    (claims, renewals) = each((1, 4000), (20, 500), (256, 60))
+    jobs = List.filled_by(claims, _ => take_job(1))
+    free_space(0)
+    for n in 0..renewals { expect jobs[n % claims].try_renewal().status() is 200 | 507 }
+
+    wait(9m)
+    expect to_erase(1000).is_empty()
+    wait(1m + 5s)
+    expect to_erase(1000) == ["a"] and try_erased("a").status() == 204
+  })
+}
+
+// Stops and starts
+
+test "a machine that searched through an outage can still report its pulse" {
+  with_server(() => {
+    record("a", bytes: 1000)
+    job = take_job()
+    outage(20m)
+    expect expires_in("a", 10m)
+
+    wait(9m)
+    room = try_room(1000)
+    expect room.int_at("erase.size") == 0 and room.int_at("short_bytes") == 1000
+    job.finish([pulse_at(0, snr: 80.0)])
+    expect standing_of("a") == "protected"
+  })
+}
+
+test "a machine that stays silent after an outage loses its claim for good" {
+  with_server(() => {
+    record("a", bytes: 1000)
+    job = take_job()
+    outage(20m)
+
+    run_for(11m)
+    expect to_erase(1000) == ["a"]
+    expect ranges_at(astronomer().get("/deletions/a"), "lost") == "0-100"
+    outage(0s)
+    expect refusal(job.try_report()) == "409 no_claim"
+  })
+}
+
+test "a claim outlasts an outage even if the service can save nothing" {
+  set_time_limit(120s)
+  with_server(() => {
+    record("a", bytes: 900)
+    jobs = List.filled_by(20, _ => take_job(1))
+    record("b", bytes: 1)
+    expect send("b", [pulse_at(0)]) == 1
+    id = candidate_ids("b")[0]
+    if each(true, false) {
+      set_disk_fault(:full)
+    } else {
+      free_space(0)
+      while try_verdict(id, "follow_up").status() == 200 {}  // This uses up the reserve.
+    }
+
+    outage(20m)
+    expect expires_in("a", 10m)
+    wait(4m)
+
+    // With room again, it could save a lapse.
+    set_disk_fault(:ok)
+    free_space()
+    wait(5m)
+    expect expires_in("a", 1m) and to_erase(1000).is_empty()
+    jobs[0].finish([pulse_at(0)])
+
+    wait(1m + 5s)
+    expect claims_on("a") == 0
+  })
+}
+
+test "every recording keeps the time that a start gave it, even if CLAIM_SECONDS is then lowered" {
+  with_server(() => {
+    for number in 0..101 {
+      record("r{number}", bytes: 1)
+      _ = take_job()
+    }
+
+    outage(20m, ["CLAIM_SECONDS=3600"])
+    outage(1m, ["CLAIM_SECONDS=60"])
+    page = astronomer().get("/recordings?limit=200")
+    for at in 0..101 {
+      expect page.is_time_near("items.{at}.claims.0.expires_at", 59m)
+    }
+  })
+}
+
+test "a claim doesn't lapse during a shutdown, when its machine can no longer connect" {
+  with_server(() => {
+    record("a")
+    job = take_job()
+    wait(10m - 3s)
+    _ = tasks.all(
+      () => try_claim(by: machine(2).with_slow_body(7s)),
+      () => {
+        wait(1s)
+        send_sigterm()
+      },
+    )
+
+    start([])
+    job.finish()
+  })
+}
+
+// Pauses
+
+test "a machine that searched through a pause can still report its pulse, unless it stays silent" {
+  with_server(() => {
+    start(["CLAIM_SECONDS=5"])
+    record("a", bytes: 1000, trials: 1000)
+    job = take_job()
+    pause(8s)
+    wait(2s)
+    expect to_erase(1000).is_empty() and expires_in("a", 3s)
+
+    if each(true, false) {
+      job.finish([pulse_at(1000, beam: 17, trial: 400, snr: 40.0)])
+    } else {
+      wait(8s)
+      expect to_erase(1000) == ["a"]
+    }
+  })
+}
+
+test "a silent claim lapses however often the service is paused" {
+  with_server(() => {
+    start(["CLAIM_SECONDS=10"])
+    record("a")
+    job = take_job()
+    for _ in 0..12 {
+      pause(4s)
+      wait(3s)
+    }
+
+    expect not job.is_held()
+  })
+}
+
+test "a clock that's set forward and then put right doesn't hold a silent claim" {
+  with_server(() => {
+    start(["CLAIM_SECONDS=5"])
+    record("a", bytes: 1000)
+    _ = take_job()
+    move_clock(24h)
+    wait(1s)
+    move_clock(-24h)
+    wait(8s)
+    expect to_erase(1000) == ["a"]
   })
 }

@@ -2,22 +2,13 @@
 import server/scenarios { power_loss, start, wait }
 import ./candidate { Pulse }
 import ./scenes {
-  Job, astronomer, candidate_ids, column, decide, decide_event, event_ids, free_space,
+  Job, astronomer, candidate_ids, column, decide, decide_event, event_ids, expect_full, free_space,
   interference_at, machine, protectors, pulse_at, pulses_at, ranges_at, record, refusal,
-  report_storm, run_for, send, statuses, take_job, to_erase, trials_of, try_claim, try_erased,
-  try_event_verdict, try_recording, try_send, try_verdict, with_server,
+  report_storm, send, statuses, take_job, to_erase, trials_of, try_claim, try_erased,
+  try_event_verdict, try_send, try_verdict, use_up_space, with_server,
 }
 
 with scenarios
-
-fn use_up_space() {
-  free_space(0)
-  expect_full()
-}
-
-fn expect_full() {
-  expect refusal(try_recording("extra", bytes: 1)) == "507 full"
-}
 
 test "a release and an erasure are saved on a full disk, and outlast a power failure" {
   with_server(() => {
@@ -35,21 +26,6 @@ test "a release and an erasure are saved on a full disk, and outlast a power fai
     start([])
     expect ranges_at(astronomer().get("/deletions/a"), "lost") == "40-100"
     expect astronomer().get("/disk").int_at("free") == 1000
-  })
-}
-
-test "a claim lapses on a full disk, and a report that can't be saved searches nothing" {
-  with_server(() => {
-    record("a", bytes: 900)
-    job = take_job()
-    use_up_space()
-
-    expect job.try_report([pulse_at(0)]).status() == 507
-    expect to_erase(1000).is_empty()
-    run_for(11m)
-    expect to_erase(1000) == ["a"]
-    expect trials_of("a") == " |  | 0-100"
-    expect_full()
   })
 }
 
@@ -92,26 +68,6 @@ test "an event that's too large for the reserve is left whole, and one of its ca
     expect column("/recordings/a/events", "pulses") == ["1000"]
     decide(candidate_ids("a")[0], "follow_up")
     expect protectors("a") == 1
-  })
-}
-
-test "a machine that renews its claim on a full disk keeps the recording, and its pulse" {
-  with_server(() => {
-    record("a", bytes: 900)
-    job = take_job()
-    use_up_space()
-    expect job.try_report([pulse_at(0)]).status() == 507
-
-    for _ in 0..3 {
-      wait(4m)
-      _ = job.try_renewal()
-    }
-
-    expect to_erase(1000).is_empty()
-    free_space()
-    wait(5s)
-    job.finish([pulse_at(0)])
-    expect statuses("a") == ["unresolved"]
   })
 }
 
@@ -207,22 +163,6 @@ test "a full disk changes neither what keeps a recording, nor when it can go" {
   set_time_limit(120s)
   acts = [each(Act.all), each(Act.all), each(Act.all)]
   expect releases(acts, is_full: true) == releases(acts, is_full: false)
-}
-
-test "however much was renewed on a full disk, a silent claim lapses and its recording can go" {
-  set_time_limit(120s)
-  with_server(() => {
-    record("a", bytes: 900, trials: 300)
-    (claims, renewals) = each((1, 4000), (20, 500), (256, 60))
-    jobs = List.filled_by(claims, _ => take_job(1))
-    free_space(0)
-    for n in 0..renewals { expect jobs[n % claims].try_renewal().status() is 200 | 507 }
-
-    wait(9m)
-    expect to_erase(1000).is_empty()
-    wait(1m + 5s)
-    expect to_erase(1000) == ["a"] and try_erased("a").status() == 204
-  })
 }
 
 test "renewals get the reserve again once the disk has had room" {

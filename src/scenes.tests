@@ -1,6 +1,6 @@
 // What the tests that run the whole server have in common.
 import json { Json }
-import server/scenarios { Reply, TestClient, as_user, main_host, wait }
+import server/scenarios { Reply, TestClient, as_user, kill, main_host, start, wait }
 import ./candidate { Pulse }
 import ./main
 
@@ -23,6 +23,16 @@ pub fn with_server(scene: fn()) {
 // write can still use space that a file already has, such as the store's reserve.
 pub fn free_space(bytes: Int = 1 << 30) { main_host().edit_disk(disk => disk.free_bytes = bytes) }
 
+// Fills the service's own disk, so that only the store's reserve is left.
+pub fn use_up_space() {
+  free_space(0)
+  expect_full()
+}
+
+pub fn expect_full() {
+  expect refusal(try_recording("extra", bytes: 1)) == "507 full"
+}
+
 // Lets time pass with the service running. A `wait` of over ten minutes would move the clock in
 // jumps.
 pub fn run_for(time: Duration) {
@@ -39,6 +49,13 @@ pub fn pause(time: Duration) {
   run_for(time)
 }
 
+// Kills the service, and starts it again that much later.
+pub fn outage(length: Duration, settings: [Text] = []) {
+  kill()
+  wait(length, jumps: 1)
+  start(settings)
+}
+
 fn client(name: Str) -> TestClient {
   as_user(name).with_header("authorization", "Bearer {token(name)}")
 }
@@ -46,6 +63,9 @@ fn client(name: Str) -> TestClient {
 pub fn machine(number: Int = 1) -> TestClient { client("gpu{number}") }
 pub fn recorder() -> TestClient { client("dish") }
 pub fn astronomer(name: Str = "ann") -> TestClient { client(name) }
+
+// Slow syncs can hold up a call for minutes, if the store is compacting its journal.
+pub fn patient(client: TestClient) -> TestClient { client.with_timeout(10m) }
 
 // Returns the status and the code of an error, as in "409 name_taken".
 pub fn refusal(reply: Reply) -> Text { "{reply.status()} {reply.text_at("error")}" }
@@ -78,6 +98,11 @@ pub fn trials_of(name: Str) -> Text {
 pub fn standing_of(name: Str) -> Text { astronomer().get("/recordings/{name}").text_at("standing") }
 
 pub fn claims_on(name: Str) -> Int { astronomer().get("/recordings/{name}").int_at("claims.size") }
+
+// Whether the recording's first claim is shown to end about that long from now.
+pub fn expires_in(name: Str, time: Duration) -> Bool {
+  astronomer().get("/recordings/{name}").is_time_near("claims.0.expires_at", time)
+}
 
 pub fn protectors(name: Str) -> Int {
   astronomer().get("/recordings/{name}").int_at("protecting_candidates")
@@ -120,6 +145,12 @@ pub fn Job.try_renewal(self) -> Reply { @try_report(is_finished: false) }
 pub fn Job.renew(self) { @report([]) }
 
 pub fn Job.give_back(self) { expect @machine.delete(@path).status() == 204 }
+
+// Whether its recording still lists the claim.
+pub fn Job.is_held(self) -> Bool {
+  id = @path.cut_last('/').1 else panic("it has an id")
+  patient(astronomer()).get("/recordings/{@recording}").contains(id)
+}
 
 // Sends pulses by the route that needs no claim.
 pub fn try_send(name: Str, pulses: [Pulse], by: TestClient = machine()) -> Reply {
