@@ -61,17 +61,6 @@ test "a report with a pulse from outside its claim saves nothing" {
   })
 }
 
-test "a protected recording is searched after those that could free space" {
-  with_server(() => {
-    record("promising", trials: 20)
-    record("quiet", trials: 100)
-    take_job(10).finish([pulse_at(0)])
-    expect take_job(10).recording == "quiet"
-    decide(candidate_ids("promising")[0], "rejected")
-    expect take_job(10).recording == "promising"
-  })
-}
-
 test "a pulse in eight beams is dismissed, but not one in seven, or one a moment later" {
   with_server(() => {
     record("a")

@@ -28,18 +28,6 @@ test "machines share a recording's trials, and only finished ones count as searc
   })
 }
 
-test "the recording with the fewest trials left goes first, then the smaller, then the older" {
-  with_server(() => {
-    record("long", bytes: 1, trials: 90)
-    record("large", bytes: 50, trials: 20)
-    record("old", bytes: 10, trials: 20)
-    record("new", bytes: 10, trials: 20)
-    record("short", bytes: 99, trials: 10)
-    order = List.filled_by(8, _ => take_job(10).recording)
-    expect order == ["short", "old", "old", "new", "new", "large", "large", "long"]
-  })
-}
-
 test "only its holder reports on a claim, but an astronomer may end it" {
   with_server(() => {
     record("a")
@@ -60,33 +48,5 @@ test "machines that ask at once get different trials" {
     replies = simulate(only: [], () => tasks.map_index(4, i => try_claim(10, machine(1 + i % 2))))
     given = replies.filter(reply => reply.status() == 201).map(reply => range_at(reply, "trials"))
     expect given.sorted() == ["0-10", "10-20", "20-30"]
-  })
-}
-
-test "a recording with 256 claims gives out no more until one ends" {
-  with_server(() => {
-    record("a", trials: 300)
-    jobs = List.filled_by(256, _ => take_job(1))
-    expect try_claim().status() == 204
-    jobs[0].finish()
-    expect take_job().trials == "256-300"
-  })
-}
-
-test "a recording whose claims keep failing waits for the others, until one is finished" {
-  with_server(() => {
-    record("damaged", trials: 10)
-    record("sound", trials: 100)
-    for _ in 0..3 {
-      job = take_job()
-      expect job.recording == "damaged"
-      job.give_back()
-    }
-
-    other = take_job()
-    expect other.recording == "sound"
-    take_job(5).finish()
-    other.give_back()
-    expect take_job().recording == "damaged"
   })
 }

@@ -1,8 +1,62 @@
-// One claim's range that keeps failing never keeps a lone machine from the trials above it.
+// Which recording, and which of its trials, a machine is given next.
 import server/scenarios { kill, start }
-import ./scenes { astronomer, machine, ranges_at, record, run_for, take_job, to_erase, with_server }
+import ./scenes {
+  astronomer, candidate_ids, decide, machine, pulse_at, ranges_at, record, run_for, take_job,
+  to_erase, try_claim, with_server,
+}
 
 with scenarios
+
+test "the recording with the fewest trials left goes first, then the smaller, then the older" {
+  with_server(() => {
+    record("long", bytes: 1, trials: 90)
+    record("large", bytes: 50, trials: 20)
+    record("old", bytes: 10, trials: 20)
+    record("new", bytes: 10, trials: 20)
+    record("short", bytes: 99, trials: 10)
+    order = List.filled_by(8, _ => take_job(10).recording)
+    expect order == ["short", "old", "old", "new", "new", "large", "large", "long"]
+  })
+}
+
+test "a protected recording is searched after those that could free space" {
+  with_server(() => {
+    record("promising", trials: 20)
+    record("quiet", trials: 100)
+    take_job(10).finish([pulse_at(0)])
+    expect take_job(10).recording == "quiet"
+    decide(candidate_ids("promising")[0], "rejected")
+    expect take_job(10).recording == "promising"
+  })
+}
+
+test "a recording with 256 claims gives out no more until one ends" {
+  with_server(() => {
+    record("a", trials: 300)
+    jobs = List.filled_by(256, _ => take_job(1))
+    expect try_claim().status() == 204
+    jobs[0].finish()
+    expect take_job().trials == "256-300"
+  })
+}
+
+test "a recording whose claims keep failing waits for the others, until one is finished" {
+  with_server(() => {
+    record("damaged", trials: 10)
+    record("sound", trials: 100)
+    for _ in 0..3 {
+      job = take_job()
+      expect job.recording == "damaged"
+      job.give_back()
+    }
+
+    other = take_job()
+    expect other.recording == "sound"
+    take_job(5).finish()
+    other.give_back()
+    expect take_job().recording == "damaged"
+  })
+}
 
 test "a lone machine searches past a range that it can't, so a deletion loses only that range" {
   with_server(() => {
