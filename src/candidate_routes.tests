@@ -189,6 +189,11 @@ test "a recording that 50,000 candidates protect takes no new pulse until one is
     for from in 0..50_000 by 5000 { job.report(List.filled_by(5000, i => pulse_at(from + i))) }
 
     expect refusal(job.try_report([pulse_at(50_000)])) == "409 too_many_pulses"
+
+    // The first pulse that's at fault decides the refusal.
+    (extra, stray) = (pulse_at(50_000), pulse_at(0, trial: 100))
+    expect refusal(job.try_report([extra, stray])) == "409 too_many_pulses"
+    expect refusal(job.try_report([stray, extra])) == "400 not_claimed"
     expect trials_of("a") == " | 0-100 | "
     job.report([pulse_at(0)])
 

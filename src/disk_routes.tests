@@ -1,8 +1,9 @@
 import tasks
-import server/scenarios
+import server/scenarios { start }
 import ./scenes {
   astronomer, candidate_ids, column, decide, interference_at, pulse_at, record, refusal, run_for,
-  take_job, to_erase, trials_of, try_claim, try_recording, try_room, try_verdict, with_server,
+  take_job, to_erase, trials_of, try_claim, try_erased, try_recording, try_room, try_verdict,
+  with_server,
 }
 
 with scenarios
@@ -40,6 +41,22 @@ test "a recording that doesn't fit is refused" {
     record("a", bytes: 600)
     expect refusal(try_recording("b", bytes: 401)) == "409 disk_full"
     record("b", bytes: 400)
+  })
+}
+
+test "a disk that's made smaller than its recordings takes no more until enough have gone" {
+  with_server(() => {
+    for name in ["a", "b"] {
+      record(name, bytes: 400, trials: 1000)
+      take_job().finish()
+    }
+
+    start(["DISK_BYTES=500"])
+    expect disk_bytes(["free"]) == [-300]
+    expect refusal(try_recording("c", bytes: 1)) == "409 disk_full"
+    room = try_room(100)
+    expect room.json_at("erase") == `["a"]` and room.int_at("short_bytes") == 0
+    expect try_erased("a").status() == 204 and disk_bytes(["free"]) == [100]
   })
 }
 

@@ -1,18 +1,17 @@
 // No amount of interference keeps a recording's erasure from being recorded.
 import server/scenarios { becomes_true, power_loss, start, wait }
 import ./scenes {
-  astronomer, column, free_space, interference_at, pulse_at, record, standing_of, statuses,
-  take_job, to_erase, try_erased, try_send, with_server,
+  astronomer, column, free_space, interference_at, record, report_interference, standing_of,
+  statuses, take_job, to_erase, try_erased, try_send, with_server,
 }
 
 with scenarios
 
-// Adds a searched recording, with that many pulses, which come in eight beams at a time.
+// Adds a searched recording, with that many pulses of interference.
 fn record_interference(name: Str, pulses: Int, bytes: Int = 1) {
   record(name, bytes, trials: 1000)
   job = take_job()
-  all = List.filled_by(pulses, n => pulse_at(100 * (n / 8), beam: n % 8, trial: 5, snr: 9.0))
-  for list in all.chunks(5000) { job.report(list) }
+  report_interference(job, pulses)
   job.finish()
 }
 

@@ -52,6 +52,59 @@ test "a report that's refused for a fault of its own keeps nothing" {
   })
 }
 
+test "a repeat that gets its first answer keeps nothing" {
+  with_server(() => {
+    start(["CLAIM_SECONDS=5"])
+    record("a", bytes: 1000, trials: 1000)
+    job = Job { ..take_job(), machine: machine().with_header("idempotency-key", "renewal") }
+    first = job.try_renewal()
+    expect first.status() == 200
+    for _ in 0..8 {
+      wait(1s)
+      again = job.try_renewal()
+      expect again.status() == 200 and again.body == first.body
+    }
+
+    expect to_erase(1000) == ["a"]
+  })
+}
+
+test "a report that can't be read keeps nothing" {
+  with_server(() => {
+    start(["CLAIM_SECONDS=5"])
+    record("a", bytes: 1000, trials: 1000)
+    job = take_job()
+    for _ in 0..8 {
+      wait(1s)
+      expect refusal(job.machine.post("{job.path}/report", "\{")) == "400 bad_request"
+    }
+
+    expect to_erase(1000) == ["a"]
+  })
+}
+
+test "a report that isn't saved keeps its claim, which still shows its first expires_at" {
+  with_server(() => {
+    start(["CLAIM_SECONDS=5"])
+    record("a", bytes: 1000, trials: 1000)
+    job = take_job()
+    first = astronomer().get("/recordings/a").text_at("claims.0.expires_at")
+    wait(4s)
+    (fault, status): (scenarios.DiskFault, Int) = each((:full, 507), (:error, 503))
+    set_disk_fault(fault)
+    expect job.try_report([pulse_at(1000, 17, 400, 40.0)]).status() == status
+    set_disk_fault(:ok)
+
+    wait(3s)
+    expect astronomer().get("/recordings/a").text_at("claims.0.expires_at") == first
+    expect to_erase(1000).is_empty()
+
+    wait(4s)
+    expect to_erase(1000) == ["a"] and statuses("a").is_empty()
+    expect ranges_at(astronomer().get("/deletions/a"), "lost") == "0-1000"
+  })
+}
+
 test "reports that are refused together keep their own claims, while a silent one lapses" {
   with_server(() => {
     start(["CLAIM_SECONDS=10"])

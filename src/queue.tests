@@ -1,5 +1,5 @@
 // Which recording, and which of its trials, a machine is given next.
-import server/scenarios { kill, start }
+import server/scenarios { kill, start, wait }
 import ./scenes {
   astronomer, candidate_ids, decide, machine, pulse_at, ranges_at, record, run_for, take_job,
   to_erase, try_claim, with_server,
@@ -55,6 +55,19 @@ test "a recording whose claims keep failing waits for the others, until one is f
     take_job(5).finish()
     other.give_back()
     expect take_job().recording == "damaged"
+  })
+}
+
+test "three claims that lapse together set a recording back, and two don't" {
+  with_server(() => {
+    start(["CLAIM_SECONDS=5"])
+    record("a", bytes: 10, trials: 1000)
+    take_job(970).finish()
+    (claims, next) = each((3, "b"), (2, "a"))
+    for _ in 0..claims { _ = take_job(10) }
+    wait(7s)
+    record("b", bytes: 10, trials: 1000)
+    expect take_job().recording == next
   })
 }
 

@@ -1,6 +1,7 @@
 import server/scenarios { anonymous, kill, start }
 import ./scenes {
-  astronomer, machine, record, recorder, refusal, trials_of, try_recording, with_server,
+  astronomer, column, machine, pulse_at, record, recorder, refusal, send, to_erase, trials_of,
+  try_erased, try_recording, with_server,
 }
 
 with scenarios
@@ -58,5 +59,19 @@ test "recordings are listed in pages, by name" {
     expect first.text_at("items.0.name") == "a" and first.text_at("items.1.name") == "b"
     second = machine().get("/recordings?limit=2&from={first.text_at("next")}")
     expect second.text_at("items.0.name") == "c" and second.json_at("next") == "null"
+  })
+}
+
+test "recordings with one standing are listed in pages, and an erased one isn't among the released" {
+  with_server(() => {
+    for name in ["d", "c", "b", "a"] { record(name, bytes: 100, trials: 1000) }
+    expect send("b", [pulse_at(1000, 17, 400, 40.0)], machine(2)) == 1
+    expect to_erase(900) == ["a", "c", "d"] and try_erased("c").status() == 204
+
+    path = "/recordings?standing=released&limit=1"
+    expect column(path, "name") == ["a"]
+    second = "{path}&from={machine().get(path).text_at("next")}"
+    expect column(second, "name") == ["d"] and machine().get(second).json_at("next") == "null"
+    expect column("/recordings?standing=erased", "name") == ["c"]
   })
 }

@@ -4,8 +4,8 @@ import ./candidate { Pulse }
 import ./scenes {
   Job, astronomer, candidate_ids, column, decide, decide_event, event_ids, expect_full, free_space,
   interference_at, machine, protectors, pulse_at, pulses_at, ranges_at, record, refusal,
-  report_storm, send, statuses, take_job, to_erase, trials_of, try_claim, try_erased,
-  try_event_verdict, try_send, try_verdict, use_up_space, with_server,
+  report_interference, report_storm, send, statuses, take_job, to_erase, trials_of, try_claim,
+  try_erased, try_event_verdict, try_send, try_verdict, use_up_space, with_server,
 }
 
 with scenarios
@@ -130,6 +130,26 @@ test "pulses don't use the reserve even if their report forgets more than it add
     wait(5s)
     job.finish([pulse_at(9_000_000)])
     expect column("/candidates", "pulse.time_ms") == ["9000000"]
+  })
+}
+
+test "any other refusal comes before 507, even for pulses that would make others be forgotten" {
+  set_time_limit(120s)
+  with_server(() => {
+    record("a", bytes: 900, trials: 1000)
+    job = take_job(10)
+    report_interference(job, pulses: 55_000)
+    free_space(0)
+    while try_claim(1).status() == 201 {}
+    expect refusal(try_claim(1)) == "507 full"
+
+    found = pulse_at(9_000_000, 17, 5, 40.0)
+    expect refusal(job.try_report([found])) == "507 full"
+    expect refusal(try_send("a", [found])) == "507 full"
+    expect refusal(job.try_report([Pulse { ..found, trial: 10 }])) == "400 not_claimed"
+    expect refusal(try_send("a", [Pulse { ..found, trial: 1000 }])) == "400 not_requested"
+    expect refusal(Job { ..job, machine: machine(2) }.try_report([found])) == "403 not_holder"
+    expect column("/candidates", "id").is_empty()
   })
 }
 

@@ -178,6 +178,12 @@ pub fn interference_at(time_ms: Int, trial: Int = 0) -> List<Pulse> {
   pulses_at(time_ms, beams: 8, trial: trial)
 }
 
+// Reports that many pulses at trial 5, in eight beams every 100 ms.
+pub fn report_interference(job: Job, pulses: Int) {
+  all = List.filled_by(pulses, n => pulse_at(100 * (n / 8), beam: n % 8, trial: 5, snr: 9.0))
+  for list in all.chunks(5000) { job.report(list) }
+}
+
 // Reports that many thousands of pulses, as flashes of interference in 40 beams, a second apart.
 pub fn report_storm(job: Job, thousands: Int) {
   for from in 0..thousands * 25 by 125 {

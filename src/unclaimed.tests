@@ -54,6 +54,19 @@ test "a repeat isn't counted, and keeps its verdict and its first machine" {
   })
 }
 
+test "a repeat of a rejected pulse is ignored, however much stronger it is" {
+  with_server(() => {
+    record("a", bytes: 1000, trials: 1000)
+    expect send("a", [pulse_at(1000, 17, 400, 6.0)], machine(2)) == 1
+    decide(candidate_ids("a")[0], "rejected")
+    expect send("a", [pulse_at(1000, 17, 400, 40.0)]) == 0
+
+    expect column("/recordings/a/candidates", "pulse.snr") == ["6"]
+    expect column("/recordings/a/candidates", "reported_by") == ["machine:gpu2"]
+    expect statuses("a") == ["rejected"] and to_erase(1000) == ["a"]
+  })
+}
+
 test "a pulse that's sent counts against its neighbors from a report" {
   with_recording(() => {
     take_job(by: machine(2)).finish(List.filled_by(7, beam => pulse_at(1000, beam, 100, 8.0)))
