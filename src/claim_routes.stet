@@ -9,6 +9,7 @@ import ./access { Machine }
 import ./candidate { Pulse, max_dismissed }
 import ./coverage { Claim, Range, Trial }
 import ./grace { Hearing }
+import ./lapses
 import ./policy
 import ./queue
 import ./reserve { Renewals }
@@ -27,7 +28,7 @@ pub fn add_routes(edit router: http.Router<Text>) {
 
   router.write("DELETE /recordings/:name/claims/:id", give_back)
   router.background(grace.keep_watch)
-  router.background(queue.keep_lapsing)
+  router.background(lapses.keep_lapsing)
 }
 
 type TrialCount = Trial where it > 0

@@ -14,8 +14,8 @@ import ./deletion_routes
 import ./disk_routes
 import ./event_routes
 import ./grace { Grace }
+import ./lapses
 import ./policy { Policy }
-import ./queue
 import ./recording_routes
 import ./reserve { Renewals }
 import ./state { database }
@@ -46,7 +46,7 @@ fn main() {
       settings.Given = settings.give(started),
       Grace = grace.Ledger(started),
       Renewals = reserve.Allowance() {
-    queue.save_extensions() catch e { Log.line("the claims' new times aren't saved yet: {e}") }
+    lapses.save_extensions() catch e { Log.line("the claims' new times aren't saved yet: {e}") }
     cores.each(config.core_count(port), _ => {
       http.serve(
         host,
