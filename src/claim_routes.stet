@@ -8,7 +8,7 @@ import server/verbs { Verbs }
 import ./access { Machine }
 import ./candidate { Pulse, max_dismissed }
 import ./coverage { Claim, Range, Trial }
-import ./grace { Hearing }
+import ./grace
 import ./lapses
 import ./policy
 import ./queue
@@ -55,7 +55,7 @@ fn Report.is_renewal(self) -> Bool { @pulses.is_empty() and not @is_finished }
 // `expires_at` is left out once the claim has ended.
 data Receipt is Json { expires_at: Moment? }
 
-// A holder's report keeps its claim even if the service is slow to save it, or can't.
+// Only its holder's report can keep a claim. Any other is refused, unless it's a repeat.
 fn report(
   machine: Machine,
   request: Request,
@@ -66,14 +66,7 @@ fn report(
   holder = queue.own_claim(database.state(), name, id, machine.caller.id)
     else return save_report(machine, request, name, id, body.read())
 
-  hearing = Hearing(holder)
-  response = save_report(machine, request, name, id, body.read()) catch refusal {
-    if refusal.status is not 503 | 507 { hearing.keep_nothing() }
-    fail refusal
-  }
-
-  if response.is_repeat { hearing.keep_nothing() }
-  response
+  grace.hear_report(holder, () => save_report(machine, request, name, id, body.read()))
 }
 
 // A report that doesn't finish its claim renews it.

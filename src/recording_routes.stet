@@ -6,9 +6,8 @@ import server/verbs { Verbs }
 import ./access { Recorder }
 import ./coverage { Coverage, Range }
 import ./disk
-import ./grace { Grace }
+import ./grace { Downtime, Grace }
 import ./paging { Page }
-import ./pauses { Pauses }
 import ./policy
 import ./recording { ByteCount, Name, Recording, Standing }
 import ./state { State, database }
@@ -31,7 +30,19 @@ data RecordingView is Json {
   claims: List<ClaimView>,
 }
 
-fn view(state: State, name: Str, recording: Recording, pauses: Pauses) -> RecordingView {
+fn view(state: State, name: Str, recording: Recording, downtime: Downtime) -> RecordingView {
+  var shown = view_without_claims(state, name, recording)
+  shown.claims = recording.coverage.claims().map(held => ClaimView {
+    id: held.holder.id,
+    machine: held.holder.machine,
+    trials: held.range,
+    expires_at: downtime.shown_end(held.holder),
+  })
+
+  shown
+}
+
+fn view_without_claims(state: State, name: Str, recording: Recording) -> RecordingView {
   RecordingView {
     name,
     bytes: recording.bytes,
@@ -39,14 +50,7 @@ fn view(state: State, name: Str, recording: Recording, pauses: Pauses) -> Record
     standing: recording.standing(),
     protecting_candidates: state.protecting_candidates(name),
     trials: recording.coverage.summary(),
-    claims: recording.coverage.claims().map(held => ClaimView {
-      id: held.holder.id,
-      machine: held.holder.machine,
-      trials: held.range,
-      expires_at: pauses.postpone(
-        held.holder.extended(policy.current().earliest_lapse()).expires_at
-      ),
-    }),
+    claims: [],
   }
 }
 
@@ -54,7 +58,6 @@ data NewRecording is Json { name: Name, bytes: ByteCount, trials: Range }
 
 fn add(recorder: Recorder, request: Request, new: NewRecording) -> Response {
   capacity = policy.current().disk_bytes
-  pauses = Grace.recent_pauses()
   database.write(request, recorder.caller, (state, tx) => {
     if state.recordings.has(new.name) {
       fail error.conflict("another recording has that name", "name_taken")
@@ -67,33 +70,33 @@ fn add(recorder: Recorder, request: Request, new: NewRecording) -> Response {
 
     recording = Recording { bytes: new.bytes, added_at: tx.now, coverage: Coverage(new.trials) }
     state.recordings.insert(new.name, recording)
-    Created(view(state, new.name, recording, pauses)).respond()
+    Created(view_without_claims(state, new.name, recording)).respond()
   })
 }
 
 data Wanted is http.Query { standing: Standing?, from: Text = "", limit: paging.PageSize = 50 }
 
 fn list(_: SignedIn<Text>, request: Request, wanted: Wanted) -> Page<RecordingView> {
-  pauses = Grace.recent_pauses()
+  downtime = Grace.downtime_so_far()
   database.read(request, state => {
     if wanted.standing is some(standing) {
       rows = state.recordings.all_with_key(it => it.standing, standing.name)
       paging.reply(
-        rows.page(wanted.from, wanted.limit, (name, row) => some(view(state, name, row, pauses)))
+        rows.page(wanted.from, wanted.limit, (name, row) => some(view(state, name, row, downtime)))
       )
     } else {
       rows = state.recordings.all()
       paging.reply(
-        rows.page(wanted.from, wanted.limit, (name, row) => some(view(state, name, row, pauses)))
+        rows.page(wanted.from, wanted.limit, (name, row) => some(view(state, name, row, downtime)))
       )
     }
   })
 }
 
 fn show(_: SignedIn<Text>, request: Request, name: Str) -> RecordingView {
-  pauses = Grace.recent_pauses()
+  downtime = Grace.downtime_so_far()
   database.read(
     request,
-    state => view(state, name, error.found(state.recordings.get(name)), pauses),
+    state => view(state, name, error.found(state.recordings.get(name)), downtime),
   )
 }
