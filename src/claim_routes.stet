@@ -1,18 +1,16 @@
-// The routes by which machines take searches and hand in what they find.
-import error
+// The routes by which machines take searches and say what they find.
 import json { Json }
 import system
 import server/http { Created, Reply, Request, Response, SignedIn }
-import server/saved_state { Tx }
 import server/verbs { Verbs }
 import ./access { Machine }
-import ./candidate { Pulse, max_dismissed }
+import ./candidate { Pulse }
 import ./coverage { Claim, Range, Trial }
 import ./grace
 import ./lapses
 import ./policy
 import ./queue
-import ./reserve { Renewals }
+import ./reserve
 import ./state { database }
 import ./vetting
 
@@ -23,7 +21,7 @@ pub fn add_routes(edit router: http.Router<Text>) {
   // them.
   router.with(http.Options { max_body: 1 << 20, cpu: 10s, memory: system.no_limit }, group => {
     group.write("POST /recordings/:name/claims/:id/report", report)
-    group.write("POST /recordings/:name/pulses", take_pulses)
+    group.write("POST /recordings/:name/pulses", send_pulses)
   })
 
   router.write("DELETE /recordings/:name/claims/:id", give_back)
@@ -50,8 +48,6 @@ type Pulses = List<Pulse> where it.size <= 5000, "can have at most 5,000 in one 
 
 data Report is Json { pulses: Pulses, is_finished: Bool }
 
-fn Report.is_renewal(self) -> Bool { @pulses.is_empty() and not @is_finished }
-
 // `expires_at` is left out once the claim has ended.
 data Receipt is Json { expires_at: Moment? }
 
@@ -70,54 +66,31 @@ fn report(
 }
 
 // A report that doesn't finish its claim renews it.
-fn save_report(machine: Machine, request: Request, name: Str, id: Str, sent: Report) -> Response {
-  no_room = if sent.pulses.is_empty() { none } else { check_room(name) }
-
-  // Pulses can wait while the service is full, and thousands of them would use up the reserve.
-  pieces = database.state().recordings.read(name, each => each.coverage.pieces.size) else 0
-  has_allowance = sent.is_renewal() and Renewals.spend(pieces)
-  response = database.write(request, machine.caller, (state, tx) => {
-    claim if not sent.pulses.is_empty() { Tx.allow_when_full never called }
-
+fn save_report(machine: Machine, request: Request, name: Str, id: Str, given: Report) -> Response {
+  reserve.write_report(machine, request, name, given.pulses, given.is_finished, (state, tx) => {
     (found, held) = queue.find_claim(state, name, id)
     access.require_holder(tx, held.holder)
-    if sent.is_renewal() and has_allowance { tx.allow_when_full() }
 
     var recording = found
     chosen = policy.current()
-    expires_at = if sent.is_finished { none } else { some(tx.now + chosen.claim_time) }
+    expires_at = if given.is_finished { none } else { some(tx.now + chosen.claim_time) }
     if expires_at is some(later) { recording.renew(held, later) } else { recording.finish(held) }
     state.recordings.put(name, recording)
-    _ = vetting.add_pulses(edit state, edit tx, name, held.range, sent.pulses, chosen.interference)
-    if no_room is some(refusal) { fail refusal }  // Only now, so that any other answer comes first.
+    _ = vetting.add_pulses(edit state, edit tx, name, held.range, given.pulses, chosen.interference)
     http.json_of(200, Receipt { expires_at })
   })
-
-  if not has_allowance and not response.is_repeat { Renewals.restore() }
-  response
 }
 
-data Found is Json { pulses: Pulses }
-data Taken is Json { saved: Int }
+data Sent is Json { pulses: Pulses }
+data Saved is Json { saved: Int }
 
-// This needs no claim, so a machine that has lost its own can still hand in what it found.
-fn take_pulses(machine: Machine, request: Request, name: Str, sent: Found) -> Response {
-  no_room = if sent.pulses.is_empty() { none } else { check_room(name) }
-  database.write(request, machine.caller, (state, tx) => {
-    claim Tx.allow_when_full never called
-
+// This needs no claim, so a machine that has lost its own can still send what it found.
+fn send_pulses(machine: Machine, request: Request, name: Str, sent: Sent) -> Response {
+  reserve.write_pulses(machine, request, name, sent.pulses, (state, tx) => {
     rule = policy.current().interference
     saved = vetting.add_unclaimed_pulses(edit state, edit tx, name, sent.pulses, rule)
-    if no_room is some(refusal) { fail refusal }
-    http.json_of(200, Taken { saved })
+    http.json_of(200, Saved { saved })
   })
-}
-
-// Returns why the service has no room for pulses, if saving them could make it forget older ones.
-fn check_room(name: Str) -> error.Error? {
-  state = database.state()
-  may_forget = state.dismissed_pulses(name) > max_dismissed or state.has_leftovers(name)
-  if may_forget { reserve.check_room(name) } else { none }
 }
 
 fn give_back(caller: SignedIn<Text>, request: Request, name: Str, id: Str) -> Response {

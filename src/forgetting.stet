@@ -12,7 +12,7 @@ const pulses_per_change = 1000
 // Forgets an erased recording's interference, or as much of it as the service has room to.
 pub fn forget(name: Str) {
   tasks.isolated(() => {
-    while database.state().has_leftovers(name) and reserve.check_room(name) is none {
+    while database.state().has_leftovers(name) and reserve.probe_for_room(name) is none {
       database.change(no_caller(), (state, _) => {
         if state.has_leftovers(name) {
           disk.forget_interference(edit state, name, pulses_per_change)
