@@ -7,7 +7,7 @@ import ./access { Astronomer }
 import ./candidate { Candidate, Pulse, Status }
 import ./paging { Page, Wanted }
 import ./state { database }
-import ./vetting
+import ./verdicts
 
 pub fn add_routes(edit router: http.Router<Text>) {
   router.read("GET /candidates", list_by_strength)
@@ -74,7 +74,7 @@ pub fn Given.may_use_reserve(self) -> Bool { @verdict is :follow_up }
 fn give_verdict(astronomer: Astronomer, request: Request, id: Str, given: Given) -> Response {
   database.write(request, astronomer.caller, (state, tx) => {
     if given.may_use_reserve() { tx.allow_when_full() }
-    judged = vetting.judge(edit state, tx, id, given.verdict.status, given.ends_follow_up)
+    judged = verdicts.judge(edit state, tx, id, given.verdict.status, given.ends_follow_up)
     http.json_of(200, view(id, judged))
   })
 }

@@ -3,8 +3,8 @@ import server/scenarios { kill, start }
 import ./candidate { Pulse }
 import ./scenes {
   astronomer, candidate_ids, column, decide, interference_at, machine, protectors, pulse_at,
-  pulses_at, record, refusal, report_storm, statuses, take_job, to_erase, trials_of, try_verdict,
-  whole_column, with_server,
+  pulses_at, record, refusal, report_storm, statuses, take_job, to_erase, trials_of, whole_column,
+  with_server,
 }
 
 with scenarios
@@ -21,22 +21,6 @@ test "candidates are listed by time in a recording, and strongest first by statu
     expect column("/candidates", "recording") == ["a", "a"]
     expect column("/candidates?status=follow_up", "judged_by") == ["astronomer:ann"]
     expect astronomer().get("/recordings/b/candidates").status() == 404
-  })
-}
-
-test "a candidate protects its recording until an astronomer rejects or archives it" {
-  with_server(() => {
-    record("a")
-    take_job().finish([pulse_at(0)])
-    id = candidate_ids("a")[0]
-    expect protectors("a") == 1
-    expect refusal(try_verdict(id, "rejected", by: machine())) == "403 wrong_role"
-    expect try_verdict(id, "unresolved").status() == 400
-    expect try_verdict("unknown", "rejected").status() == 404
-    for (verdict, count) in [("rejected", 0), ("follow_up", 1), ("archived", 0)] {
-      expect try_verdict(id, verdict, ends_follow_up: verdict == "archived").status() == 200
-      expect statuses("a") == [verdict] and protectors("a") == count
-    }
   })
 }
 

@@ -13,7 +13,7 @@ import ./paging { Page, Wanted }
 import ./policy
 import ./ranking
 import ./state { State, database }
-import ./vetting
+import ./verdicts
 
 pub fn add_routes(edit router: http.Router<Text>) {
   router.with(http.Options { cpu: 30s }, group => {
@@ -118,7 +118,7 @@ fn give_verdict(astronomer: Astronomer, request: Request, id: Str, given: Given)
     if given.may_use_reserve() { tx.allow_when_full() }
     reach = policy.current().interference.reach
     judged =
-      vetting.judge_event(edit state, tx, id, given.verdict.status, given.ends_follow_up, reach)
+      verdicts.judge_event(edit state, tx, id, given.verdict.status, given.ends_follow_up, reach)
     http.json_of(200, view(state, judged))
   })
 }

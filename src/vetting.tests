@@ -1,3 +1,5 @@
+import ./candidate { Status }
+
 type Strength = Int where 1 <= it <= 4
 type Few = Int where 0 <= it <= 3
 

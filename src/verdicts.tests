@@ -1,13 +1,29 @@
-// A second look ends only when an astronomer says that they mean to end it.
+// Verdicts on single candidates, and second looks. event_verdicts.tests has those on events.
 import tasks
 import server/scenarios
 import ./candidate { Status }
 import ./scenes {
-  astronomer, candidate_ids, column, decide, pulse_at, pulses_at, record, refusal, statuses,
-  take_job, to_erase, try_verdict, with_server,
+  astronomer, candidate_ids, column, decide, machine, protectors, pulse_at, pulses_at, record,
+  refusal, statuses, take_job, to_erase, try_verdict, with_server,
 }
 
 with scenarios
+
+test "a candidate protects its recording until an astronomer rejects or archives it" {
+  with_server(() => {
+    record("a")
+    take_job().finish([pulse_at(0)])
+    id = candidate_ids("a")[0]
+    expect protectors("a") == 1
+    expect refusal(try_verdict(id, "rejected", by: machine())) == "403 wrong_role"
+    expect try_verdict(id, "unresolved").status() == 400
+    expect try_verdict("unknown", "rejected").status() == 404
+    for (verdict, count) in [("rejected", 0), ("follow_up", 1), ("archived", 0)] {
+      expect try_verdict(id, verdict, ends_follow_up: verdict == "archived").status() == 200
+      expect statuses("a") == [verdict] and protectors("a") == count
+    }
+  })
+}
 
 test "a verdict from an old list doesn't undo a second look" {
   with_server(() => {
