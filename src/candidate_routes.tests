@@ -1,10 +1,8 @@
 import tasks
 import server/scenarios { kill, start }
-import ./candidate { Pulse }
 import ./scenes {
   astronomer, candidate_ids, column, decide, interference_at, machine, protectors, pulse_at,
-  pulses_at, record, refusal, report_storm, statuses, take_job, to_erase, trials_of, whole_column,
-  with_server,
+  pulses_at, record, refusal, report_storm, statuses, take_job, to_erase, trials_of, with_server,
 }
 
 with scenarios
@@ -132,36 +130,6 @@ test "a pulse that follows a storm of interference still protects its recording"
     job.finish(interference_at(8_000_000) + [pulse_at(9_000_000, snr: 80.0)])
     expect column("/candidates", "pulse.snr") == ["80"]
     expect to_erase(1).is_empty()
-  })
-}
-
-test "past 50,000 dismissed pulses the weakest are forgotten, and no longer count against others" {
-  set_time_limit(120s)
-  with_server(() => {
-    record("a")
-    job = take_job()
-    report_storm(job, thousands: 50)
-    weak = interference_at(8_000_000).map(pulse => Pulse { ..pulse, snr: 6.0 })
-    job.report(weak)
-    expect protectors("a") == 0
-
-    job.finish([pulse_at(0, beam: 40), pulse_at(8_000_000, beam: 40)])
-    expect column("/candidates", "pulse.time_ms") == ["8000000"]
-  })
-}
-
-test "no more dismissed pulses are forgotten than need be" {
-  set_time_limit(120s)
-  with_server(() => {
-    record("a", bytes: 1000)
-    job = take_job()
-    report_storm(job, thousands: 50)
-    weak = interference_at(8_000_000).map(pulse => Pulse { ..pulse, snr: 6.0 })
-    job.report(weak)
-
-    job.finish(List.filled_by(100, i => pulse_at(9_000_000 + i * 1000)))
-    strengths = whole_column("/candidates?status=interference&limit=200", "pulse.snr")
-    expect strengths.size == 50_000 and strengths.all(snr => snr == "9")
   })
 }
 

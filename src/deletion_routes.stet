@@ -76,6 +76,6 @@ fn confirm(recorder: Recorder, request: Request, name: Str) -> Response {
   })
 
   // The recorder is waiting for its space, so a busy service finishes this in the background.
-  tasks.limit_waits(5s, () => forgetting.forget(name))
+  tasks.limit_waits(5s, () => forgetting.forget_leftovers(name))
   response
 }

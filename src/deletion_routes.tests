@@ -1,8 +1,7 @@
 import server/scenarios { kill, set_disk_fault, start, wait }
 import ./scenes {
-  astronomer, candidate_ids, column, decide, interference_at, machine, pulse_at, range_at,
-  ranges_at, record, recorder, refusal, statuses, take_job, to_erase, try_erased, try_recording,
-  try_room, with_server,
+  astronomer, column, machine, range_at, ranges_at, record, recorder, refusal, take_job, to_erase,
+  try_erased, try_recording, try_room, with_server,
 }
 
 with scenarios
@@ -61,20 +60,6 @@ test "space is free only once the recorder has erased what was released" {
     expect to_erase(1000).is_empty()
     expect refusal(try_recording("a")) == "409 name_taken"
     record("b", bytes: 1000)
-  })
-}
-
-test "an erased recording's interference is forgotten, but not its verdicts" {
-  with_server(() => {
-    record("a", bytes: 500)
-    take_job().finish(interference_at(0) + [pulse_at(500)])
-    decide(candidate_ids("a")[8], "archived")
-    expect to_erase(1000) == ["a"]
-    record("ab", bytes: 500)
-    take_job().finish(interference_at(0))
-
-    expect try_erased("a").status() == 204
-    expect statuses("a") == ["archived"] and statuses("ab").size == 8
   })
 }
 

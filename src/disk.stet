@@ -123,31 +123,7 @@ pub fn confirm_erased(edit state: State, name: Str, now: Moment) {
 
   var recording = error.found(state.recordings.get(name))
   deletion = recording.deletion else fail error.conflict("it hasn't been released", "not_released")
-  if deletion.erased_at is not none { return }
+  if recording.is_erased() { return }
   recording.deletion = Deletion { ..deletion, erased_at: now }
   state.recordings.put(name, recording)
-}
-
-// Forgets up to `limit` of a recording's dismissed pulses.
-pub fn forget_interference(edit state: State, name: Str, limit: Int) {
-  claim identical(state.recordings, (old state).recordings)
-  claim every id: Text { is_kept_or_forgotten(old state, state, id, name) }
-  claim if limit >= (old state).dismissed_pulses(name) {
-    every id: Text {
-      if state.candidates.row(id) is some(row) and row.recording == name {
-        row.status is not :interference
-      }
-    }
-  }
-
-  ids = state.candidates.all_with_key(it => it.dismissed, name).limit(limit).keys()
-  for id in ids { state.candidates.remove(id) }
-}
-
-spec fn is_kept_or_forgotten(before: State, after: State, id: Str, name: Str) -> Bool {
-  identical(after.candidates.row(id), before.candidates.row(id))
-    or (after.candidates.row(id) is none
-      and before.candidates.row(id) is some(was)
-      and was.recording == name
-      and was.status is :interference)
 }

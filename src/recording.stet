@@ -47,6 +47,8 @@ pub spec fn Recording.is_valid(self) -> Bool {
   }
 }
 
+pub fn Recording.is_erased(self) -> Bool { @deletion?.erased_at is not none }
+
 // Where a recording stands in the race with the disk. If several apply, it's the first of them.
 pub type Standing = erased | released | claimed | protected | partly_searched | fully_searched
 
@@ -59,7 +61,7 @@ pub fn Recording.standing(self) -> Standing {
 
   claim if result is :partly_searched { @coverage.pieces.any(piece => piece.progress is :waiting) }
 
-  if @deletion?.erased_at is not none { return :erased }
+  if @is_erased() { return :erased }
   if @deletion is not none { return :released }
   if @coverage.claim_count() > 0 { return :claimed }
   if @is_protected { return :protected }

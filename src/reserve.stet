@@ -6,7 +6,8 @@ import server/http { Request, Response }
 import server/rules { no_caller }
 import server/saved_state { Edit, Tx }
 import ./access { Machine }
-import ./candidate { Pulse, max_dismissed }
+import ./candidate { Pulse }
+import ./forgetting
 import ./state { State, database }
 
 // Makes a route's change that saves these pulses to the recording. On a full disk it gets 507,
@@ -18,7 +19,7 @@ pub fn write_pulses(
   pulses: [Pulse],
   change: Edit<State, Response>,
 ) -> Response {
-  could_take_reserve = not pulses.is_empty() and may_forget(database.state(), name)
+  could_take_reserve = not pulses.is_empty() and forgetting.may_forget(database.state(), name)
   no_room = if could_take_reserve { probe_for_room(name) } else { none }
   database.write(request, machine.caller, (state, tx) => {
     claim Tx.allow_when_full never called
@@ -27,11 +28,6 @@ pub fn write_pulses(
     if no_room is some(refusal) { fail refusal }
     response
   })
-}
-
-// Whether saving pulses could make the recording forget older ones.
-fn may_forget(state: State, name: Str) -> Bool {
-  state.dismissed_pulses(name) > max_dismissed or state.has_leftovers(name)
 }
 
 // The store lends its reserve unasked to a change that removes more rows than it adds, as one that

@@ -68,12 +68,6 @@ pub fn State.is_released(self, name: Str) -> Bool {
   @recordings.read(name, recording => recording.deletion is not none) == some(true)
 }
 
-// Whether the recording has been erased, but still has interference to forget.
-pub fn State.has_leftovers(self, name: Str) -> Bool {
-  @dismissed_pulses(name) > 0
-    and @recordings.read(name, recording => recording.deletion?.erased_at is not none) == some(true)
-}
-
 // An index sees only its own row, so a recording has a copy of whether any candidate protects it.
 // Call this after changing its candidates.
 pub fn State.refresh_protection(edit self, name: Str) {

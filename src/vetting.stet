@@ -3,8 +3,8 @@ import error
 import server/saved_state { Tx }
 import ./candidate { Candidate, Pulse, max_dismissed, max_protecting }
 import ./coverage { Range }
-import ./disk
 import ./events
+import ./forgetting { is_forgotten }
 import ./interference
 import ./nearby
 import ./promises { beams_near, forgotten }
@@ -69,8 +69,8 @@ pub fn add_unclaimed_pulses(
     fail error.conflict("it has been released for deletion", "released")
   }
 
-  if recording.deletion?.erased_at is not none {
-    disk.forget_interference(edit state, name, state.dismissed_pulses(name))
+  if recording.is_erased() {
+    forgetting.forget_interference(edit state, name, state.dismissed_pulses(name))
   }
 
   saved
@@ -140,7 +140,7 @@ pub fn add_pulses(
 
   if pulses.is_empty() { return 0 }
   is_full = state.protecting_candidates(name) >= max_protecting
-  surplus = state.dismissed_pulses(name) - max_dismissed
+  surplus = forgetting.surplus(state, name)
   var saved = 0
   for at, pulse in pulses {
     invariant every id: Text {
@@ -172,7 +172,7 @@ pub fn add_pulses(
 
   // Forgetting comes first, so that the pulses behind each new dismissal are there to be seen.
   spec added = state
-  if surplus > 0 { forget_weakest(edit state, name, surplus) }
+  if surplus > 0 { forgetting.forget_weakest(edit state, name, surplus) }
   spec trimmed = state
   dismiss_interference(edit state, name, rule)
   state.refresh_protection(name)
@@ -203,39 +203,6 @@ spec fn is_vetted(was: Candidate?, now: Candidate?, name: Str) -> Bool {
     or (earlier.recording == name
       and earlier.status is :unresolved
       and identical(later, Candidate { ..earlier, status: :interference }))
-}
-
-spec fn is_forgotten(before: State, after: State, id: Str, name: Str) -> Bool {
-  after.candidates.row(id) is none
-    and before.candidates.row(id) is some(was)
-    and was.recording == name
-    and was.status is :interference
-}
-
-// Forgets that many of a recording's dismissed pulses. It keeps the strongest, whose dismissal an
-// astronomer is likeliest to overrule.
-fn forget_weakest(edit state: State, name: Str, count: Size) {
-  claim identical(state.recordings, (old state).recordings)
-  claim every id: Text {
-    identical(state.candidates.row(id), (old state).candidates.row(id))
-      or is_forgotten(old state, state, id, name)
-  }
-
-  claim forgotten(old state, state, name).size() <= count
-
-  dismissed = state.candidates.all_with_key(it => it.dismissed, name).to_list()
-  weakest_first = dismissed.sorted_by(((_, row)) => row.pulse.snr)
-  ids = weakest_first[..count].map(((id, _)) => copy id)
-  for id in ids {
-    invariant every each: Text {
-      identical(state.candidates.row(each), (old state).candidates.row(each))
-        or (is_forgotten(old state, state, each, name) and ids.has(each))
-    }
-
-    state.candidates.remove(id)
-  }
-
-  proof pigeonhole(forgotten(old state, state, name).keys(), id => id, ids)
 }
 
 // This tests all of a recording's unresolved pulses, since one burst may be reported by several
