@@ -7,12 +7,12 @@ import ./access { Machine }
 import ./candidate { Pulse }
 import ./coverage { Claim, Range, Trial }
 import ./grace
+import ./intake
 import ./lapses
 import ./policy
 import ./queue
 import ./reserve
 import ./state { database }
-import ./vetting
 
 pub fn add_routes(edit router: http.Router<Text>) {
   router.write("POST /claims", hand_out)
@@ -76,7 +76,7 @@ fn save_report(machine: Machine, request: Request, name: Str, id: Str, given: Re
     expires_at = if given.is_finished { none } else { some(tx.now + chosen.claim_time) }
     if expires_at is some(later) { recording.renew(held, later) } else { recording.finish(held) }
     state.recordings.put(name, recording)
-    _ = vetting.add_pulses(edit state, edit tx, name, held.range, given.pulses, chosen.interference)
+    _ = intake.add_pulses(edit state, edit tx, name, held.range, given.pulses, chosen.interference)
     http.json_of(200, Receipt { expires_at })
   })
 }
@@ -88,7 +88,7 @@ data Saved is Json { saved: Int }
 fn send_pulses(machine: Machine, request: Request, name: Str, sent: Sent) -> Response {
   reserve.write_pulses(machine, request, name, sent.pulses, (state, tx) => {
     rule = policy.current().interference
-    saved = vetting.add_unclaimed_pulses(edit state, edit tx, name, sent.pulses, rule)
+    saved = intake.add_unclaimed_pulses(edit state, edit tx, name, sent.pulses, rule)
     http.json_of(200, Saved { saved })
   })
 }

@@ -1,13 +1,12 @@
-// Saving the pulses that machines report.
+// Saving the pulses that machines report, or send without a claim.
 import error
 import server/saved_state { Tx }
 import ./candidate { Candidate, Pulse, max_dismissed, max_protecting }
 import ./coverage { Range }
-import ./events
+import ./dismissal { is_vetted }
 import ./forgetting { is_forgotten }
 import ./interference
-import ./nearby
-import ./promises { beams_near, forgotten }
+import ./promises { forgotten }
 import ./recording { Recording }
 import ./state { State }
 
@@ -174,7 +173,7 @@ pub fn add_pulses(
   spec added = state
   if surplus > 0 { forgetting.forget_weakest(edit state, name, surplus) }
   spec trimmed = state
-  dismiss_interference(edit state, name, rule)
+  dismissal.dismiss_interference(edit state, name, rule)
   state.refresh_protection(name)
   proof pigeonhole(
     forgotten(old state, state, name).keys(),
@@ -192,67 +191,5 @@ spec fn has_pulse(state: State, name: Str, pulse: Pulse) -> Bool {
       and candidate.pulse.time_ms == pulse.time_ms
       and candidate.pulse.beam == pulse.beam
       and candidate.pulse.trial == pulse.trial
-  }
-}
-
-// All that a report on `name` may do to a candidate that it keeps: add it, dismiss it, or both.
-spec fn is_vetted(was: Candidate?, now: Candidate?, name: Str) -> Bool {
-  later = now else return was is none
-  earlier = was else return later.recording == name and later.status is :unresolved | :interference
-  identical(later, earlier)
-    or (earlier.recording == name
-      and earlier.status is :unresolved
-      and identical(later, Candidate { ..earlier, status: :interference }))
-}
-
-// This tests all of a recording's unresolved pulses, since one burst may be reported by several
-// machines.
-fn dismiss_interference(edit state: State, name: Str, rule: interference.Rule) {
-  claim identical(state.recordings, (old state).recordings)
-  claim every id: Text {
-    is_vetted((old state).candidates.row(id), state.candidates.row(id), name)
-  }
-
-  claim every id: Text {
-    (state.candidates.row(id) is none) == ((old state).candidates.row(id) is none)
-  }
-
-  // Of its unresolved pulses, exactly those that enough beams saw are dismissed.
-  claim every id: Text {
-    if (old state).candidates.row(id) is some(was)
-        and was.recording == name
-        and was.status is :unresolved {
-      (state.candidates.row(id)?.status == :interference)
-        == (beams_near(state, name, was.pulse, rule.reach).size() >= rule.min_beams)
-    }
-  }
-
-  members = events.members_of(state, name, :unresolved)
-  places = members.map(member => member.pulse.place())
-  sightings = nearby.sightings_near(state, name, places, rule.reach)
-  is_interference = rule.flag(places, sightings)
-  for at, member in members {
-    invariant every each: Text {
-      is_vetted((old state).candidates.row(each), state.candidates.row(each), name)
-    }
-
-    invariant every each: Text {
-      if (old state).candidates.row(each)?.status == :unresolved {
-        (state.candidates.row(each)?.status == :interference)
-          == any i in 0..at { members[i].id == each and is_interference[i] }
-      }
-    }
-
-    if is_interference[at] {
-      _ = state.candidates.update(member.id, candidate => { candidate.status = :interference })
-    }
-  }
-
-  // Dismissing moved no pulse, so the beams that `flag` counted are the ones in the table.
-  prove every member in members {
-    beams_near(state, name, member.pulse, rule.reach).size()
-      == interference.beams_around(sightings, member.pulse.place(), rule.reach).size()
-  } by {
-    nearby.sees_same_beams(state, name, sightings, member.pulse, rule.reach)
   }
 }

@@ -1,13 +1,74 @@
-// A machine can send pulses without a claim. They count as a report's do, and search nothing.
+// Which pulses are saved. Those sent without a claim count as a report's do, and search nothing.
 import tasks
 import server/scenarios { kill, start, wait }
 import ./scenes {
   astronomer, candidate_ids, column, decide, decide_event, event_ids, interference_at, machine,
-  pulse_at, pulses_at, ranges_at, record, recorder, refusal, run_for, send, standing_of, statuses,
-  take_job, to_erase, trials_of, try_erased, try_event_verdict, try_room, try_send, with_server,
+  protectors, pulse_at, pulses_at, ranges_at, record, recorder, refusal, report_storm, run_for,
+  send, standing_of, statuses, take_job, to_erase, trials_of, try_erased, try_event_verdict,
+  try_room, try_send, with_server,
 }
 
 with scenarios
+
+// Pulses in reports
+
+test "a pulse outlasts its claim, and keeps its verdict when it's found again" {
+  with_server(() => {
+    record("a")
+    first = take_job()
+    first.report([pulse_at(5), pulse_at(5)])
+    first.give_back()
+    decide(candidate_ids("a")[0], "rejected")
+    take_job().finish([pulse_at(5)])
+    expect statuses("a") == ["rejected"]
+  })
+}
+
+test "a report with a pulse from outside its claim saves nothing" {
+  with_server(() => {
+    record("a")
+    report = take_job(10).try_report([pulse_at(0, trial: 9), pulse_at(0, trial: 10)])
+    expect refusal(report) == "400 not_claimed"
+    expect statuses("a").is_empty() and trials_of("a") == " | 0-100 | "
+  })
+}
+
+test "a pulse that follows a storm of interference still protects its recording" {
+  set_time_limit(120s)
+  with_server(() => {
+    record("a", bytes: 1000)
+    job = take_job()
+    report_storm(job, thousands: each(50, 55))
+
+    job.finish(interference_at(8_000_000) + [pulse_at(9_000_000, snr: 80.0)])
+    expect column("/candidates", "pulse.snr") == ["80"]
+    expect to_erase(1).is_empty()
+  })
+}
+
+test "a recording that 50,000 candidates protect takes no new pulse until one is resolved" {
+  set_time_limit(120s)
+  with_server(() => {
+    record("a")
+    job = take_job()
+    for from in 0..50_000 by 5000 { job.report(List.filled_by(5000, i => pulse_at(from + i))) }
+
+    expect refusal(job.try_report([pulse_at(50_000)])) == "409 too_many_pulses"
+
+    // The first pulse that's at fault decides the refusal.
+    (extra, stray) = (pulse_at(50_000), pulse_at(0, trial: 100))
+    expect refusal(job.try_report([extra, stray])) == "409 too_many_pulses"
+    expect refusal(job.try_report([stray, extra])) == "400 not_claimed"
+    expect trials_of("a") == " | 0-100 | "
+    job.report([pulse_at(0)])
+
+    decide(candidate_ids("a")[0], "rejected")
+    job.finish([pulse_at(50_000)])
+    expect protectors("a") == 50_000
+  })
+}
+
+// Pulses that are sent without a claim
 
 // The recording "a" fills the disk, and has trials 100 to 1000.
 fn with_recording(scene: fn()) {
