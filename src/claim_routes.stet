@@ -88,7 +88,7 @@ data Saved is Json { saved: Int }
 fn send_pulses(machine: Machine, request: Request, name: Str, sent: Sent) -> Response {
   reserve.write_pulses(machine, request, name, sent.pulses, (state, tx) => {
     rule = policy.current().interference
-    saved = intake.add_unclaimed_pulses(edit state, edit tx, name, sent.pulses, rule)
+    saved = intake.add_sent_pulses(edit state, edit tx, name, sent.pulses, rule)
     http.json_of(200, Saved { saved })
   })
 }

@@ -10,9 +10,9 @@ import ./promises { forgotten }
 import ./recording { Recording }
 import ./state { State }
 
-// Saves pulses from any of the recording's requested trials, whoever has claimed or searched them.
+// Saves pulses that are sent without a claim, from any of the recording's requested trials.
 // Returns how many were new. If it fails, the caller has to discard the change.
-pub fn add_unclaimed_pulses(
+pub fn add_sent_pulses(
   edit state: State,
   edit tx: Tx,
   name: Str,
@@ -61,7 +61,7 @@ pub fn add_unclaimed_pulses(
     error.check(requested.has(pulse.trial), "trial {pulse.trial} wasn't requested", "not_requested")
   }
 
-  saved = add_pulses(edit state, edit tx, name, requested, pulses, rule)
+  saved = add_pulses(edit state, edit tx, name, claimed: none, pulses: pulses, rule: rule)
 
   // Release is final, so nothing could protect it now. Only dismissal shows whether a pulse would.
   if recording.deletion is not none and state.protecting_candidates(name) > 0 {
@@ -91,13 +91,16 @@ spec fn keeps_searches(before: State, after: State, name: Str) -> Bool {
     and now == Recording { ..was, is_protected: now.is_protected }
 }
 
-// Saves the pulses that were found in `claimed`, and returns how many were new. One that's already
-// known is left as it is, since a range is searched again when its claim lapses.
+// Saves pulses, and returns how many were new. One that's already known is left as it is, since a
+// range is searched again when its claim lapses.
+//
+// A report passes its claim's trials as `claimed`. They're tested here, and not beforehand, because
+// a report is refused for the first of its pulses that's at fault.
 pub fn add_pulses(
   edit state: State,
   edit tx: Tx,
   name: Str,
-  claimed: Range,
+  claimed: Range?,
   pulses: [Pulse],
   rule: interference.Rule,
 ) -> Int {
@@ -118,9 +121,7 @@ pub fn add_pulses(
   claim if succeeds { promises.dismisses_fairly(old state, state, rule) }
 
   // A sound report is never refused while nothing would keep its recording on the disk.
-  claim if fails and pulses.all(pulse => claimed.has(pulse.trial)) {
-    promises.holds_candidate(old state, name)
-  }
+  claim if fails and not has_stray(pulses, claimed) { promises.holds_candidate(old state, name) }
 
   // No reported pulse is dropped, unless it's a repeat.
   claim if succeeds {
@@ -153,7 +154,10 @@ pub fn add_pulses(
       is_vetted((old state).candidates.row(id), state.candidates.row(id), name)
     }
 
-    error.check(claimed.has(pulse.trial), "trial {pulse.trial} isn't in this claim", "not_claimed")
+    if claimed is some(trials) {
+      error.check(trials.has(pulse.trial), "trial {pulse.trial} isn't in this claim", "not_claimed")
+    }
+
     key = (name, pulse.time_ms, pulse.beam, pulse.trial)
     if state.candidates.count_by(it => it.pulse, key) > 0 { continue }
     if is_full {
@@ -182,6 +186,10 @@ pub fn add_pulses(
   )
 
   saved
+}
+
+spec fn has_stray(pulses: [Pulse], claimed: Range?) -> Bool {
+  claimed is some(trials) and pulses.any(pulse => not trials.has(pulse.trial))
 }
 
 spec fn has_pulse(state: State, name: Str, pulse: Pulse) -> Bool {
