@@ -48,7 +48,7 @@ pub fn names_with(state: State, standing: Standing) -> List<Text> {
 pub fn Usage.short_of(self, wanted: ByteCount) -> Int { max(wanted - @free - @released, 0) }
 
 pub fn make_room(edit state: State, capacity: ByteCount, wanted: ByteCount, now: Moment) {
-  claim every name: Text { is_kept_or_released(old state, state, name) }
+  claim every name: Text { is_unchanged_or_released(old state, state, name) }
 
   // If it gives up a search, every fully searched recording that may go has gone.
   claim every name: Text {
@@ -65,7 +65,7 @@ pub fn make_room(edit state: State, capacity: ByteCount, wanted: ByteCount, now:
   chosen = triage.choose(offers(state), needed)
   prove chosen.all_distinct(offer => offer.name)
   for at, offer in chosen {
-    invariant every name: Text { is_kept_or_released(old state, state, name) }
+    invariant every name: Text { is_unchanged_or_released(old state, state, name) }
     invariant every name: Text {
       is_taken(old state, state, name) == any i in 0..at { chosen[i].name == name }
     }
@@ -75,7 +75,7 @@ pub fn make_room(edit state: State, capacity: ByteCount, wanted: ByteCount, now:
   }
 }
 
-spec fn is_kept_or_released(before: State, after: State, name: Str) -> Bool {
+spec fn is_unchanged_or_released(before: State, after: State, name: Str) -> Bool {
   after.recordings.row(name) == before.recordings.row(name)
     or (before.recordings.row(name) is some(was)
       and after.recordings.row(name) is some(now)
@@ -83,7 +83,7 @@ spec fn is_kept_or_released(before: State, after: State, name: Str) -> Bool {
 }
 
 spec fn is_taken(before: State, after: State, name: Str) -> Bool {
-  promises.is_kept(before, name) and not promises.is_kept(after, name)
+  promises.is_unreleased(before, name) and not promises.is_unreleased(after, name)
 }
 
 spec fn may_go(state: State, name: Str) -> Bool {

@@ -30,8 +30,10 @@ pub fn add_sent_pulses(
     add_pulses(name: name, pulses: pulses, rule: rule) returned result
   }
 
-  // Such a list is never refused while its recording could still be kept, and nothing keeps it.
-  claim if fails and are_requested(old state, name, pulses) and promises.is_kept(old state, name) {
+  // Such a list is never refused while its recording is unreleased and unprotected.
+  claim if fails
+      and are_requested(old state, name, pulses)
+      and promises.is_unreleased(old state, name) {
     promises.holds_candidate(old state, name)
   }
 
@@ -135,7 +137,7 @@ pub fn add_pulses(
   // The store stays valid, unless a released recording has been given a candidate that protects it.
   claim if succeeds and promises.is_valid(old state) and (old state).recordings.has(name) {
     promises.is_valid(state)
-      or (not promises.is_kept(old state, name) and promises.holds_candidate(state, name))
+      or (not promises.is_unreleased(old state, name) and promises.holds_candidate(state, name))
   }
 
   if pulses.is_empty() { return 0 }

@@ -1,5 +1,6 @@
-// A queue of signal searches that races a filling disk. NOTES.md lists what must always hold, and
-// rules.stet checks it at every change, whichever route or job made that.
+// A queue of signal searches that races a filling disk. NOTES.md lists what must always hold.
+// Some of that is checked at every change by rules.stet, and README.md says what's proved and
+// what's only tested.
 
 import cores
 import settings

@@ -16,7 +16,7 @@ pub spec fn holds_candidate(state: State, name: Str) -> Bool {
   }
 }
 
-pub spec fn is_kept(state: State, name: Str) -> Bool {
+pub spec fn is_unreleased(state: State, name: Str) -> Bool {
   state.recordings.row(name) is some(recording) and recording.deletion is none
 }
 
@@ -52,9 +52,11 @@ pub spec fn spares_candidates(before: State, after: State) -> Bool {
 // If a change gives up any search, it leaves no fully searched recording that could have gone.
 pub spec fn releases_in_order(before: State, after: State) -> Bool {
   every name: Text {
-    if is_kept(before, name) and is_released(after, name) and not is_fully_searched(before, name) {
+    if is_unreleased(before, name)
+        and is_released(after, name)
+        and not is_fully_searched(before, name) {
       every other: Text {
-        if is_kept(after, other) and is_fully_searched(after, other) {
+        if is_unreleased(after, other) and is_fully_searched(after, other) {
           holds_candidate(after, other)
         }
       }

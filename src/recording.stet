@@ -134,7 +134,7 @@ pub fn Recording.next_expiry(self) -> Moment? {
 
 // Ends the claims with these ids, unless they have been renewed past `now`.
 pub fn Recording.lapse_claims(edit self, ids: Set<Text>, now: Moment) {
-  claim every trial: Int { is_kept_or_lapsed(old @coverage, @coverage, trial, now) }
+  claim every trial: Int { is_unchanged_or_lapsed(old @coverage, @coverage, trial, now) }
 
   // Ending one claim can move the others, so each is looked up afresh. They go lowest first, so
   // new claims resume after the highest.
@@ -145,7 +145,7 @@ pub fn Recording.lapse_claims(edit self, ids: Set<Text>, now: Moment) {
   }
 }
 
-spec fn is_kept_or_lapsed(before: Coverage, after: Coverage, trial: Int, now: Moment) -> Bool {
+spec fn is_unchanged_or_lapsed(before: Coverage, after: Coverage, trial: Int, now: Moment) -> Bool {
   after.progress(trial) == before.progress(trial)
     or (before.progress(trial) is some(:claimed(holder))
       and holder.expires_at <= now
