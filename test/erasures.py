@@ -5,26 +5,21 @@ MEMORY=512M runs it at twice the size, which takes about a minute.
 """
 import os, time
 
-from service import add_recording, call, fill_memory, pulse, send, start, to_erase
+from service import Server, erase, fill_memory, get, pulse, record, send_while_room, to_erase
 
-SETTINGS = {"STET_MEMORY": os.environ.get("MEMORY", "256M"), "DISK_BYTES": "100000"}
 INTERFERENCE = [pulse(100 * (n // 8), n % 8, 5, 9) for n in range(50000)]
 
-server = start(**SETTINGS)
-try:
+with Server(STET_MEMORY=os.environ.get("MEMORY", "256M"), DISK_BYTES="100000") as server:
     fill_memory(INTERFERENCE, size=10)
     for name in to_erase(100000):
-        call("recorder", "PUT", f"/deletions/{name}/erased", status=204, label="an erasure")
-    disk = call("recorder", "GET", "/disk")
+        erase(name, label="an erasure")
+    disk = get("/disk")
     assert (disk["free"], disk["released"]) == (100000, 0)
 
-    server.kill()
-    server.wait()
-    server = start(**SETTINGS)
+    server.restart()
     deadline = time.monotonic() + 180
-    while call("astronomer", "GET", "/candidates?status=interference")["items"]:
+    while get("/candidates?status=interference")["items"]:
         assert time.monotonic() < deadline
         time.sleep(0.5)
-    assert add_recording("new", 10) == 201 and send("new", INTERFERENCE)
-finally:
-    server.kill()
+    record("new", 10)
+    assert send_while_room("new", INTERFERENCE)

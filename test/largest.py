@@ -2,194 +2,185 @@
 """Sends the built server its largest requests, and checks that they survive a kill."""
 import concurrent.futures, os
 
-from service import call, start
+from service import (
+    Server, ask_room, erase, get, give_back, in_lists, judge, pulse, record, record_and_claim, report,
+    send, take_job, to_erase,
+)
 
 RECORDINGS = int(os.environ.get("RECORDINGS", 5000))
+TRIALS = 10**9
 TERABYTE = 10**12
+WHOLE_DISK = 1000 * TERABYTE
+LAST_MS = 10**12
 
 
-def record(name, size):
-    body = {"name": name, "bytes": size, "trials": {"from": 0, "to": 10**9}}
-    call("recorder", "POST", "/recordings", body, 201)
-
-
-def report(job, pulses, is_finished=False, **expected):
-    path = f"/recordings/{job['recording']}/claims/{job['id']}/report"
-    call("machine", "POST", path, {"pulses": pulses, "is_finished": is_finished}, **expected)
-
-
-def hand_in(name, pulses, **expected):
-    return call("machine", "POST", f"/recordings/{name}/pulses", {"pulses": pulses}, **expected)
-
-
-def pulses(first, count, beams, time_ms=10**12):
-    return [
-        {"time_ms": time_ms, "beam": 65535 - n % beams, "trial": 10**9 - 1 - n, "snr": 100 / 7}
-        for n in range(first, first + count)
-    ]
+def crowd(count, beams, time_ms=LAST_MS):
+    """Pulses at one time and neighboring trials, with the longest numbers that are allowed."""
+    return [pulse(time_ms, 65535 - n % beams, TRIALS - 1 - n, 100 / 7) for n in range(count)]
 
 
 def eighth_beam(count, time_ms):
-    """One more beam at every tenth trial, which makes interference of the other seven."""
-    return [
-        {"time_ms": time_ms, "beam": 65528, "trial": 10**9 - 1 - n * 10, "snr": 100 / 7}
-        for n in range(count)
-    ]
+    """One more beam at every tenth trial, which makes interference of a crowd's other seven."""
+    return [pulse(time_ms, 65528, TRIALS - 1 - n * 10, 100 / 7) for n in range(count)]
+
+
+def in_parallel(action, count):
+    with concurrent.futures.ThreadPoolExecutor(16) as pool:
+        list(pool.map(action, range(count)))
+
+
+def search(name, places, first=()):
+    """Searches a whole new recording, and finds a pulse at each time, beam and trial."""
+    job = record_and_claim(name, 1, TRIALS)
+    report(job, list(first))
+    lists = in_lists([pulse(*place, 9) for place in places])
+    for found in lists:
+        report(job, found, is_finished=found is lists[-1])
 
 
 def storm(name, is_trimmed):
     """The most claims and pulses, where one report turns all of them into interference, twice."""
-    record(name, TERABYTE)
-    small = [call("machine", "POST", "/claims", {"max_trials": 1}, 201) for _ in range(255)]
-    job = call("machine", "POST", "/claims", {"max_trials": 10**9}, 201)
-    report(job, pulses(0, 5001, 7), status=400)
-    for time_ms in (10**12, 10**12 - 1000):
-        for first in range(0, 49999, 5000):
-            label = "a full report" if first == 40000 else None
-            report(job, pulses(first, min(5000, 49999 - first), 7, time_ms), label=label)
-        assert call("astronomer", "GET", f"/recordings/{name}")["protecting_candidates"] == 49999
-        assert len(call("astronomer", "GET", "/candidates?limit=200")["items"]) == 200
+    record(name, TERABYTE, TRIALS)
+    small = [take_job(1) for _ in range(255)]
+    job = take_job(TRIALS)
+    report(job, crowd(5001, 7), status=400)
+    for time_ms in (LAST_MS, LAST_MS - 1000):
+        for at, found in enumerate(in_lists(crowd(49999, 7, time_ms))):
+            report(job, found, label="a full report" if at == 8 else None)
+        assert get(f"/recordings/{name}")["protecting_candidates"] == 49999
+        assert len(get("/candidates?limit=200")["items"]) == 200
         report(job, eighth_beam(5000, time_ms), label="dismissing 54,999 pulses")
 
-    events = call("astronomer", "GET", f"/recordings/{name}/events", label="listing two storms")
+    events = get(f"/recordings/{name}/events", label="listing two storms")
     assert [event["pulses"] for event in events["items"]] == [54999, 50000]
     if is_trimmed:
         report(job, eighth_beam(5001, time_ms)[-1:], label="forgetting the weakest")
     for each in small + [job]:
         report(each, [], is_finished=True)
-    assert call("astronomer", "GET", f"/recordings/{name}")["standing"] == "fully_searched"
-
-
-def unclaimed_storm(name):
-    """The same storms with no claim, and then more pulses after the release and the erasure."""
-    record(name, 1)
-    hand_in(name, pulses(0, 5001, 7), status=400)
-    for time_ms in (10**12, 10**12 - 1000):
-        for first in range(0, 49999, 5000):
-            found = pulses(first, min(5000, 49999 - first), 7, time_ms)
-            label = "handing in a full list" if first == 40000 else None
-            assert hand_in(name, found, label=label)["saved"] == len(found)
-        label = "handing in what dismisses 54,999 pulses"
-        assert hand_in(name, eighth_beam(5000, time_ms), label=label)["saved"] == 5000
-
-    assert call("recorder", "POST", "/disk/room", {"bytes": 1000 * TERABYTE})["erase"] == [name]
-    late = hand_in(name, pulses(0, 5000, 7, 0), status=409, label="refusing a late list")
-    assert late["error"] == "released"
-    call("recorder", "PUT", f"/deletions/{name}/erased", status=204)
-    assert hand_in(name, pulses(0, 5000, 8, 0))["saved"] == 5000
-    assert call("astronomer", "GET", f"/recordings/{name}/candidates")["items"] == []
-
-
-def unclaimed_to_the_limit(name):
-    """50,000 pulses with no claim, after which only repeats are taken."""
-    record(name, 1)
-    found = [{"time_ms": 10 * n, "beam": 1, "trial": 500, "snr": 9} for n in range(50000)]
-    for at in range(0, len(found), 5000):
-        label = "handing in the last of 50,000" if at == 45000 else None
-        assert hand_in(name, found[at : at + 5000], label=label)["saved"] == 5000
-    extra = {"time_ms": 5, "beam": 2, "trial": 500, "snr": 9}
-    assert hand_in(name, [extra], status=409)["error"] == "too_many_pulses"
-    assert hand_in(name, found[:1])["saved"] == 0
-
-
-def fill(name, places, first=()):
-    """Searches a whole recording, and finds a pulse at each time, beam and trial."""
-    record(name, 1)
-    job = call("machine", "POST", "/claims", {"max_trials": 10**9}, 201)
-    report(job, list(first))
-    found = [{"time_ms": ms, "beam": beam, "trial": trial, "snr": 9} for ms, beam, trial in places]
-    for at in range(0, len(found), 5000):
-        report(job, found[at : at + 5000], is_finished=at + 5000 >= len(found))
-
-
-def judge(event, verdict, label):
-    body = {"verdict": verdict, "ends_follow_up": True}
-    return call("astronomer", "PUT", f"/events/{event['id']}/verdict", body, label=label)
+    assert get(f"/recordings/{name}")["standing"] == "fully_searched"
 
 
 def one_large_event():
     """50,000 pulses at one time are one event, beside interference, and take one verdict."""
-    noise = [{"time_ms": 1000, "beam": beam, "trial": 0, "snr": 8} for beam in range(20, 28)]
-    fill("large", [(1000, beam, trial) for beam in range(5) for trial in range(100, 10100)], noise)
-    [event] = call("astronomer", "GET", "/events", label="listing one large event")["items"]
+    noise = [pulse(1000, beam, 0, 8) for beam in range(20, 28)]
+    search("large", [(1000, beam, trial) for beam in range(5) for trial in range(100, 10100)], noise)
+    [event] = get("/events", label="listing one large event")["items"]
     peak = event["peak"]["pulse"]
     assert (event["pulses"], peak["beam"], peak["trial"]) == (50000, 0, 100)
-    assert len(call("astronomer", "GET", f"/events/{event['id']}/candidates")["items"]) == 50
-    everything = {"bytes": 1000 * TERABYTE}
-    assert call("recorder", "POST", "/disk/room", everything)["erase"] == []
-    assert judge(event, "rejected", "rejecting 50,000 pulses")["pulses"] == 50000
-    assert call("recorder", "POST", "/disk/room", everything)["erase"] == ["large"]
-    call("recorder", "PUT", "/deletions/large/erased", status=204)
+    assert len(get(f"/events/{event['id']}/candidates")["items"]) == 50
+    assert to_erase(WHOLE_DISK) == []
+    rejected = judge(event, "rejected", ends_follow_up=True, label="rejecting 50,000 pulses")
+    assert rejected["pulses"] == 50000
+    assert to_erase(WHOLE_DISK) == ["large"]
+    erase("large")
+
+
+def storm_without_a_claim():
+    """The same storms are sent, and then more pulses after the release and the erasure."""
+    name = "u" * 100
+    record(name, 1, TRIALS)
+    send(name, crowd(5001, 7), status=400)
+    for time_ms in (LAST_MS, LAST_MS - 1000):
+        for at, found in enumerate(in_lists(crowd(49999, 7, time_ms))):
+            label = "sending a full list" if at == 8 else None
+            assert send(name, found, label=label)["saved"] == len(found)
+        label = "sending what dismisses 54,999 pulses"
+        assert send(name, eighth_beam(5000, time_ms), label=label)["saved"] == 5000
+
+    assert to_erase(WHOLE_DISK) == [name]
+    late = send(name, crowd(5000, 7, 0), status=409, label="refusing a late list")
+    assert late["error"] == "released"
+    erase(name)
+    assert send(name, crowd(5000, 8, 0))["saved"] == 5000
+    assert get(f"/recordings/{name}/candidates")["items"] == []
+
+
+def largest_release(server):
+    """Two storms and thousands of other recordings are released at once, and that outlasts a kill."""
+    erased = "s" * 100
+    storm(erased, is_trimmed=False)
+    storm("t" * 100, is_trimmed=True)
+    in_parallel(lambda n: record(f"{n:0100}", 10**9, TRIALS), RECORDINGS)
+    room = ask_room(WHOLE_DISK, label="releasing all")
+    assert len(room["erase"]) == RECORDINGS + 2 and room["short_bytes"] == 0
+    erase(erased, label="forgetting the pulses")
+
+    server.restart()
+    assert get(f"/deletions/{0:0100}")["lost"] == [{"from": 0, "to": TRIALS}]
+    assert get(f"/recordings/{erased}/candidates")["items"] == []
+    assert get("/disk")["released"] == RECORDINGS * 10**9 + TERABYTE
+
+
+def many_claims(server):
+    """A start gives every claim more time, and saves that, so a second can't take it back."""
+
+    def add_work(n):
+        record(f"held{n}", 1, TRIALS)
+        take_job(TRIALS)  # This may get another thread's recording.
+
+    count = RECORDINGS // 5
+    in_parallel(add_work, count)
+    expiries = set()
+    for seconds in (3600, 600):
+        server.restart(CLAIM_SECONDS=str(seconds))
+        expiries |= {get(f"/recordings/held{n}")["claims"][0]["expires_at"] for n in range(count)}
+    assert len(expiries) == 1
 
 
 def many_events():
     """50,000 events at one time, and one that's in 50,000 beams."""
-    fill("lone", [(1000, n % 36, n * 51) for n in range(50000)])
-    fill("wide", [(n * 50, n, 0) for n in range(50000)])
-    page = call("astronomer", "GET", "/events?limit=200", label="listing 50,001 events")
+    search("lone", [(1000, n % 36, n * 51) for n in range(50000)])
+    search("wide", [(n * 50, n, 0) for n in range(50000)])
+    page = get("/events?limit=200", label="listing 50,001 events")
     assert [event["pulses"] for event in page["items"]] == [50000] + [1] * 199
     assert len(page["items"][0]["beams"]) == 50000
-    assert len(call("astronomer", "GET", f"/events?from={page['next']}")["items"]) == 50
-    assert len(call("astronomer", "GET", "/recordings/lone/events?limit=200")["items"]) == 200
-    assert judge(page["items"][1], "rejected", "rejecting one of 50,000 events")["pulses"] == 1
+    assert len(get(f"/events?from={page['next']}")["items"]) == 50
+    assert len(get("/recordings/lone/events?limit=200")["items"]) == 200
+    label = "rejecting one of 50,000 events"
+    assert judge(page["items"][1], "rejected", ends_follow_up=True, label=label)["pulses"] == 1
 
 
-def record_and_claim(name):
-    record(name, 1)
-    call("machine", "POST", "/claims", {"max_trials": 10**9}, 201)
-
-
-def patchwork(name, claims):
+def many_gaps(claims=1000):
     """A lone machine gives back every other claim, and each of those leaves a gap."""
-    record(name, 1)
+    record("patchy", 1, TRIALS)
     for n in range(claims):
-        label = f"a claim after {n // 2:,} gaps" if n == claims - 2 else None
-        job = call("machine", "POST", "/claims", {"max_trials": 1}, 201, label)
+        job = take_job(1, label=f"a claim after {n // 2:,} gaps" if n == claims - 2 else None)
         assert job["trials"]["from"] == n
         if n % 2:
             report(job, [], is_finished=True)
         else:
-            call("machine", "DELETE", f"/recordings/{name}/claims/{job['id']}", status=204)
-    shown = call("astronomer", "GET", f"/recordings/{name}")
-    assert len(shown["trials"]["searched"]) == claims // 2
+            give_back(job)
+    assert len(get("/recordings/patchy")["trials"]["searched"]) == claims // 2
 
 
-server = start()
-try:
+def sending_to_the_limit():
+    """50,000 pulses with no claim, after which only repeats are taken."""
+    name = "sent"
+    record(name, 1, TRIALS)
+    lone = [pulse(10 * n, 1, 500, 9) for n in range(50000)]
+    for at, found in enumerate(in_lists(lone)):
+        label = "sending the last of 50,000" if at == 9 else None
+        assert send(name, found, label=label)["saved"] == 5000
+    assert send(name, [pulse(5, 2, 500, 9)], status=409)["error"] == "too_many_pulses"
+    assert send(name, lone[:1])["saved"] == 0
+
+
+# The scenes share one service, so that the later ones, its starts and its shutdown have all of the
+# earlier data to cope with. The comments say what that means for their order.
+with Server() as server:
+    # These ask for the whole disk, so they need it empty. Only the third doesn't leave it so.
     one_large_event()
-    unclaimed_storm("u" * 100)
-    name = "s" * 100
-    storm(name, is_trimmed=False)
-    storm("t" * 100, is_trimmed=True)
-    with concurrent.futures.ThreadPoolExecutor(16) as pool:
-        list(pool.map(lambda n: record(f"{n:0100}", 10**9), range(RECORDINGS)))
-    room = call("recorder", "POST", "/disk/room", {"bytes": 1000 * TERABYTE}, label="releasing all")
-    assert len(room["erase"]) == RECORDINGS + 2 and room["short_bytes"] == 0
-    call("recorder", "PUT", f"/deletions/{name}/erased", status=204, label="forgetting the pulses")
+    storm_without_a_claim()
+    largest_release(server)
 
-    server.kill()
-    server.wait()
-    server = start()
-    assert call("astronomer", "GET", f"/deletions/{0:0100}")["lost"] == [{"from": 0, "to": 10**9}]
-    assert call("astronomer", "GET", f"/recordings/{name}/candidates")["items"] == []
-    assert call("astronomer", "GET", "/disk")["released"] == RECORDINGS * 10**9 + TERABYTE
-
-    # A start gives every one of these claims more time, and saves that.
-    with concurrent.futures.ThreadPoolExecutor(16) as pool:
-        list(pool.map(lambda n: record_and_claim(f"held{n}"), range(RECORDINGS // 5)))
-    expiries = []
-    for seconds in (3600, 600):
-        server.kill()
-        server.wait()
-        server = start(CLAIM_SECONDS=str(seconds))
-        shown = [call("astronomer", "GET", f"/recordings/held{n}") for n in range(RECORDINGS // 5)]
-        expiries += [each["claims"][0]["expires_at"] for each in shown]
-    assert len(set(expiries)) == 1
-
+    # These need the queue to be empty, and leave it so. The second needs to be alone in having
+    # unresolved events.
+    many_claims(server)
     many_events()
-    patchwork("patchy", 1000)
-    unclaimed_to_the_limit("unclaimed")
-    server.terminate()
-    assert server.wait(30) == 0
-finally:
-    server.kill()
+
+    # These leave trials waiting, which the next claim would get. So the one that claims goes first.
+    many_gaps()
+    sending_to_the_limit()
+
+    server.process.terminate()
+    assert server.process.wait(30) == 0
