@@ -67,6 +67,8 @@ fn report(
 
 // A report that doesn't finish its claim renews it.
 fn save_report(machine: Machine, request: Request, name: Str, id: Str, given: Report) -> Response {
+  claim if not given.pulses.is_empty() { reserve.write_with_reserve never called }
+
   reserve.write_report(machine, request, name, given.pulses, given.is_finished, (state, tx) => {
     (found, held) = queue.find_claim(state, name, id)
     access.require_holder(tx, held.holder)
@@ -86,6 +88,8 @@ data Saved is Json { saved: Int }
 
 // This needs no claim, so a machine that has lost its own can still send what it found.
 fn send_pulses(machine: Machine, request: Request, name: Str, sent: Sent) -> Response {
+  claim reserve.write_with_reserve never called
+
   reserve.write_pulses(machine, request, name, sent.pulses, (state, tx) => {
     rule = policy.current().interference
     saved = intake.add_sent_pulses(edit state, edit tx, name, sent.pulses, rule)

@@ -64,7 +64,8 @@ pub fn write_report(
   response
 }
 
-fn write_with_reserve(
+// This is the only way by which a route that takes pulses asks for the reserve.
+internal fn write_with_reserve(
   machine: Machine,
   request: Request,
   change: Edit<State, Response>,
