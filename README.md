@@ -1,11 +1,25 @@
 # Search Before It's Erased
 
-An HTTP service for a radio telescope that records faster than its team can search. It hands out
-searches to machines, dismisses local interference, protects promising recordings, and chooses what
-to delete when the disk fills. It never touches the recordings: it tells the telescope's recorder
-which ones to erase, and tells astronomers which searches were lost. NOTES.md has its rules.
+This is an HTTP service for a radio telescope that records faster than its team can search, onto a
+disk that holds only a few nights. It hands out searches, dismisses local interference, protects
+promising recordings, and chooses what to delete when the disk fills. It never touches the recordings
+themselves.
+
+It has three kinds of caller:
+- The telescope's **recorder** adds recordings and asks for room. The service *releases* some
+  recordings, and the recorder erases them.
+- A **machine** *claims* a range of one recording's *trials*, searches them, and reports the *pulses*
+  that it finds. A trial is one numbered search setting, such as a step of a dispersion measure plan.
+- An **astronomer** gives a verdict on each saved pulse, or *candidate*, and can see exactly which
+  searches were lost with each deletion.
+
+A *beam* is one direction in the sky. A *burst* is a real pulse from the sky, and shows in a few beams,
+while *interference* shows in many at once. NOTES.md has the rules that must always hold, and the
+finer ones that aren't here.
 
 ## Running it
+
+Build the service and start it. It keeps running in this terminal until you press Ctrl-C.
 
     stet build
     DISK_BYTES=10TB RECORDER_TOKENS=dish:recorder-secret-0001 \
@@ -24,8 +38,8 @@ which ones to erase, and tells astronomers which searches were lost. NOTES.md ha
 
 ## A night in seven calls
 
-A *trial* is one numbered search setting, such as a step of a dispersion measure plan. A range of
-trials includes `from` and leaves out `to`.
+Make these calls in a second terminal, while a service with no earlier data runs in the first. A range
+of trials includes `from` and leaves out `to`.
 
     as() { token=$1 path=$2; shift 2; curl -s "127.0.0.1:8080$path" -H "Authorization: Bearer $token" "$@"; echo; }
     dish=recorder-secret-0001 gpu=machine-secret-00001 ann=astronomer-secret-01
@@ -40,9 +54,20 @@ trials includes `from` and leaves out `to`.
     candidate=$(as $ann /candidates | cut -d'"' -f6)
     as $ann /candidates/$candidate/verdict -X PUT --json '{"verdict":"rejected"}'
 
-    # The recorder needs 5 TB. It's told to erase scan1, and trials 400 to 1000 are listed as lost.
+    # The recorder needs 5 TB, and the astronomer looks at what that cost.
     as $dish /disk/room --json '{"bytes":5000000000000}'
     as $ann /deletions
+
+The last two calls answer as follows, though each on one line, and with your own time. The recorder
+is to erase scan1, and the astronomer sees that trials 400 to 1000 were never searched.
+
+    {"erase":["scan1"],"short_bytes":0,
+     "disk":{"capacity":10000000000000,"free":2000000000000,"released":8000000000000,
+             "claimed":0,"protected":0,"partly_searched":0,"fully_searched":0}}
+
+    {"items":[{"recording":"scan1","bytes":8000000000000,"released_at":"2027-01-09T10:25:53.093Z",
+               "requested":{"from":0,"to":1000},"searched":[{"from":0,"to":400}],
+               "lost":[{"from":400,"to":1000}]}],"next":null}
 
 ## Routes
 
@@ -72,35 +97,44 @@ to 200 items. An error has an `error` code and a `message`. A write that's retri
 the same `Idempotency-Key` header gets its first answer, or 409 `already_done` if that was too large to
 keep.
 
-**A report that gets 503 or 507 saves nothing, but keeps its claim** for a whole `CLAIM_SECONDS`, with
-or without pulses or a key. So when the service is full or can't save, go on reporting, and send the
-pulses again until they get 200. (A 503 `unsure` may have been saved, and sending it again is safe.)
-The `expires_at` that's shown may lag behind meanwhile. Any other refusal keeps nothing.
+## Advice for machines
 
-**If a report gets 409 `no_claim`, send its pulses to `POST /recordings/:name/pulses`,** as
+**Renew well before `expires_at`,** such as at a third of `CLAIM_SECONDS`. A renewal is an unfinished
+report with no pulses. An overloaded service can leave a report waiting, or answer 503, before it has
+seen whose it is, and that doesn't keep the claim.
+
+**Renewals need no `Idempotency-Key`.** A caller may use 100,000 keys in a day, and then gets 429, which
+doesn't keep the claim. Once it has 1,000, its keyed writes get 507 a little before memory is full.
+
+**Search on through an outage,** and report when it's over. After each start, every claim that was
+still held lasts at least a whole `CLAIM_SECONDS`, even if the service's own disk is full, and its
+recording shows that `expires_at`. After a pause with no restart, each claim has at least the time that
+it had left, and at most a whole `CLAIM_SECONDS`. A pause of up to two seconds may still count against
+it. A clock that's set forward is taken for a pause.
+
+**On 503 or 507, go on reporting,** and repeat the pulses until they get 200. Such a report saves
+nothing, but keeps its claim for a whole `CLAIM_SECONDS`, with or without pulses or a key. (A 503
+`unsure` may have been saved, and repeating it is safe.) The `expires_at` that's shown leaves that time
+out, so it may lag behind meanwhile. No other refusal keeps the claim.
+
+**On 409 `no_claim`, send the report's pulses to `POST /recordings/:name/pulses`,** as
 `{"pulses": [...]}`. Do that at once, since a recording with no claim can be released. The pulses
 count exactly as a report's do, under the same limits, and may have any trial that was requested for
 the recording. Any other trial gets 400 `not_requested`. This isn't a search, so it changes no trial,
 claim or count of failures. A refused request saves nothing.
 
-Release is final. So once a recording is released, a list with a new pulse that wouldn't be dismissed
-gets 409 `released`, and no astronomer sees it. A machine should keep such pulses in its own log.
+**On 409 `released`, keep the pulses in your own log.** Release is final. So once a recording is
+released, a list with a new pulse that wouldn't be dismissed is refused, and no astronomer sees it.
 
-After each start, every claim that was still held lasts at least a whole `CLAIM_SECONDS`, even if the
-service's own disk is full, and its recording shows that `expires_at`. So a machine can search on
-through an outage, and report when it's over.
+**On 409 `too_many_pulses`, keep the claim by renewals,** and repeat the pulses once astronomers
+have judged some. The service doesn't remember that it refused them.
 
-A pause with no restart doesn't count against a claim either. Afterwards each has at least the time
-that it had left, and at most a whole `CLAIM_SECONDS`. **A pause of up to two seconds may still count.**
-A clock that's set forward is taken for a pause.
-
-A full service records an erasure however much interference the recording holds. It forgets that
-interference by itself, within seconds if only its memory is full, and otherwise once its disk has room.
-The recording's verdicts and its deletion record are kept for good.
+**Send a pulse's best measurement first.** One with a saved pulse's time, beam and trial is ignored,
+however much stronger it is, and even if the saved one was rejected.
 
 ## Events
 
-A real burst is seen at many trials and in a few beams. An *event* is the candidates with one status
+A burst is seen at many trials and in a few beams. An *event* is the candidates with one status
 that are neighbors, or are joined by a chain of neighbors with that status. So every candidate is in
 exactly one, perhaps alone. Events aren't saved: they grow, merge and split as pulses arrive, are
 judged or are forgotten, and they follow the current settings.
@@ -113,11 +147,6 @@ The `id` stands for exactly those candidates in that status, and stays the same 
 event, across restarts too. One that's out of date, or made up, gets 409 `event_changed`. So a
 verdict never reaches a pulse that the astronomer wasn't shown. List the events again, and look at
 what has changed.
-
-**`GET /events` can take more than a few seconds when hundreds of recordings are at their limits.** A
-page may have to group every pulse with its status, at about 0.7 s a million. That's 1.4 s for 40
-recordings of 50,000 pulses, and so more than a few seconds past 100 or so. It holds up nothing else,
-and `GET /recordings/:name/events` groups only one recording's.
 
 ## How it chooses
 
@@ -140,7 +169,14 @@ as such), and the ones with the most trials to lose are spared. If even all of t
 the room, none of them goes. The recorder can then ask for less: the most that it can get is the sum
 of `free`, `released` and `partly_searched` in the reply's `disk`.
 
+**What to keep afterwards.** Once a recording is erased, its dismissed pulses are forgotten, but its
+verdicts and its deletion record are kept for good. A full service records an erasure however much
+interference the recording holds. It forgets that interference by itself, within seconds if only its
+memory is full, and otherwise once its disk has room.
+
 ## Limits
+
+The limits that affect machines are in the advice above.
 
 **For whoever runs it**
 - **Judged pulses stay in memory for good,** even once their recording is erased. Allow 400 bytes of
@@ -152,106 +188,111 @@ of `free`, `released` and `partly_searched` in the reply's `disk`.
   of them, or a few dozen for recordings with 256 claims. Free some space before it's gone. After a
   power failure, or some twenty starts, it saves nothing until there's room for a copy of its data.
 
-**For machines**
-- Renew well before `expires_at`, such as at a third of `CLAIM_SECONDS`. An overloaded service can leave
-  a report waiting, or answer 503, before it has seen whose it is, and that keeps nothing.
-- Renewals need no `Idempotency-Key`. A caller may use 100,000 keys in a day, and then gets 429, which
-  keeps nothing. Once it has 1,000, its keyed writes get 507 a little before memory is full.
-- On 409 `too_many_pulses`, keep the claim by renewals, and send the pulses again once astronomers have
-  judged some. The service doesn't remember that it refused them.
-- A pulse with a saved one's time, beam and trial is ignored, however much stronger it is, and even if
-  that one was rejected.
-
 **For astronomers**
 - A verdict on a candidate replaces any but `follow_up` unasked, so one from an old list can undo
   `archived`. And `ends_follow_up` on an event ends everyone's second look at its pulses.
 - Look at dismissed pulses before their recording is erased, since a burst among them leaves no trace.
 - Once a recording has about 900,000 pulses with one verdict, lists of those events get 507. Lists of
   candidates, and of other recordings' or statuses' events, still work.
-- Judged events can go on merging, to any size. Changing the verdict on one holds up other writes for
-  about a second for each 100,000 pulses. Past several hundred thousand it may get 413, and then changes
-  nothing.
+- Judged events can go on merging, to any size. Past several hundred thousand pulses, changing the
+  verdict on one may get 413, and then changes nothing.
 
-## What's proved, checked and tested
+**How long the largest requests take**
+- A report that dismisses 55,000 pulses holds up other writes for about a second and a half. So do
+  pulses without a claim that dismiss as many, and a verdict on an event of that size. Changing the
+  verdict on a judged event holds them up for about a second for each 100,000 pulses.
+- Judged pulses cost a report nothing, unless they're within `INTERFERENCE_WINDOW_MS` of an unresolved
+  one, and then about half a second a million. They add about a second a million to a verdict on an
+  event.
+- Each thousand gaps that failed claims have left in a recording add about 2 ms to its requests.
+- **`GET /events` can take more than a few seconds when hundreds of recordings are at their limits.** A
+  page may have to group every pulse with its status, at about 0.7 s a million. That's 1.4 s for 40
+  recordings of 50,000 pulses, and so more than a few seconds past 100 or so. It holds up nothing else,
+  and `GET /recordings/:name/events` groups only one recording's.
 
-**Proved for every route and job** (src/promises.stet, and each `keeps_rule` in src/state.stet):
+## What's proved
+
+`stet prove` checks these proofs. They start from an empty store, and take the store's own code on
+trust. They're about what's saved, so a server that refused every request would meet many of them too.
+**Any request can be refused for lack of memory or disk, whatever is proved here.**
+
+**These hold for every route and job** (src/promises.stet, and each `keeps_rule` in src/state.stet):
 - No recording is released while it's claimed, or holds an unresolved or follow-up candidate, and a
   released one never gains either.
 - No search is given up while a fully searched recording without such a candidate stays.
 - A release abandons exactly the trials that weren't searched, and that list never changes. No
   recording is removed, and none has its requested range changed.
 - A claim is given or renewed only for its own machine, and for the whole of `CLAIM_SECONDS`. Only
-  that machine or an astronomer can end it sooner, or within `CLAIM_SECONDS` of the service's start.
-  That proof is about the saved `expires_at`. **The further time that a pause or an unsaved report
-  gives a claim is only tested.** So are noting the time of the start, and saving and showing the later
-  `expires_at`.
+  that machine or an astronomer can end it before its saved `expires_at`, or within `CLAIM_SECONDS` of
+  the time that the service noted as its start.
 - A trial becomes searched only by a request from the machine that holds it, and then stays searched.
-  That the request has to be a report with `is_finished` is only tested.
 - A pulse is dismissed only if it and its own neighbors are in `INTERFERENCE_BEAMS` different beams.
   So interference that's more than `NEAR_TRIALS` away never gets it dismissed.
 - Only an astronomer gives or changes a verdict.
 - A saved pulse never changes, and only a dismissed one is ever forgotten. Until its recording is
-  erased, forgetting never leaves that recording fewer than 50,000 dismissed pulses. That the weakest
-  are the ones to go, and that they do go, is only tested.
+  erased, forgetting never leaves that recording fewer than 50,000 dismissed pulses.
 
-These proofs start from an empty store, and take the store's own code on trust. They're about what's
-saved, so a server that refused every request would meet them too. Tests show that this one doesn't.
+The rules about releases, losses, claims, searched trials and verdicts are also checked at every
+change, which is refused whole if it breaks one (src/rules.stet). That would stop a change to rows that
+the proofs don't expect. Dismissing and forgetting pulses have their proofs and no such check.
 
-**Any request can be refused for lack of memory or disk, whatever is proved here.**
-
-**Proved of single functions, for every input:**
+**These hold of single functions, for every input:**
 - The searched, pending and abandoned ranges that are worked out for a recording cover the requested
   range exactly, without overlap. A deletion's `lost` has just the trials that weren't searched.
 - A new claim takes only trials that were waiting. Renewing, finishing or giving back a claim leaves
   every other trial and claim as it was.
 - A recording remembers where a claim that's given back ended. A new claim begins at the first waiting
-  trial from there on, or else at the lowest. That a lapse moves that place too, and that nothing else
-  does, is only tested.
+  trial from the remembered place on, or else at the lowest.
 - The recordings that are offered for deletion are exactly those that may go. The choice among them
   frees the bytes that it's asked for, if that's possible. It takes fully searched ones oldest first,
   and stops once there's room. It gives up a search only if the room is then made, and wouldn't be
-  without that recording. Working out how many bytes to ask for, passing on each recording's size and
-  age, the order of the partly searched ones, and releasing what was chosen, are only tested.
+  without that recording.
 - Saving pulses drops none but repeats, unless their recording has been erased. Pulses with allowed
-  trials are refused only if their recording is released, or a candidate already protects it. That
-  each is saved with the S/N that was sent, and with its machine's name, is only tested.
+  trials are refused only if their recording is released, or a candidate already protects it.
 - Pulses that are sent without a claim are saved by the same code as a report's, and only if all their
-  trials were requested. They change no trial, claim or count of failures. That the route does nothing
-  else, the number `saved`, which lists a released recording takes, and the refusals' codes, are only
-  tested.
+  trials were requested. Saving them changes no trial, claim or count of failures.
+- A change that saves pulses never asks for the store's reserve, which is the space that's kept for
+  releases and lapses when the service is full.
 - Dismissal takes every unresolved pulse of a recording that, with its neighbors, is in enough beams,
-  whichever reports they came in. That each report leads to saving and dismissal is only tested.
-- Recording an erasure changes no pulse, so its size doesn't depend on them. That the interference is
-  forgotten afterwards, and that this spares the store's reserve, is only tested.
+  whichever reports they came in.
+- Recording an erasure changes no pulse, so its size doesn't depend on them.
 - Each candidate is in exactly one event, along with its neighbors of the same status. The search for
-  chains of neighbors joins no other pulses, but that the events keep those apart is only tested. So
-  are passing on the settings, what an event shows, and the lists' order and paging.
+  chains of neighbors joins no other pulses.
 - A verdict on an event goes to exactly the candidates that were looked up by its id, or else fails and
-  changes nothing. **That those are the ones that the astronomer was shown is only tested,** since no
-  proof says that the id changes when the event does. That a current id is accepted, and the reply, are
-  only tested too.
-- Giving a verdict ends a `follow_up` only for that candidate or event, and only if an astronomer
-  passed `ends_follow_up`. Reading that from the request, and the 409, are only tested.
-- Saving pulses never asks for the store's reserve, which is the space that's kept for releases and
-  lapses when the service is full. But a request that forgets old pulses could get it without asking.
-  That such a request is refused on a full disk is only tested, and NOTES.md has the one exception.
+  changes nothing.
+- Giving a verdict ends a `follow_up` only for that candidate or event, and only if it's told that an
+  astronomer means to end it.
 
-**Also checked at every change,** which is refused whole if it breaks one (src/rules.stet): the rules
-above about releases, losses, claims, searched trials and verdicts. That would stop a change to rows
-that the proofs don't expect. Dismissing and forgetting pulses have their proofs and no such check.
+## What's only tested
 
-**Only tested:** the order of the queue, that a report renews its claim and a silent one does lapse,
-signing in and who may call what, reading the settings, the disk's arithmetic, the requests' and
-replies' JSON, races, and recovery from crashes and disk faults. So is the use of the store's reserve
-when the service's own disk is full. Generated nights,
-with outages, failing claims, pulses without a claim and bursts that arrive in parts, are compared with
-a plain model. So are events and their ids, through reports, verdicts and changes of settings.
-So is the time when a claim ends, through refused reports, disk faults and pauses. The scripts in
-test/ send the built server its largest requests, fill its memory, pause it, and give it 750,000 judged
-pulses.
+`stet test --scripts` runs the tests. Everything that isn't listed as proved is only tested, including
+that the service accepts the requests that it should. These parts matter most:
+- **Claims.** A report renews its claim, and a silent claim does lapse. **A pause or an unsaved report
+  gives a claim further time.** The service notes the time of its start, and saves and shows the later
+  `expires_at` that this gives. Only a report with `is_finished` makes trials searched.
+- **The queue.** Recordings are handed out in the order given above. A lapse moves the place where new
+  claims begin, as giving one back does, and nothing else moves it.
+- **Deleting.** The disk's bytes are added up rightly, and so is the number to free. The choice is
+  given each recording's true size and age, spares the partly searched ones in the right order, and is
+  carried out.
+- **Saving pulses.** Each report leads to saving and dismissal. Each pulse is saved with the S/N that
+  was sent, and with its machine's name. The route that needs no claim does nothing but save pulses,
+  gives the right `saved` and refusals, and takes the right lists for a released recording.
+- **Forgetting.** Dismissed pulses past the limit do go, and the weakest go first. An erased
+  recording's interference is forgotten afterwards, without using up the store's reserve.
+- **Events.** They follow the settings, keep unconnected pulses apart, show the right figures, and are
+  listed and paged in order.
+- **Verdicts.** **An event's id changes when the event does, so a verdict reaches only the candidates
+  that the astronomer was shown.** A current id is accepted, and the reply shows the right event.
+  `ends_follow_up` is read from the request, and without it the refusal is a 409.
+- **A full service.** The store's reserve goes to the changes that need it. A request that forgets old
+  pulses could get the reserve without asking, so it's refused on a full disk. NOTES.md has the one
+  exception.
+- **The rest.** Callers are signed in, and may call only their own routes. The settings and the JSON
+  are read and written rightly. The service copes with races, crashes and disk faults.
 
-A report that dismisses 55,000 pulses holds up other writes for about a second and a half. So do
-pulses without a claim that dismiss as many, and a verdict on an event of that size. Each thousand gaps
-that failed claims have left in a recording add about 2 ms to its requests. Judged pulses cost a
-report nothing, unless they're within `INTERFERENCE_WINDOW_MS` of an unresolved one, and then about
-half a second a million. They add about a second a million to a verdict on an event.
+Generated nights, with outages, failing claims, pulses without a claim and interference that arrives
+in parts, are compared with a plain model. So are events and their ids, through reports, verdicts and
+changes of settings. So is the time when a claim ends, through refused reports, disk faults, pauses and
+starts. The scripts in test/ send the built server its largest requests, fill its memory, pause it, and
+give it 750,000 judged pulses.
