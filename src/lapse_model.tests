@@ -22,7 +22,7 @@ fn Fault.begin(self) {
   set_disk_fault(disk, optional: true)
 }
 
-type Kind = renewal | pulse | keyed | stray_pulse | from_another | unclaimed_pulse
+type Kind = renewal | pulse | keyed | stray_pulse | from_another | sent_pulse
 type Seconds = Int where 2 <= it <= 7
 
 type PauseSeconds = Int where 3 <= it <= 30
@@ -63,10 +63,10 @@ fn Expected.report(edit self, kind: Kind, number: Int) {
     :keyed => Job { ..@job, machine: keyed }.try_renewal()
     :stray_pulse => @job.try_report([pulse_at(0, trial: 99)], is_finished: false)
     :from_another => Job { ..@job, machine: patient(machine(2)) }.try_renewal()
-    :unclaimed_pulse => try_send("a", own_pulses, @job.machine)
+    :sent_pulse => try_send("a", own_pulses, @job.machine)
   }
 
-  is_by_holder = kind is not :from_another | :unclaimed_pulse
+  is_by_holder = kind is not :from_another | :sent_pulse
   if is_by_holder and was_held and reply.status() is 200 | 503 | 507 {
     // Only a report that came too late can find that the claim's end was already being saved.
     if sent < @earliest or @job.is_held() { @earliest = now() + claim_time - 1s }
@@ -147,7 +147,7 @@ test "a claim ends on time if the service is paused between reports, whatever be
 test "a sync that freezes the service just after it has saved a report counts as a pause" {
   play([
     Round { seconds: 2, fault: none, kinds: [none, none] },
-    Round { seconds: 5, fault: none, kinds: [:unclaimed_pulse, :renewal] },
+    Round { seconds: 5, fault: none, kinds: [:sent_pulse, :renewal] },
     Round { seconds: 3, fault: :slow_syncs, kinds: [:renewal, :renewal] },
     Round { seconds: 2, fault: :no_room, kinds: [none, :pulse] },
     Round { seconds: 2, fault: :slow_syncs, kinds: [none, :pulse] },
