@@ -3,9 +3,11 @@
 
 MEMORY=512M runs it at twice the size, which takes about a minute.
 """
-import os, time
+import os
 
-from service import Server, erase, fill_memory, get, pulse, record, send_while_room, to_erase
+from service import (
+    Server, erase, fill_memory, get, pulse, record, send_while_room, to_erase, wait_until_forgotten,
+)
 
 INTERFERENCE = [pulse(100 * (n // 8), n % 8, 5, 9) for n in range(50000)]
 
@@ -17,9 +19,6 @@ with Server(STET_MEMORY=os.environ.get("MEMORY", "256M"), DISK_BYTES="100000") a
     assert (disk["free"], disk["released"]) == (100000, 0)
 
     server.restart()
-    deadline = time.monotonic() + 180
-    while get("/candidates?status=interference")["items"]:
-        assert time.monotonic() < deadline
-        time.sleep(0.5)
+    wait_until_forgotten("/candidates?status=interference", seconds=180)
     record("new", 10)
     assert send_while_room("new", INTERFERENCE)

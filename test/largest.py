@@ -4,7 +4,7 @@ import concurrent.futures, os
 
 from service import (
     Server, ask_room, erase, get, give_back, in_lists, judge, pulse, record, record_and_claim, report,
-    send, take_job, to_erase,
+    send, take_job, to_erase, wait_until_forgotten,
 )
 
 RECORDINGS = int(os.environ.get("RECORDINGS", 5000))
@@ -91,6 +91,7 @@ def storm_without_a_claim():
     late = send(name, crowd(5000, 7, 0), status=409, label="refusing a late list")
     assert late["error"] == "released"
     erase(name)
+    wait_until_forgotten(f"/recordings/{name}/candidates", seconds=30)
     assert send(name, crowd(5000, 8, 0))["saved"] == 5000
     assert get(f"/recordings/{name}/candidates")["items"] == []
 
@@ -104,6 +105,7 @@ def largest_release(server):
     room = ask_room(WHOLE_DISK, label="releasing all")
     assert len(room["erase"]) == RECORDINGS + 2 and room["short_bytes"] == 0
     erase(erased, label="forgetting the pulses")
+    wait_until_forgotten(f"/recordings/{erased}/candidates", seconds=30)
 
     server.restart()
     assert get(f"/deletions/{0:0100}")["lost"] == [{"from": 0, "to": TRIALS}]

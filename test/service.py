@@ -173,6 +173,14 @@ def erase(name, **options):
     call("recorder", "PUT", f"/deletions/{name}/erased", status=204, **options)
 
 
+def wait_until_forgotten(path, seconds):
+    """Waits for a list of candidates to empty. An erasure may answer before it has forgotten all."""
+    deadline = time.monotonic() + seconds
+    while get(path)["items"]:
+        assert time.monotonic() < deadline, path
+        time.sleep(0.5)
+
+
 def judge(event, verdict, ends_follow_up=False, **options):
     body = {"verdict": verdict, "ends_follow_up": ends_follow_up}
     return call("astronomer", "PUT", f"/events/{event['id']}/verdict", body, **options)
