@@ -265,8 +265,8 @@ the proofs don't expect. Dismissing and forgetting pulses have their proofs and 
 
 ## What's only tested
 
-`stet test --scripts` runs the tests. Everything that isn't listed as proved is only tested, including
-that the service accepts the requests that it should. These parts matter most:
+`stet test --scripts` and `slow/run.sh` run the tests. Everything that isn't listed as proved is only
+tested, including that the service accepts the requests that it should. These parts matter most:
 - **Claims.** A report renews its claim, and a silent claim does lapse. **A pause or an unsaved report
   gives a claim further time.** The service notes the time of its start, and saves and shows the later
   `expires_at` that this gives. Only a report with `is_finished` makes trials searched.
@@ -294,5 +294,6 @@ that the service accepts the requests that it should. These parts matter most:
 Generated nights, with outages, failing claims, pulses without a claim and interference that arrives
 in parts, are compared with a plain model. So are events and their ids, through reports, verdicts and
 changes of settings. So is the time when a claim ends, through refused reports, disk faults, pauses and
-starts. The scripts in test/ send the built server its largest requests, fill its memory, pause it, and
-give it 750,000 judged pulses.
+starts. The scripts in test/ send the built server its largest requests, pause it, and give it half a
+million judged pulses. Those in slow/ fill its memory, and send new pulses among 750,000 judged ones.
+Each can take over a minute, so only `slow/run.sh` runs them.

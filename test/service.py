@@ -1,4 +1,4 @@
-"""Starts and calls the built server, for the scripts in this folder.
+"""Starts and calls the built server, for the scripts in this folder and in slow/.
 
 As in src/scenes.tests, a helper whose name begins with try_ returns the reply unchecked. The others
 check it. Their `options` are `try_call`'s `key` and `label`.

@@ -1,7 +1,7 @@
 #!/usr/bin/env python3
 """Keeps a claim by reports that a service with full memory can't save.
 
-MEMORY=512M runs it at twice the size, which takes about a minute.
+MEMORY=512M runs it at twice the size.
 """
 import itertools, os, threading, time
 

@@ -1,7 +1,7 @@
 #!/usr/bin/env python3
 """Erases recordings whose interference has filled the memory, which a scene can't do.
 
-MEMORY=512M runs it at twice the size, which takes about a minute.
+MEMORY=512M runs it at twice the size.
 """
 import os
 
